@@ -1,0 +1,1 @@
+// Cuts arriving prose into speakable pieces.
