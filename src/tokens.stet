@@ -1,0 +1,77 @@
+// The words, numbers and marks that every stage works on, and the queue between two stages.
+
+import unicode
+
+// What separates a token from the one before it.
+pub type Gap = touching | space | paragraph
+
+// An `edge` stands for what's outside the paragraph, so that a rule can look there with no test.
+pub type Kind = word | number | mark | edge
+
+// `start` and `end` count bytes from the beginning of the whole text.
+pub data Token { start: Size, end: Size, gap: Gap, kind: Kind, text: Text }
+
+const edge = Token { start: 0, end: 0, gap: :paragraph, kind: :edge, text: "" }
+
+pub fn Token.starts_paragraph(self) -> Bool { @gap is :paragraph }
+
+pub fn Token.is_capitalized(self) -> Bool {
+  var rest = @text[..]
+  @kind is :word and rest.next_char() is some(c) and unicode.lower_char(c) != c
+}
+
+// A rule asked about text that hasn't arrived. Its stage waits, and asks again after the next
+// token. So no rule ever guesses, and none waits for more text than it needs.
+pub type NeedMore {}
+
+// The furthest that any rule looks back.
+const remembered = 6
+
+// The tokens that a stage has yet to take, and the last few that it took.
+pub type Window {
+  behind: List<Token> = [],
+  pub readonly ahead: List<Token> = [],
+  is_closed: Bool = false,
+}
+
+pub fn Window.new() -> Window { Window {} }
+
+pub fn Window.push(edit self, take token: Token) { @ahead.push(token) }
+
+// Says that no more tokens will come.
+pub fn Window.close(edit self) { @is_closed = true }
+
+// Moves past the next `count` tokens.
+pub fn Window.advance(edit self, count: Size) {
+  require count <= @ahead.size
+
+  for _ in 0..count {
+    token = @ahead.remove(0)
+    if token.starts_paragraph() { @behind.clear() }
+    if @behind.size == remembered { _ = @behind.remove(0) }
+    @behind.push(token)
+  }
+}
+
+// Returns the token that's `offset` places from the next one, or an edge if that's outside the next
+// one's paragraph.
+pub fn Window.at(self, offset: Int) -> read Token fails NeedMore {
+  if offset < 0 {
+    if @ahead.first() is some(next) and next.starts_paragraph() { return edge }
+    return @behind.get(@behind.size + offset) else edge
+  }
+
+  for index, token in @ahead {
+    if index > 0 and token.starts_paragraph() { return edge }
+    if index == offset { return token }
+  }
+
+  if not @is_closed { fail NeedMore {} }
+  edge
+}
+
+// Returns the text at `offset` if no space comes before it, and otherwise "".
+pub fn Window.touching(self, offset: Int) -> Str fails NeedMore {
+  token = @at(offset)
+  if token.gap is :touching { token.text } else { "" }
+}
