@@ -20,6 +20,11 @@ pub fn Token.is_capitalized(self) -> Bool {
   @kind is :word and rest.next_char() is some(c) and unicode.lower_char(c) != c
 }
 
+pub fn Token.is_lowercase(self) -> Bool {
+  var rest = @text[..]
+  @kind is :word and rest.next_char() is some(c) and unicode.is_lower(c)
+}
+
 // A rule asked about text that hasn't arrived. Its stage waits, and asks again after the next
 // token. So no rule ever guesses, and none waits for more text than it needs.
 pub type NeedMore {}

@@ -1,0 +1,35 @@
+// Decides what comes between two tokens: the end of a sentence, or something less.
+
+import ./pieces { Ending }
+import ./tokens { Token, Window }
+
+pub table Boundary | ending: Ending | ends_sentence: Bool {
+  bound            | :breath        | false
+  space            | :breath        | false
+  sentence         | :sentence      | true
+  paragraph        | :paragraph     | true
+}
+
+// What the text so far ends with.
+pub type Stop = nothing | period | exclamation
+
+pub fn stop_of(token: Token) -> Stop {
+  match token.text {
+    "." => :period
+    "!" | "?" => :exclamation
+    else => :nothing
+  }
+}
+
+// Returns the boundary before the window's next token.
+pub fn boundary_before(window: Window, stop: Stop) -> Boundary {
+  next = window.at(0)
+  match next.gap {
+    :paragraph => :paragraph
+    :touching => :bound
+    :space => match stop {
+      :nothing => :space
+      :period | :exclamation => if next.is_lowercase() { :space } else { :sentence }
+    }
+  }
+}

@@ -1,0 +1,51 @@
+// What the library returns, and the choices that a caller has about it.
+
+// Why a piece ends where it does.
+pub type Ending =
+  // The sentence goes on.
+  | breath
+  | sentence
+  | paragraph
+  | end_of_text
+
+pub type Milliseconds = u32
+
+// How long to stay silent after each kind of ending. The end of the text gets a paragraph's pause.
+pub data Pauses {
+  breath: Milliseconds = 50,
+  sentence: Milliseconds = 450,
+  paragraph: Milliseconds = 900,
+}
+
+pub fn Pauses.after(self, ending: Ending) -> Milliseconds {
+  match ending {
+    :breath => @breath
+    :sentence => @sentence
+    :paragraph | :end_of_text => @paragraph
+  }
+}
+
+pub data Options {
+  // Set this if the manuscript has a paragraph on each line. Otherwise only a blank line ends one.
+  each_line_is_paragraph: Bool = false,
+  pauses: Pauses = Pauses {},
+}
+
+// A word or an expansion, for highlighting as it's said. `start..end` is where it is in the whole
+// text, and `spoken_start..spoken_end` is where it is in its piece's `spoken`. All count bytes.
+pub data Word { start: Size, end: Size, spoken_start: Size, spoken_end: Size }
+
+// A sentence, or a part of a long one.
+pub data Piece {
+  // What to give the speech engine. It's empty if the source has no words, and only the pause is
+  // left.
+  spoken: Text,
+  // Where the piece starts, in bytes from the beginning of the whole text.
+  start: Size,
+  // Where the next piece starts. So a piece has the white space that follows it.
+  end: Size,
+  ending: Ending,
+  // The silence that follows the piece.
+  pause_ms: Milliseconds,
+  words: List<Word>,
+}
