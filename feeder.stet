@@ -1,21 +1,33 @@
 // Cuts arriving prose into speakable pieces.
 //
 // Each character goes through these stages, each of which waits only for the text that it needs:
-// the scanner makes tokens, the reader decides what they say, and the cutter makes pieces.
+// the scanner makes tokens, the lexicon gives them the author's pronunciations, the reader decides
+// what the rest say and where sentences end, and the cutter makes pieces.
 
 import ./src/cutter { Cutter }
+import ./src/lexicon { BadPronunciation, Lexicon, Pronunciation }
 import ./src/pieces { Options, Piece }
 import ./src/reader { Reader }
 import ./src/scanner { Scanner }
 import ./src/tokens { Window }
 
 // Reads one text. Push each part of it as it arrives, and then call `finish`.
-pub type Feeder { scanner: Scanner, scanned: Window, reader: Reader, cutter: Cutter }
+pub type Feeder {
+  scanner: Scanner,
+  scanned: Window,
+  lexicon: Lexicon,
+  pronounced: Window,
+  reader: Reader,
+  cutter: Cutter,
+}
 
-export fn Feeder.new(options: Options) -> Feeder {
+export fn Feeder.new(pronunciations: [Pronunciation], options: Options) -> Feeder
+    fails BadPronunciation {
   Feeder {
     scanner: Scanner.new(options.each_line_is_paragraph),
     scanned: Window.new(),
+    lexicon: Lexicon.new(pronunciations),
+    pronounced: Window.new(),
     reader: Reader.new(),
     cutter: Cutter.new(options),
   }
@@ -47,5 +59,7 @@ export fn Feeder.finish(take self) -> List<Piece> {
 
 // Moves each token through the stages as far as it can go.
 fn Feeder.drain(edit self, edit out: List<Piece>) {
-  while @reader.next(edit @scanned) is some(phrase) { @cutter.push(phrase, edit out) }
+  while @lexicon.next(edit @scanned) is some(token) { @pronounced.push(token) }
+  if @scanned.is_closed { @pronounced.close() }
+  while @reader.next(edit @pronounced) is some(phrase) { @cutter.push(phrase, edit out) }
 }

@@ -14,7 +14,8 @@ pub table Boundary | ending: Ending | ends_sentence: Bool {
 pub type Stop = nothing | period | exclamation
 
 pub fn stop_of(token: Token) -> Stop {
-  match token.text {
+  // An author's entry may have the mark inside it, as "Chai!" does.
+  match token.text.last_bytes(1) {
     "." => :period
     "!" | "?" => :exclamation
     else => :nothing

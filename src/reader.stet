@@ -22,11 +22,11 @@ pub fn Reader.new() -> Reader { Reader {} }
 pub fn Reader.next(edit self, edit window: Window) -> Phrase? {
   first = try window.ahead.first()
   boundary = boundaries.boundary_before(window, @stop) catch _ { return none }
-  is_word = first.kind is not :mark
+  is_word = first.kind is not :mark or first.said is not none
   phrase = Phrase {
     start: first.start,
     end: first.end,
-    spoken: first.text,
+    spoken: first.said else first.text,
     is_word,
     has_space_before: first.gap is not :touching or (is_word and @follows_word),
     boundary_before: boundary,

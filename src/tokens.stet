@@ -9,7 +9,15 @@ pub type Gap = touching | space | paragraph
 pub type Kind = word | number | mark | edge
 
 // `start` and `end` count bytes from the beginning of the whole text.
-pub data Token { start: Size, end: Size, gap: Gap, kind: Kind, text: Text }
+pub data Token {
+  start: Size,
+  end: Size,
+  gap: Gap,
+  kind: Kind,
+  text: Text,
+  // The author's pronunciation.
+  said: Text? = none,
+}
 
 const edge = Token { start: 0, end: 0, gap: :paragraph, kind: :edge, text: "" }
 
@@ -36,7 +44,7 @@ const remembered = 6
 pub type Window {
   behind: List<Token> = [],
   pub readonly ahead: List<Token> = [],
-  is_closed: Bool = false,
+  pub readonly is_closed: Bool = false,
 }
 
 pub fn Window.new() -> Window { Window {} }

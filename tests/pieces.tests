@@ -33,13 +33,14 @@ test "an empty text has no pieces, and one with no words has a silent one" {
 }
 
 test "a sentence is returned as soon as the next one's first word is whole" {
-  var feeder = Feeder.new(Options {})
+  var feeder = Feeder.new([], Options {})
   expect feeder.push("Rain fell. Nobody").is_empty()
   expect feeder.push(" ").map(piece => piece.spoken) == ["Rain fell."]
 }
 
 test "the caller chooses the pauses, and what ends a paragraph" {
   options = Options { each_line_is_paragraph: true, pauses: Pauses { sentence: 1, paragraph: 2 } }
-  expect read_all("Dawn\nIt rained. Hard.", options).map(piece => piece.pause_ms) == [2, 1, 2]
+  expect read_all("Dawn\nIt rained. Hard.", options: options).map(piece => piece.pause_ms)
+    == [2, 1, 2]
   expect said("Dawn\nIt rained.\n\nHard") == "Dawn It rained. | Hard"
 }

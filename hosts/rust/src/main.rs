@@ -1,9 +1,12 @@
 //! Reads a manuscript from standard input, and prints each piece where a real reader would speak it.
+//!
+//! Its argument, if any, is a file of pronunciations, with `written = spoken` on each line.
 
 use std::error::Error;
 use std::io::{self, BufRead, Write};
 use std::process::ExitCode;
-use stet_feeder::{default_options, Feeder, Piece};
+use std::{env, fs};
+use stet_feeder::{default_options, Feeder, Piece, Pronunciation};
 
 fn main() -> ExitCode {
     match run() {
@@ -16,7 +19,12 @@ fn main() -> ExitCode {
 }
 
 fn run() -> Result<(), Box<dyn Error>> {
-    let mut feeder = Feeder::new(&default_options()?)?;
+    let pronunciations = match &env::args().skip(1).collect::<Vec<_>>()[..] {
+        [] => Vec::new(),
+        [path] => parse_list(&fs::read_to_string(path).map_err(|error| format!("{path}: {error}"))?)?,
+        _ => return Err("usage: read-aloud [PRONUNCIATIONS] < MANUSCRIPT".into()),
+    };
+    let mut feeder = Feeder::new(&pronunciations, &default_options()?)?;
     let mut input = io::stdin().lock();
     let mut line = String::new();
     while input.read_line(&mut line)? > 0 {
@@ -24,6 +32,15 @@ fn run() -> Result<(), Box<dyn Error>> {
         line.clear();
     }
     Ok(speak(&feeder.finish()?)?)
+}
+
+fn parse_list(list: &str) -> Result<Vec<Pronunciation>, String> {
+    list.lines().filter(|line| !line.trim().is_empty()).map(parse_entry).collect()
+}
+
+fn parse_entry(line: &str) -> Result<Pronunciation, String> {
+    let (written, spoken) = line.split_once(" = ").ok_or(format!("no \" = \" in {line:?}"))?;
+    Ok(Pronunciation { written: written.into(), spoken: spoken.into() })
 }
 
 /// Stands in for the speech engine.

@@ -1,7 +1,7 @@
-use stet_feeder::{default_options, Ending, Feeder, Piece};
+use stet_feeder::{default_options, stet, BadPronunciation, Ending, Feeder, Piece, Pronunciation};
 
 fn read<'a>(parts: impl IntoIterator<Item = &'a str>) -> Vec<Piece> {
-    let mut feeder = Feeder::new(&default_options().unwrap()).unwrap();
+    let mut feeder = Feeder::new(&[], &default_options().unwrap()).unwrap();
     let mut pieces = Vec::new();
     for part in parts {
         pieces.extend(feeder.push(part).unwrap());
@@ -21,4 +21,11 @@ fn ranges_slice_rust_strings() {
     let word = &pieces[1].words[1];
     assert_eq!(&text[word.start..word.end], "stayed");
     assert_eq!(&pieces[1].spoken[word.spoken_start..word.spoken_end], "stayed");
+}
+
+#[test]
+fn a_bad_list_is_refused_with_its_own_error() {
+    let blank = Pronunciation { written: "Ada".into(), spoken: " ".into() };
+    let result = Feeder::new(&[blank], &default_options().unwrap());
+    assert!(matches!(result, Err(stet::Error::Failed(BadPronunciation::Blank(0)))));
 }

@@ -1,0 +1,130 @@
+// The author's pronunciation list. It's applied before any built-in rule sees the text.
+
+import unicode
+import ./scanner
+import ./tokens { Token, Window }
+
+// How the author wants a word, a phrase, a number or a sign to be said. A small letter in `written`
+// also matches its capital, but a capital only matches itself.
+pub data Pronunciation { written: Text, spoken: Text }
+
+// Each case holds the entry's index in the list.
+pub type BadPronunciation =
+  // Nothing is written, or nothing is spoken.
+  | blank(Size)
+  // An earlier entry says something else for the same text.
+  | conflicting(Size)
+
+BadPronunciation is Shown {
+  fn text(self) -> Text {
+    match self {
+      :blank(index) => "pronunciation {index + 1} is blank"
+      :conflicting(index) => "pronunciation {index + 1} contradicts an earlier one"
+    }
+  }
+}
+
+pub type Lexicon {
+  // By their text in small letters.
+  entries: Map<Text, List<Pronunciation>> = Map(),
+  // The keys that another token could extend.
+  prefixes: Set<Text> = Set(),
+}
+
+pub fn Lexicon.new(list: [Pronunciation]) -> Lexicon fails BadPronunciation {
+  var lexicon = Lexicon {}
+  for index, entry in list {
+    var written = ""
+    for token in scanner.scan(entry.written) {
+      if not written.is_empty() { lexicon.prefixes.add(key_of(written)) }
+      extend(edit written, token)
+    }
+
+    spoken = unicode.trim(entry.spoken)
+    if written.is_empty() or spoken.is_empty() { fail :blank(index) }
+
+    tidy = Pronunciation { ..entry, written, spoken }
+    edit alike = lexicon.entries.get_or_insert(key_of(written), [])
+    if alike.any(other => other.written == written and other != tidy) { fail :conflicting(index) }
+    alike.push_unique(tidy)
+  }
+
+  lexicon
+}
+
+// Adds a token to a phrase, in a form that doesn't depend on how the phrase was spaced or typed.
+fn extend(edit phrase: Text, token: Token) {
+  if not phrase.is_empty() and token.gap is not :touching { phrase.push(' ') }
+  phrase.add(token.text.replace("’", "'"))
+}
+
+fn key_of(written: Str) -> Text { unicode.lower_simple(written) }
+
+// Returns the entry for exactly this text. If several match, the one with the most capitals wins.
+fn Lexicon.find(self, written: Str) -> Pronunciation? {
+  alike = try @entries.get(key_of(written))
+  alike
+    .filter(entry => has_capitals_of(written, entry.written))
+    .max_by(entry => capitals(entry.written))
+}
+
+// The two differ only in case.
+fn has_capitals_of(text: Str, pattern: Str) -> Bool {
+  var rest = text
+  for wanted in pattern.chars {
+    if rest.next_char() != wanted and unicode.is_upper(wanted) { return false }
+  }
+
+  true
+}
+
+fn capitals(text: Str) -> Int { text.char_list().count(c => unicode.is_upper(c)) }
+
+const endings = ["'s", "'d", "'ll", "'ve"]
+
+// Like `find`, but an entry for "Ada" also gives one for "Ada's".
+fn Lexicon.find_with_ending(self, written: Str) -> Pronunciation? {
+  if @find(written) is some(entry) { return entry }
+  (stem, rest) = written.cut_last('\'')
+  ending = "'{(try rest).lower_ascii()}"
+  if not endings.has(ending) { return none }
+  entry = try @find(stem)
+  Pronunciation { ..entry, spoken: entry.spoken + ending }
+}
+
+// An entry, and the number of tokens that it covers.
+data Match { count: Size, entry: Pronunciation }
+
+fn Lexicon.longest_match(self, window: Window) -> Match? {
+  var written = "", best: Match? = none, count = 0
+  loop {
+    token = window.at(count)
+    if token.kind is :edge { return best }
+    extend(edit written, token)
+    count += 1
+    if @find_with_ending(written) is some(entry) { best = Match { count, entry } }
+    if not @prefixes.has(key_of(written)) { return best }
+  }
+}
+
+// Takes the next token from the window, unless that needs more text. The tokens of an entry come
+// out as one, which carries what the author wants said.
+pub fn Lexicon.next(self, edit window: Window) -> Token? {
+  if window.ahead.is_empty() { return none }
+  found = @longest_match(window) catch _ { return none }
+  count = found?.count else 1
+  var token = joined(window.ahead[..count])
+  token.said = found?.entry.spoken
+  window.advance(count)
+  token
+}
+
+fn joined(parts: [Token]) -> Token {
+  var whole = parts[0]
+  for part in parts[1..] {
+    extend(edit whole.text, part)
+    (whole.kind, whole.end) = (:word, part.end)
+  }
+
+  whole
+}
