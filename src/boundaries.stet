@@ -11,9 +11,11 @@ pub table Boundary | ending: Ending | ends_sentence: Bool {
 }
 
 // What the text so far ends with.
-pub type Stop = nothing | period | exclamation
+pub type Stop = nothing | title | period | exclamation
 
 pub fn stop_of(token: Token) -> Stop {
+  if token.role is :title { return :title }
+
   // An author's entry may have the mark inside it, as "Chai!" does.
   match token.text.last_bytes(1) {
     "." => :period
@@ -25,12 +27,7 @@ pub fn stop_of(token: Token) -> Stop {
 // Returns the boundary before the window's next token.
 pub fn boundary_before(window: Window, stop: Stop) -> Boundary {
   next = window.at(0)
-  match next.gap {
-    :paragraph => :paragraph
-    :touching => :bound
-    :space => match stop {
-      :nothing => :space
-      :period | :exclamation => if next.is_lowercase() { :space } else { :sentence }
-    }
-  }
+  if stop is :title or next.gap is :touching { return :bound }
+  if next.gap is :paragraph { return :paragraph }
+  if stop is :nothing or next.is_lowercase() { :space } else { :sentence }
 }

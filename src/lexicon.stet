@@ -2,11 +2,12 @@
 
 import unicode
 import ./scanner
-import ./tokens { Token, Window }
+import ./titles
+import ./tokens { Role, Token, Window }
 
 // How the author wants a word, a phrase, a number or a sign to be said. A small letter in `written`
 // also matches its capital, but a capital only matches itself.
-pub data Pronunciation { written: Text, spoken: Text }
+pub data Pronunciation { written: Text, spoken: Text, role: Role = :word }
 
 // Each case holds the entry's index in the list.
 pub type BadPronunciation =
@@ -34,8 +35,15 @@ pub type Lexicon {
 pub fn Lexicon.new(list: [Pronunciation]) -> Lexicon fails BadPronunciation {
   var lexicon = Lexicon {}
   for index, entry in list {
+    // A title matches with its period or without.
+    source = if entry.role is :title {
+      unicode.trim(entry.written).trim_suffix(".")
+    } else {
+      entry.written[..]
+    }
+
     var written = ""
-    for token in scanner.scan(entry.written) {
+    for token in scanner.scan(source) {
       if not written.is_empty() { lexicon.prefixes.add(key_of(written)) }
       extend(edit written, token)
     }
@@ -89,7 +97,7 @@ fn Lexicon.find_with_ending(self, written: Str) -> Pronunciation? {
   ending = "'{(try rest).lower_ascii()}"
   if not endings.has(ending) { return none }
   entry = try @find(stem)
-  Pronunciation { ..entry, spoken: entry.spoken + ending }
+  Pronunciation { written, spoken: entry.spoken + ending }
 }
 
 // An entry, and the number of tokens that it covers.
@@ -107,14 +115,41 @@ fn Lexicon.longest_match(self, window: Window) -> Match? {
   }
 }
 
+fn Lexicon.is_title(self, word: Str) -> Bool {
+  titles.in_full(word) is not none or @find(word)?.role == some(:title)
+}
+
+// If the next `count` tokens end with a title, returns how many there are with its period. A title
+// is still one when the author only gave its sound, or made it the end of a phrase.
+fn Lexicon.title_size(self, window: Window, count: Size, role: Role) -> Size? {
+  last = window.at(count - 1)
+  if count > 1 and window.touching(count - 1) == "." and @is_title(window.at(count - 2).text) {
+    return count
+  }
+
+  if role is not :title and not @is_title(last.text) { return none }
+  if window.touching(count) == "." { return count + 1 }
+
+  // Without a period it needs a name, which "Gen Z" and "Thanks, Prof" don't have.
+  next = window.at(count)
+  if next.is_capitalized() and (not next.is_letter() or window.touching(count + 1) == ".") {
+    count
+  } else {
+    none
+  }
+}
+
 // Takes the next token from the window, unless that needs more text. The tokens of an entry come
-// out as one, which carries what the author wants said.
+// out as one, which carries what the author wants said. So do a title and its period.
 pub fn Lexicon.next(self, edit window: Window) -> Token? {
   if window.ahead.is_empty() { return none }
   found = @longest_match(window) catch _ { return none }
-  count = found?.count else 1
+  matched = found?.count else 1
+  title_size = @title_size(window, matched, found?.entry.role else :word) catch _ { return none }
+  count = title_size else matched
   var token = joined(window.ahead[..count])
   token.said = found?.entry.spoken
+  if title_size is not none { token.role = :title }
   window.advance(count)
   token
 }

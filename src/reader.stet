@@ -1,7 +1,8 @@
 // Turns tokens into phrases, by deciding what each one says and what boundary comes before it.
 
 import ./boundaries { Boundary, Stop }
-import ./tokens { Window }
+import ./titles
+import ./tokens { Token, Window }
 
 // What's said for one token, or for a few that are read together. It's never divided.
 pub data Phrase {
@@ -26,7 +27,7 @@ pub fn Reader.next(edit self, edit window: Window) -> Phrase? {
   phrase = Phrase {
     start: first.start,
     end: first.end,
-    spoken: first.said else first.text,
+    spoken: first.said else built_in(first),
     is_word,
     has_space_before: first.gap is not :touching or (is_word and @follows_word),
     boundary_before: boundary,
@@ -35,4 +36,12 @@ pub fn Reader.next(edit self, edit window: Window) -> Phrase? {
   (@stop, @follows_word) = (boundaries.stop_of(first), is_word)
   window.advance(1)
   phrase
+}
+
+fn built_in(token: Token) -> Str {
+  if token.role is :title and titles.in_full(token.text.trim_suffix(".")) is some(title) {
+    return title
+  }
+
+  token.text
 }

@@ -8,6 +8,12 @@ pub type Gap = touching | space | paragraph
 // An `edge` stands for what's outside the paragraph, so that a rule can look there with no test.
 pub type Kind = word | number | mark | edge
 
+// What a word does in its sentence.
+pub type Role =
+  | word
+  // It comes before a name, so a period after it never ends a sentence.
+  | title
+
 // `start` and `end` count bytes from the beginning of the whole text.
 pub data Token {
   start: Size,
@@ -17,6 +23,7 @@ pub data Token {
   text: Text,
   // The author's pronunciation.
   said: Text? = none,
+  role: Role = :word,
 }
 
 const edge = Token { start: 0, end: 0, gap: :paragraph, kind: :edge, text: "" }
@@ -32,6 +39,8 @@ pub fn Token.is_lowercase(self) -> Bool {
   var rest = @text[..]
   @kind is :word and rest.next_char() is some(c) and unicode.is_lower(c)
 }
+
+pub fn Token.is_letter(self) -> Bool { @kind is :word and unicode.grapheme_count(@text) == 1 }
 
 // A rule asked about text that hasn't arrived. Its stage waits, and asks again after the next
 // token. So no rule ever guesses, and none waits for more text than it needs.

@@ -1,8 +1,11 @@
 import /feeder { Feeder }
 import /src/lexicon { Pronunciation }
 import /src/pieces { Options, Piece }
+import /src/tokens { Role }
 
-pub fn entry(written: Str, spoken: Str) -> Pronunciation { Pronunciation { written, spoken } }
+pub fn entry(written: Str, spoken: Str, role: Role = :word) -> Pronunciation {
+  Pronunciation { written, spoken, role }
+}
 
 pub fn read_parts(parts: [Text], list: [Pronunciation], options: Options) -> List<Piece> {
   var feeder = Feeder.new(list, options), out = List<Piece>()

@@ -1,12 +1,13 @@
 //! Reads a manuscript from standard input, and prints each piece where a real reader would speak it.
 //!
 //! Its argument, if any, is a file of pronunciations, with `written = spoken` on each line.
+//! A line may begin with `title:`.
 
 use std::error::Error;
 use std::io::{self, BufRead, Write};
 use std::process::ExitCode;
 use std::{env, fs};
-use stet_feeder::{default_options, Feeder, Piece, Pronunciation};
+use stet_feeder::{default_options, Feeder, Piece, Pronunciation, Role};
 
 fn main() -> ExitCode {
     match run() {
@@ -40,7 +41,11 @@ fn parse_list(list: &str) -> Result<Vec<Pronunciation>, String> {
 
 fn parse_entry(line: &str) -> Result<Pronunciation, String> {
     let (written, spoken) = line.split_once(" = ").ok_or(format!("no \" = \" in {line:?}"))?;
-    Ok(Pronunciation { written: written.into(), spoken: spoken.into() })
+    let (role, written) = match written.split_once(':') {
+        Some(("title", rest)) => (Role::Title, rest),
+        _ => (Role::Word, written),
+    };
+    Ok(Pronunciation { written: written.into(), spoken: spoken.into(), role })
 }
 
 /// Stands in for the speech engine.

@@ -25,7 +25,7 @@ fn ranges_slice_rust_strings() {
 
 #[test]
 fn a_bad_list_is_refused_with_its_own_error() {
-    let blank = Pronunciation { written: "Ada".into(), spoken: " ".into() };
+    let blank = Pronunciation::with_defaults("Ada".into(), " ".into());
     let result = Feeder::new(&[blank], &default_options().unwrap());
     assert!(matches!(result, Err(stet::Error::Failed(BadPronunciation::Blank(0)))));
 }
