@@ -61,5 +61,5 @@ export fn Feeder.finish(take self) -> List<Piece> {
 fn Feeder.drain(edit self, edit out: List<Piece>) {
   while @lexicon.next(edit @scanned) is some(token) { @pronounced.push(token) }
   if @scanned.is_closed { @pronounced.close() }
-  while @reader.next(edit @pronounced) is some(phrase) { @cutter.push(phrase, edit out) }
+  while @reader.next(edit @pronounced, @lexicon) is some(phrase) { @cutter.push(phrase, edit out) }
 }

@@ -2,6 +2,7 @@
 
 import ./pieces { Ending }
 import ./tokens { Token, Window }
+import ./vocabulary { is_among, is_opener }
 
 pub table Boundary | ending: Ending | ends_sentence: Bool {
   bound            | :breath        | false
@@ -11,7 +12,15 @@ pub table Boundary | ending: Ending | ends_sentence: Bool {
 }
 
 // What the text so far ends with.
-pub type Stop = nothing | title | period | exclamation
+pub type Stop =
+  | nothing
+  | title
+  // A period that a name often follows, as in "J. Okafor" or "U.S. Army".
+  | initial
+  // A period that a name seldom follows, as in "etc."
+  | abbreviation
+  | period
+  | exclamation
 
 pub fn stop_of(token: Token) -> Stop {
   if token.role is :title { return :title }
@@ -24,10 +33,24 @@ pub fn stop_of(token: Token) -> Stop {
   }
 }
 
-// Returns the boundary before the window's next token.
-pub fn boundary_before(window: Window, stop: Stop) -> Boundary {
-  next = window.at(0)
+// Returns the boundary between `stop` and the token at `offset`.
+pub fn boundary_at(window: Window, offset: Int, stop: Stop) -> Boundary {
+  next = window.at(offset)
   if stop is :title or next.gap is :touching { return :bound }
   if next.gap is :paragraph { return :paragraph }
-  if stop is :nothing or next.is_lowercase() { :space } else { :sentence }
+  if starts_sentence(window, offset, stop) { :sentence } else { :space }
 }
+
+fn starts_sentence(window: Window, offset: Int, stop: Stop) -> Bool {
+  next = window.at(offset)
+  match stop {
+    :nothing | :title => false
+    :initial => next.role is :title or (is_opener(next) and not window.has_initial(offset))
+    :abbreviation => next.is_capitalized()
+      and not is_among(next, vocabulary.weekdays)
+      and not continues_company(next)
+    :period | :exclamation => not next.is_lowercase()
+  }
+}
+
+fn continues_company(token: Token) -> Bool { token.text is "Ltd" | "Co" | "Inc" | "Nig" }

@@ -132,7 +132,7 @@ fn Lexicon.title_size(self, window: Window, count: Size, role: Role) -> Size? {
 
   // Without a period it needs a name, which "Gen Z" and "Thanks, Prof" don't have.
   next = window.at(count)
-  if next.is_capitalized() and (not next.is_letter() or window.touching(count + 1) == ".") {
+  if next.is_capitalized() and (not next.is_letter() or window.has_initial(count)) {
     count
   } else {
     none
@@ -162,4 +162,20 @@ fn joined(parts: [Token]) -> Token {
   }
 
   whole
+}
+
+// Applies the list to the words of a built-in expansion, so that an entry for "Doctor" is also
+// heard in "Dr."
+pub fn Lexicon.respell(self, expansion: Str) -> Text {
+  if @entries.is_empty() { return expansion }
+
+  var window = Window.new(), spoken = ""
+  for token in scanner.scan(expansion) { window.push(token) }
+  window.close()
+  while @next(edit window) is some(token) {
+    if not spoken.is_empty() and token.gap is not :touching { spoken.push(' ') }
+    spoken.add(token.said else token.text)
+  }
+
+  spoken
 }

@@ -97,3 +97,9 @@ pub fn Window.touching(self, offset: Int) -> Str fails NeedMore {
   token = @at(offset)
   if token.gap is :touching { token.text } else { "" }
 }
+
+// Returns true if the tokens at `offset` are one capital and a period.
+pub fn Window.has_initial(self, offset: Int) -> Bool fails NeedMore {
+  letter = @at(offset)
+  letter.is_capitalized() and letter.is_letter() and @touching(offset + 1) == "."
+}

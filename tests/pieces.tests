@@ -32,9 +32,9 @@ test "an empty text has no pieces, and one with no words has a silent one" {
     == [("", 0, 3)]
 }
 
-test "a sentence is returned as soon as the next one's first word is whole" {
+test "a sentence is returned once the next one's first two words are whole" {
   var feeder = Feeder.new([], Options {})
-  expect feeder.push("Rain fell. Nobody").is_empty()
+  expect feeder.push("Rain fell. Nobody came").is_empty()
   expect feeder.push(" ").map(piece => piece.spoken) == ["Rain fell."]
 }
 

@@ -11,7 +11,7 @@ test "a title ends nothing even where a sentence seems to start" {
 }
 
 test "a title with no period needs a name" {
-  expect said("Dr Bello and Mr J. said") == "Doctor Bello and Mister J. said"
+  expect said("Dr Bello and Mr J. said") == "Doctor Bello and Mister J said"
   expect said("Gen Z thanked Prof! Start the gen. Now.")
     == "Gen Z thanked Prof! | Start the gen. | Now."
 }

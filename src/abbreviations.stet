@@ -1,0 +1,133 @@
+// Reads abbreviations and initials, and says whether their periods could end a sentence.
+
+import ./boundaries { Stop }
+import ./readings { Reading }
+import ./tokens { Window }
+import ./vocabulary { is_among, is_name, is_opener, word_set }
+
+// Those that lead up to something, as "e.g." does, have no stop. One that's a word when it has no
+// period, as in "Ave Maria", is only listed with it.
+table expansion(written: Str) -> (Str, Stop)? {
+  "approx." or "approx" => some(("approximately", :nothing))
+  "cf."                 => some(("compare", :nothing))
+  "e.g."                => some(("for example", :nothing))
+  "i.e."                => some(("that is", :nothing))
+  "mt." or "mt"         => some(("Mount", :nothing))
+  "vs." or "vs"         => some(("versus", :nothing))
+  "b.sc."               => some(("B S C", :initial))
+  "m.sc."               => some(("M S C", :initial))
+  "ph.d."               => some(("P H D", :initial))
+  "dept." or "dept"     => some(("department", :initial))
+  "govt." or "govt"     => some(("government", :initial))
+  "nig."                => some(("Nigeria", :initial))
+  "co."                 => some(("Company", :initial))
+  "ave."                => some(("Avenue", :abbreviation))
+  "bros."               => some(("Brothers", :abbreviation))
+  "esq."                => some(("Esquire", :abbreviation))
+  "etc." or "etc"       => some(("et cetera", :abbreviation))
+  "inc."                => some(("Incorporated", :abbreviation))
+  "jr." or "jr"         => some(("Junior", :abbreviation))
+  "jnr." or "jnr"       => some(("Junior", :abbreviation))
+  "snr." or "snr"       => some(("Senior", :abbreviation))
+  "ltd." or "ltd"       => some(("Limited", :abbreviation))
+  "rd." or "rd"         => some(("Road", :abbreviation))
+  "rtd." or "rtd"       => some(("retired", :abbreviation))
+  else                  => none
+}
+
+// These are abbreviations only before a number.
+table label(written: Str) -> Str? {
+  "no."            => some("number")
+  "p." or "pg."    => some("page")
+  "pp."            => some("pages")
+  "vol."           => some("volume")
+  "ch." or "chap." => some("chapter")
+  else             => none
+}
+
+pub fn read(window: Window) -> Reading? {
+  first = window.at(0)
+  if first.kind is not :word { return none }
+  if first.said is some(spoken) { return with_authors_sound(window, spoken) }
+  built_in(window)
+}
+
+// The author's entry changes how an abbreviation sounds, and not what its period means.
+fn with_authors_sound(window: Window, spoken: Str) -> Reading? {
+  written = window.at(0).text
+  if written.ends_with(".") {
+    stop = expansion(written.lower_ascii())?.1 else :initial
+    return Reading { count: 1, spoken, stop }
+  }
+
+  reading = try built_in(window)
+  if reading.count == 2 { Reading { ..reading, spoken } } else { none }
+}
+
+fn built_in(window: Window) -> Reading? {
+  listed(window) else before_number(window) else saint_or_sister(window) else initial(window)
+}
+
+// Tries the longest form first: "e.g.", then "etc.", then "etc".
+fn listed(window: Window) -> Reading? {
+  var written = window.at(0).text.lower_ascii(), best: Reading? = none
+  for count in 1..=4 {
+    if expansion(written) is some((spoken, stop)) {
+      best = Reading { count, spoken, stop: if written.ends_with(".") { stop } else { :nothing } }
+    }
+
+    next = window.touching(count)
+    if next.is_empty() or (next == ".") != (count % 2 == 1) { break }
+    written.add(next.lower_ascii())
+  }
+
+  best
+}
+
+fn before_number(window: Window) -> Reading? {
+  written = window.at(0).text
+
+  // "No." names a number, but "She said no. 40 men left" doesn't.
+  if window.touching(1) != "." or written == "P" { return none }
+  spoken = try label("{written.lower_ascii()}.")
+  if written == "no" and window.at(-1).text is "said" | "say" | "says" | "was" { return none }
+  if window.at(2).kind is :number { Reading { count: 2, spoken } } else { none }
+}
+
+// "St." and "Sr." each mean one thing before a name, and another after one.
+fn saint_or_sister(window: Window) -> Reading? {
+  (before_name, after_name) = match window.at(0).text {
+    "St" | "ST" => ("Saint", "Street")
+    "Sr" | "SR" => ("Sister", "Senior")
+    else => return none
+  }
+
+  has_period = window.touching(1) == "."
+  count = if has_period { 2 } else { 1 }
+
+  // A sentence's first word may only look like a name, as in "Visit St. Mary's".
+  follows_name = is_name(window.at(-1)) and window.at(-2).kind is :word | :number
+  if is_name(window.at(count)) and not follows_name {
+    return Reading { count, spoken: before_name }
+  }
+
+  Reading { count, spoken: after_name, stop: if has_period { :abbreviation } else { :nothing } }
+}
+
+const letter_labels = word_set("an block class grade plan vitamin wing")
+const prepositions = word_set("by for from of to with")
+
+fn initial(window: Window) -> Reading? {
+  if not window.has_initial(0) { return none }
+
+  // The letter isn't an initial in "Flat 4B.", "Plan B." or "So did I.", unless more of them
+  // follow.
+  letter = window.at(0)
+  before = window.at(-1)
+  is_pronoun = letter.text == "I"
+    and (before.is_lowercase() or is_opener(before))
+    and not is_among(before, prepositions)
+  is_label = is_among(before, letter_labels) or (before.kind is :number and letter.gap is :touching)
+  if (is_pronoun or is_label) and not window.has_initial(2) { return none }
+  Reading { count: 2, spoken: letter.text, stop: :initial }
+}

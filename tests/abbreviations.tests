@@ -1,0 +1,37 @@
+import ./helpers { entry, said }
+
+fn read(text: Str) -> Text { said(text) }
+
+test read {
+  "J. A. Okafor met Ọ. Bello."                  => "J A Okafor met Ọ Bello."
+  "Chinedu I. Obi, by I. Eze"                   => "Chinedu I Obi, by I Eze"
+  "So did I. Ada laughed."                      => "So did I. | Ada laughed."
+  "Try Plan B. Ada will."                       => "Try Plan B. | Ada will."
+  "The U.S. Army left the U.K. It rained."      => "The U S Army left the U K. | It rained."
+  "Yams, etc. were sold."                       => "Yams, et cetera were sold."
+  "Yams, etc. Bisi sold them."                  => "Yams, et cetera. | Bisi sold them."
+  "Towns, e.g. Aba vs. The Rest"                => "Towns, for example Aba versus The Rest"
+  "Obi Bros. Nig. Ltd. closed."                 => "Obi Brothers Nigeria Limited closed."
+  "Ave Maria, sang the co-wife."                => "Ave Maria, sang the co-wife."
+  "She has a Ph.D."                             => "She has a P H D."
+  "No. He won't."                               => "No. | He won't."
+  "Visit St. Mary's on Broad St. Ada is there." => "Visit Saint Mary's on Broad Street. | Ada is there."
+  "Sr. Agnes met Obi Sr. at noon."              => "Sister Agnes met Obi Senior at noon."
+}
+
+test "some words are abbreviations only before a number" {
+  expect said("See No. 7, pp. 8", [entry("7", "7"), entry("8", "8")]) == "See number 7, pages 8"
+  expect said("She said no. 7 left.", [entry("7", "7")]) == "She said no. | 7 left."
+}
+
+test "the author's sound replaces an abbreviation's, and its period means the same" {
+  expect said("Obi Ltd. is shut. Try Eze Ltd. Ada did.", [entry(each("Ltd", "Ltd."), "L T D")])
+    == "Obi L T D is shut. | Try Eze L T D. | Ada did."
+  expect said("J. Okafor", [entry(each("J", "J."), "jay")]) == "jay Okafor"
+  expect said("Kwv. Obi of the Kwv. It fell.", [entry("Kwv.", "kwiv")])
+    == "kwiv Obi of the kwiv. | It fell."
+}
+
+test "an entry for a word is heard in an expansion too" {
+  expect said("Dr. Obi", [entry("doctor", "Dokita")]) == "Dokita Obi"
+}
