@@ -2,16 +2,17 @@
 
 import ./pieces { Ending }
 import ./tokens { Token, Window }
-import ./vocabulary { is_among, is_opener }
+import ./vocabulary { is_among, is_opener, word_set }
 
 pub table Boundary | ending: Ending | ends_sentence: Bool {
   bound            | :breath        | false
   space            | :breath        | false
   sentence         | :sentence      | true
+  trailing_off     | :trailing_off  | true
   paragraph        | :paragraph     | true
 }
 
-// What the text so far ends with.
+// The last thing in the text so far that may end a sentence.
 pub type Stop =
   | nothing
   | title
@@ -21,9 +22,17 @@ pub type Stop =
   | abbreviation
   | period
   | exclamation
+  | ellipsis
+  | dash
+
+// How the text so far ends. It's closed if a quote or a bracket has followed the stop.
+pub data Tail { stop: Stop = :nothing, is_closed: Bool = false }
 
 pub fn stop_of(token: Token) -> Stop {
   if token.role is :title { return :title }
+  if token.text.ends_with("..") or token.text.ends_with("…") { return :ellipsis }
+  if token.text is "—" | "―" or token.text.starts_with("--") { return :dash }
+  if token.text is "–" | "-" and token.gap is not :touching { return :dash }
 
   // An author's entry may have the mark inside it, as "Chai!" does.
   match token.text.last_bytes(1) {
@@ -33,24 +42,106 @@ pub fn stop_of(token: Token) -> Stop {
   }
 }
 
-// Returns the boundary between `stop` and the token at `offset`.
-pub fn boundary_at(window: Window, offset: Int, stop: Stop) -> Boundary {
-  next = window.at(offset)
-  if stop is :title or next.gap is :touching { return :bound }
-  if next.gap is :paragraph { return :paragraph }
-  if starts_sentence(window, offset, stop) { :sentence } else { :space }
+// Returns the tail after the phrase that starts at the window's next token, and has this stop.
+pub fn Tail.after(self, window: Window, stop: Stop) -> Tail {
+  if closes(window, 0) { return Tail { ..self, is_closed: true } }
+
+  // An ellipsis may be spaced, as in ". . ."
+  is_spaced_dot =
+    window.at(0).text == "." and window.at(-1).text.ends_with(".") and @stop is :period | :ellipsis
+  Tail { stop: if is_spaced_dot { :ellipsis } else { stop } }
 }
 
-fn starts_sentence(window: Window, offset: Int, stop: Stop) -> Bool {
-  next = window.at(offset)
-  match stop {
-    :nothing | :title => false
-    :initial => next.role is :title or (is_opener(next) and not window.has_initial(offset))
-    :abbreviation => next.is_capitalized()
-      and not is_among(next, vocabulary.weekdays)
-      and not continues_company(next)
-    :period | :exclamation => not next.is_lowercase()
+// Returns true for a closing quote or bracket. An apostrophe that starts a word, as in "’tis",
+// isn't one.
+fn closes(window: Window, offset: Int) -> Bool {
+  token = window.at(offset)
+  match token.text {
+    "”" | "»" | ")" | "]" => true
+    "\"" | "'" | "’" => {
+      next = window.at(offset + 1)
+      touches_word = next.gap is :touching and next.kind is not :mark
+      not touches_word and (token.gap is :touching or token.text == "’")
+    }
+    else => false
   }
 }
 
-fn continues_company(token: Token) -> Bool { token.text is "Ltd" | "Co" | "Inc" | "Nig" }
+fn may_open(token: Token) -> Bool {
+  token.text is "“" | "‘" | "«" | "\"" | "'" | "’" | "(" | "[" | "—" | "…" | "..."
+}
+
+// Returns the boundary between `tail` and the token at `offset`.
+pub fn boundary_at(window: Window, offset: Int, tail: Tail) -> Boundary {
+  next = window.at(offset)
+  if next.gap is :touching or (tail.stop is :title and not tail.is_closed) { return :bound }
+  if next.gap is :paragraph { return :paragraph }
+  if next.text is "." | "," | ";" | ":" | "!" | "?" or closes(window, offset) { return :bound }
+  if not starts_sentence(window, offset, tail) { return :space }
+  if tail.stop is :ellipsis { :trailing_off } else { :sentence }
+}
+
+// There may be a quote inside a quote inside a bracket.
+const max_opening_marks = 3
+
+fn starts_sentence(window: Window, offset: Int, tail: Tail) -> Bool {
+  if tail.stop is :nothing | :title { return false }
+
+  var at = offset
+  while at < offset + max_opening_marks and may_open(window.at(at)) { at += 1 }
+  word = window.at(at)
+  if word.is_lowercase() { return false }
+  if tail.is_closed and at == offset and tail.stop is not :period and is_speech_tag(window, at) {
+    return false
+  }
+
+  match tail.stop {
+    :nothing | :title => false
+    :initial =>
+      tail.is_closed or word.role is :title or (is_opener(word) and not window.has_initial(at))
+    :abbreviation => word.is_capitalized() and not continues_abbreviation(window, offset)
+    :period | :exclamation => true
+    // "I" has a capital even in the middle of a sentence.
+    :ellipsis => tail.is_closed or (word.is_capitalized() and not is_first_person(word))
+    :dash => tail.is_closed
+  }
+}
+
+// As in "5 p.m. Monday", "Obi Bros. Ltd." or "Obi Ltd. (Lagos)".
+fn continues_abbreviation(window: Window, offset: Int) -> Bool {
+  next = window.at(offset)
+  is_among(next, vocabulary.weekdays) or next.text is "Ltd" | "Co" | "Inc" | "Nig" | "("
+}
+
+fn is_first_person(word: Token) -> Bool {
+  word.text == "I" or word.text.starts_with("I'") or word.text.starts_with("I’")
+}
+
+const speech_verbs = word_set("""
+  added answered asked asks barked begged began bellowed called continued cried demanded echoed
+  exclaimed gasped growled hissed insisted murmured muttered pleaded repeated replied replies
+  roared said says screamed shouted shouts snapped sobbed stammered wailed warned whispered
+  whispers wondered yelled
+  """)
+
+// The most tokens that a speaker's name may have, counting titles, initials and hyphens.
+const max_name_size = 6
+
+// Returns true for the words that say who spoke, as in `"Run!" Mama Ade shouted.` They belong to
+// the quote's sentence, though they start with a capital.
+fn is_speech_tag(window: Window, offset: Int) -> Bool {
+  speaker = window.at(offset)
+  if is_opener(speaker) and speaker.text != "I" and not window.has_initial(offset) { return false }
+
+  for at in offset..=offset + max_name_size {
+    token = window.at(at)
+    if at > offset and is_among(token, speech_verbs) { return window.at(at + 1).text != "nothing" }
+
+    is_name_part = token.is_capitalized()
+      or token.text == "-"
+      or (token.text == "." and window.has_initial(at - 1))
+    if not is_name_part { return false }
+  }
+
+  false
+}

@@ -5,6 +5,8 @@ pub type Ending =
   // The sentence goes on.
   | breath
   | sentence
+  // The sentence ends in an ellipsis.
+  | trailing_off
   | paragraph
   | end_of_text
 
@@ -14,6 +16,7 @@ pub type Milliseconds = u32
 pub data Pauses {
   breath: Milliseconds = 50,
   sentence: Milliseconds = 450,
+  trailing_off: Milliseconds = 700,
   paragraph: Milliseconds = 900,
 }
 
@@ -21,6 +24,7 @@ pub fn Pauses.after(self, ending: Ending) -> Milliseconds {
   match ending {
     :breath => @breath
     :sentence => @sentence
+    :trailing_off => @trailing_off
     :paragraph | :end_of_text => @paragraph
   }
 }

@@ -1,7 +1,7 @@
 // Turns tokens into phrases, by deciding what each one says and what boundary comes before it.
 
 import ./abbreviations
-import ./boundaries { Boundary, Stop, boundary_at }
+import ./boundaries { Boundary, Tail, boundary_at }
 import ./lexicon { Lexicon }
 import ./readings { Reading }
 import ./titles
@@ -18,15 +18,16 @@ pub data Phrase {
   boundary_before: Boundary,
 }
 
-pub type Reader { stop: Stop = :nothing, follows_word: Bool = false }
+pub type Reader { tail: Tail = Tail {}, follows_word: Bool = false }
 
 pub fn Reader.new() -> Reader { Reader {} }
 
 // Takes the next phrase from the window, unless that needs more text.
 pub fn Reader.next(edit self, edit window: Window, lexicon: Lexicon) -> Phrase? {
   first = try window.ahead.first()
-  boundary = boundary_at(window, 0, @stop) catch _ { return none }
+  boundary = boundary_at(window, 0, @tail) catch _ { return none }
   reading = read(window, lexicon) catch _ { return none }
+  tail = @tail.after(window, reading.stop) catch _ { return none }
   is_word = first.kind is not :mark or first.said is not none or reading.spoken != first.text
   phrase = Phrase {
     start: first.start,
@@ -37,7 +38,7 @@ pub fn Reader.next(edit self, edit window: Window, lexicon: Lexicon) -> Phrase? 
     boundary_before: boundary,
   }
 
-  (@stop, @follows_word) = (reading.stop, is_word)
+  (@tail, @follows_word) = (tail, is_word)
   window.advance(reading.count)
   phrase
 }
@@ -78,5 +79,5 @@ fn propose(window: Window) -> Reading? {
 fn has_final_period(window: Window, reading: Reading) -> Bool {
   reading.stop is :initial | :abbreviation
     and not reading.spoken.ends_with(".")
-    and boundary_at(window, reading.count, reading.stop).ends_sentence
+    and boundary_at(window, reading.count, Tail { stop: reading.stop }).ends_sentence
 }

@@ -10,3 +10,33 @@ test "a sentence goes on before a small letter, or where no space follows" {
   expect sentences("Chai! what a day") == "Chai! what a day"
   expect sentences("See Tales.Ng now") == "See Tales.Ng now"
 }
+
+test sentences {
+  `"Go home." She went.`             => `"Go home." | She went.`
+  `“Who?” she asked. “Me.”`          => `“Who?” she asked. | “Me.”`
+  `'Run!' Mama Ade shouted. We ran.` => `'Run!' Mama Ade shouted. | We ran.`
+  `"Why?" Dr. J. Ade-Obi asked.`     => `"Why?" Doctor J Ade-Obi asked.`
+  `"Why?" I asked.`                  => `"Why?" I asked.`
+  `"Run!" Ada stood still.`          => `"Run!" | Ada stood still.`
+  `"Run!" Ada said nothing.`         => `"Run!" | Ada said nothing.`
+  `"Run!" He shouted again.`         => `"Run!" | He shouted again.`
+  `"Stop. Think," he said.`          => `"Stop. | Think," he said.`
+  `“He said ‘go.’ ” ’Twas late.`     => `“He said ‘go.’ ” | ’Twas late.`
+  `(It rained.) "'Ware!"`            => `(It rained.) | "'Ware!"`
+  `"But I—" The door shut.`          => `"But I—" | The door shut.`
+  `"But I--" Ada began.`             => `"But I--" Ada began.`
+  `One man — Obi — stayed.`          => `One man — Obi — stayed.`
+  `He said—"Run!" Then he ran.`      => `He said—"Run!" | Then he ran.`
+}
+
+test "an ellipsis ends a sentence only before a capital" {
+  dots = each("...", "…", " . . .", "....", " ...")
+  expect sentences("Well{dots} maybe{dots} I'm tired{dots} Go")
+    == "Well{dots} maybe{dots} I'm tired{dots} | Go"
+  expect helpers.read_all("So{dots} Go").map(piece => piece.ending) == [:trailing_off, :end_of_text]
+}
+
+test "a quote that ends with a title ends only with its paragraph" {
+  expect sentences(`"Thanks, Prof." He left.`) == `"Thanks, Professor" He left.`
+  expect sentences("“Thanks, Prof.”\n\nHe left.") == "“Thanks, Professor” | He left."
+}
