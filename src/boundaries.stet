@@ -4,15 +4,20 @@ import ./pieces { Ending }
 import ./tokens { Token, Window }
 import ./vocabulary { is_among, is_opener, word_set }
 
+// From the weakest to the strongest.
 pub table Boundary | ending: Ending | ends_sentence: Bool {
+  // The two sides belong together, as a title and a name do, or a word and its comma.
   bound            | :breath        | false
   space            | :breath        | false
+  conjunction      | :clause        | false
+  comma            | :clause        | false
+  semicolon        | :clause        | false
   sentence         | :sentence      | true
   trailing_off     | :trailing_off  | true
   paragraph        | :paragraph     | true
 }
 
-// The last thing in the text so far that may end a sentence.
+// The last thing in the text so far that may end a sentence or a clause.
 pub type Stop =
   | nothing
   | title
@@ -24,6 +29,8 @@ pub type Stop =
   | exclamation
   | ellipsis
   | dash
+  | comma
+  | semicolon
 
 // How the text so far ends. It's closed if a quote or a bracket has followed the stop.
 pub data Tail { stop: Stop = :nothing, is_closed: Bool = false }
@@ -38,6 +45,8 @@ pub fn stop_of(token: Token) -> Stop {
   match token.text.last_bytes(1) {
     "." => :period
     "!" | "?" => :exclamation
+    "," => :comma
+    ";" | ":" => :semicolon
     else => :nothing
   }
 }
@@ -74,18 +83,38 @@ fn may_open(token: Token) -> Bool {
 // Returns the boundary between `tail` and the token at `offset`.
 pub fn boundary_at(window: Window, offset: Int, tail: Tail) -> Boundary {
   next = window.at(offset)
-  if next.gap is :touching or (tail.stop is :title and not tail.is_closed) { return :bound }
+  if tail.stop is :title and not tail.is_closed { return :bound }
+  if next.gap is :touching {
+    return if tail.stop is :dash | :ellipsis and next.kind is :word { :semicolon } else { :bound }
+  }
+
   if next.gap is :paragraph { return :paragraph }
   if next.text is "." | "," | ";" | ":" | "!" | "?" or closes(window, offset) { return :bound }
-  if not starts_sentence(window, offset, tail) { return :space }
+  if not starts_sentence(window, offset, tail) { return inside_sentence(next, tail) }
   if tail.stop is :ellipsis { :trailing_off } else { :sentence }
+}
+
+const conjunctions = word_set("""
+  after although and because before but or since so though unless until when where whereas which
+  while who whose yet
+  """)
+
+fn inside_sentence(next: Token, tail: Tail) -> Boundary {
+  match tail.stop {
+    :semicolon | :dash | :ellipsis => :semicolon
+    :comma | :period | :exclamation => :comma
+    :initial if next.is_capitalized() => :bound
+    :nothing | :title | :initial | :abbreviation => {
+      if next.text == "(" or is_among(next, conjunctions) { :conjunction } else { :space }
+    }
+  }
 }
 
 // There may be a quote inside a quote inside a bracket.
 const max_opening_marks = 3
 
 fn starts_sentence(window: Window, offset: Int, tail: Tail) -> Bool {
-  if tail.stop is :nothing | :title { return false }
+  if tail.stop is :nothing | :title | :comma | :semicolon { return false }
 
   var at = offset
   while at < offset + max_opening_marks and may_open(window.at(at)) { at += 1 }
@@ -96,7 +125,7 @@ fn starts_sentence(window: Window, offset: Int, tail: Tail) -> Bool {
   }
 
   match tail.stop {
-    :nothing | :title => false
+    :nothing | :title | :comma | :semicolon => false
     :initial =>
       tail.is_closed or word.role is :title or (is_opener(word) and not window.has_initial(at))
     :abbreviation => word.is_capitalized() and not continues_abbreviation(window, offset)

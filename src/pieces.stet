@@ -2,8 +2,10 @@
 
 // Why a piece ends where it does.
 pub type Ending =
-  // The sentence goes on.
+  // The sentence is too long, and had no clause to be divided at.
   | breath
+  // The sentence is too long, and is divided at a clause.
+  | clause
   | sentence
   // The sentence ends in an ellipsis.
   | trailing_off
@@ -15,6 +17,7 @@ pub type Milliseconds = u32
 // How long to stay silent after each kind of ending. The end of the text gets a paragraph's pause.
 pub data Pauses {
   breath: Milliseconds = 50,
+  clause: Milliseconds = 200,
   sentence: Milliseconds = 450,
   trailing_off: Milliseconds = 700,
   paragraph: Milliseconds = 900,
@@ -23,13 +26,19 @@ pub data Pauses {
 pub fn Pauses.after(self, ending: Ending) -> Milliseconds {
   match ending {
     :breath => @breath
+    :clause => @clause
     :sentence => @sentence
     :trailing_off => @trailing_off
     :paragraph | :end_of_text => @paragraph
   }
 }
 
+pub type PieceSize = Size where it >= 1
+
 pub data Options {
+  // The most bytes in a piece's `spoken`. A single word or expansion is never divided, so it may
+  // make a longer piece by itself.
+  max_piece_size: PieceSize = 240,
   // Set this if the manuscript has a paragraph on each line. Otherwise only a blank line ends one.
   each_line_is_paragraph: Bool = false,
   pauses: Pauses = Pauses {},
