@@ -1,7 +1,7 @@
 // Reads abbreviations and initials, and says whether their periods could end a sentence.
 
 import ./boundaries { Stop }
-import ./readings { Reading }
+import ./readings { Reading, reading_of }
 import ./tokens { Window }
 import ./vocabulary { is_among, is_name, is_opener, word_set }
 
@@ -48,23 +48,12 @@ table label(written: Str) -> Str? {
 pub fn read(window: Window) -> Reading? {
   first = window.at(0)
   if first.kind is not :word { return none }
-  if first.said is some(spoken) { return with_authors_sound(window, spoken) }
-  built_in(window)
-}
 
-// The author's entry changes how an abbreviation sounds, and not what its period means.
-fn with_authors_sound(window: Window, spoken: Str) -> Reading? {
-  written = window.at(0).text
-  if written.ends_with(".") {
-    stop = expansion(written.lower_ascii())?.1 else :initial
-    return Reading { count: 1, spoken, stop }
+  // The author's entry took the period in. It changes the sound, and not what the period means.
+  if first.text.ends_with(".") {
+    return reading_of(first.text, stop: expansion(first.text.lower_ascii())?.1 else :initial)
   }
 
-  reading = try built_in(window)
-  if reading.count == 2 { Reading { ..reading, spoken } } else { none }
-}
-
-fn built_in(window: Window) -> Reading? {
   listed(window) else before_number(window) else saint_or_sister(window) else initial(window)
 }
 
@@ -73,11 +62,14 @@ fn listed(window: Window) -> Reading? {
   var written = window.at(0).text.lower_ascii(), best: Reading? = none
   for count in 1..=4 {
     if expansion(written) is some((spoken, stop)) {
-      best = Reading { count, spoken, stop: if written.ends_with(".") { stop } else { :nothing } }
+      best = reading_of(spoken, count, if written.ends_with(".") { stop } else { :nothing })
     }
 
     next = window.touching(count)
     if next.is_empty() or (next == ".") != (count % 2 == 1) { break }
+
+    // The first token speaks for all of them, which it can't if the author has replaced one.
+    if count == 2 and (window.at(0).said is not none or window.at(2).said is not none) { break }
     written.add(next.lower_ascii())
   }
 
@@ -91,7 +83,7 @@ fn before_number(window: Window) -> Reading? {
   if window.touching(1) != "." or written == "P" { return none }
   spoken = try label("{written.lower_ascii()}.")
   if written == "no" and window.at(-1).text is "said" | "say" | "says" | "was" { return none }
-  if window.at(2).kind is :number { Reading { count: 2, spoken } } else { none }
+  if window.at(2).kind is :number { reading_of(spoken, 2) } else { none }
 }
 
 // "St." and "Sr." each mean one thing before a name, and another after one.
@@ -107,11 +99,9 @@ fn saint_or_sister(window: Window) -> Reading? {
 
   // A sentence's first word may only look like a name, as in "Visit St. Mary's".
   follows_name = is_name(window.at(-1)) and window.at(-2).kind is :word | :number
-  if is_name(window.at(count)) and not follows_name {
-    return Reading { count, spoken: before_name }
-  }
+  if is_name(window.at(count)) and not follows_name { return reading_of(before_name, count) }
 
-  Reading { count, spoken: after_name, stop: if has_period { :abbreviation } else { :nothing } }
+  reading_of(after_name, count, if has_period { :abbreviation } else { :nothing })
 }
 
 const letter_labels = word_set("an block class grade plan vitamin wing")
@@ -129,5 +119,5 @@ fn initial(window: Window) -> Reading? {
     and not is_among(before, prepositions)
   is_label = is_among(before, letter_labels) or (before.kind is :number and letter.gap is :touching)
   if (is_pronoun or is_label) and not window.has_initial(2) { return none }
-  Reading { count: 2, spoken: letter.text, stop: :initial }
+  reading_of(letter.text, 2, :initial)
 }

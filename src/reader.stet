@@ -3,7 +3,7 @@
 import ./abbreviations
 import ./boundaries { Boundary, Tail, boundary_at }
 import ./lexicon { Lexicon }
-import ./readings { Reading }
+import ./readings { Reading, reading_of }
 import ./titles
 import ./tokens { Token, Window }
 
@@ -26,58 +26,57 @@ pub fn Reader.new() -> Reader { Reader {} }
 pub fn Reader.next(edit self, edit window: Window, lexicon: Lexicon) -> Phrase? {
   first = try window.ahead.first()
   boundary = boundary_at(window, 0, @tail) catch _ { return none }
-  reading = read(window, lexicon) catch _ { return none }
+  reading = propose(window) catch _ { return none }
   tail = @tail.after(window, reading.stop) catch _ { return none }
-  is_word = first.kind is not :mark or first.said is not none or reading.spoken != first.text
+  keeps_period = has_final_period(window, reading) catch _ { return none }
+
+  count = reading.parts.size
+  var spoken = voice(window.ahead[..count], reading, lexicon)
+  if keeps_period and not spoken.ends_with(".") { spoken.push('.') }
+
+  is_word = first.kind is not :mark or first.said is not none or spoken != first.text
   phrase = Phrase {
     start: first.start,
-    end: window.ahead[reading.count - 1].end,
-    spoken: reading.spoken,
+    end: window.ahead[count - 1].end,
+    spoken,
     is_word,
     has_space_before: first.gap is not :touching or (is_word and @follows_word),
     boundary_before: boundary,
   }
 
   (@tail, @follows_word) = (tail, is_word)
-  window.advance(reading.count)
+  window.advance(count)
   phrase
 }
 
-// The built-in rules only propose. A proposal that would drop one of the author's pronunciations is
-// passed over, so a new rule can't override the author.
-fn read(window: Window, lexicon: Lexicon) -> Reading {
-  first = window.ahead[0]
-  if propose(window) is some(proposal) {
-    var reading = proposal
-    tokens = window.ahead[..reading.count]
-    if tokens.all(token => token.said is none) { reading.spoken = lexicon.respell(reading.spoken) }
-    if has_final_period(window, reading) { reading.spoken.push('.') }
-    if has_pronunciations(reading.spoken, tokens) { return reading }
-  }
-
-  Reading { count: 1, spoken: first.said else first.text, stop: boundaries.stop_of(first) }
-}
-
-fn has_pronunciations(spoken: Str, tokens: [Token]) -> Bool {
-  tokens.all(token => if token.said is some(said) { spoken.contains(said) } else { true })
-}
-
-fn propose(window: Window) -> Reading? {
+fn propose(window: Window) -> Reading {
   first = window.at(0)
   if first.role is :title {
-    return Reading {
-      count: 1,
-      spoken: try titles.in_full(first.text.trim_suffix(".")),
-      stop: :title,
-    }
+    return reading_of(titles.in_full(first.text.trim_suffix(".")) else first.text, stop: :title)
   }
 
-  abbreviations.read(window)
+  abbreviations.read(window) else reading_of(first.text, stop: boundaries.stop_of(first))
+}
+
+// Returns what's said for some tokens. This is where the author's list takes priority.
+fn voice(tokens: [Token], reading: Reading, lexicon: Lexicon) -> Text {
+  var parts = List<Text>()
+  for index, token in tokens {
+    parts.push(voice_token(token, reading.parts[index], lexicon))
+  }
+
+  if reading.is_first_said_last { parts.push(parts.remove(0)) }
+  parts.retain(part => not part.is_empty())
+  parts.join(" ")
+}
+
+fn voice_token(token: Token, proposed: Str, lexicon: Lexicon) -> Text {
+  if token.said is some(said) { return said }
+  if proposed == token.text { proposed } else { lexicon.respell(proposed) }
 }
 
 // An abbreviation's period is kept if it also ends the sentence, so that the voice falls.
 fn has_final_period(window: Window, reading: Reading) -> Bool {
   reading.stop is :initial | :abbreviation
-    and not reading.spoken.ends_with(".")
-    and boundary_at(window, reading.count, Tail { stop: reading.stop }).ends_sentence
+    and boundary_at(window, reading.parts.size, Tail { stop: reading.stop }).ends_sentence
 }

@@ -1,6 +1,20 @@
-// What a rule proposes to say for the next few tokens.
+// What a built-in rule proposes to say for the next few tokens.
 
 import ./boundaries { Stop }
 
-// `count` is the number of tokens, and `stop` is what a period among them may mean.
-pub data Reading { count: Size, spoken: Text, stop: Stop = :nothing }
+// There's a part for each token, which is "" if it's silent. The reader replaces the part of any
+// token that the author has pronounced, so a rule needn't know about those, and can't override one.
+pub data Reading {
+  parts: List<Text>,
+  // What the tokens end with.
+  stop: Stop = :nothing,
+  // Set for "₦5", which is "five naira".
+  is_first_said_last: Bool = false,
+} where parts.size > 0
+
+// Returns a reading of `count` tokens, of which only the first is heard.
+pub fn reading_of(spoken: Str, count: Int = 1, stop: Stop = :nothing) -> Reading {
+  var parts: List<Text> = [spoken]
+  for _ in 1..count { parts.push("") }
+  Reading { parts, stop }
+}

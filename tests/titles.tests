@@ -26,3 +26,7 @@ test "a title is still one when the author changes its sound" {
   expect said("Dr. Bello", [entry(each("Dr", "Dr.", "dr"), "Dokita")]) == "Dokita Bello"
   expect said("Rev. Fr. Obi", [entry(each("Rev. Fr", "Rev. Fr."), "Fada")]) == "Fada Obi"
 }
+
+test "the author's sound wins even when it's part of the built-in one" {
+  expect said("Dr. Bello", [entry("Dr", "Doc")]) == "Doc Bello"
+}
