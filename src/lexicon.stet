@@ -104,15 +104,26 @@ fn Lexicon.find_with_ending(self, written: Str) -> Pronunciation? {
 data Match { count: Size, entry: Pronunciation }
 
 fn Lexicon.longest_match(self, window: Window) -> Match? {
+  if is_number_suffix(window, 0) { return none }
+
   var written = "", best: Match? = none, count = 0
   loop {
     token = window.at(count)
     if token.kind is :edge { return best }
     extend(edit written, token)
     count += 1
-    if @find_with_ending(written) is some(entry) { best = Match { count, entry } }
+    if @find_with_ending(written) is some(entry) and not is_number_suffix(window, count) {
+      best = Match { count, entry }
+    }
+
     if not @prefixes.has(key_of(written)) { return best }
   }
+}
+
+// "3rd" is two tokens, but it's one word, which an entry for "3" or for "rd" doesn't match.
+fn is_number_suffix(window: Window, offset: Int) -> Bool {
+  window.at(offset - 1).kind is :number
+    and window.touching(offset).lower_ascii() is "st" | "nd" | "rd" | "th" | "s"
 }
 
 fn Lexicon.is_title(self, word: Str) -> Bool {

@@ -3,6 +3,7 @@
 import ./abbreviations
 import ./boundaries { Boundary, Tail, boundary_at }
 import ./lexicon { Lexicon }
+import ./numbers
 import ./readings { Reading, reading_of }
 import ./titles
 import ./tokens { Token, Window }
@@ -55,6 +56,7 @@ fn propose(window: Window) -> Reading {
     return reading_of(titles.in_full(first.text.trim_suffix(".")) else first.text, stop: :title)
   }
 
+  if first.kind is :number { return numbers.read(window) }
   abbreviations.read(window) else reading_of(first.text, stop: boundaries.stop_of(first))
 }
 

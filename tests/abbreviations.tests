@@ -20,8 +20,8 @@ test read {
 }
 
 test "some words are abbreviations only before a number" {
-  expect said("See No. 7, pp. 8", [entry("7", "7"), entry("8", "8")]) == "See number 7, pages 8"
-  expect said("She said no. 7 left.", [entry("7", "7")]) == "She said no. | 7 left."
+  expect said("See No. 7, pp. 8") == "See number seven, pages eight"
+  expect said("She said no. 7 left.") == "She said no. | seven left."
 }
 
 test "the author's sound replaces an abbreviation's, and its period means the same" {
