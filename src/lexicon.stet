@@ -122,8 +122,8 @@ fn Lexicon.longest_match(self, window: Window) -> Match? {
 
 // "3rd" is two tokens, but it's one word, which an entry for "3" or for "rd" doesn't match.
 fn is_number_suffix(window: Window, offset: Int) -> Bool {
-  window.at(offset - 1).kind is :number
-    and window.touching(offset).lower_ascii() is "st" | "nd" | "rd" | "th" | "s"
+  window.is_ordinal_suffix(offset)
+    or (window.at(offset - 1).kind is :number and window.touching(offset) == "s")
 }
 
 fn Lexicon.is_title(self, word: Str) -> Bool {
@@ -156,11 +156,12 @@ pub fn Lexicon.next(self, edit window: Window) -> Token? {
   if window.ahead.is_empty() { return none }
   found = @longest_match(window) catch _ { return none }
   matched = found?.count else 1
-  title_size = @title_size(window, matched, found?.entry.role else :word) catch _ { return none }
+  role = found?.entry.role else :word
+  title_size = @title_size(window, matched, role) catch _ { return none }
   count = title_size else matched
   var token = joined(window.ahead[..count])
   token.said = found?.entry.spoken
-  if title_size is not none { token.role = :title }
+  token.role = if title_size is not none { :title } else if role is :month { :month } else { :word }
   window.advance(count)
   token
 }

@@ -31,9 +31,9 @@ fn alone(window: Window) -> Text {
 // As in "21st", "1960s" or "60's".
 fn with_suffix(window: Window) -> Reading? {
   value = try spelling.whole(window.at(0).text)
-  suffix = window.touching(1).lower_ascii()
-  if suffix is "st" | "nd" | "rd" | "th" { return reading_of(spelling.ordinal(value), 2) }
+  if window.is_ordinal_suffix(1) { return reading_of(spelling.ordinal(value), 2) }
 
+  suffix = window.touching(1).lower_ascii()
   has_apostrophe = suffix is "'" | "’" and window.touching(2) == "s"
   if suffix != "s" and not has_apostrophe { return none }
   if has_apostrophe and value % 10 != 0 { return none }
@@ -86,7 +86,7 @@ fn is_year(window: Window, value: Whole) -> Bool {
   value < 2100 and not is_among(before, count_cues) and not is_plural(after)
 }
 
-fn is_plural(word: Token) -> Bool {
+pub fn is_plural(word: Token) -> Bool {
   word.is_lowercase()
     and (is_among(word, irregular_plurals)
       or (word.text.ends_with("s") and not is_among(word, singulars)))

@@ -2,9 +2,11 @@
 
 import ./abbreviations
 import ./boundaries { Boundary, Tail, boundary_at }
+import ./dates
 import ./lexicon { Lexicon }
 import ./numbers
 import ./readings { Reading, reading_of }
+import ./times
 import ./titles
 import ./tokens { Token, Window }
 
@@ -56,6 +58,7 @@ fn propose(window: Window) -> Reading {
     return reading_of(titles.in_full(first.text.trim_suffix(".")) else first.text, stop: :title)
   }
 
+  if (dates.read(window) else times.read(window)) is some(reading) { return reading }
   if first.kind is :number { return numbers.read(window) }
   abbreviations.read(window) else reading_of(first.text, stop: boundaries.stop_of(first))
 }

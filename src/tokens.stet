@@ -13,6 +13,8 @@ pub type Role =
   | word
   // It comes before a name, so a period after it never ends a sentence.
   | title
+  // It names a month, so the numbers beside it are read as a date.
+  | month
 
 // `start` and `end` count bytes from the beginning of the whole text.
 pub data Token {
@@ -102,4 +104,9 @@ pub fn Window.touching(self, offset: Int) -> Str fails NeedMore {
 pub fn Window.has_initial(self, offset: Int) -> Bool fails NeedMore {
   letter = @at(offset)
   letter.is_capitalized() and letter.is_letter() and @touching(offset + 1) == "."
+}
+
+// Returns true if the token at `offset` is the "st" of "21st", or the like.
+pub fn Window.is_ordinal_suffix(self, offset: Int) -> Bool fails NeedMore {
+  @at(offset - 1).kind is :number and @touching(offset).lower_ascii() is "st" | "nd" | "rd" | "th"
 }

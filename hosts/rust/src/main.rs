@@ -1,7 +1,7 @@
 //! Reads a manuscript from standard input, and prints each piece where a real reader would speak it.
 //!
 //! Its argument, if any, is a file of pronunciations, with `written = spoken` on each line.
-//! A line may begin with `title:`.
+//! A line may begin with `title:` or `month:`.
 
 use std::error::Error;
 use std::io::{self, BufRead, Write};
@@ -43,6 +43,7 @@ fn parse_entry(line: &str) -> Result<Pronunciation, String> {
     let (written, spoken) = line.split_once(" = ").ok_or(format!("no \" = \" in {line:?}"))?;
     let (role, written) = match written.split_once(':') {
         Some(("title", rest)) => (Role::Title, rest),
+        Some(("month", rest)) => (Role::Month, rest),
         _ => (Role::Word, written),
     };
     Ok(Pronunciation { written: written.into(), spoken: spoken.into(), role })

@@ -1,0 +1,70 @@
+// Reads times of day.
+
+import ./boundaries { Stop }
+import ./numbers { plain_value }
+import ./readings { Reading, reading_of }
+import ./spelling
+import ./tokens { Window }
+
+pub fn read(window: Window) -> Reading? {
+  if window.at(0).kind is :number {
+    with_colon(window) else with_period(window)
+  } else {
+    half_of_day(window)
+  }
+}
+
+// As in "10:30". It suits "John 3:16" too.
+fn with_colon(window: Window) -> Reading? {
+  hour = try plain_value(window.at(0), 1, 2)
+  if hour > 24 or window.touching(1) != ":" or window.touching(2).is_empty() { return none }
+  minute = try plain_value(window.at(2), 2, 2)
+  if minute > 59 { return none }
+
+  minutes = if minute > 0 {
+    spelling.pair(minute)
+  } else if half_at(window, 3) is not none {
+    ""
+  } else if 1 <= hour <= 12 {
+    "o'clock"
+  } else {
+    "hundred"
+  }
+
+  Reading { parts: [spelling.cardinal(hour), "", minutes] }
+}
+
+// "5.30" is a time only before "a.m." or "p.m."
+fn with_period(window: Window) -> Reading? {
+  (hours, rest) = window.at(0).text.cut('.')
+  minutes = try rest
+  (hour, minute) = (try spelling.whole(hours), try spelling.whole(minutes))
+  if hour > 12 or minutes.size != 2 or minute > 59 or half_at(window, 1) is none { return none }
+  reading_of(spelling.cardinal(hour) + if minute > 0 { " {spelling.pair(minute)}" } else { "" })
+}
+
+// Returns a part for each token of "am", "pm", "a.m" or "p.m." at `offset`.
+fn half_at(window: Window, offset: Int) -> List<Text>? {
+  match window.at(offset).text.upper_ascii() {
+    "AM" => ["A M"]
+    "PM" => ["P M"]
+    "A" | "P"
+        if window.touching(offset + 1) == "." and window.touching(offset + 2) is "m" | "M" => {
+      letters: List<Text> = [window.at(offset).text.upper_ascii(), "", "M"]
+      if window.touching(offset + 3) == "." { letters + [""] } else { letters }
+    }
+    else => none
+  }
+}
+
+fn half_of_day(window: Window) -> Reading? {
+  parts = try half_at(window, 0)
+  if parts.size == 1 and window.at(-1).kind is not :number { return none }
+  Reading { parts, stop: if parts.size == 4 { stop_after_time(window) } else { :nothing } }
+}
+
+// A sentence that opens with a time goes on after it, as in "At 5 p.m. Ada left."
+fn stop_after_time(window: Window) -> Stop {
+  before = window.at(if window.at(-2).text == ":" { -4 } else { -2 })
+  if before.text is "At" | "By" | "Around" | "After" | "Before" { :nothing } else { :abbreviation }
+}

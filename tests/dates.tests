@@ -1,0 +1,35 @@
+import ./helpers { entry, said }
+
+fn date(text: Str) -> Text { said(text) }
+
+test "a date in figures has its day first" {
+  expect date(each("1/10/1960", "01-10-1960", "1.10.1960", "1 October 1960", "1st Oct. 1960"))
+    == "the first of October nineteen sixty"
+}
+
+test date {
+  "1960-10-01"                  => "October the first nineteen sixty"
+  "10/31/05"                    => "October the thirty-first oh five"
+  "31/02/3021"                  => "the thirty-first of February thirty twenty-one"
+  "On the 32nd of May"          => "On the thirty-second of May"
+  "Sept. 2nd, 3021 came"        => "September the second, thirty twenty-one came"
+  "It was 5 Dec. Jan was cold." => "It was the fifth of December. | Jan was cold."
+  "Give May 5 goats"            => "Give May five goats"
+}
+
+test "the author can invent months, and pronounce any part of a date" {
+  list = [entry("Ọ̀pẹ", "aw-PEH", :month), entry("October", "ok-TOH-ba"), entry("1960", "Freedom")]
+  expect said("43 Ọ̀pẹ 3021", list) == "the forty-third of aw-PEH thirty twenty-one"
+  expect said(each("1 October 1960", "1/10/1960"), list) == "the first of ok-TOH-ba Freedom"
+}
+
+fn time(text: Str) -> Text { said(text) }
+
+test time {
+  "10:30, 9:05, 7:00, 18:00"      => "ten thirty, nine oh five, seven o'clock, eighteen hundred"
+  "7:00pm or 5.30 a.m. or 5.30"   => "seven P M or five thirty A M or five point three zero"
+  "I am up at 6am."               => "I am up at six A M."
+  "He left at 5 p.m. Ada stayed." => "He left at five P M. | Ada stayed."
+  "At 5:15 P.M. Ada left."        => "At five fifteen P M Ada left."
+  "Come at five p.m. Monday."     => "Come at five P M Monday."
+}
