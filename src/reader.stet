@@ -4,6 +4,7 @@ import ./abbreviations
 import ./boundaries { Boundary, Tail, boundary_at }
 import ./dates
 import ./lexicon { Lexicon }
+import ./measures
 import ./numbers
 import ./readings { Reading, reading_of }
 import ./times
@@ -58,7 +59,10 @@ fn propose(window: Window) -> Reading {
     return reading_of(titles.in_full(first.text.trim_suffix(".")) else first.text, stop: :title)
   }
 
-  if (dates.read(window) else times.read(window)) is some(reading) { return reading }
+  if (measures.read(window) else dates.read(window) else times.read(window)) is some(reading) {
+    return reading
+  }
+
   if first.kind is :number { return numbers.read(window) }
   abbreviations.read(window) else reading_of(first.text, stop: boundaries.stop_of(first))
 }

@@ -1,0 +1,123 @@
+// Reads amounts of money, and numbers that have a unit.
+
+import ./numbers
+import ./readings { Reading, reading_of }
+import ./spelling
+import ./tokens { Window }
+
+data Noun { one: Str, many: Str }
+
+fn Noun.for_amount(self, written: Str) -> Str {
+  if written is "1" | "01" { @one } else { @many }
+}
+
+table Currency | main: Noun                              | hundredth: Noun {
+  naira        | Noun { one: "naira", many: "naira" }    | Noun { one: "kobo", many: "kobo" }
+  dollar       | Noun { one: "dollar", many: "dollars" } | Noun { one: "cent", many: "cents" }
+  pound        | Noun { one: "pound", many: "pounds" }   | Noun { one: "penny", many: "pence" }
+  euro         | Noun { one: "euro", many: "euros" }     | Noun { one: "cent", many: "cents" }
+}
+
+table currency_of(sign: Str) -> Currency? {
+  "₦" or "N" or "NGN" => some(:naira)
+  "$" or "USD"        => some(:dollar)
+  "£" or "GBP"        => some(:pound)
+  "€" or "EUR"        => some(:euro)
+  else                => none
+}
+
+table scale_of(written: Str) -> Str? {
+  "k" or "thousand"        => some("thousand")
+  "m" or "mn" or "million" => some("million")
+  "b" or "bn" or "billion" => some("billion")
+  "tn" or "trillion"       => some("trillion")
+  else                     => none
+}
+
+table unit_of(written: Str) -> Noun? {
+  "%"             => some(Noun { one: "percent", many: "percent" })
+  "°"             => some(Noun { one: "degree", many: "degrees" })
+  "km"            => some(Noun { one: "kilometre", many: "kilometres" })
+  "m"             => some(Noun { one: "metre", many: "metres" })
+  "cm"            => some(Noun { one: "centimetre", many: "centimetres" })
+  "mm"            => some(Noun { one: "millimetre", many: "millimetres" })
+  "ft"            => some(Noun { one: "foot", many: "feet" })
+  "kg"            => some(Noun { one: "kilogram", many: "kilograms" })
+  "g"             => some(Noun { one: "gram", many: "grams" })
+  "mg"            => some(Noun { one: "milligram", many: "milligrams" })
+  "ml"            => some(Noun { one: "millilitre", many: "millilitres" })
+  "mph"           => some(Noun { one: "mile per hour", many: "miles per hour" })
+  "hr" or "hrs"   => some(Noun { one: "hour", many: "hours" })
+  "min" or "mins" => some(Noun { one: "minute", many: "minutes" })
+  "yr" or "yrs"   => some(Noun { one: "year", many: "years" })
+  else            => none
+}
+
+pub fn read(window: Window) -> Reading? {
+  if window.at(0).kind is :number { amount(window) } else { money(window) else unit(window) }
+}
+
+fn money(window: Window) -> Reading? {
+  sign = window.at(0)
+  currency = try currency_of(sign.text)
+  number = window.at(1)
+  if number.kind is not :number or (sign.text == "N" and number.gap is not :touching) {
+    return none
+  }
+
+  var parts: List<Text> = [currency.main.for_amount(number.text), spelling.quantity(number.text)]
+  after = window.at(2)
+  if scale_of(after.text.lower_ascii()) is some(scale)
+      and (after.gap is :touching or after.text.size > 1) {
+    parts[0] = currency.main.many
+    parts.push(scale)
+  } else if sign.said is none
+      and number.said is none
+      and with_hundredths(number.text, currency) is some(spoken) {
+    return reading_of(spoken, 2)
+  }
+
+  // "N500 naira" names its currency once.
+  if window.at(parts.size).text.lower_ascii() == currency.main.many { parts[0] = "" }
+  Reading { parts, is_first_said_last: true }
+}
+
+// Says "2.50" as "two naira fifty kobo".
+fn with_hundredths(written: Str, currency: Currency) -> Text? {
+  (units, rest) = written.cut('.')
+  hundredths = try rest
+  if hundredths.size != 2 { return none }
+  large = "{spelling.quantity(units)} {currency.main.for_amount(units)}"
+  small = "{spelling.cardinal(try spelling.whole(hundredths))} {currency.hundredth.for_amount(hundredths)}"
+  if units is "" | "0" { small } else if hundredths == "00" { large } else { "{large} {small}" }
+}
+
+// A number that has a unit is never a year or a day.
+fn amount(window: Window) -> Reading? {
+  spoken = spelling.quantity(window.at(0).text)
+  suffix = window.touching(1)
+
+  // "5m" is a distance, but "5m people" isn't.
+  is_scale = suffix is "k" | "bn" or (suffix == "m" and numbers.is_plural(window.at(2)))
+  if is_scale { return Reading { parts: [spoken, try scale_of(suffix)] } }
+  if unit_of(window.at(1).text) is none { none } else { reading_of(spoken) }
+}
+
+fn unit(window: Window) -> Reading? {
+  written = window.at(0).text
+  noun = try unit_of(written)
+  number = window.at(-1)
+  if number.kind is not :number and written != "%" { return none }
+
+  spoken = noun.for_amount(number.text)
+  if written == "°" and window.touching(1) == "C" { return Reading { parts: [spoken, "Celsius"] } }
+  if written == "°" and window.touching(1) == "F" {
+    return Reading { parts: [spoken, "Fahrenheit"] }
+  }
+
+  if window.touching(1) == "/" and window.touching(2) is "h" | "hr" {
+    return Reading { parts: [spoken, "per", "hour"] }
+  }
+
+  reading_of(spoken)
+}
