@@ -19,7 +19,7 @@ pub fn read(window: Window) -> Reading {
   with_suffix(window) else phone_number(window) else reading_of(alone(window))
 }
 
-fn alone(window: Window) -> Text {
+pub fn alone(window: Window) -> Text {
   number = window.at(0)
   if plain_value(number, 4, 4) is some(value) and value >= 1000 and is_year(window, value) {
     return spelling.year(value)

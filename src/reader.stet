@@ -7,6 +7,7 @@ import ./lexicon { Lexicon }
 import ./measures
 import ./numbers
 import ./readings { Reading, reading_of }
+import ./signs
 import ./times
 import ./titles
 import ./tokens { Token, Window }
@@ -59,9 +60,10 @@ fn propose(window: Window) -> Reading {
     return reading_of(titles.in_full(first.text.trim_suffix(".")) else first.text, stop: :title)
   }
 
-  if (measures.read(window) else dates.read(window) else times.read(window)) is some(reading) {
-    return reading
-  }
+  // The first rule that fits wins, so "1/2/1960" is a date before it's a fraction.
+  special =
+    measures.read(window) else dates.read(window) else times.read(window) else signs.read(window)
+  if special is some(reading) { return reading }
 
   if first.kind is :number { return numbers.read(window) }
   abbreviations.read(window) else reading_of(first.text, stop: boundaries.stop_of(first))

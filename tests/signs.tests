@@ -1,0 +1,18 @@
+import ./helpers { said }
+
+fn read(text: Str) -> Text { said(text) }
+
+test read {
+  "1967–70, 10-15 men"                           => "nineteen sixty-seven to seventy, ten to fifteen men"
+  "12–14 May"                                    => "the twelfth to the fourteenth of May"
+  "It was -5 in a B-52 - 3 of us"                => "It was minus five in a B-fifty-two - three of us"
+  "Play 4-4-2"                                   => "Play four-four-two"
+  "3/4, 2 1/2, 1½ or ¼"                          => "three quarters, two and a half, one and a half or one quarter"
+  "24/7 Psalm 119:105"                           => "twenty-four seven Psalm one hundred and nineteen one hundred and five"
+  "32/13/1960"                                   => "thirty-two thirteen nineteen sixty"
+  "+234 803 555 1234"                            => "plus two three four eight zero three five five five one two three four"
+  "R&B is #1, 2+2=4"                             => "R and B is number one, two plus two equals four"
+  "CHAPTER XLIX\n\nPart I: Ewuare II. He ruled." => "CHAPTER forty-nine | Part one: Ewuare the second. | He ruled."
+  "In World War I we met Malcolm X"              => "In World War one we met Malcolm X"
+  "The Book I read, Obi IIX, in VI"              => "The Book I read, Obi IIX, in VI"
+}
