@@ -1,11 +1,13 @@
 // Cuts arriving prose into speakable pieces.
 //
 // Each character goes through these stages, each of which waits only for the text that it needs:
-// the scanner makes tokens, the lexicon gives them the author's pronunciations, the reader decides
-// what the rest say and where sentences end, and the cutter makes pieces.
+// the scanner makes tokens, the lexicon gives them the author's pronunciations, the sieve drops
+// ornaments, the reader decides what the rest say and where sentences end, and the cutter makes
+// pieces.
 
 import ./src/cutter { Cutter }
 import ./src/lexicon { BadPronunciation, Lexicon, Pronunciation }
+import ./src/ornaments { Sieve }
 import ./src/pieces { Options, Piece }
 import ./src/reader { Reader }
 import ./src/scanner { Scanner }
@@ -16,6 +18,7 @@ pub type Feeder {
   scanner: Scanner,
   scanned: Window,
   lexicon: Lexicon,
+  sieve: Sieve,
   pronounced: Window,
   reader: Reader,
   cutter: Cutter,
@@ -27,6 +30,7 @@ export fn Feeder.new(pronunciations: [Pronunciation], options: Options) -> Feede
     scanner: Scanner.new(options.each_line_is_paragraph),
     scanned: Window.new(),
     lexicon: Lexicon.new(pronunciations),
+    sieve: Sieve.new(),
     pronounced: Window.new(),
     reader: Reader.new(),
     cutter: Cutter.new(options),
@@ -59,7 +63,10 @@ export fn Feeder.finish(take self) -> List<Piece> {
 
 // Moves each token through the stages as far as it can go.
 fn Feeder.drain(edit self, edit out: List<Piece>) {
-  while @lexicon.next(edit @scanned) is some(token) { @pronounced.push(token) }
+  while @lexicon.next(edit @scanned) is some(token) {
+    if @sieve.pass(token) is some(kept) { @pronounced.push(kept) }
+  }
+
   if @scanned.is_closed { @pronounced.close() }
   while @reader.next(edit @pronounced, @lexicon) is some(phrase) { @cutter.push(phrase, edit out) }
 }

@@ -15,6 +15,7 @@ pub table Boundary | ending: Ending | ends_sentence: Bool {
   sentence         | :sentence      | true
   trailing_off     | :trailing_off  | true
   paragraph        | :paragraph     | true
+  scene            | :scene         | true
 }
 
 // The last thing in the text so far that may end a sentence or a clause.
@@ -88,6 +89,7 @@ pub fn boundary_at(window: Window, offset: Int, tail: Tail) -> Boundary {
     return if tail.stop is :dash | :ellipsis and next.kind is :word { :semicolon } else { :bound }
   }
 
+  if next.gap is :scene { return :scene }
   if next.gap is :paragraph { return :paragraph }
   if next.text is "." | "," | ";" | ":" | "!" | "?" or closes(window, offset) { return :bound }
   if not starts_sentence(window, offset, tail) { return inside_sentence(next, tail) }

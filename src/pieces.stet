@@ -10,6 +10,8 @@ pub type Ending =
   // The sentence ends in an ellipsis.
   | trailing_off
   | paragraph
+  // A line of ornaments follows, such as "* * *".
+  | scene
   | end_of_text
 
 pub type Milliseconds = u32
@@ -21,6 +23,7 @@ pub data Pauses {
   sentence: Milliseconds = 450,
   trailing_off: Milliseconds = 700,
   paragraph: Milliseconds = 900,
+  scene: Milliseconds = 1800,
 }
 
 pub fn Pauses.after(self, ending: Ending) -> Milliseconds {
@@ -30,6 +33,7 @@ pub fn Pauses.after(self, ending: Ending) -> Milliseconds {
     :sentence => @sentence
     :trailing_off => @trailing_off
     :paragraph | :end_of_text => @paragraph
+    :scene => @scene
   }
 }
 

@@ -11,7 +11,7 @@ pub type Scanner {
   open: Token? = none,
   // A mark that's part of `open` only if the right character follows, as in "3.5" or "don't".
   joiner: Token? = none,
-  gap: Gap = :space,
+  gap: Gap = :paragraph,
   has_line_break: Bool = false,
   follows_return: Bool = false,
   follows_mark: Bool = false,

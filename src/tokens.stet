@@ -2,8 +2,8 @@
 
 import unicode
 
-// What separates a token from the one before it.
-pub type Gap = touching | space | paragraph
+// What separates a token from the one before it, from the narrowest to the widest.
+pub type Gap = touching | space | paragraph | scene
 
 // An `edge` stands for what's outside the paragraph, so that a rule can look there with no test.
 pub type Kind = word | number | mark | edge
@@ -30,7 +30,7 @@ pub data Token {
 
 const edge = Token { start: 0, end: 0, gap: :paragraph, kind: :edge, text: "" }
 
-pub fn Token.starts_paragraph(self) -> Bool { @gap is :paragraph }
+pub fn Token.starts_paragraph(self) -> Bool { @gap is :paragraph | :scene }
 
 pub fn Token.is_capitalized(self) -> Bool {
   var rest = @text[..]

@@ -40,3 +40,14 @@ test "a quote that ends with a title ends only with its paragraph" {
   expect sentences(`"Thanks, Prof." He left.`) == `"Thanks, Professor" He left.`
   expect sentences("“Thanks, Prof.”\n\nHe left.") == "“Thanks, Professor” | He left."
 }
+
+test "a line of ornaments is a long pause, and isn't spoken" {
+  text = "Dusk.\n\n{each("* * *", "#", "-----", "===", "⁂\n\n⁂")}\n\nDawn."
+  expect helpers.read_all(text).map(piece => "{piece.spoken} {piece.pause_ms}")
+    == ["Dusk. 1800", "Dawn. 900"]
+}
+
+test "marks of emphasis are silent, unless the author pronounces them" {
+  expect sentences("# One\n\n*Never.* She _knew_, too.") == "One | Never. | She knew, too."
+  expect helpers.said("a * b", [helpers.entry("*", "star")]) == "a star b"
+}
