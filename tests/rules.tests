@@ -1,0 +1,136 @@
+// Tries the rules of NOTES.md on generated manuscripts.
+
+import random
+import /src/lexicon { Pronunciation }
+import /src/pieces { Options, Piece }
+import ./helpers { entry, read_all, read_parts }
+
+// Random text seldom sets off a rule, so a manuscript is made of these.
+const fragments = split_at_bars(
+  " | | | |\n|\r\n|\n\n|.|. |,|, |!|? |...|…|—|-|/|:|;|\"|“|”|'|’s|(|)|*|#|%|+|₦|N|°|½|\u{301}|\u{ad}|"
+    + "Dr|Dr.|St.|Olr.|J.|I|IV|The|said|and|Ọlá|Mama|Put|etc.|e.g.|p.m.|No.|May|Oct|km|m|st|s|"
+    + "0|1|12|30|419|1960|0803|3.5|1,000|99999999999999999999"
+)
+
+fn split_at_bars(text: Str) -> List<Text> { text.split('|').map(part => "{part}") }
+
+type SmallSize = Int where 1 <= it <= 60
+
+const list: List<Pronunciation> = [
+  Pronunciation { written: "Ọlá", spoken: "aw-LAH" },
+  Pronunciation { written: "Mama Put", spoken: "the food seller" },
+  Pronunciation { written: "419", spoken: "fraud" },
+  Pronunciation { written: "Olr", spoken: "oh-LOH-ree", role: :title },
+]
+
+fn manuscript(seed: Int) -> Text {
+  var rng = random.new(seed)
+  List.filled_by(150, _ => fragments[rng.below(fragments.size)]).join("")
+}
+
+fn expect_sound_pieces(text: Str, pieces: [Piece], max_size: Int) {
+  var covered = 0, highlighted = 0
+  for piece in pieces {
+    expect piece.start == covered and piece.start < piece.end
+    expect text.slice(piece.start, piece.end) is not none
+    expect piece.spoken.size <= max_size or piece.words.size == 1
+    expect not piece.spoken.bytes.any(byte => byte.is_digit())
+
+    var heard = 0
+    for word in piece.words {
+      expect max(highlighted, piece.start) <= word.start < word.end <= piece.end
+      expect heard <= word.spoken_start < word.spoken_end
+      expect piece.spoken.slice(word.spoken_start, word.spoken_end) is not none
+      expect has_no_words(text[highlighted..word.start])
+      (highlighted, heard) = (word.end, word.spoken_end)
+    }
+
+    covered = piece.end
+  }
+
+  expect covered == text.size and has_no_words(text[highlighted..])
+}
+
+fn has_no_words(text: Str) -> Bool {
+  not text.bytes.any(byte => byte.is_letter() or byte.is_digit())
+}
+
+test "pieces cover the text, fit their size, and highlight every word once" (
+  seed: Int,
+  size: SmallSize,
+) {
+  text = manuscript(seed)
+  expect_sound_pieces(text, read_all(text, list, Options { max_piece_size: size }), size)
+}
+
+test "so do the pieces of any text at all" (text: Text, each_line_is_paragraph: Bool) {
+  expect_sound_pieces(text, read_all(text, list, Options { each_line_is_paragraph }), 240)
+}
+
+test "the pieces are the same however the text is divided" (seed: Int, size: SmallSize) {
+  text = manuscript(seed)
+  var parts: List<Text> = [""], rng = random.new(seed)
+  for c in text.chars {
+    while rng.below(3) == 0 { parts.push("") }
+    parts[parts.size - 1].push_char(c)
+  }
+
+  options = Options { max_piece_size: size }
+  expect read_parts(parts, list, options) == read_all(text, list, options)
+}
+
+test "dividing a sentence changes none of its words" (seed: Int, size: SmallSize) {
+  text = manuscript(seed)
+  expect words_of(read_all(text, list, Options { max_piece_size: size }))
+    == words_of(read_all(text, list, Options { max_piece_size: 1_000_000 }))
+}
+
+fn words_of(pieces: [Piece]) -> List<Text> {
+  pieces.flat_map(
+    piece => piece.words.map(word => "{piece.spoken[word.spoken_start..word.spoken_end]}")
+  )
+}
+
+test "plain words are said as they're written" (picks: List<u8>, size: SmallSize) {
+  words = ["yam", "and", "Ada.", "fell,", "so;", "Why?"]
+  text = picks.map(pick => "{words[pick % 6]}").join(" ")
+  pieces = read_all(text, [], Options { max_piece_size: size + 5 })
+  expect pieces.map(piece => piece.spoken).join(" ") == text
+}
+
+// Puts `middle` after every fragment and before every other, so that each rule gets to see it.
+fn each_setting(middle: Str, check: fn(Size, List<Piece>)) {
+  for before in fragments {
+    for after in fragments {
+      text = "{before} {middle} {after} Obi came."
+      check(before.size + 1, read_all(text, list + [entry("12", "dozen")]))
+    }
+  }
+}
+
+test "no sentence ends at a decimal point" {
+  number = each("3.5", ".5", "1,000.25")
+  each_setting(number, (start, pieces) => {
+    expect not pieces.any(piece => start < piece.end < start + number.size)
+  })
+}
+
+test "no sentence ends with a listed title" {
+  (title, spoken) = each(("Mrs.", "Missus"), ("Olr.", "oh-LOH-ree"))
+  each_setting(title, (_, pieces) => {
+    expect pieces.any(piece => piece.spoken.contains(spoken))
+    expect not pieces.any(piece => piece.spoken.ends_with(spoken))
+  })
+}
+
+test "the author's pronunciation is heard in any setting" {
+  (middle, spoken) = each(("Ọlá", "aw-LAH"), ("12", "dozen"), ("Mama\nPut", "the food seller"))
+  each_setting(middle, (start, pieces) => {
+    expect pieces.any(
+      piece => piece.words.any(
+        word => word.start <= start < word.end
+          and piece.spoken[word.spoken_start..word.spoken_end].contains(spoken)
+      )
+    )
+  })
+}
