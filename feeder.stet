@@ -45,8 +45,11 @@ export fn default_options() -> Options { Options {} }
 export fn Feeder.push(edit self, text: Str) -> List<Piece> {
   var out = List<Piece>()
   for c in text.chars {
+    waiting = @scanned.ahead.size
     @scanner.push(c, edit @scanned)
-    @drain(edit out)
+
+    // Only a new token can answer a rule that's waiting.
+    if @scanned.ahead.size > waiting { @drain(edit out) }
   }
 
   out

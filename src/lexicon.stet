@@ -1,7 +1,7 @@
 // The author's pronunciation list. It's applied before any built-in rule sees the text.
 
 import unicode
-import ./scanner
+import ./scanner { Scanner }
 import ./titles
 import ./tokens { Role, Token, Window }
 
@@ -181,13 +181,21 @@ fn joined(parts: [Token]) -> Token {
 pub fn Lexicon.respell(self, expansion: Str) -> Text {
   if @entries.is_empty() { return expansion }
 
-  var window = Window.new(), spoken = ""
-  for token in scanner.scan(expansion) { window.push(token) }
-  window.close()
+  // A number may have any length, and a window is only quick while it's short.
+  var words = Scanner.new(false), window = Window.new(), spoken = ""
+  for c in expansion.chars {
+    words.push(c, edit window)
+    @say_all(edit window, edit spoken)
+  }
+
+  words.finish(edit window)
+  @say_all(edit window, edit spoken)
+  spoken
+}
+
+fn Lexicon.say_all(self, edit window: Window, edit spoken: Text) {
   while @next(edit window) is some(token) {
     if not spoken.is_empty() and token.gap is not :touching { spoken.push(' ') }
     spoken.add(token.said else token.text)
   }
-
-  spoken
 }

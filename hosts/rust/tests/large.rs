@@ -1,0 +1,40 @@
+//! Large and hostile texts. Any of these would take hours if a stage went back over what it had seen.
+
+use std::time::{Duration, Instant};
+use stet_feeder::{default_options, Feeder, Pronunciation};
+
+const MEGABYTE: usize = 1 << 20;
+
+fn assert_read_promptly(text: &str) {
+    let began = Instant::now();
+    let list = [Pronunciation::with_defaults("Ọlá".into(), "aw-LAH".into())];
+    let mut feeder = Feeder::new(&list, &default_options().unwrap()).unwrap();
+    let mut pieces = feeder.push(text).unwrap();
+    pieces.extend(feeder.finish().unwrap());
+    assert!(began.elapsed() < Duration::from_secs(60));
+
+    let mut covered = 0;
+    for piece in pieces {
+        assert_eq!(piece.start, covered);
+        covered = piece.end;
+    }
+    assert_eq!(covered, text.len());
+}
+
+#[test]
+fn a_long_novel() {
+    let paragraph = "“Run!” Dr. Ọlá called. On 1/10/1960, J. Obi paid ₦2,500.50... Why?\n\n";
+    assert_read_promptly(&paragraph.repeat(4 * MEGABYTE / paragraph.len()));
+}
+
+#[test]
+fn one_thing_over_and_over() {
+    for part in ["a", "1", "1,", ". ", "\"", "* ", "Dr. ", "A. ", "yam ", "\u{301}\u{323}"] {
+        assert_read_promptly(&part.repeat(MEGABYTE / part.len()));
+    }
+}
+
+#[test]
+fn a_long_number_that_waits_for_a_long_word() {
+    assert_read_promptly(&format!("{} {}", "1".repeat(MEGABYTE), "a".repeat(MEGABYTE)));
+}
