@@ -8,7 +8,7 @@
 import ./src/cutter { Cutter }
 import ./src/lexicon { BadPronunciation, Lexicon, Pronunciation }
 import ./src/ornaments { Sieve }
-import ./src/pieces { Options, Piece }
+import ./src/pieces { Options, Piece, covers }
 import ./src/reader { Reader }
 import ./src/scanner { Scanner }
 import ./src/tokens { Window }
@@ -23,9 +23,19 @@ pub type Feeder {
   reader: Reader,
   cutter: Cutter,
 }
+  // No stage is ahead of the one that feeds it.
+  claim @scanned.filled_to <= @scanner.next_start()
+  claim @pronounced.filled_to <= @scanned.taken_to
+  claim @cutter.filled_to <= @pronounced.taken_to
+
+// The bytes of text that have been pushed, and those that the returned pieces cover.
+spec fn Feeder.received(self) -> Int { @scanner.position }
+spec fn Feeder.returned(self) -> Int { @cutter.collected_to }
 
 export fn Feeder.new(pronunciations: [Pronunciation], options: Options) -> Feeder
     fails BadPronunciation {
+  claim if succeeds { result.received() == 0 and result.returned() == 0 }
+
   Feeder {
     scanner: Scanner.new(options.each_line_is_paragraph),
     scanned: Window.new(),
@@ -43,33 +53,40 @@ export fn default_options() -> Options { Options {} }
 // Takes the next part of the text, which may end anywhere, and returns the pieces that no later
 // text could change.
 export fn Feeder.push(edit self, text: Str) -> List<Piece> {
-  var out = List<Piece>()
+  claim covers(result, (old self).returned(), @returned())
+  claim @received() == (old self).received() + text.size
+
   for c in text.chars {
+    invariant @received() + _rest.size == (old self).received() + text.size
+    invariant @returned() == (old self).returned()
+
     waiting = @scanned.ahead.size
     @scanner.push(c, edit @scanned)
 
     // Only a new token can answer a rule that's waiting.
-    if @scanned.ahead.size > waiting { @drain(edit out) }
+    if @scanned.ahead.size > waiting { @drain() }
   }
 
-  out
+  @cutter.collect()
 }
 
 // Ends the text, and returns the rest of its pieces.
 export fn Feeder.finish(take self) -> List<Piece> {
-  var out = List<Piece>()
+  claim covers(result, (old self).returned(), (old self).received())
+
   @scanner.finish(edit @scanned)
-  @drain(edit out)
-  @cutter.finish(@scanner.position, edit out)
-  out
+  @drain()
+  @cutter.finish(@scanner.position)
 }
 
 // Moves each token through the stages as far as it can go.
-fn Feeder.drain(edit self, edit out: List<Piece>) {
+fn Feeder.drain(edit self) {
+  claim @received() == (old self).received() and @returned() == (old self).returned()
+
   while @lexicon.next(edit @scanned) is some(token) {
     if @sieve.pass(token) is some(kept) { @pronounced.push(kept) }
   }
 
   if @scanned.is_closed { @pronounced.close() }
-  while @reader.next(edit @pronounced, @lexicon) is some(phrase) { @cutter.push(phrase, edit out) }
+  while @reader.next(edit @pronounced, @lexicon) is some(phrase) { @cutter.push(phrase) }
 }

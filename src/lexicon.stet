@@ -153,6 +153,12 @@ fn Lexicon.title_size(self, window: Window, count: Size, role: Role) -> Size? {
 // Takes the next token from the window, unless that needs more text. The tokens of an entry come
 // out as one, which carries what the author wants said. So do a title and its period.
 pub fn Lexicon.next(self, edit window: Window) -> Token? {
+  claim if result is some(token) {
+    tokens.took(old window, window, token.start, token.end)
+  } else {
+    identical(window, old window)
+  }
+
   if window.ahead.is_empty() { return none }
   found = @longest_match(window) catch _ { return none }
   matched = found?.count else 1
@@ -167,13 +173,10 @@ pub fn Lexicon.next(self, edit window: Window) -> Token? {
 }
 
 fn joined(parts: [Token]) -> Token {
-  var whole = parts[0]
-  for part in parts[1..] {
-    extend(edit whole.text, part)
-    (whole.kind, whole.end) = (:word, part.end)
-  }
-
-  whole
+  var text = parts[0].text
+  for part in parts[1..] { extend(edit text, part) }
+  kind = if parts.size == 1 { parts[0].kind } else { :word }
+  Token { ..parts[0], end: parts[parts.size - 1].end, kind, text }
 }
 
 // Applies the list to the words of a built-in expansion, so that an entry for "Doctor" is also

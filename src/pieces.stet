@@ -66,3 +66,13 @@ pub data Piece {
   pause_ms: Milliseconds,
   words: List<Word>,
 }
+
+// Says that the pieces cover `from..to` in order, with no gap and no overlap, and that none is
+// empty.
+pub spec fn covers(pieces: [Piece], from: Int, to: Int) -> Bool {
+  if pieces.is_empty() { return from == to }
+  pieces[0].start == from
+    and pieces[pieces.size - 1].end == to
+    and every piece in pieces { piece.start < piece.end }
+    and every i in 1..pieces.size { pieces[i - 1].end == pieces[i].start }
+}

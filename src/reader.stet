@@ -29,6 +29,12 @@ pub fn Reader.new() -> Reader { Reader {} }
 
 // Takes the next phrase from the window, unless that needs more text.
 pub fn Reader.next(edit self, edit window: Window, lexicon: Lexicon) -> Phrase? {
+  claim if result is some(phrase) {
+    tokens.took(old window, window, phrase.start, phrase.end)
+  } else {
+    identical(window, old window)
+  }
+
   first = try window.ahead.first()
   boundary = boundary_at(window, 0, @tail) catch _ { return none }
   reading = propose(window) catch _ { return none }
@@ -70,9 +76,9 @@ fn propose(window: Window) -> Reading {
 }
 
 // Returns what's said for some tokens. This is where the author's list takes priority.
-fn voice(tokens: [Token], reading: Reading, lexicon: Lexicon) -> Text {
+fn voice(span: [Token], reading: Reading, lexicon: Lexicon) -> Text {
   var parts = List<Text>()
-  for index, token in tokens {
+  for index, token in span {
     parts.push(voice_token(token, reading.parts[index], lexicon))
   }
 

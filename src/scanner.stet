@@ -16,6 +16,15 @@ pub type Scanner {
   follows_return: Bool = false,
   follows_mark: Bool = false,
 }
+  claim if @open is some(open) { open.start < open.end <= @position }
+  claim if @joiner is some(joiner) {
+    @open is some(open) and open.end <= joiner.start < joiner.end <= @position
+  }
+
+// No token that's still to come starts before this.
+pub spec fn Scanner.next_start(self) -> Int {
+  if @open is some(open) { open.start } else { @position }
+}
 
 type Class = letter | accent | digit | mark | space | line_break | invisible
 
@@ -39,25 +48,32 @@ pub fn Scanner.new(each_line_is_paragraph: Bool) -> Scanner { Scanner { each_lin
 
 // Takes the text's next character, and adds to `out` any tokens that it completes.
 pub fn Scanner.push(edit self, c: Char, edit out: Window) {
-  end = @position + c.utf8_size()
+  proved require out.filled_to <= @next_start()
+  claim out.filled_to <= @next_start() and out.taken_to == old out.taken_to
+  claim @position == old @position + c.utf8_size()
+
   class = class_of(c)
   match class {
-    :invisible => {}
+    :invisible => @position += c.utf8_size()
     :space | :line_break => {
       @flush(edit out)
       @widen_gap(c, class)
+      @position += c.utf8_size()
     }
-    :letter | :accent => @add(c, :word, end, edit out)
-    :digit => @add(c, :number, end, edit out)
-    :mark => @add(c, :mark, end, edit out)
+    :letter | :accent => @add(c, :word, edit out)
+    :digit => @add(c, :number, edit out)
+    :mark => @add(c, :mark, edit out)
   }
 
   @follows_return = c == '\r'
-  @position = end
 }
 
 // Adds the last tokens to `out`, and closes it.
 pub fn Scanner.finish(edit self, edit out: Window) {
+  proved require out.filled_to <= @next_start()
+  claim out.filled_to <= @next_start() and out.taken_to == old out.taken_to
+  claim @position == old @position
+
   @flush(edit out)
   out.close()
 }
@@ -69,8 +85,12 @@ fn Scanner.widen_gap(edit self, c: Char, class: Class) {
   @has_line_break = true
 }
 
-fn Scanner.add(edit self, c: Char, kind: Kind, end: Size, edit out: Window) {
+fn Scanner.add(edit self, c: Char, kind: Kind, edit out: Window) {
+  proved require out.filled_to <= @next_start()
+
   @settle_joiner(kind, edit out)
+  start = @position
+  @position += c.utf8_size()
   if edit @open is some(open) {
     if open.text == "." and kind is :number and (open.gap is not :touching or @follows_mark) {
       open.kind = :number  // As in ".5".
@@ -78,12 +98,12 @@ fn Scanner.add(edit self, c: Char, kind: Kind, end: Size, edit out: Window) {
 
     if extends(open, c, kind) {
       open.text.push_char(c)
-      open.end = end
+      open.end = @position
       return
     }
   }
 
-  token = Token { start: @position, end, gap: @gap, kind, text: "{c}" }
+  token = Token { start, end: @position, gap: @gap, kind, text: "{c}" }
   (@gap, @has_line_break) = (:touching, false)
   if @open is some(open) and may_join(open.kind, c) {
     @joiner = token
@@ -106,6 +126,8 @@ table may_join(kind: Kind, c: Char) -> Bool {
 
 // Decides whether the joiner is inside the open token or after it, now that we know what's next.
 fn Scanner.settle_joiner(edit self, next: Kind, edit out: Window) {
+  proved require out.filled_to <= @next_start()
+
   joiner = @joiner.take() else return
   if edit @open is some(open) and open.kind == next {
     open.text.add(joiner.text)
@@ -116,11 +138,15 @@ fn Scanner.settle_joiner(edit self, next: Kind, edit out: Window) {
 }
 
 fn Scanner.flush(edit self, edit out: Window) {
+  proved require out.filled_to <= @next_start()
+
   @settle_joiner(:edge, edit out)
   @emit(edit out)
 }
 
 fn Scanner.emit(edit self, edit out: Window) {
+  proved require out.filled_to <= @next_start() and @joiner is none
+
   var token = @open.take() else return
 
   // Keyboards differ in whether a tone mark is typed as part of its letter.

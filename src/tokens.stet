@@ -56,25 +56,41 @@ pub type Window {
   behind: List<Token> = [],
   pub readonly ahead: List<Token> = [],
   pub readonly is_closed: Bool = false,
+  // Where the last token that was taken ends, and the last that was pushed.
+  pub readonly taken_to: Size = 0,
+  pub readonly filled_to: Size = 0,
 }
+  claim @taken_to <= @filled_to
+  claim every token in @ahead { @taken_to <= token.start < token.end <= @filled_to }
+  claim every j in 0..@ahead.size {
+    every i in 0..j { @ahead[i].end <= @ahead[j].start }
+  }
 
 pub fn Window.new() -> Window { Window {} }
 
-pub fn Window.push(edit self, take token: Token) { @ahead.push(token) }
+pub fn Window.push(edit self, take token: Token) {
+  proved require @filled_to <= token.start < token.end
+
+  @filled_to = token.end
+  @ahead.push(token)
+}
 
 // Says that no more tokens will come.
 pub fn Window.close(edit self) { @is_closed = true }
 
 // Moves past the next `count` tokens.
 pub fn Window.advance(edit self, count: Size) {
-  require count <= @ahead.size
+  require 0 < count <= @ahead.size
+  claim @taken_to == (old @ahead)[count - 1].end and @filled_to == old @filled_to
 
-  for _ in 0..count {
-    token = @ahead.remove(0)
+  for token in @ahead[..count] {
     if token.starts_paragraph() { @behind.clear() }
     if @behind.size == remembered { _ = @behind.remove(0) }
     @behind.push(token)
   }
+
+  @taken_to = @ahead[count - 1].end
+  @ahead.remove_range(0, count)
 }
 
 // Returns the token that's `offset` places from the next one, or an edge if that's outside the next
@@ -109,4 +125,9 @@ pub fn Window.has_initial(self, offset: Int) -> Bool fails NeedMore {
 // Returns true if the token at `offset` is the "st" of "21st", or the like.
 pub fn Window.is_ordinal_suffix(self, offset: Int) -> Bool fails NeedMore {
   @at(offset - 1).kind is :number and @touching(offset).lower_ascii() is "st" | "nd" | "rd" | "th"
+}
+
+// Says that a stage took the text from `start` to `end` out of a window.
+pub spec fn took(before: Window, after: Window, start: Int, end: Int) -> Bool {
+  before.taken_to <= start < end and end == after.taken_to and after.filled_to == before.filled_to
 }
