@@ -36,8 +36,9 @@ pub type Stop =
 // How the text so far ends. It's closed if a quote or a bracket has followed the stop.
 pub data Tail { stop: Stop = :nothing, is_closed: Bool = false }
 
+pub fn Tail.is_open_title(self) -> Bool { @stop is :title and not @is_closed }
+
 pub fn stop_of(token: Token) -> Stop {
-  if token.role is :title { return :title }
   if token.text.ends_with("..") or token.text.ends_with("…") { return :ellipsis }
   if token.text is "—" | "―" or token.text.starts_with("--") { return :dash }
   if token.text is "–" | "-" and token.gap is not :touching { return :dash }
@@ -54,6 +55,9 @@ pub fn stop_of(token: Token) -> Stop {
 
 // Returns the tail after the phrase that starts at the window's next token, and has this stop.
 pub fn Tail.after(self, window: Window, stop: Stop) -> Tail {
+  claim if succeeds and stop is :title { result.is_open_title() }
+
+  if stop is :title { return Tail { stop } }
   if closes(window, 0) { return Tail { ..self, is_closed: true } }
 
   // An ellipsis may be spaced, as in ". . ."
@@ -83,8 +87,15 @@ fn may_open(token: Token) -> Bool {
 
 // Returns the boundary between `tail` and the token at `offset`.
 pub fn boundary_at(window: Window, offset: Int, tail: Tail) -> Boundary {
+  claim if succeeds
+      and offset == 0
+      and window.ahead.first() is some(first)
+      and first.gap is :touching {
+    not result.ends_sentence
+  }
+
   next = window.at(offset)
-  if tail.stop is :title and not tail.is_closed { return :bound }
+  if tail.is_open_title() { return :bound }
   if next.gap is :touching {
     return if tail.stop is :dash | :ellipsis and next.kind is :word { :semicolon } else { :bound }
   }

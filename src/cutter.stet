@@ -22,6 +22,7 @@ pub type Cutter {
   claim every j in 0..@waiting.size {
     every i in 0..j { @waiting[i].end <= @waiting[j].start }
   }
+  claim every i in 1..@waiting.size { not @waiting[i].boundary_before.ends_sentence }
 
 pub fn Cutter.new(options: Options) -> Cutter { Cutter { options } }
 
@@ -30,37 +31,53 @@ pub fn Cutter.push(edit self, take phrase: Phrase) {
   proved require @filled_to <= phrase.start < phrase.end
   claim @filled_to == phrase.end and @collected_to == old @collected_to
 
-  boundary = phrase.boundary_before
+  // A sentence ends only where the reader said that one does.
+  claim every piece in @ready[old @ready.size..] {
+    piece.ending is :breath | :clause
+      or (phrase.boundary_before.ends_sentence and piece.end == phrase.start)
+  }
+
   @filled_to = phrase.end
+  if phrase.boundary_before.ends_sentence and not @waiting.is_empty() {
+    @cut(@waiting.size, phrase.start, phrase.boundary_before.ending)
+  }
+
+  while not @waiting.is_empty() and not @has_room_for(phrase) {
+    count = @best_cut(phrase)
+    next = @waiting.get(count) else phrase
+    @cut(count, next.start, next.boundary_before.ending)
+  }
+
   @width += width_of(phrase)
   @waiting.push(phrase)
-  if boundary.ends_sentence and @waiting.size > 1 { @cut_before(@waiting.size - 1) }
-  while @waiting.size > 1 and @is_too_long() { @cut_before(@best_cut()) }
 }
 
-fn width_of(phrase: Phrase) -> Int {
-  phrase.spoken.size + if phrase.has_space_before { 1 } else { 0 }
+fn width_of(phrase: Phrase) -> Int { phrase.spoken.size + space_before(phrase) }
+
+fn space_before(phrase: Phrase) -> Int {
+  if phrase.has_space_before { 1 } else { 0 }
 }
 
-fn Cutter.is_too_long(self) -> Bool {
+fn Cutter.has_room_for(self, phrase: Phrase) -> Bool {
+  require not @waiting.is_empty()
+
   // A piece doesn't start with a space.
-  first = @waiting[0]
-  @width - width_of(first) + first.spoken.size > @options.max_piece_size
+  @width - space_before(@waiting[0]) + width_of(phrase) <= @options.max_piece_size
 }
 
-// Chooses where to divide a sentence that its last phrase made too long. Any clause is better than
-// none. Then it avoids a very short piece, and takes the last of the strongest boundaries.
-fn Cutter.best_cut(self) -> Size {
-  require @waiting.size > 1
-  claim 0 < result < @waiting.size
+// Chooses how many phrases to cut off to make room for `next`. Any clause is better than none. Then
+// it avoids a very short piece, and takes the last of the strongest boundaries.
+fn Cutter.best_cut(self, next: Phrase) -> Size {
+  require not @waiting.is_empty()
+  claim 0 < result <= @waiting.size
 
   var best = 1, best_merit = (0, false, 0), width = 0
-  for index in 1..@waiting.size {
-    width += width_of(@waiting[index - 1])
-    strength = Int(@waiting[index].boundary_before)
-    merit =
-      (min(strength, Int(Boundary.conjunction)), width >= @options.max_piece_size / 4, strength)
-    if merit >= best_merit { (best, best_merit) = (index, merit) }
+  for index, phrase in @waiting {
+    width += width_of(phrase)
+    strength = Int((@waiting.get(index + 1) else next).boundary_before)
+    is_long_enough = width >= @options.max_piece_size / 4
+    merit = (min(strength, Int(Boundary.conjunction)), is_long_enough, strength)
+    if merit >= best_merit { (best, best_merit) = (index + 1, merit) }
   }
 
   best
@@ -82,12 +99,6 @@ pub fn Cutter.finish(take self, size: Size) -> List<Piece> {
   @filled_to = size
   if size > @cut_to { @cut(@waiting.size, size, :end_of_text) }
   @collect()
-}
-
-fn Cutter.cut_before(edit self, index: Size) {
-  proved require 0 < index < @waiting.size
-
-  @cut(index, @waiting[index].start, @waiting[index].boundary_before.ending)
 }
 
 // Makes a piece of the first `count` phrases.

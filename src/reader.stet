@@ -25,6 +25,8 @@ pub data Phrase {
 
 pub type Reader { tail: Tail = Tail {}, follows_word: Bool = false }
 
+spec fn Reader.follows_title(self) -> Bool { @tail.stop is :title and not @tail.is_closed }
+
 pub fn Reader.new() -> Reader { Reader {} }
 
 // Takes the next phrase from the window, unless that needs more text.
@@ -33,6 +35,19 @@ pub fn Reader.next(edit self, edit window: Window, lexicon: Lexicon) -> Phrase? 
     tokens.took(old window, window, phrase.start, phrase.end)
   } else {
     identical(window, old window)
+  }
+
+  // A title never ends a sentence: it's remembered, and then keeps the next phrase with it.
+  claim if result is not none and (old window).ahead[0].role is :title { @follows_title() }
+  claim if result is some(phrase) and (old self).follows_title() {
+    phrase.boundary_before is :bound
+  }
+
+  claim if result is none { identical(self, old self) }
+
+  // Only white space can end a sentence, so a period that's inside a number never does.
+  claim if result is some(phrase) and (old window).ahead[0].gap is :touching {
+    not phrase.boundary_before.ends_sentence
   }
 
   first = try window.ahead.first()
@@ -61,6 +76,10 @@ pub fn Reader.next(edit self, edit window: Window, lexicon: Lexicon) -> Phrase? 
 }
 
 fn propose(window: Window) -> Reading {
+  claim if succeeds and window.ahead.first() is some(next) and next.role is :title {
+    result.stop is :title
+  }
+
   first = window.at(0)
   if first.role is :title {
     return reading_of(titles.in_full(first.text.trim_suffix(".")) else first.text, stop: :title)

@@ -96,6 +96,8 @@ pub fn Window.advance(edit self, count: Size) {
 // Returns the token that's `offset` places from the next one, or an edge if that's outside the next
 // one's paragraph.
 pub fn Window.at(self, offset: Int) -> read Token fails NeedMore {
+  claim if offset == 0 and @ahead.size > 0 { succeeds and result == @ahead[0] }
+
   if offset < 0 {
     if @ahead.first() is some(next) and next.starts_paragraph() { return edge }
     return @behind.get(@behind.size + offset) else edge
