@@ -8,7 +8,7 @@
 import ./src/cutter { Cutter }
 import ./src/lexicon { BadPronunciation, Lexicon, Pronunciation }
 import ./src/ornaments { Sieve }
-import ./src/pieces { Options, Piece, covers }
+import ./src/pieces { Options, Piece, covers, fits }
 import ./src/reader { Reader }
 import ./src/scanner { Scanner }
 import ./src/tokens { Window }
@@ -35,6 +35,7 @@ spec fn Feeder.returned(self) -> Int { @cutter.collected_to }
 export fn Feeder.new(pronunciations: [Pronunciation], options: Options) -> Feeder
     fails BadPronunciation {
   claim if succeeds { result.received() == 0 and result.returned() == 0 }
+  claim if succeeds { result.cutter.options == options }
 
   Feeder {
     scanner: Scanner.new(options.each_line_is_paragraph),
@@ -55,6 +56,8 @@ export fn default_options() -> Options { Options {} }
 export fn Feeder.push(edit self, text: Str) -> List<Piece> {
   claim covers(result, (old self).returned(), @returned())
   claim @received() == (old self).received() + text.size
+  claim @cutter.options == old @cutter.options
+  claim every piece in result { fits(piece, @cutter.options) }
 
   for c in text.chars {
     invariant @received() + _rest.size == (old self).received() + text.size
@@ -73,6 +76,7 @@ export fn Feeder.push(edit self, text: Str) -> List<Piece> {
 // Ends the text, and returns the rest of its pieces.
 export fn Feeder.finish(take self) -> List<Piece> {
   claim covers(result, (old self).returned(), (old self).received())
+  claim every piece in result { fits(piece, old @cutter.options) }
 
   @scanner.finish(edit @scanned)
   @drain()

@@ -1,11 +1,11 @@
 // Gathers phrases into pieces.
 
 import ./boundaries { Boundary }
-import ./pieces { Ending, Options, Piece, Word, covers }
+import ./pieces { Ending, Options, Piece, Word, covers, fits }
 import ./reader { Phrase }
 
 pub type Cutter {
-  options: Options,
+  pub readonly options: Options,
   // The phrases that aren't in a piece yet.
   waiting: List<Phrase> = [],
   // The sum of their widths.
@@ -23,6 +23,9 @@ pub type Cutter {
     every i in 0..j { @waiting[i].end <= @waiting[j].start }
   }
   claim every i in 1..@waiting.size { not @waiting[i].boundary_before.ends_sentence }
+  claim @width == @waiting.sum(width_of)
+  claim @waiting.size <= 1 or @width - space_before(@waiting[0]) <= @options.max_piece_size
+  claim every piece in @ready { fits(piece, @options) }
 
 pub fn Cutter.new(options: Options) -> Cutter { Cutter { options } }
 
@@ -86,6 +89,7 @@ fn Cutter.best_cut(self, next: Phrase) -> Size {
 // Returns the pieces that have been made since the last call.
 pub fn Cutter.collect(edit self) -> List<Piece> {
   claim covers(result, old @collected_to, @collected_to) and @filled_to == old @filled_to
+  claim every piece in result { fits(piece, @options) }
 
   @collected_to = @cut_to
   replace(edit @ready, [])
@@ -95,6 +99,7 @@ pub fn Cutter.collect(edit self) -> List<Piece> {
 pub fn Cutter.finish(take self, size: Size) -> List<Piece> {
   proved require @filled_to <= size
   claim covers(result, old @collected_to, size)
+  claim every piece in result { fits(piece, old @options) }
 
   @filled_to = size
   if size > @cut_to { @cut(@waiting.size, size, :end_of_text) }
@@ -115,6 +120,11 @@ fn Cutter.cut(edit self, count: Size, end: Size, ending: Ending) {
 }
 
 fn speak(phrases: [Phrase]) -> (Text, List<Word>) {
+  claim result.1.size <= phrases.size
+  claim if phrases.size > 0 {
+    result.0.size <= phrases.sum(width_of) - space_before(phrases[0])
+  }
+
   var spoken = "", words = List<Word>()
   for index, phrase in phrases {
     if index > 0 and phrase.has_space_before { spoken.push(' ') }

@@ -76,3 +76,7 @@ pub spec fn covers(pieces: [Piece], from: Int, to: Int) -> Bool {
     and every piece in pieces { piece.start < piece.end }
     and every i in 1..pieces.size { pieces[i - 1].end == pieces[i].start }
 }
+
+pub spec fn fits(piece: Piece, options: Options) -> Bool {
+  piece.spoken.size <= options.max_piece_size or piece.words.size <= 1
+}
