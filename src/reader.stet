@@ -37,6 +37,15 @@ pub fn Reader.next(edit self, edit window: Window, lexicon: Lexicon) -> Phrase? 
     identical(window, old window)
   }
 
+  // A token that the author pronounced, and that's read by itself, says just that. It may gain the
+  // period that ends its sentence.
+  claim if result is some(phrase)
+      and (old window).ahead.first() is some(next)
+      and phrase.end == next.end
+      and next.said is some(said) {
+    phrase.is_word and (phrase.spoken == said or phrase.spoken == said + ".")
+  }
+
   // A title never ends a sentence: it's remembered, and then keeps the next phrase with it.
   claim if result is not none and (old window).ahead[0].role is :title { @follows_title() }
   claim if result is some(phrase) and (old self).follows_title() {
@@ -94,20 +103,29 @@ fn propose(window: Window) -> Reading {
   abbreviations.read(window) else reading_of(first.text, stop: boundaries.stop_of(first))
 }
 
-// Returns what's said for some tokens. This is where the author's list takes priority.
+// Returns what's said for some tokens.
 fn voice(span: [Token], reading: Reading, lexicon: Lexicon) -> Text {
-  var parts = List<Text>()
-  for index, token in span {
-    parts.push(voice_token(token, reading.parts[index], lexicon))
-  }
+  claim if span.size == 1 and span[0].said is some(said) { result == said }
 
+  var parts = voice_each(span, reading.parts, lexicon)
+  if parts.size == 1 { return parts[0] }
   if reading.is_first_said_last { parts.push(parts.remove(0)) }
   parts.retain(part => not part.is_empty())
   parts.join(" ")
 }
 
-fn voice_token(token: Token, proposed: Str, lexicon: Lexicon) -> Text {
-  if token.said is some(said) { return said }
+// This is where the author's list takes priority.
+fn voice_each(span: [Token], proposed: [Text], lexicon: Lexicon) -> List<Text> {
+  require proposed.size == span.size
+  claim result.size == span.size
+  claim every i in 0..span.size {
+    if span[i].said is some(said) { result[i] == said }
+  }
+
+  List.filled_by(span.size, i => span[i].said else built_in(span[i], proposed[i], lexicon))
+}
+
+fn built_in(token: Token, proposed: Str, lexicon: Lexicon) -> Text {
   if proposed == token.text { proposed } else { lexicon.respell(proposed) }
 }
 
