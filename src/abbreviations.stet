@@ -40,6 +40,9 @@ table label(written: Str) -> Str? {
   "no."            => some("number")
   "p." or "pg."    => some("page")
   "pp."            => some("pages")
+  "b."             => some("born")
+  "c." or "ca."    => some("circa")
+  "d."             => some("died")
   "vol."           => some("volume")
   "ch." or "chap." => some("chapter")
   else             => none
@@ -79,9 +82,10 @@ fn listed(window: Window) -> Reading? {
 fn before_number(window: Window) -> Reading? {
   written = window.at(0).text
 
-  // "No." names a number, but "She said no. 40 men left" doesn't.
-  if window.touching(1) != "." or written == "P" { return none }
+  if window.touching(1) != "." or window.has_initial(0) { return none }
   spoken = try label("{written.lower_ascii()}.")
+
+  // "No." names a number, but "She said no. 40 men left" doesn't.
   if written == "no" and window.at(-1).text is "said" | "say" | "says" | "was" { return none }
   if window.at(2).kind is :number { reading_of(spoken, 2) } else { none }
 }

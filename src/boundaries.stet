@@ -68,7 +68,7 @@ pub fn Tail.after(self, window: Window, stop: Stop) -> Tail {
 
 // Returns true for a closing quote or bracket. An apostrophe that starts a word, as in "’tis",
 // isn't one.
-fn closes(window: Window, offset: Int) -> Bool {
+pub fn closes(window: Window, offset: Int) -> Bool {
   token = window.at(offset)
   match token.text {
     "”" | "»" | ")" | "]" => true

@@ -26,6 +26,8 @@ table currency_of(sign: Str) -> Currency? {
   else                => none
 }
 
+pub fn is_currency(sign: Str) -> Bool { currency_of(sign) is not none }
+
 table scale_of(written: Str) -> Str? {
   "k" or "thousand"        => some("thousand")
   "m" or "mn" or "million" => some("million")
@@ -54,7 +56,11 @@ table unit_of(written: Str) -> Noun? {
 }
 
 pub fn read(window: Window) -> Reading? {
-  if window.at(0).kind is :number { amount(window) } else { money(window) else unit(window) }
+  if window.at(0).kind is :number {
+    height(window) else amount(window)
+  } else {
+    money(window) else unit(window)
+  }
 }
 
 fn money(window: Window) -> Reading? {
@@ -90,6 +96,16 @@ fn with_hundredths(written: Str, currency: Currency) -> Text? {
   large = "{spelling.quantity(units)} {currency.main.for_amount(units)}"
   small = "{spelling.cardinal(try spelling.whole(hundredths))} {currency.hundredth.for_amount(hundredths)}"
   if units is "" | "0" { small } else if hundredths == "00" { large } else { "{large} {small}" }
+}
+
+// As in 5'6".
+fn height(window: Window) -> Reading? {
+  feet = try numbers.plain_value(window.at(0), 1, 1)
+  if window.touching(1) is not "'" | "’" | "′" or window.touching(2).is_empty() { return none }
+  inches = try numbers.plain_value(window.at(2), 1, 2)
+  var parts: List<Text> = [spelling.cardinal(feet), "foot", spelling.cardinal(inches)]
+  if window.touching(3) is "\"" | "”" | "\u{2033}" { parts.push("") }
+  Reading { parts }
 }
 
 // A number that has a unit is never a year or a day.

@@ -131,6 +131,9 @@ fn built_in(token: Token, proposed: Str, lexicon: Lexicon) -> Text {
 
 // An abbreviation's period is kept if it also ends the sentence, so that the voice falls.
 fn has_final_period(window: Window, reading: Reading) -> Bool {
-  reading.stop is :initial | :abbreviation
-    and boundary_at(window, reading.parts.size, Tail { stop: reading.stop }).ends_sentence
+  if reading.stop is not :initial | :abbreviation { return false }
+
+  is_closed = boundaries.closes(window, reading.parts.size)
+  next = reading.parts.size + if is_closed { 1 } else { 0 }
+  boundary_at(window, next, Tail { stop: reading.stop, is_closed }).ends_sentence
 }

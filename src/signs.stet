@@ -1,5 +1,6 @@
 // Reads fractions, Roman numerals, and the signs that go before and between numbers.
 
+import ./measures
 import ./numbers { plain_value }
 import ./readings { Reading, reading_of }
 import ./spelling { Whole }
@@ -33,6 +34,11 @@ fn sign(window: Window) -> Text? {
 
 // A hyphen is "to" in "10-15" and "minus" in "-5", but it's only a hyphen in "B-52".
 fn hyphen(window: Window) -> Text? {
+  follows_number = window.at(-1).kind is :number
+  if follows_number and measures.is_currency(window.touching(1)) and window.at(2).kind is :number {
+    return "to"
+  }
+
   if window.at(1).kind is not :number or window.at(1).gap is not :touching { return none }
   if window.at(0).gap is not :touching or window.at(-1).text == "(" {
     return if window.at(0).text == "-" { "minus" } else { none }
@@ -41,7 +47,8 @@ fn hyphen(window: Window) -> Text? {
   // "4-4-2" isn't a range.
   is_chain = (window.touching(2) == "-" and window.at(3).kind is :number)
     or (window.at(-2).text == "-" and window.at(-3).kind is :number)
-  if window.at(-1).kind is :number and not is_chain { "to" } else { none }
+  follows_time = window.at(-2).kind is :number and window.at(-1).text is "am" | "pm"
+  if (follows_number or follows_time) and not is_chain { "to" } else { none }
 }
 
 // As in "3/4". Nobody says "24/7" or "9/11" as a fraction.

@@ -31,7 +31,15 @@ fn with_colon(window: Window) -> Reading? {
     "hundred"
   }
 
-  Reading { parts: [spelling.cardinal(hour), "", minutes] }
+  parts: List<Text> = [spelling.cardinal(hour), "", minutes]
+  if window.touching(3) == ":" and plain_value(window.at(4), 2, 2) is some(seconds) {
+    return Reading {
+      parts: parts
+        + ["and", spelling.cardinal(seconds) + if seconds == 1 { " second" } else { " seconds" }],
+    }
+  }
+
+  Reading { parts }
 }
 
 // "5.30" is a time only before "a.m." or "p.m."

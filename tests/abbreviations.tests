@@ -3,6 +3,7 @@ import ./helpers { entry, said }
 fn read(text: Str) -> Text { said(text) }
 
 test read {
+  `"Ask Mr. B." Ada left.`                      => `"Ask Mister B." | Ada left.`
   "J. A. Okafor met Ọ. Bello."                  => "J A Okafor met Ọ Bello."
   "Chinedu I. Obi, by I. Eze"                   => "Chinedu I Obi, by I Eze"
   "So did I. Ada laughed."                      => "So did I. | Ada laughed."

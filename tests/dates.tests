@@ -8,6 +8,7 @@ test "a date in figures has its day first" {
 }
 
 test date {
+  "Obi (b. 1930, d. 1967)"      => "Obi (born nineteen thirty, died nineteen sixty-seven)"
   "1960-10-01"                  => "October the first nineteen sixty"
   "10/31/05"                    => "October the thirty-first oh five"
   "31/02/3021"                  => "the thirty-first of February thirty twenty-one"
@@ -26,6 +27,7 @@ test "the author can invent months, and pronounce any part of a date" {
 fn time(text: Str) -> Text { said(text) }
 
 test time {
+  "10:30:15"                      => "ten thirty and fifteen seconds"
   "10:30, 9:05, 7:00, 18:00"      => "ten thirty, nine oh five, seven o'clock, eighteen hundred"
   "7:00pm or 5.30 a.m. or 5.30"   => "seven P M or five thirty A M or five point three zero"
   "I am up at 6am."               => "I am up at six A M."

@@ -3,6 +3,7 @@ import ./helpers { entry, said }
 fn read(text: Str) -> Text { said(text) }
 
 test read {
+  `She was 5'6". Tall.`        => "She was five foot six. | Tall."
   "₦1960 or N5,000"            => "one thousand nine hundred and sixty naira or five thousand naira"
   "₦2.50, £0.01, $1.00"        => "two naira fifty kobo, one penny, one dollar"
   "$1 or $1m or €2.55 billion" => "one dollar or one million dollars or two point five five billion euros"

@@ -3,6 +3,7 @@ import ./helpers { said }
 fn read(text: Str) -> Text { said(text) }
 
 test read {
+  "₦500-₦700, 9am-5pm"                           => "five hundred naira to seven hundred naira, nine A M to five P M"
   "1967–70, 10-15 men"                           => "nineteen sixty-seven to seventy, ten to fifteen men"
   "12–14 May"                                    => "the twelfth to the fourteenth of May"
   "It was -5 in a B-52 - 3 of us"                => "It was minus five in a B-fifty-two - three of us"
