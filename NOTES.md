@@ -16,3 +16,38 @@
 5. The pieces are the same however the text was divided between calls.
 6. No word is lost or said twice, and a number is said with the value that was written.
 7. A piece is never longer than the reader asked for, unless it's a single word or expansion.
+
+## Other rules that a user would notice
+**The author's list**
+- An entry matches whole words. "Ade" matches in "Ade's" and "Ade-Bello" but not "Adebayo", and "3"
+  doesn't match in "3.5" or "3rd".
+- A small letter in an entry matches either case, and a capital only a capital. Tone marks count, but
+  not how they were typed.
+- The entry that starts first wins, then the longest, then the one with the most capitals. A phrase
+  may cross a line but not a paragraph.
+- Entries also apply to the words of an expansion, so one for "naira" is heard in "₦5". What the
+  author wrote as `spoken` is never expanded.
+- An entry for a built-in title or abbreviation changes its sound, and not what its period means. So
+  a character called Sen or Gen never ends a sentence with a period.
+
+**Sentences**
+- A sentence ends only at white space, and never before a small letter in the same paragraph.
+- After an initial, it ends only at a closing quote, or before a title or a common word such as "The".
+  After "etc." or "p.m." it ends before most capitals, unless the time opened it, as in "At 5 p.m."
+- A speech tag stays with its quote, as in `"Run!" Ada shouted.`
+- An ellipsis ends a sentence before any capital but "I", and gets a longer pause.
+- "St." and "Sr." aren't listed titles. They're Saint and Sister before a name, unless a name comes
+  before them too, and otherwise Street and Senior.
+- A long sentence is divided at a semicolon, colon or dash, else a comma, else a conjunction, else a
+  space. A clause that would leave under a quarter of a piece is taken only if there's no other.
+- `*`, `_`, `~` and bullets are silent, and a paragraph of such ornaments is a break between scenes.
+  Other punctuation is passed to the engine. Initials are passed as bare capitals.
+
+**Numbers**
+- Four digits with no comma are a year in a date, beside "AD" or "BC", or after a word such as "in".
+  From 1000 to 2099 they're a year elsewhere too, unless they count something, as in "1500 men".
+- A date is never checked against a calendar. In figures, its month comes first only if its day can't.
+- A number is said digit by digit if it has a leading zero, looks like a phone number, or has more
+  than 15 digits.
+- "N" is the naira when it touches a number.
+- A Roman numeral is read only after a word such as "Chapter", or after a name, as in "Ewuare II".

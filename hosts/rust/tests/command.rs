@@ -1,0 +1,29 @@
+use std::fs::{self, File};
+use std::process::{Command, Output};
+
+const EXAMPLES: &str = concat!(env!("CARGO_MANIFEST_DIR"), "/../../examples");
+
+fn read_story(list: &str) -> Output {
+    Command::new(env!("CARGO_BIN_EXE_read-aloud"))
+        .arg(list)
+        .stdin(File::open(format!("{EXAMPLES}/story.txt")).unwrap())
+        .output()
+        .unwrap()
+}
+
+#[test]
+fn the_example_is_read_as_the_readme_shows() {
+    let output = read_story(&format!("{EXAMPLES}/pronunciations.txt"));
+    assert!(output.status.success());
+    let expected = fs::read_to_string(format!("{EXAMPLES}/story.out")).unwrap();
+    assert_eq!(String::from_utf8(output.stdout).unwrap(), expected);
+}
+
+#[test]
+fn nothing_is_read_with_a_list_that_contradicts_itself() {
+    let list = concat!(env!("CARGO_TARGET_TMPDIR"), "/contradictory.txt");
+    fs::write(list, "Ade = ah-DAY\nAde = aid\n").unwrap();
+    let output = read_story(list);
+    assert_eq!((output.status.code(), output.stdout.len()), (Some(1), 0));
+    assert_eq!(output.stderr, b"read-aloud: pronunciation 2 contradicts an earlier one\n");
+}
