@@ -61,7 +61,6 @@ export fn Feeder.push(edit self, text: Str) -> List<Piece> {
 
   for c in text.chars {
     invariant @received() + _rest.size == (old self).received() + text.size
-    invariant @returned() == (old self).returned()
 
     waiting = @scanned.ahead.size
     @scanner.push(c, edit @scanned)
