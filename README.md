@@ -33,7 +33,7 @@ fn main() -> Result<(), Box<dyn std::error::Error>> {
     pieces.extend(feeder.finish()?);
 
     assert_eq!(pieces[0].spoken, "Doctor aw-LAH paid two naira fifty kobo.");
-    assert_eq!((pieces[0].start, pieces[0].end, pieces[0].pause_ms), (0, 26, 450));
+    assert_eq!((pieces[0].start, pieces[0].end, pieces[0].pause_ms), (0, 25, 450));
     Ok(())
 }
 ```
