@@ -25,3 +25,9 @@ pub fn read_all(
 pub fn said(text: Str, list: [Pronunciation] = [], options: Options = Options {}) -> Text {
   read_all(text, list, options).map(piece => piece.spoken).join(" | ")
 }
+
+// Returns each piece's range, ending and pause, and then what it says.
+pub fn outline(text: Str, list: [Pronunciation] = [], options: Options = Options {}) -> List<Text> {
+  read_all(text, list, options)
+    .map(piece => "{piece.start}..{piece.end} {piece.ending.name} {piece.pause_ms}: {piece.spoken}")
+}

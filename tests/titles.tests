@@ -1,4 +1,5 @@
-import ./helpers { entry, said }
+import /src/pieces { Options }
+import ./helpers { entry, outline, said }
 
 test "a title is spelled out, and its period ends nothing" {
   expect said("Dr. Bello met Lt.-Col. Obi. MRS. ADE left.")
@@ -29,4 +30,29 @@ test "a title is still one when the author changes its sound" {
 
 test "the author's sound wins even when it's part of the built-in one" {
   expect said("Dr. Bello", [entry("Dr", "Doc")]) == "Doc Bello"
+}
+
+test "a break between scenes or paragraphs gets its pause after a title" {
+  expect outline("Nobody argued with the Prof.\n\n* * *\n\nMorning came.") == [
+    "0..37 scene 1800: Nobody argued with the Professor.",
+    "37..50 end_of_text 900: Morning came.",
+  ]
+  expect outline("I looked at Prof.\n\nHe smiled.")
+    == ["0..19 paragraph 900: I looked at Professor.", "19..29 end_of_text 900: He smiled."]
+  expect outline("I looked at Prof.\nHe smiled.", options: Options { each_line_is_paragraph: true })
+    == ["0..18 paragraph 900: I looked at Professor.", "18..28 end_of_text 900: He smiled."]
+}
+
+test "a title keeps its period at the end of a paragraph or of the text" {
+  list = [entry("Olr.", "oh-LOH-ree", :title)]
+  expect outline("“Yes, Prof.”\n\nShe bowed to the Olr.\n\nAsk the Prof.", list) == [
+    "0..18 paragraph 900: “Yes, Professor.”",
+    "18..41 paragraph 900: She bowed to the oh-LOH-ree.",
+    "41..54 end_of_text 900: Ask the Professor.",
+  ]
+}
+
+test "within a paragraph, a title's period is silent before a line break or a closing quote" {
+  expect said("I met Dr.\nOkafor today. “Yes, Prof.” She sat.")
+    == "I met Doctor Okafor today. | “Yes, Professor” She sat."
 }
