@@ -40,6 +40,15 @@ pub fn Cutter.push(edit self, take phrase: Phrase) {
       or (phrase.boundary_before.ends_sentence and piece.end == phrase.start)
   }
 
+  // And wherever the reader said so, a piece ends, with that ending and its pause.
+  claim not @waiting.is_empty()
+  claim if phrase.boundary_before.ends_sentence and not (old @waiting).is_empty() {
+    @ready.last() is some(piece)
+      and piece.end == phrase.start
+      and piece.ending == phrase.boundary_before.ending
+      and piece.pause_ms == @options.pauses.after(piece.ending)
+  }
+
   @filled_to = phrase.end
   if phrase.boundary_before.ends_sentence and not @waiting.is_empty() {
     @cut(@waiting.size, phrase.start, phrase.boundary_before.ending)

@@ -46,6 +46,12 @@ pub fn Reader.next(edit self, edit window: Window, lexicon: Lexicon) -> Phrase? 
     phrase.is_word and (phrase.spoken == said or phrase.spoken == said + ".")
   }
 
+  // A break between paragraphs or scenes is passed on, whatever came before it.
+  claim if result is some(phrase) {
+    (phrase.boundary_before is :paragraph) == ((old window).ahead[0].gap is :paragraph)
+      and (phrase.boundary_before is :scene) == ((old window).ahead[0].gap is :scene)
+  }
+
   // A title never ends a sentence: it's remembered, and then keeps the next phrase with it.
   claim if result is not none and (old window).ahead[0].role is :title { @follows_title() }
   claim if result is some(phrase) and (old self).follows_title() {

@@ -2,7 +2,7 @@
 
 import random
 import /src/lexicon { Pronunciation }
-import /src/pieces { Options, Piece }
+import /src/pieces { Ending, Options, Piece }
 import ./helpers { entry, read_all, read_parts }
 
 // Random text seldom sets off a rule, so a manuscript is made of these.
@@ -133,4 +133,38 @@ test "the author's pronunciation is heard in any setting" {
       )
     )
   })
+}
+
+test "a break gets its pause, whatever comes before it" {
+  (mark, each_line_is_paragraph, ending, pause) = each(
+    ("\n\n", false, Ending.paragraph, 900),
+    ("\n", true, Ending.paragraph, 900),
+    ("\n\n* * *\n\n", false, Ending.scene, 1800),
+  )
+  on_one_line = fragments.filter(fragment => not fragment.contains("\n"))
+  for first in on_one_line {
+    for second in on_one_line {
+      paragraph = "Ada met {first}{second}"
+      pieces = read_all("{paragraph}{mark}Obi came.", list, Options { each_line_is_paragraph })
+
+      // The paragraph is read as it would be alone, and only its ending differs.
+      var alone = read_all(paragraph, list)
+      last = alone.size - 1
+      alone[last] = Piece {
+        ..alone[last],
+        end: paragraph.size + mark.size,
+        ending,
+        pause_ms: u32(pause),
+      }
+
+      expect pieces[..pieces.size - 1] == alone and pieces[pieces.size - 1].spoken == "Obi came."
+    }
+  }
+}
+
+test "a title that ends a paragraph keeps its period, through any quotes and brackets" {
+  (title, spoken) = each(("Mrs.", "Missus."), ("Olr.", "oh-LOH-ree."))
+  closers = each("", "”", "\"", "'", ")", "]", "»", " ”", "’”", "’ ”", ")’”", "])’”»")
+  rest = each("", "\n", "\n\nhe left.", "\n\n#\n\nHe left.")
+  expect read_all("Ask {title}{closers}{rest}", list)[0].spoken == "Ask {spoken}{closers}"
 }
