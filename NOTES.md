@@ -1,21 +1,17 @@
 # Notes
 
 ## Open questions
-- **Does a blank line end a sentence whose last word is a title?** SPEC.md says that a listed title
-  never does, so `Dr.`, a blank line and `Okafor` are read as one sentence. The cost is a missed
-  pause when a paragraph really ends in `the Prof.` If a closing quote comes between, as in
-  `"Thank you, Prof."`, the blank line does end it.
-- **Which English?** SPEC.md doesn't say, so it's Nigerian usage: "one hundred and five", and the
-  day before the month, which makes 1/10/1960 the first of October.
+None.
 
 ## Rules that must always hold
 1. The author's pronunciation is the one that's heard, whatever the library would have said.
 2. A decimal point never ends a sentence.
-3. A listed title never ends a sentence.
+3. Within a paragraph, a listed title never ends a sentence.
 4. The pieces' ranges cover the whole text, in order, with no gap and no overlap.
 5. The pieces are the same however the text was divided between calls.
 6. No word is lost or said twice, and a number is said with the value that was written.
 7. A piece is never longer than the reader asked for, unless it's a single word or expansion.
+8. Every break between paragraphs or scenes gets its pause, whatever word comes before it.
 
 ## Other rules that a user would notice
 **The author's list**
@@ -28,10 +24,12 @@
 - Entries also apply to the words of an expansion, so one for "naira" is heard in "₦5". What the
   author wrote as `spoken` is never expanded.
 - An entry for a built-in title or abbreviation changes its sound, and not what its period means. So
-  a character called Sen or Gen never ends a sentence with a period.
+  a character called Sen or Gen never ends a sentence with a period, within a paragraph.
 
 **Sentences**
 - A sentence ends only at white space, and never before a small letter in the same paragraph.
+- A title's period is silent, unless it ends a paragraph or the text, with or without closing quotes
+  and brackets. A period is also spoken if more than 16 of those follow it.
 - After an initial, it ends only at a closing quote, or before a title or a common word such as "The".
   After "etc." or "p.m." it ends before most capitals, unless the time opened it, as in "At 5 p.m."
 - A speech tag stays with its quote, as in `"Run!" Ada shouted.`
@@ -44,6 +42,7 @@
   Other punctuation is passed to the engine. Initials are passed as bare capitals.
 
 **Numbers**
+- The English is Nigerian: "one hundred and five", and 1/10/1960 is the first of October.
 - Four digits with no comma are a year in a date, beside "AD" or "BC", or after a word such as "in".
   From 1000 to 2099 they're a year elsewhere too, unless they count something, as in "1500 men".
 - A date is never checked against a calendar. In figures, its month comes first only if its day can't.

@@ -44,8 +44,8 @@ fn main() -> Result<(), Box<dyn std::error::Error>> {
   whole text. Its `words` pair each range of `spoken` with the source that it came from. `spoken` is
   empty if the source had only punctuation or white space.
 - **A pronunciation** may be a word, a phrase, a number or a sign. Its role may be `Title`, so that its
-  period never ends a sentence, or `Month`, so that the numbers beside it are read as a date. A blank
-  entry is refused, and so are two that disagree about the same text.
+  period ends no sentence within a paragraph, or `Month`, so that the numbers beside it are read as a
+  date. A blank entry is refused, and so are two that disagree about the same text.
 - **`Options`** sets `max_piece_size` (240 bytes of speech), the `pauses`, and
   `each_line_is_paragraph` for a manuscript that has no blank lines between paragraphs.
 
@@ -58,8 +58,12 @@ For any text, list and options, and any division of the text:
 - A piece that has more than one entry in `words` is no longer than `max_piece_size`.
 
 These are proved of the stages that decide them. That the stages together keep them is only tested.
-- Once a word is recognized as a title, the sentence doesn't end directly after it, unless the text
-  does. Recognizing titles is only tested.
+- Where a word or a mark starts a new paragraph or scene, the piece before it ends with that ending
+  and its pause, whatever its last word is. Finding the breaks is only tested, and so is that no
+  phrase, date or amount is read across one.
+- Once a word is recognized as a title, the sentence doesn't end directly after it, unless its
+  paragraph or the text does. Recognizing titles is only tested, and so is a title before a closing
+  quote.
 - No sentence ends between two tokens that have no white space between them. That a decimal number
   is scanned as one token is only tested.
 - A token that matched one of the author's entries gets the author's words in place of any built-in

@@ -95,16 +95,32 @@ pub fn boundary_at(window: Window, offset: Int, tail: Tail) -> Boundary {
   }
 
   next = window.at(offset)
+  if next.gap is :scene { return :scene }
+  if next.gap is :paragraph { return :paragraph }
   if tail.is_open_title() { return :bound }
   if next.gap is :touching {
     return if tail.stop is :dash | :ellipsis and next.kind is :word { :semicolon } else { :bound }
   }
 
-  if next.gap is :scene { return :scene }
-  if next.gap is :paragraph { return :paragraph }
   if next.text is "." | "," | ";" | ":" | "!" | "?" or closes(window, offset) { return :bound }
   if not starts_sentence(window, offset, tail) { return inside_sentence(next, tail) }
   if tail.stop is :ellipsis { :trailing_off } else { :sentence }
+}
+
+// Far more than prose has in a row. A window is only quick while it's short, so a rule can't wait
+// for every mark of a hostile text.
+const max_closing_marks = 16
+
+// Returns true if the stop just before `offset` ends its sentence, once any closing quotes and
+// brackets are past. If there are too many of those to tell, it's taken to.
+pub fn is_final(window: Window, offset: Int, stop: Stop) -> Bool {
+  for at in offset..=offset + max_closing_marks {
+    if not closes(window, at) {
+      return boundary_at(window, at, Tail { stop, is_closed: at > offset }).ends_sentence
+    }
+  }
+
+  true
 }
 
 const conjunctions = word_set("""

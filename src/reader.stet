@@ -52,9 +52,12 @@ pub fn Reader.next(edit self, edit window: Window, lexicon: Lexicon) -> Phrase? 
       and (phrase.boundary_before is :scene) == ((old window).ahead[0].gap is :scene)
   }
 
-  // A title never ends a sentence: it's remembered, and then keeps the next phrase with it.
+  // Within a paragraph, a title never ends a sentence: it's remembered, and then keeps the next
+  // phrase with it.
   claim if result is not none and (old window).ahead[0].role is :title { @follows_title() }
-  claim if result is some(phrase) and (old self).follows_title() {
+  claim if result is some(phrase)
+      and (old self).follows_title()
+      and not (old window).ahead[0].starts_paragraph() {
     phrase.boundary_before is :bound
   }
 
@@ -135,8 +138,13 @@ fn built_in(token: Token, proposed: Str, lexicon: Lexicon) -> Text {
   if proposed == token.text { proposed } else { lexicon.respell(proposed) }
 }
 
-// An abbreviation's period is kept if it also ends the sentence, so that the voice falls.
+// An abbreviation's period is kept if it also ends the sentence, so that the voice falls. A title's
+// does that only at the end of a paragraph.
 fn has_final_period(window: Window, reading: Reading) -> Bool {
+  if reading.stop is :title {
+    return boundaries.is_final(window, reading.parts.size, :title)
+  }
+
   if reading.stop is not :initial | :abbreviation { return false }
 
   is_closed = boundaries.closes(window, reading.parts.size)

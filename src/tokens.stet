@@ -11,7 +11,7 @@ pub type Kind = word | number | mark | edge
 // What a word does in its sentence.
 pub type Role =
   | word
-  // It comes before a name, so a period after it never ends a sentence.
+  // It comes before a name, so a period after it ends no sentence within a paragraph.
   | title
   // It names a month, so the numbers beside it are read as a date.
   | month

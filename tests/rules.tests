@@ -115,11 +115,12 @@ test "no sentence ends at a decimal point" {
   })
 }
 
-test "no sentence ends with a listed title" {
+test "within a paragraph, no sentence ends with a listed title" {
   (title, spoken) = each(("Mrs.", "Missus"), ("Olr.", "oh-LOH-ree"))
   each_setting(title, (_, pieces) => {
     expect pieces.any(piece => piece.spoken.contains(spoken))
     expect not pieces.any(piece => piece.spoken.ends_with(spoken))
+    expect pieces.all(piece => piece.ending is :paragraph or not piece.spoken.contains("{spoken}."))
   })
 }
 

@@ -38,7 +38,7 @@ test "an ellipsis ends a sentence only before a capital" {
 
 test "a quote that ends with a title ends only with its paragraph" {
   expect sentences(`"Thanks, Prof." He left.`) == `"Thanks, Professor" He left.`
-  expect sentences("“Thanks, Prof.”\n\nHe left.") == "“Thanks, Professor” | He left."
+  expect sentences("“Thanks, Prof.”\n\nHe left.") == "“Thanks, Professor.” | He left."
 }
 
 test "a line of ornaments is a long pause, and isn't spoken" {

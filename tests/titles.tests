@@ -8,7 +8,7 @@ test "a title is spelled out, and its period ends nothing" {
 }
 
 test "a title ends nothing even where a sentence seems to start" {
-  expect said("Ask the Prof.{each(" ", "\n", "\n\n")}He knows.") == "Ask the Professor He knows."
+  expect said("Ask the Prof.{each(" ", "\n")}He knows.") == "Ask the Professor He knows."
 }
 
 test "a title with no period needs a name" {

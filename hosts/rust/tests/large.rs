@@ -35,6 +35,11 @@ fn one_thing_over_and_over() {
 }
 
 #[test]
+fn a_period_that_waits_for_its_closing_marks() {
+    assert_read_promptly(&format!("Prof.{}", ")".repeat(MEGABYTE)));
+}
+
+#[test]
 fn a_long_number_that_waits_for_a_long_word() {
     assert_read_promptly(&format!("{} {}", "1".repeat(MEGABYTE), "a".repeat(MEGABYTE)));
 }
