@@ -36,3 +36,20 @@ test "the author's sound replaces an abbreviation's, and its period means the sa
 test "an entry for a word is heard in an expansion too" {
   expect said("Dr. Obi", [entry("doctor", "Dokita")]) == "Dokita Obi"
 }
+
+test "\"(Rtd.)\" doesn't cut a name in two" {
+  expect said("Maj. Gen. (Rtd.) T.Y. Bello sold it.")
+    == "Major General (retired) T Y Bello sold it."
+  expect said("Colonel (rtd.) Obi met Gen. Eze (Rtd.). They ate.")
+    == "Colonel (retired) Obi met General Eze (retired). | They ate."
+}
+
+test "\"(Rtd.)\" keeps its period at the end of a paragraph or of the text" {
+  expect said("Gen. Eze (Rtd.)\n\nCol. Obi (rtd.)")
+    == "General Eze (retired.) | Colonel Obi (retired.)"
+}
+
+test "outside brackets of its own, \"Rtd.\" can end a sentence" {
+  expect said("He is Gen. Eze, Rtd. Ada (a major, rtd.) Obi came.")
+    == "He is General Eze, retired. | Ada (a major, retired.) | Obi came."
+}
