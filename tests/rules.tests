@@ -3,7 +3,7 @@
 import random
 import /src/lexicon { Pronunciation }
 import /src/pieces { Ending, Options, Piece }
-import ./helpers { entry, read_all, read_parts }
+import ./helpers { entry, read_all, read_parts, said }
 
 // Random text seldom sets off a rule, so a manuscript is made of these.
 const fragments = split_at_bars(
@@ -122,6 +122,22 @@ test "within a paragraph, no sentence ends with a listed title" {
     expect not pieces.any(piece => piece.spoken.ends_with(spoken))
     expect pieces.all(piece => piece.ending is :paragraph or not piece.spoken.contains("{spoken}."))
   })
+}
+
+test "within a paragraph, \"(Rtd.)\" is read as if it were written out, whatever is beside it" {
+  (short, long, space, entries) = each(
+    ("(Rtd.)", "(Retired)", " ", list),
+    ("(rtd.)", "(retired)", "", list),
+    ("(Rtd.)", "(Retired)", "", list + [entry("Rtd.", "retired")]),
+    ("(rtd.)", "(retired)", " ", list + [entry("rtd", "retired")]),
+  )
+  for before in fragments {
+    for after in fragments.filter(fragment => fragment != "\n\n") {
+      (left, right) = ("{before}{space}", "{space}{after} Obi came.")
+      expect said("{left}{short}{right}", entries)
+        == said("{left}{long}{right}", entries).replace("Retired", "retired")
+    }
+  }
 }
 
 test "the author's pronunciation is heard in any setting" {
