@@ -32,6 +32,8 @@ None.
   and brackets. A period is also spoken if more than 16 of those follow it.
 - After an initial, it ends only at a closing quote, or before a title or a common word such as "The".
   After "etc." or "p.m." it ends before most capitals, unless the time opened it, as in "At 5 p.m."
+- The period in "(Rtd.)", in capitals or small letters, is silent and ends no sentence within a
+  paragraph. It's spoken where that bracket ends a paragraph or the text.
 - A speech tag stays with its quote, as in `"Run!" Ada shouted.`
 - An ellipsis ends a sentence before any capital but "I", and gets a longer pause.
 - "St." and "Sr." aren't listed titles. They're Saint and Sister before a name, unless a name comes

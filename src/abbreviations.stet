@@ -51,6 +51,7 @@ table label(written: Str) -> Str? {
 pub fn read(window: Window) -> Reading? {
   first = window.at(0)
   if first.kind is not :word { return none }
+  if retired(window) is some(reading) { return reading }
 
   // The author's entry took the period in. It changes the sound, and not what the period means.
   if first.text.ends_with(".") {
@@ -58,6 +59,18 @@ pub fn read(window: Window) -> Reading? {
   }
 
   listed(window) else before_number(window) else saint_or_sister(window) else initial(window)
+}
+
+// As in "Gen. (Rtd.) Bello". The author's entry may have taken the period in.
+fn retired(window: Window) -> Reading? {
+  if window.at(-1).text != "(" { return none }
+  count = match window.touching(0).lower_ascii() {
+    "rtd." => 1
+    "rtd" if window.touching(1) == "." => 2
+    else => return none
+  }
+
+  if window.touching(count) == ")" { reading_of("retired", count, :aside) } else { none }
 }
 
 // Tries the longest form first: "e.g.", then "etc.", then "etc".

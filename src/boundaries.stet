@@ -26,6 +26,8 @@ pub type Stop =
   | initial
   // A period that a name seldom follows, as in "etc."
   | abbreviation
+  // The period in "(Rtd.)", which may stand in the middle of a name.
+  | aside
   | period
   | exclamation
   | ellipsis
@@ -133,7 +135,7 @@ fn inside_sentence(next: Token, tail: Tail) -> Boundary {
     :semicolon | :dash | :ellipsis => :semicolon
     :comma | :period | :exclamation => :comma
     :initial if next.is_capitalized() => :bound
-    :nothing | :title | :initial | :abbreviation => {
+    :nothing | :title | :initial | :abbreviation | :aside => {
       if next.text == "(" or is_among(next, conjunctions) { :conjunction } else { :space }
     }
   }
@@ -143,7 +145,7 @@ fn inside_sentence(next: Token, tail: Tail) -> Boundary {
 const max_opening_marks = 3
 
 fn starts_sentence(window: Window, offset: Int, tail: Tail) -> Bool {
-  if tail.stop is :nothing | :title | :comma | :semicolon { return false }
+  if tail.stop is :nothing | :title | :aside | :comma | :semicolon { return false }
 
   var at = offset
   while at < offset + max_opening_marks and may_open(window.at(at)) { at += 1 }
@@ -154,7 +156,7 @@ fn starts_sentence(window: Window, offset: Int, tail: Tail) -> Bool {
   }
 
   match tail.stop {
-    :nothing | :title | :comma | :semicolon => false
+    :nothing | :title | :aside | :comma | :semicolon => false
     :initial =>
       tail.is_closed or word.role is :title or (is_opener(word) and not window.has_initial(at))
     :abbreviation => word.is_capitalized() and not continues_abbreviation(window, offset)

@@ -145,7 +145,7 @@ fn has_final_period(window: Window, reading: Reading) -> Bool {
     return boundaries.is_final(window, reading.parts.size, :title)
   }
 
-  if reading.stop is not :initial | :abbreviation { return false }
+  if reading.stop is not :initial | :abbreviation | :aside { return false }
 
   is_closed = boundaries.closes(window, reading.parts.size)
   next = reading.parts.size + if is_closed { 1 } else { 0 }

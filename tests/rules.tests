@@ -8,7 +8,7 @@ import ./helpers { entry, read_all, read_parts, said }
 // Random text seldom sets off a rule, so a manuscript is made of these.
 const fragments = split_at_bars(
   " | | | |\n|\r\n|\n\n|.|. |,|, |!|? |...|…|—|-|/|:|;|\"|“|”|'|’s|(|)|*|#|%|+|₦|N|°|½|\u{301}|\u{ad}|"
-    + "Dr|Dr.|St.|Olr.|J.|I|IV|The|said|and|Ọlá|Mama|Put|etc.|e.g.|p.m.|No.|May|Oct|km|m|st|s|"
+    + "Dr|Dr.|St.|Olr.|J.|I|IV|The|said|and|Ọlá|Mama|Put|etc.|e.g.|(Rtd.)|p.m.|No.|May|Oct|km|m|st|s|"
     + "0|1|12|30|419|1960|0803|3.5|1,000|99999999999999999999"
 )
 
