@@ -20,3 +20,26 @@ test "the author can pronounce the amount, the sign or the currency's name" {
   expect said("₦2.50", [entry("naira", "NYE-ra")]) == "two NYE-ra fifty kobo"
   expect said("5km", [entry("km", "kilo")]) == "five kilo"
 }
+
+test "a unit's period is silent unless it ends the sentence" {
+  expect said("He was 7 ft. tall. After 5 mins., he ate 2 kg. Then he slept.")
+    == "He was seven feet tall. | After five minutes, he ate two kilograms. | Then he slept."
+  expect said("A 7 ft.pole (2 m.) fell (“9 ft.”) Why 1 kg.? It's 3 km.")
+    == "A seven feet pole (two metres) fell (“nine feet.”) | Why one kilogram? | It's three kilometres."
+}
+
+test "so it is when the author has given the unit a sound" {
+  expect said("He was 7 ft. tall.", [entry(each("ft", "ft."), "fut")]) == "He was seven fut tall."
+  expect said("He was 7 ft. tall.", [entry("7 ft", "seven fut")]) == "He was seven fut tall."
+}
+
+test "an ellipsis after a unit is passed on" {
+  dots = each("...", "…", ". . .", " . . .", "....")
+  expect said("It was 7 ft{dots} or 8 ft{dots} Go")
+    == "It was seven feet{dots} or eight feet{dots} | Go"
+}
+
+test "a period is passed on after a sign, a scale, or letters that aren't read as a unit" {
+  expect said("5%. or 9°. or ₦5m. or a km. away")
+    == "five percent. or nine degrees. or five million naira. or a km. away"
+}
