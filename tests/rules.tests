@@ -140,6 +140,37 @@ test "within a paragraph, \"(Rtd.)\" is read as if it were written out, whatever
   }
 }
 
+test "a unit's period ends the sentences that any period would, and is silent otherwise" {
+  (unit, spoken, entries) = each(
+    ("ft", "feet", list),
+    ("km/h", "kilometres per hour", list),
+    ("km/h", "kays", list + [entry("km/h", "kays")]),
+  )
+  for first in fragments {
+    for second in fragments {
+      rest = "{first}{second} Obi came."
+      plain = said("He had 7 yams.{rest}", entries)
+      after = (plain.cut_text("yams.").1 else panic("a word was lost")).cut('|').0
+      is_ellipsis = after.trim_start().starts_with(".")
+      is_final = after.chars.all(c => c is ' ' | '”' | '"' | '’' | '\'' | ')')
+      expected = plain.replace("yams.", if is_final { "{spoken}." } else { spoken })
+      if not is_ellipsis {
+        expect said("He had 7 {unit}.{rest}", entries).replace(" ", "") == expected.replace(" ", "")
+      }
+    }
+  }
+}
+
+test "in mid-sentence, each unit is read and divided as if it had no period" (size: SmallSize) {
+  options = Options { max_piece_size: size }
+  for unit in "km m cm mm ft kg g mg ml mph hr hrs min mins yr yrs km/h m/hr °C °F".words() {
+    for entries in [list, list + [entry(unit, "units")]] {
+      expect said("It was 1 {unit}. or (20{unit}.) at 3 {unit}., they say", entries, options)
+        == said("It was 1 {unit} or (20{unit}) at 3 {unit}, they say", entries, options)
+    }
+  }
+}
+
 test "the author's pronunciation is heard in any setting" {
   (middle, spoken) = each(("Ọlá", "aw-LAH"), ("12", "dozen"), ("Mama\nPut", "the food seller"))
   each_setting(middle, (start, pieces) => {
