@@ -29,7 +29,8 @@ None.
 **Sentences**
 - A sentence ends only at white space, and never before a small letter in the same paragraph.
 - A title's period is silent, unless it ends a paragraph or the text, with or without closing quotes
-  and brackets. A period is also spoken if more than 16 of those follow it.
+  and brackets.
+- The period of a title or a unit is always spoken if more than 16 closing marks follow it in a row.
 - After an initial, it ends only at a closing quote, or before a title or a common word such as "The".
   After "etc." or "p.m." it ends before most capitals, unless the time opened it, as in "At 5 p.m."
 - The period in "(Rtd.)", in capitals or small letters, is silent and ends no sentence within a
@@ -50,5 +51,9 @@ None.
 - A date is never checked against a calendar. In figures, its month comes first only if its day can't.
 - A number is said digit by digit if it has a leading zero, looks like a phone number, or has more
   than 15 digits.
+- The period after a unit in letters, such as "7 ft.", "80 km/h." or "38°C.", is silent if the
+  sentence goes on, and is highlighted with the unit. That holds if an entry gives the sound of the
+  unit, or of the number and the unit. It ends a sentence wherever another period would, even before
+  a number or a name, and is then spoken. An ellipsis after a unit is passed on.
 - "N" is the naira when it touches a number.
 - A Roman numeral is read only after a word such as "Chapter", or after a name, as in "Ewuare II".

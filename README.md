@@ -72,6 +72,8 @@ These are proved of the stages that decide them. That the stages together keep t
 ## What's only tested
 - The pieces are the same however the text is divided. Every word is highlighted once, and dividing
   a sentence changes none of its words. These are tried on generated manuscripts.
+- When the period of a title, of "(Rtd.)" or of a unit is spoken, and which sentences those periods
+  end. These are tried beside each kind of word and mark.
 - A whole number's words add up to the value that was written, by a separate reader of number words.
 - Which other periods end sentences, how a number is read in its context, and where a long sentence
   is divided. These are rules of thumb, tried on examples, and the author's list can correct a reading.

@@ -1,5 +1,6 @@
 // Reads amounts of money, and numbers that have a unit.
 
+import ./boundaries
 import ./numbers
 import ./readings { Reading, reading_of }
 import ./spelling
@@ -59,7 +60,7 @@ pub fn read(window: Window) -> Reading? {
   if window.at(0).kind is :number {
     height(window) else amount(window)
   } else {
-    money(window) else unit(window)
+    money(window) else with_period(window, try (unit(window) else pronounced_unit(window)))
   }
 }
 
@@ -136,4 +137,28 @@ fn unit(window: Window) -> Reading? {
   }
 
   reading_of(spoken)
+}
+
+const number_chars = ascii_set("0123456789., ")
+
+// The author's entry makes one token of all that it matches, as in "km/h", "°C" or "7 ft".
+fn pronounced_unit(window: Window) -> Reading? {
+  token = window.at(0)
+  if token.said is none { return none }
+  written = token.text.trim_start_chars(number_chars)
+  has_number = written != token.text or window.at(-1).kind is :number
+  is_unit =
+    written is "°C" | "°F" or unit_of(written.trim_suffix("/h").trim_suffix("/hr")) is not none
+  if has_number and is_unit { reading_of(token.text) } else { none }
+}
+
+// A unit in letters takes its period in, silently, if the sentence goes on after it. Otherwise the
+// period is left to be read like any other.
+fn with_period(window: Window, reading: Reading) -> Reading {
+  count = reading.parts.size
+  is_silent = window.at(count - 1).text.bytes.any(byte => byte.is_letter())
+    and window.touching(count) == "."
+    and window.at(count + 1).text != "."  // As in "ft. . . ."
+    and not boundaries.is_final(window, count + 1, :period)
+  if is_silent { Reading { parts: reading.parts + [""] } } else { reading }
 }

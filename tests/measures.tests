@@ -42,4 +42,5 @@ test "an ellipsis after a unit is passed on" {
 test "a period is passed on after a sign, a scale, or letters that aren't read as a unit" {
   expect said("5%. or 9°. or ₦5m. or a km. away")
     == "five percent. or nine degrees. or five million naira. or a km. away"
+  expect said("5%. or so", [entry("5%", "a twentieth")]) == "a twentieth. or so"
 }

@@ -8,7 +8,7 @@ import ./helpers { entry, read_all, read_parts, said }
 // Random text seldom sets off a rule, so a manuscript is made of these.
 const fragments = split_at_bars(
   " | | | |\n|\r\n|\n\n|.|. |,|, |!|? |...|…|—|-|/|:|;|\"|“|”|'|’s|(|)|*|#|%|+|₦|N|°|½|\u{301}|\u{ad}|"
-    + "Dr|Dr.|St.|Olr.|J.|I|IV|The|said|and|Ọlá|Mama|Put|etc.|e.g.|(Rtd.)|p.m.|No.|May|Oct|km|m|st|s|"
+    + "Dr|Dr.|St.|Olr.|J.|I|IV|The|said|and|Ọlá|Mama|Put|etc.|e.g.|(Rtd.)|p.m.|No.|May|Oct|km|7 ft.|m|st|s|"
     + "0|1|12|30|419|1960|0803|3.5|1,000|99999999999999999999"
 )
 
@@ -146,16 +146,20 @@ test "a unit's period ends the sentences that any period would, and is silent ot
     ("km/h", "kilometres per hour", list),
     ("km/h", "kays", list + [entry("km/h", "kays")]),
   )
+
+  // The two readings differ in size, so neither may be divided.
+  options = Options { max_piece_size: 1_000_000 }
   for first in fragments {
     for second in fragments {
       rest = "{first}{second} Obi came."
-      plain = said("He had 7 yams.{rest}", entries)
+      plain = said("He had 7 yams.{rest}", entries, options)
       after = (plain.cut_text("yams.").1 else panic("a word was lost")).cut('|').0
       is_ellipsis = after.trim_start().starts_with(".")
       is_final = after.chars.all(c => c is ' ' | '”' | '"' | '’' | '\'' | ')')
       expected = plain.replace("yams.", if is_final { "{spoken}." } else { spoken })
       if not is_ellipsis {
-        expect said("He had 7 {unit}.{rest}", entries).replace(" ", "") == expected.replace(" ", "")
+        expect said("He had 7 {unit}.{rest}", entries, options).replace(" ", "")
+          == expected.replace(" ", "")
       }
     }
   }

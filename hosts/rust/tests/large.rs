@@ -36,7 +36,9 @@ fn one_thing_over_and_over() {
 
 #[test]
 fn a_period_that_waits_for_its_closing_marks() {
-    assert_read_promptly(&format!("Prof.{}", ")".repeat(MEGABYTE)));
+    for start in ["Prof.", "7 ft."] {
+        assert_read_promptly(&format!("{start}{}", ")".repeat(MEGABYTE)));
+    }
 }
 
 #[test]
