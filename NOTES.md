@@ -28,11 +28,11 @@ None.
 
 **Sentences**
 - A sentence ends only at white space, and never before a small letter in the same paragraph.
+- After an initial, it ends only at a closing quote, or before a title or a common word such as "The".
+  After "etc." or "p.m." it ends before most capitals, unless the time opened it, as in "At 5 p.m."
 - A title's period is silent, unless it ends a paragraph or the text, with or without closing quotes
   and brackets.
 - The period of a title or a unit is always spoken if more than 16 closing marks follow it in a row.
-- After an initial, it ends only at a closing quote, or before a title or a common word such as "The".
-  After "etc." or "p.m." it ends before most capitals, unless the time opened it, as in "At 5 p.m."
 - The period in "(Rtd.)", in capitals or small letters, is silent and ends no sentence within a
   paragraph. It's spoken where that bracket ends a paragraph or the text.
 - A speech tag stays with its quote, as in `"Run!" Ada shouted.`

@@ -47,6 +47,11 @@ pub fn Cutter.push(edit self, take phrase: Phrase) {
       and piece.end == phrase.start
       and piece.ending == phrase.boundary_before.ending
       and piece.pause_ms == @options.pauses.after(piece.ending)
+      and match phrase.boundary_before {
+        :paragraph => piece.ending is :paragraph and piece.pause_ms == @options.pauses.paragraph
+        :scene => piece.ending is :scene and piece.pause_ms == @options.pauses.scene
+        else => true
+      }
   }
 
   @filled_to = phrase.end

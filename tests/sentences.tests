@@ -51,3 +51,15 @@ test "marks of emphasis are silent, unless the author pronounces them" {
   expect sentences("# One\n\n*Never.* She _knew_, too.") == "One | Never. | She knew, too."
   expect helpers.said("a * b", [helpers.entry("*", "star")]) == "a star b"
 }
+
+test "no date or amount is read across a break" {
+  expect sentences("Day 1\n\nOctober cost ₦\n\n5\n\nkg. of yam")
+    == "Day one | October cost ₦ | five | kg. of yam"
+}
+
+test "a period is spoken if too many closing marks follow it to wait for" {
+  (written, spoken) = each(("Prof.", "Professor"), ("7 ft.", "seven feet"))
+  (count, period) = each((16, ""), (17, "."))
+  closers = ")".repeat(count)
+  expect sentences("{written}{closers} or so") == "{spoken}{period}{closers} or so"
+}
