@@ -1,32 +1,9 @@
 // Tries the rules of NOTES.md on generated manuscripts.
 
 import random
-import /src/lexicon { Pronunciation }
 import /src/pieces { Ending, Options, Piece }
 import ./helpers { entry, read_all, read_parts, said }
-
-// Random text seldom sets off a rule, so a manuscript is made of these.
-const fragments = split_at_bars(
-  " | | | |\n|\r\n|\n\n|.|. |,|, |!|? |...|…|—|-|/|:|;|\"|“|”|'|’s|(|)|*|#|%|+|₦|N|°|½|\u{301}|\u{ad}|"
-    + "Dr|Dr.|St.|Olr.|J.|I|IV|The|said|and|Ọlá|Mama|Put|etc.|e.g.|(Rtd.)|p.m.|No.|May|Oct|km|7 ft.|m|st|s|"
-    + "0|1|12|30|419|1960|0803|3.5|1,000|99999999999999999999"
-)
-
-fn split_at_bars(text: Str) -> List<Text> { text.split('|').map(part => "{part}") }
-
-type SmallSize = Int where 1 <= it <= 60
-
-const list: List<Pronunciation> = [
-  Pronunciation { written: "Ọlá", spoken: "aw-LAH" },
-  Pronunciation { written: "Mama Put", spoken: "the food seller" },
-  Pronunciation { written: "419", spoken: "fraud" },
-  Pronunciation { written: "Olr", spoken: "oh-LOH-ree", role: :title },
-]
-
-fn manuscript(seed: Int) -> Text {
-  var rng = random.new(seed)
-  List.filled_by(150, _ => fragments[rng.below(fragments.size)]).join("")
-}
+import ./manuscripts { SmallSize, fragments, list, manuscript }
 
 fn expect_sound_pieces(text: Str, pieces: [Piece], max_size: Int) {
   var covered = 0, highlighted = 0
