@@ -21,6 +21,8 @@ None.
   not how they were typed.
 - The entry that starts first wins, then the longest, then the one with the most capitals. A phrase
   may cross a line but not a paragraph.
+- Up to 16 marks of emphasis in a row are ignored inside a phrase, and between a title and its period
+  or name, as in "*Mama* Put" and "*Dr*. Obi". A mark that an entry spells or pronounces isn't emphasis.
 - Entries also apply to the words of an expansion, so one for "naira" is heard in "₦5". What the
   author wrote as `spoken` is never expanded.
 - An entry for a built-in title or abbreviation changes its sound, and not what its period means. So

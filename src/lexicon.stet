@@ -1,6 +1,7 @@
 // The author's pronunciation list. It's applied before any built-in rule sees the text.
 
 import unicode
+import ./ornaments
 import ./scanner { Scanner }
 import ./titles
 import ./tokens { Role, Token, Window }
@@ -45,7 +46,7 @@ pub fn Lexicon.new(list: [Pronunciation]) -> Lexicon fails BadPronunciation {
     var written = ""
     for token in scanner.scan(source) {
       if not written.is_empty() { lexicon.prefixes.add(key_of(written)) }
-      extend(edit written, token)
+      extend(edit written, token, token.gap is not :touching)
     }
 
     spoken = unicode.trim(entry.spoken)
@@ -61,8 +62,8 @@ pub fn Lexicon.new(list: [Pronunciation]) -> Lexicon fails BadPronunciation {
 }
 
 // Adds a token to a phrase, in a form that doesn't depend on how the phrase was spaced or typed.
-fn extend(edit phrase: Text, token: Token) {
-  if not phrase.is_empty() and token.gap is not :touching { phrase.push(' ') }
+fn extend(edit phrase: Text, token: Token, is_spaced: Bool) {
+  if not phrase.is_empty() and is_spaced { phrase.push(' ') }
   phrase.add(token.text.replace("’", "'"))
 }
 
@@ -100,23 +101,59 @@ fn Lexicon.find_with_ending(self, written: Str) -> Pronunciation? {
   Pronunciation { written, spoken: entry.spoken + ending }
 }
 
-// An entry, and the number of tokens that it covers.
-data Match { count: Size, entry: Pronunciation }
+// Returns true for a mark of emphasis that the author hasn't pronounced.
+fn Lexicon.is_emphasis(self, token: Token) -> Bool {
+  ornaments.is_emphasis(token) and not @entries.has(token.text)
+}
+
+// Far more than prose has in a row. A window is only quick while it's short, so a rule can't wait
+// for every mark of a hostile text.
+const max_emphasis_marks = 16
+
+// The first token after some marks of emphasis. It's spaced if any white space comes before it.
+data Neighbor { offset: Size, is_spaced: Bool }
+
+// Looks from `from` on, past any emphasis. It stops at a mark that an entry has after `written`.
+fn Lexicon.neighbor(self, window: Window, from: Size, written: Str = "") -> Neighbor {
+  var offset = from, is_spaced = false
+  loop {
+    token = window.at(offset)
+    is_spaced = is_spaced or token.gap is not :touching
+    if offset == from + max_emphasis_marks
+        or not @is_emphasis(token)
+        or (not written.is_empty() and @expects(written, token, is_spaced)) {
+      return Neighbor { offset, is_spaced }
+    }
+
+    offset += 1
+  }
+}
+
+// Returns true if an entry starts with `written` and then this token.
+fn Lexicon.expects(self, written: Str, token: Token, is_spaced: Bool) -> Bool {
+  var longer: Text = written
+  extend(edit longer, token, is_spaced)
+  @entries.has(key_of(longer)) or @prefixes.has(key_of(longer))
+}
+
+// An entry, the number of tokens that it covers, and their text.
+data Match { count: Size, written: Text, entry: Pronunciation }
 
 fn Lexicon.longest_match(self, window: Window) -> Match? {
   if is_number_suffix(window, 0) { return none }
 
-  var written = "", best: Match? = none, count = 0
+  var written = "", best: Match? = none, next = Neighbor { offset: 0, is_spaced: false }
   loop {
-    token = window.at(count)
+    token = window.at(next.offset)
     if token.kind is :edge { return best }
-    extend(edit written, token)
-    count += 1
+    extend(edit written, token, next.is_spaced)
+    count = next.offset + 1
     if @find_with_ending(written) is some(entry) and not is_number_suffix(window, count) {
-      best = Match { count, entry }
+      best = Match { count, written, entry }
     }
 
     if not @prefixes.has(key_of(written)) { return best }
+    next = @neighbor(window, count, written)
   }
 }
 
@@ -130,20 +167,36 @@ fn Lexicon.is_title(self, word: Str) -> Bool {
   titles.in_full(word) is not none or @find(word)?.role == some(:title)
 }
 
-// If the next `count` tokens end with a title, returns how many there are with its period. A title
-// is still one when the author only gave its sound, or made it the end of a phrase.
-fn Lexicon.title_size(self, window: Window, count: Size, role: Role) -> Size? {
-  last = window.at(count - 1)
-  if count > 1 and window.touching(count - 1) == "." and @is_title(window.at(count - 2).text) {
+// Returns true if a phrase of several tokens ends with a title.
+fn Lexicon.ends_with_title(self, phrase: Str) -> Bool {
+  scanner.scan(phrase).last() is some(last) and @is_title(last.text)
+}
+
+// If the token at `offset` is a period that touches what's before it, returns where that ends.
+fn Lexicon.period_end(self, window: Window, offset: Size) -> Size? {
+  next = @neighbor(window, offset)
+  if not next.is_spaced and window.at(next.offset).text == "." { next.offset + 1 } else { none }
+}
+
+// If the next `count` tokens, which spell `written`, end with a title, returns how many there are
+// with its period. A title is still one when the author only gave its sound, or made it the end of
+// a phrase.
+fn Lexicon.title_size(self, window: Window, count: Size, written: Str, role: Role) -> Size? {
+  if count > 1
+      and written.strip_suffix(".") is some(stem)
+      and not stem.ends_with(" ")
+      and @ends_with_title(stem) {
     return count
   }
 
-  if role is not :title and not @is_title(last.text) { return none }
-  if window.touching(count) == "." { return count + 1 }
+  if role is not :title and not @is_title(window.at(count - 1).text) { return none }
+  if @period_end(window, count) is some(end) { return end }
 
   // Without a period it needs a name, which "Gen Z" and "Thanks, Prof" don't have.
-  next = window.at(count)
-  if next.is_capitalized() and (not next.is_letter() or window.has_initial(count)) {
+  offset = @neighbor(window, count).offset
+  name = window.at(offset)
+  if name.is_capitalized()
+      and (not name.is_letter() or @period_end(window, offset + 1) is not none) {
     count
   } else {
     none
@@ -159,24 +212,23 @@ pub fn Lexicon.next(self, edit window: Window) -> Token? {
     identical(window, old window)
   }
 
-  if window.ahead.is_empty() { return none }
+  var token = try window.ahead.first()
   found = @longest_match(window) catch _ { return none }
   matched = found?.count else 1
+  if matched > 1 and found is some(phrase) { token.text = phrase.written }
+
   role = found?.entry.role else :word
-  title_size = @title_size(window, matched, role) catch _ { return none }
+  title_size = @title_size(window, matched, token.text, role) catch _ { return none }
   count = title_size else matched
-  var token = joined(window.ahead[..count])
+  if count > matched { token.text.push('.') }
+  if count > 1 {
+    (token.kind, token.end) = (:word, window.ahead[count - 1].end)
+  }
+
   token.said = found?.entry.spoken
   token.role = if title_size is not none { :title } else if role is :month { :month } else { :word }
   window.advance(count)
   token
-}
-
-fn joined(parts: [Token]) -> Token {
-  var text = parts[0].text
-  for part in parts[1..] { extend(edit text, part) }
-  kind = if parts.size == 1 { parts[0].kind } else { :word }
-  Token { ..parts[0], end: parts[parts.size - 1].end, kind, text }
 }
 
 // Applies the list to the words of a built-in expansion, so that an entry for "Doctor" is also

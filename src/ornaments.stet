@@ -30,8 +30,10 @@ fn wider(a: Gap, b: Gap) -> Gap {
   if Int(a) > Int(b) { a } else { b }
 }
 
+pub fn is_emphasis(token: Token) -> Bool { token.text is "*" | "_" | "~" }
+
 fn is_ornament(token: Token) -> Bool {
   if token.said is not none { return false }
-  if token.text is "*" | "_" | "~" | "•" | "⁂" { return true }
+  if is_emphasis(token) or token.text is "•" | "⁂" { return true }
   token.starts_paragraph() and (token.text is "#" | "=" or token.text.starts_with("---"))
 }

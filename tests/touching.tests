@@ -1,6 +1,7 @@
 // Tries titles, decimals and the author's entries where they touch quotes, brackets and emphasis.
 
 import /src/pieces { Options }
+import /src/scanner
 import ./helpers { entry, read_all, said }
 import ./manuscripts { fragments, list, split_at_bars }
 
@@ -99,4 +100,57 @@ test "an entry is heard and highlighted, whatever it touches" {
       }
     }
   }
+}
+
+test "emphasis may end before a title's period, or start after a title that has none" {
+  expect said("*Dr*. Bello met _Olr_. The Bold and Prof **Obi**.", list)
+    == "Doctor Bello met oh-LOH-ree The Bold and Professor Obi."
+  expect said("*Gen* *Z* thanked *Prof* . Then Mr *J*. left.")
+    == "Gen Z thanked Prof . | Then Mister J left."
+}
+
+test "emphasis on a part of a phrase doesn't hide it from the author's list" {
+  pieces = read_all("*Mama* _Put_ came", list)
+  expect pieces.map(piece => piece.spoken) == ["the food seller came"]
+  expect pieces[0].words.map(word => (word.start, word.end)) == [(1, 11), (13, 17)]
+  expect said("Mama*Put and Mama *\n\n* Put", list) == "Mama Put and Mama | Put"
+}
+
+test "a mark that the author wrote in an entry, or pronounced, isn't emphasis" {
+  entries = list + [entry("M*A*S*H", "mash"), entry("A*", "A star"), entry("_", "blank")]
+  expect said("*M*A*S*H* got A*. *Dr*. Obi saw Mama _ Put.", entries)
+    == "mash got A star. | Doctor Obi saw Mama blank Put."
+}
+
+test "emphasis on any one word changes nothing that's said" {
+  mark = each("*", "**_")
+  entries = list + [entry("Dr.", "Dokita"), entry("Rev. Fr", "Fada"), entry("7 ft", "seven fut")]
+  for text in split_at_bars(
+    "<Dr>. |<Mrs>. |<Olr>. |<Prof> |Prof <Obi> |Prof <J>. |Rev. <Fr>. |<Rev>. Fr. |<Mama> Put |"
+      + "Mama <Put>|<7> ft. |<Ọlá>, |<3.5>|<etc>. |<1> May |₦<419> "
+  ) {
+    stressed =
+      text.replace("<", mark).replace(">", mark.char_list().reversed().map(c => "{c}").join(""))
+    plain = text.replace("<", "").replace(">", "")
+    for before in ["", "Go. ", "“", "Dr. ", "5 "] {
+      for after in fragments.filter(
+        fragment => not (text.ends_with(">") and joins_word(fragment))
+      ) {
+        expect said("{before}{stressed}{after} Obi came.", entries)
+          == said("{before}{plain}{after} Obi came.", entries)
+      }
+    }
+  }
+}
+
+// With no mark before it, such a fragment would be part of the same word.
+fn joins_word(fragment: Str) -> Bool {
+  scanner.scan(fragment).first()?.kind is some(:word | :number) or fragment == "’s"
+}
+
+test "a title or a phrase is looked for across 16 marks of emphasis, and no more" {
+  (count, title, phrase) =
+    each((16, "Doctor Obi", "the food seller"), (17, "Dr. | Obi", "Mama Put"))
+  marks = "*".repeat(count)
+  expect said("Dr{marks}. Obi") == title and said("Mama {marks}Put", list) == phrase
 }

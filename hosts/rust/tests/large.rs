@@ -7,7 +7,8 @@ const MEGABYTE: usize = 1 << 20;
 
 fn assert_read_promptly(text: &str) {
     let began = Instant::now();
-    let list = [Pronunciation::with_defaults("Ọlá".into(), "aw-LAH".into())];
+    let list = [("Ọlá", "aw-LAH"), ("Mama Put", "the food seller")]
+        .map(|(written, spoken)| Pronunciation::with_defaults(written.into(), spoken.into()));
     let mut feeder = Feeder::new(&list, &default_options().unwrap()).unwrap();
     let mut pieces = feeder.push(text).unwrap();
     pieces.extend(feeder.finish().unwrap());
@@ -38,6 +39,13 @@ fn one_thing_over_and_over() {
 fn a_period_that_waits_for_its_closing_marks() {
     for start in ["Prof.", "7 ft."] {
         assert_read_promptly(&format!("{start}{}", ")".repeat(MEGABYTE)));
+    }
+}
+
+#[test]
+fn a_title_or_a_phrase_that_waits_for_its_emphasis_to_end() {
+    for start in ["Prof", "Mama"] {
+        assert_read_promptly(&format!("{start}{}", "*".repeat(MEGABYTE)));
     }
 }
 
