@@ -167,9 +167,9 @@ fn Lexicon.is_title(self, word: Str) -> Bool {
   titles.in_full(word) is not none or @find(word)?.role == some(:title)
 }
 
-// Returns true if a phrase of several tokens ends with a title.
+// Returns true if a phrase ends with a title, which may itself have several tokens.
 fn Lexicon.ends_with_title(self, phrase: Str) -> Bool {
-  scanner.scan(phrase).last() is some(last) and @is_title(last.text)
+  scanner.scan(phrase).any(token => @is_title(phrase[token.start..]))
 }
 
 // If the token at `offset` is a period that touches what's before it, returns where that ends.
@@ -189,7 +189,8 @@ fn Lexicon.title_size(self, window: Window, count: Size, written: Str, role: Rol
     return count
   }
 
-  if role is not :title and not @is_title(window.at(count - 1).text) { return none }
+  is_title = if count == 1 { @is_title(written) } else { @ends_with_title(written) }
+  if role is not :title and (not is_title or is_number_suffix(window, count - 1)) { return none }
   if @period_end(window, count) is some(end) { return end }
 
   // Without a period it needs a name, which "Gen Z" and "Thanks, Prof" don't have.

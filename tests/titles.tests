@@ -28,6 +28,17 @@ test "a title is still one when the author changes its sound" {
   expect said("Rev. Fr. Obi", [entry(each("Rev. Fr", "Rev. Fr."), "Fada")]) == "Fada Obi"
 }
 
+test "a title of several words is still one at the end of a longer entry" {
+  list = [entry("H.R.M.", "His Majesty", :title), entry(each("the H.R.M", "the H.R.M."), "de king")]
+  expect said("Ask the H.R.M. The Bold now.", list) == "Ask de king The Bold now."
+}
+
+test "the end of an ordinal isn't a title" {
+  list = [entry("st", "Saint", :title)]
+  expect said("He came 31st. Then St. Obi came.", list)
+    == "He came thirty-first. | Then Saint Obi came."
+}
+
 test "the author's sound wins even when it's part of the built-in one" {
   expect said("Dr. Bello", [entry("Dr", "Doc")]) == "Doc Bello"
 }
