@@ -4,7 +4,7 @@ import ./boundaries
 import ./numbers
 import ./readings { Reading, reading_of }
 import ./spelling
-import ./tokens { Window }
+import ./tokens { Token, Window }
 
 data Noun { one: Str, many: Str }
 
@@ -17,6 +17,11 @@ table Currency | main: Noun                              | hundredth: Noun {
   dollar       | Noun { one: "dollar", many: "dollars" } | Noun { one: "cent", many: "cents" }
   pound        | Noun { one: "pound", many: "pounds" }   | Noun { one: "penny", many: "pence" }
   euro         | Noun { one: "euro", many: "euros" }     | Noun { one: "cent", many: "cents" }
+}
+
+fn Currency.is_named(self, token: Token) -> Bool {
+  written = token.text.lower_ascii()
+  written == @main.one or written == @main.many
 }
 
 table currency_of(sign: Str) -> Currency? {
@@ -80,12 +85,13 @@ fn money(window: Window) -> Reading? {
     parts.push(scale)
   } else if sign.said is none
       and number.said is none
+      and not currency.is_named(after)
       and with_hundredths(number.text, currency) is some(spoken) {
     return reading_of(spoken, 2)
   }
 
   // "N500 naira" names its currency once.
-  if window.at(parts.size).text.lower_ascii() == currency.main.many { parts[0] = "" }
+  if currency.is_named(window.at(parts.size)) { parts[0] = "" }
   Reading { parts, is_first_said_last: true }
 }
 

@@ -36,7 +36,9 @@ fn with_suffix(window: Window) -> Reading? {
   suffix = window.touching(1).lower_ascii()
   has_apostrophe = suffix is "'" | "’" and window.touching(2) == "s"
   if suffix != "s" and not has_apostrophe { return none }
-  if has_apostrophe and value % 10 != 0 { return none }
+
+  // The number speaks for its ending, which it can't if the author has replaced it.
+  if has_apostrophe and (value % 10 != 0 or window.at(0).said is not none) { return none }
   reading_of(spelling.plural(spelling.year(value)), if has_apostrophe { 3 } else { 2 })
 }
 

@@ -40,7 +40,7 @@ fn hyphen(window: Window) -> Text? {
   }
 
   if window.at(1).kind is not :number or window.at(1).gap is not :touching { return none }
-  if window.at(0).gap is not :touching or window.at(-1).text == "(" {
+  if window.at(0).gap is not :touching or follows_opening_mark(window) {
     return if window.at(0).text == "-" { "minus" } else { none }
   }
 
@@ -49,6 +49,15 @@ fn hyphen(window: Window) -> Text? {
     or (window.at(-2).text == "-" and window.at(-3).kind is :number)
   follows_time = window.at(-2).kind is :number and window.at(-1).text is "am" | "pm"
   if (follows_number or follows_time) and not is_chain { "to" } else { none }
+}
+
+// A straight quote that touches a word closes, as in `"Catch"-22`.
+fn follows_opening_mark(window: Window) -> Bool {
+  match window.at(-1).text {
+    "(" | "[" | "“" | "‘" | "«" => true
+    "\"" | "'" => window.at(-1).gap is not :touching or window.at(-2).text is "(" | "[" | "“" | "—"
+    else => false
+  }
 }
 
 // As in "3/4". Nobody says "24/7" or "9/11" as a fraction.

@@ -32,7 +32,9 @@ fn with_colon(window: Window) -> Reading? {
   }
 
   parts: List<Text> = [spelling.cardinal(hour), "", minutes]
-  if window.touching(3) == ":" and plain_value(window.at(4), 2, 2) is some(seconds) {
+  if window.touching(3) == ":"
+      and not window.touching(4).is_empty()
+      and plain_value(window.at(4), 2, 2) is some(seconds) {
     return Reading {
       parts: parts
         + ["and", spelling.cardinal(seconds) + if seconds == 1 { " second" } else { " seconds" }],

@@ -35,3 +35,7 @@ test time {
   "At 5:15 P.M. Ada left."        => "At five fifteen P M Ada left."
   "Come at five p.m. Monday."     => "Come at five P M Monday."
 }
+
+test "a number after a time's colon and a space isn't its seconds" {
+  expect time("At 10:30: 15 men came") == "At ten thirty: fifteen men came"
+}

@@ -44,3 +44,8 @@ test "a period is passed on after a sign, a scale, or letters that aren't read a
     == "five percent. or nine degrees. or five million naira. or a km. away"
   expect said("5%. or so", [entry("5%", "a twentieth")]) == "a twentieth. or so"
 }
+
+test "a currency that's also written out is said once" {
+  expect said("₦2.50 naira, $1 dollar or a $5 dollar bill")
+    == "two point five zero naira, one dollar or a five dollar bill"
+}

@@ -23,3 +23,7 @@ test "an entry for a number matches only the whole of it" {
   expect said("419, 1,419, 3.3, 3rd", list)
     == "four one nine, one thousand four hundred and nineteen, three point three, third"
 }
+
+test "the ending of a number that the author pronounced isn't lost" {
+  expect said("the 60's", [entry("60", "siksty")]) == "the siksty's"
+}

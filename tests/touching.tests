@@ -154,3 +154,14 @@ test "a title or a phrase is looked for across 16 marks of emphasis, and no more
   marks = "*".repeat(count)
   expect said("Dr{marks}. Obi") == title and said("Mama {marks}Put", list) == phrase
 }
+
+test "a negative number keeps its sign after an opening quote or bracket" {
+  (open, close) = wrappers[each(0..wrappers.size)]
+  before = each("", "It was ")
+  expect said("{before}{open}-5{close}") == unstressed("{before}{open}minus five{close}")
+}
+
+test "a hyphen after a closing quote isn't a sign" {
+  expect said(`"Catch"-22 or “B”-52 or 'B'-52`)
+    == `"Catch"-twenty-two or “B”-fifty-two or 'B'-fifty-two`
+}

@@ -1,0 +1,61 @@
+// Tries the rule that no word is lost or said twice, and that a number keeps its value.
+
+import random
+import /src/pieces { Options }
+import ./helpers { read_all, said }
+import ./manuscripts { SmallSize, fragments, list }
+
+test "each plain word is said once, in order, and highlighted exactly" (
+  seed: Int,
+  size: SmallSize,
+) {
+  var rng = random.new(seed), text = "", expected = List<(Int, Int, Text)>()
+  for letter in "abcdefghijklmnopqrstuvwxyz".chars {
+    for _ in 0..rng.below(5) { text.add(fragments[rng.below(fragments.size)]) }
+    word = "{if rng.below(2) == 0 { "z" } else { "Z" }}q{letter}"
+    text.add(" {word} ")
+    expected.push((text.size - 4, text.size - 1, word))
+  }
+
+  pieces = read_all(text, list, Options { max_piece_size: size })
+  expect pieces.sum(piece => piece.spoken.lower_ascii().count("zq")) == expected.size
+  expect pieces
+      .flat_map(
+        piece => piece.words.map(
+          word => (
+            Int(word.start),
+            Int(word.end),
+            "{piece.spoken[word.spoken_start..word.spoken_end]}",
+          )
+        )
+      )
+      .filter(word => word.2.lower_ascii().contains("zq"))
+    == expected
+}
+
+test "a number is said once, and with its value, between any two fragments" {
+  (written, readings) = each(
+    // "2,746s"
+    ("2,746", ["two thousand seven hundred and forty-six", "twenty-seven forty-sixes"]),
+    (
+      "746.88",
+      [
+        "seven hundred and forty-six point eight eight",
+        "seven hundred and forty-six naira eighty-eight kobo",
+      ],
+    ),
+    ("746", ["seven hundred and forty-six", "seven four six"]),
+  )
+  space = each(" ", "")
+
+  // A digit, or a period or comma that touches the number, could make it part of another.
+  others = fragments.filter(
+    fragment => space == " " or not fragment.bytes.any(byte => byte.is_digit() or byte == '.')
+  )
+  for before in others {
+    for after in others {
+      speech = said("{before}{space}{written}{space}{after} Obi came.", list)
+      expect readings.sum(reading => speech.count(reading)) == 1
+    }
+  }
+}
