@@ -189,8 +189,10 @@ fn Lexicon.title_size(self, window: Window, count: Size, written: Str, role: Rol
     return count
   }
 
-  is_title = if count == 1 { @is_title(written) } else { @ends_with_title(written) }
-  if role is not :title and (not is_title or is_number_suffix(window, count - 1)) { return none }
+  is_title = role is :title
+    or titles.in_full(written) is not none
+    or (count > 1 and @ends_with_title(written) and not is_number_suffix(window, count - 1))
+  if not is_title { return none }
   if @period_end(window, count) is some(end) { return end }
 
   // Without a period it needs a name, which "Gen Z" and "Thanks, Prof" don't have.

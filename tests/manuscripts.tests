@@ -2,6 +2,8 @@
 
 import random
 import /src/lexicon { Pronunciation }
+import /src/scanner
+import /src/tokens { Role }
 
 // Random text seldom sets off a rule, so a manuscript is made of these.
 pub const fragments = split_at_bars(
@@ -24,4 +26,23 @@ pub const list: List<Pronunciation> = [
 pub fn manuscript(seed: Int) -> Text {
   var rng = random.new(seed)
   List.filled_by(150, _ => fragments[rng.below(fragments.size)]).join("")
+}
+
+// Returns entries for runs of a text's own tokens, marks included, in every role.
+pub fn any_list(text: Str, edit rng: random.Rng) -> List<Pronunciation> {
+  tokens = scanner.scan(text)
+  var entries = List<Pronunciation>()
+  for index in 0..rng.below(30) {
+    run = tokens[rng.below(tokens.size)..].first_items(1 + rng.below(3))
+    entries.push(Pronunciation {
+      written: text[run[0].start..run[run.size - 1].end],
+      spoken: "zq{"q".repeat(index)}",
+      role: Role.all[rng.below(Role.all.size)],
+    })
+
+    // It's blank, or it contradicts an earlier one.
+    { _ = lexicon.Lexicon.new(entries) } catch _ { _ = entries.pop() }
+  }
+
+  entries
 }

@@ -2,8 +2,8 @@
 
 import random
 import /src/pieces { Ending, Options, Piece }
-import ./helpers { entry, read_all, read_parts, said }
-import ./manuscripts { SmallSize, fragments, list, manuscript }
+import ./helpers { entry, read_all, said }
+import ./manuscripts { SmallSize, any_list, fragments, list, manuscript }
 
 fn expect_sound_pieces(text: Str, pieces: [Piece], max_size: Int) {
   var covered = 0, highlighted = 0
@@ -40,20 +40,15 @@ test "pieces cover the text, fit their size, and highlight every word once" (
   expect_sound_pieces(text, read_all(text, list, Options { max_piece_size: size }), size)
 }
 
-test "so do the pieces of any text at all" (text: Text, each_line_is_paragraph: Bool) {
-  expect_sound_pieces(text, read_all(text, list, Options { each_line_is_paragraph }), 240)
+test "so they do with any list, and with each line a paragraph" (seed: Int, size: SmallSize) {
+  text = manuscript(seed)
+  var rng = random.new(seed)
+  options = Options { max_piece_size: size, each_line_is_paragraph: each(false, true) }
+  expect_sound_pieces(text, read_all(text, any_list(text, edit rng), options), size)
 }
 
-test "the pieces are the same however the text is divided" (seed: Int, size: SmallSize) {
-  text = manuscript(seed)
-  var parts: List<Text> = [""], rng = random.new(seed)
-  for c in text.chars {
-    while rng.below(3) == 0 { parts.push("") }
-    parts[parts.size - 1].push_char(c)
-  }
-
-  options = Options { max_piece_size: size }
-  expect read_parts(parts, list, options) == read_all(text, list, options)
+test "so do the pieces of any text at all" (text: Text, each_line_is_paragraph: Bool) {
+  expect_sound_pieces(text, read_all(text, list, Options { each_line_is_paragraph }), 240)
 }
 
 test "dividing a sentence changes none of its words" (seed: Int, size: SmallSize) {

@@ -39,6 +39,10 @@ test "the end of an ordinal isn't a title" {
     == "He came thirty-first. | Then Saint Obi came."
 }
 
+test "nor is its number" {
+  expect said("The 7TH came.", [entry("7", "Seventh Lord", :title)]) == "The seventh came."
+}
+
 test "the author's sound wins even when it's part of the built-in one" {
   expect said("Dr. Bello", [entry("Dr", "Doc")]) == "Doc Bello"
 }
