@@ -59,17 +59,64 @@ export fn Feeder.push(edit self, text: Str) -> List<Piece> {
   claim @cutter.options == old @cutter.options
   claim every piece in result { fits(piece, @cutter.options) }
 
+  // All that matters is which characters have come, and not how they were divided between calls.
+  claim fed(old self, text.chars.remaining()) is some(run)
+    and identical(run.feeder, self)
+    and run.pieces == result
+
+  var pieces = List<Piece>()
+  spec var done = List<Char>()
   for c in text.chars {
     invariant @received() + _rest.size == (old self).received() + text.size
+    invariant covers(pieces, (old self).returned(), @returned())
+    invariant @cutter.options == old @cutter.options
+    invariant every piece in pieces { fits(piece, @cutter.options) }
+    invariant done + _rest.chars.remaining() == text.chars.remaining()
+    invariant fed(old self, done) is some(run)
+      and identical(run.feeder, self)
+      and run.pieces == pieces
 
-    waiting = @scanned.ahead.size
-    @scanner.push(c, edit @scanned)
-
-    // Only a new token can answer a rule that's waiting.
-    if @scanned.ahead.size > waiting { @drain() }
+    spec before = self
+    settled = @read(c)
+    prove stepped(before, c) is some(step) and identical(step.0, self) and step.1 == settled
+    prove (done + [c])[..done.size] == done
+    spec done = done + [c]
+    pieces.append(settled)
   }
 
+  pieces
+}
+
+// Takes one character, and returns the pieces that it settles.
+fn Feeder.read(edit self, c: Char) -> List<Piece> {
+  claim covers(result, (old self).returned(), @returned())
+  claim @received() == (old self).received() + c.utf8_size()
+  claim @cutter.options == old @cutter.options
+  claim every piece in result { fits(piece, @cutter.options) }
+
+  waiting = @scanned.ahead.size
+  @scanner.push(c, edit @scanned)
+
+  // Only a new token can answer a rule that's waiting.
+  if @scanned.ahead.size > waiting { @drain() }
   @cutter.collect()
+}
+
+// A feeder after some characters, and the pieces that it returned for them.
+pub spec data Run { feeder: Feeder, pieces: List<Piece> }
+
+// Reads characters one at a time. It's none only if the code would panic.
+pub spec fn fed(feeder: Feeder, chars: [Char]) -> Run? {
+  last = chars.last() else return Run { feeder, pieces: [] }
+  before = try fed(feeder, chars[..chars.size - 1])
+  (after, pieces) = try stepped(before.feeder, last)
+  Run { feeder: after, pieces: before.pieces + pieces }
+}
+
+fn stepped(feeder: Feeder, c: Char) -> (Feeder, List<Piece>)? {
+  var after = copy feeder
+  pieces = after.read(c)
+  (after, pieces)
 }
 
 // Ends the text, and returns the rest of its pieces.

@@ -1,0 +1,87 @@
+// What's proved of a whole reading, from `Feeder.new` to `finish`. No build includes this file.
+
+import ./feeder { Feeder, fed }
+import ./src/lexicon { Pronunciation }
+import ./src/pieces { Options, Piece }
+
+// Makes a caller's calls, and returns all of their pieces.
+pub fn read_aloud(parts: [Text], list: [Pronunciation], options: Options) -> List<Piece> {
+  claim if succeeds {
+    Feeder.new(list, options) returns start
+      and fed(start, chars_of(parts)) is some(run)
+      and result == run.pieces + run.feeder.finish()
+  }
+
+  var feeder = Feeder.new(list, options), pieces = List<Piece>()
+  spec start = feeder
+  for index, part in parts {
+    invariant fed(start, chars_of(parts[..index])) is some(run)
+      and identical(run.feeder, feeder)
+      and run.pieces == pieces
+
+    proof feeding_goes_on(start, chars_of(parts[..index]), part.chars.remaining())
+    prove parts[..index + 1][..index] == parts[..index]
+    pieces.append(feeder.push(part))
+  }
+
+  pieces + feeder.finish()
+}
+
+// Rule 5: the pieces are the same however the text was divided.
+pub proof fn dividing_changes_nothing(
+  a: [Text],
+  b: [Text],
+  list: [Pronunciation],
+  options: Options,
+) {
+  require a.join("") == b.join("")
+  claim if read_aloud(a, list, options) returns first
+      and read_aloud(b, list, options) returns second {
+    first == second
+  }
+
+  parts_decode(a)
+  parts_decode(b)
+  prove chars_of(a).size == chars_of(b).size
+  prove every i in 0..chars_of(a).size {
+    code_points(chars_of(a))[i] == code_points(chars_of(b))[i]
+  }
+
+  prove chars_of(a) == chars_of(b)
+}
+
+spec fn chars_of(parts: [Text]) -> [Char] {
+  last = parts.last() else return []
+  chars_of(parts[..parts.size - 1]) + last.chars.remaining()
+}
+
+spec fn code_points(chars: [Char]) -> [Int] { chars.map(c => Int(u32(c))) }
+
+proof fn parts_decode(parts: [Text]) {
+  claim is_utf8(parts.join("")) and code_points(chars_of(parts)) == utf8_chars(parts.join(""))
+
+  if parts.last() is some(last) {
+    earlier = parts[..parts.size - 1]
+    parts_decode(earlier)
+    utf8_chars_join(earlier.join(""), last)
+    utf8_join(earlier.join(""), last)
+    prove parts.join("") == earlier.join("") + last
+    prove last.char_list() == last.chars.remaining()
+    prove code_points(last.chars.remaining()) == utf8_chars(last)
+    prove code_points(chars_of(parts))
+      == code_points(chars_of(earlier)) + code_points(last.chars.remaining())
+  }
+}
+
+proof fn feeding_goes_on(start: Feeder, first: [Char], second: [Char]) {
+  claim if fed(start, first) is some(before) and fed(before.feeder, second) is some(after) {
+    fed(start, first + second) is some(run)
+      and identical(run.feeder, after.feeder)
+      and run.pieces == before.pieces + after.pieces
+  }
+
+  if second.size > 0 {
+    feeding_goes_on(start, first, second[..second.size - 1])
+    prove (first + second)[..first.size + second.size - 1] == first + second[..second.size - 1]
+  }
+}
