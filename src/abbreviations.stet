@@ -1,7 +1,7 @@
 // Reads abbreviations and initials, and says whether their periods could end a sentence.
 
 import ./boundaries { Stop }
-import ./readings { Reading, reading_of }
+import ./readings { Reading, is_fair, reading_of }
 import ./tokens { Window }
 import ./vocabulary { is_among, is_name, is_opener, word_set }
 
@@ -49,6 +49,9 @@ table label(written: Str) -> Str? {
 }
 
 pub fn read(window: Window) -> Reading? {
+  claim if succeeds and window.holds(1) { is_fair(result, window) }
+  claim if window.is_closed { succeeds }
+
   first = window.at(0)
   if first.kind is not :word { return none }
   if retired(window) is some(reading) { return reading }
@@ -77,8 +80,11 @@ fn retired(window: Window) -> Reading? {
 fn listed(window: Window) -> Reading? {
   var written = window.at(0).text.lower_ascii(), best: Reading? = none
   for count in 1..=4 {
+    invariant if window.holds(1) { window.holds(count) and is_fair(best, window) }
+    invariant if count % 2 == 0 { window.holds(count) and window.ahead[count - 1].text == "." }
+
     if expansion(written) is some((spoken, stop)) {
-      best = reading_of(spoken, count, if written.ends_with(".") { stop } else { :nothing })
+      best = reading_of(spoken, count, if count % 2 == 0 { stop } else { :nothing })
     }
 
     next = window.touching(count)

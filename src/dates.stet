@@ -1,7 +1,7 @@
 // Reads dates. It never checks one against a calendar, since a story may mean the 31st of February.
 
 import ./numbers { plain_value }
-import ./readings { Reading, reading_of }
+import ./readings { Reading, is_fair, reading_of }
 import ./spelling { Whole }
 import ./tokens { Token, Window }
 
@@ -33,6 +33,9 @@ fn is_short_month(token: Token) -> Bool {
 }
 
 pub fn read(window: Window) -> Reading? {
+  claim if succeeds and window.holds(1) { is_fair(result, window) }
+  claim if window.is_closed { succeeds }
+
   if window.at(0).kind is not :number { return short_month(window) }
   in_figures(window) else with_periods(window) else day(window) else year(window)
 }

@@ -215,6 +215,10 @@ pub fn Lexicon.next(self, edit window: Window) -> Token? {
     identical(window, old window)
   }
 
+  // Once the text has ended, no token is left waiting.
+  claim window.is_closed == old window.is_closed
+  claim if window.is_closed and result is none { window.ahead.is_empty() }
+
   var token = try window.ahead.first()
   found = @longest_match(window) catch _ { return none }
   matched = found?.count else 1

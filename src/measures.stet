@@ -2,7 +2,7 @@
 
 import ./boundaries
 import ./numbers
-import ./readings { Reading, reading_of }
+import ./readings { Reading, is_fair, reading_of }
 import ./spelling
 import ./tokens { Token, Window }
 
@@ -62,6 +62,9 @@ table unit_of(written: Str) -> Noun? {
 }
 
 pub fn read(window: Window) -> Reading? {
+  claim if succeeds and window.holds(1) { is_fair(result, window) }
+  claim if window.is_closed { succeeds }
+
   if window.at(0).kind is :number {
     height(window) else amount(window)
   } else {

@@ -1,6 +1,6 @@
 // Reads a number by what's around it: as a quantity, an ordinal, a year or a phone number.
 
-import ./readings { Reading, reading_of }
+import ./readings { Reading, is_fair, reading_of }
 import ./spelling { Whole }
 import ./tokens { Token, Window }
 import ./vocabulary { is_among, word_set }
@@ -16,6 +16,9 @@ pub fn plain_value(token: Token, least: Int, most: Int) -> Whole? {
 
 // The window's next token is a number.
 pub fn read(window: Window) -> Reading {
+  claim if succeeds and window.holds(1) { is_fair(result, window) }
+  claim if window.is_closed { succeeds }
+
   with_suffix(window) else phone_number(window) else reading_of(alone(window))
 }
 

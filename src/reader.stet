@@ -6,7 +6,7 @@ import ./dates
 import ./lexicon { Lexicon }
 import ./measures
 import ./numbers
-import ./readings { Reading, reading_of }
+import ./readings { Reading, is_fair, reading_of }
 import ./signs
 import ./times
 import ./titles
@@ -36,6 +36,10 @@ pub fn Reader.next(edit self, edit window: Window, lexicon: Lexicon) -> Phrase? 
   } else {
     identical(window, old window)
   }
+
+  // Once the text has ended, no token is left waiting.
+  claim window.is_closed == old window.is_closed
+  claim if window.is_closed and result is none { window.ahead.is_empty() }
 
   // A token that the author pronounced, and that's read by itself, says just that. It may gain the
   // period that ends its sentence.
@@ -94,6 +98,8 @@ pub fn Reader.next(edit self, edit window: Window, lexicon: Lexicon) -> Phrase? 
 }
 
 fn propose(window: Window) -> Reading {
+  claim if succeeds and window.holds(1) { is_fair(result, window) }
+  claim if window.is_closed { succeeds }
   claim if succeeds and window.ahead.first() is some(next) and next.role is :title {
     result.stop is :title
   }

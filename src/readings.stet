@@ -1,6 +1,7 @@
 // What a built-in rule proposes to say for the next few tokens.
 
 import ./boundaries { Stop }
+import ./tokens { Window }
 
 // There's a part for each token, which is "" if it's silent. The reader replaces the part of any
 // token that the author has pronounced, so a rule needn't know about those, and can't override one.
@@ -12,8 +13,18 @@ pub data Reading {
   is_first_said_last: Bool = false,
 } where parts.size > 0
 
+// Says that a rule proposed nothing that it mustn't. It stays within the paragraph, and only a
+// period or a token that's read alone makes a stop.
+pub spec fn is_fair(reading: Reading?, window: Window) -> Bool {
+  some(Reading { parts, stop, .. }) = reading else return true
+  window.holds(parts.size)
+    and (stop is :nothing or parts.size == 1 or window.ahead[parts.size - 1].text == ".")
+}
+
 // Returns a reading of `count` tokens, of which only the first is heard.
 pub fn reading_of(spoken: Str, count: Int = 1, stop: Stop = :nothing) -> Reading {
+  claim result.parts.size == max(count, 1) and result.stop == stop
+
   var parts: List<Text> = [spoken]
   for _ in 1..count { parts.push("") }
   Reading { parts, stop }

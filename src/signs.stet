@@ -2,12 +2,15 @@
 
 import ./measures
 import ./numbers { plain_value }
-import ./readings { Reading, reading_of }
+import ./readings { Reading, is_fair, reading_of }
 import ./spelling { Whole }
 import ./tokens { Window }
 import ./vocabulary { is_among, is_name, word_set }
 
 pub fn read(window: Window) -> Reading? {
+  claim if succeeds and window.holds(1) { is_fair(result, window) }
+  claim if window.is_closed { succeeds }
+
   match window.at(0).kind {
     :number => fraction(window) else before_separator(window)
     :word => roman_numeral(window)

@@ -2,11 +2,14 @@
 
 import ./boundaries { Stop }
 import ./numbers { plain_value }
-import ./readings { Reading, reading_of }
+import ./readings { Reading, is_fair, reading_of }
 import ./spelling
 import ./tokens { Window }
 
 pub fn read(window: Window) -> Reading? {
+  claim if succeeds and window.holds(1) { is_fair(result, window) }
+  claim if window.is_closed { succeeds }
+
   if window.at(0).kind is :number {
     with_colon(window) else with_period(window)
   } else {

@@ -78,9 +78,15 @@ pub fn Window.push(edit self, take token: Token) {
 // Says that no more tokens will come.
 pub fn Window.close(edit self) { @is_closed = true }
 
-// Moves past the next `count` tokens.
+// Says that the next `count` tokens have come, and that they're all in one paragraph.
+pub spec fn Window.holds(self, count: Int) -> Bool {
+  0 < count <= @ahead.size and every i in 1..count { not @ahead[i].starts_paragraph() }
+}
+
+// Moves past the next `count` tokens. Nothing is ever read across a break.
 pub fn Window.advance(edit self, count: Size) {
   require 0 < count <= @ahead.size
+  proved require @holds(count)
   claim @taken_to == (old @ahead)[count - 1].end and @filled_to == old @filled_to
 
   for token in @ahead[..count] {
@@ -96,7 +102,12 @@ pub fn Window.advance(edit self, count: Size) {
 // Returns the token that's `offset` places from the next one, or an edge if that's outside the next
 // one's paragraph.
 pub fn Window.at(self, offset: Int) -> read Token fails NeedMore {
-  claim if offset == 0 and @ahead.size > 0 { succeeds and result == @ahead[0] }
+  claim if @holds(offset + 1) { succeeds and result == @ahead[offset] }
+  claim if succeeds and offset >= 0 and not @holds(offset + 1) {
+    result.kind is :edge and result.gap is :paragraph and result.text == "" and result.said is none
+  }
+
+  claim if @is_closed { succeeds }
 
   if offset < 0 {
     if @ahead.first() is some(next) and next.starts_paragraph() { return edge }
