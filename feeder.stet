@@ -8,7 +8,7 @@
 import ./src/cutter { Cutter }
 import ./src/lexicon { BadPronunciation, Lexicon, Pronunciation }
 import ./src/ornaments { Sieve }
-import ./src/pieces { Options, Piece, covers, fits }
+import ./src/pieces { Options, Piece, covers, is_sound }
 import ./src/reader { Reader }
 import ./src/scanner { Scanner }
 import ./src/tokens { Window }
@@ -57,7 +57,7 @@ export fn Feeder.push(edit self, text: Str) -> List<Piece> {
   claim covers(result, (old self).returned(), @returned())
   claim @received() == (old self).received() + text.size
   claim @cutter.options == old @cutter.options
-  claim every piece in result { fits(piece, @cutter.options) }
+  claim every piece in result { is_sound(piece, @cutter.options) }
 
   // All that matters is which characters have come, and not how they were divided between calls.
   claim fed(old self, text.chars.remaining()) is some(run)
@@ -70,7 +70,7 @@ export fn Feeder.push(edit self, text: Str) -> List<Piece> {
     invariant @received() + _rest.size == (old self).received() + text.size
     invariant covers(pieces, (old self).returned(), @returned())
     invariant @cutter.options == old @cutter.options
-    invariant every piece in pieces { fits(piece, @cutter.options) }
+    invariant every piece in pieces { is_sound(piece, @cutter.options) }
     invariant done + _rest.chars.remaining() == text.chars.remaining()
     invariant fed(old self, done) is some(run)
       and identical(run.feeder, self)
@@ -92,7 +92,7 @@ fn Feeder.read(edit self, c: Char) -> List<Piece> {
   claim covers(result, (old self).returned(), @returned())
   claim @received() == (old self).received() + c.utf8_size()
   claim @cutter.options == old @cutter.options
-  claim every piece in result { fits(piece, @cutter.options) }
+  claim every piece in result { is_sound(piece, @cutter.options) }
 
   waiting = @scanned.ahead.size
   @scanner.push(c, edit @scanned)
@@ -122,7 +122,7 @@ fn stepped(feeder: Feeder, c: Char) -> (Feeder, List<Piece>)? {
 // Ends the text, and returns the rest of its pieces.
 export fn Feeder.finish(take self) -> List<Piece> {
   claim covers(result, (old self).returned(), (old self).received())
-  claim every piece in result { fits(piece, old @cutter.options) }
+  claim every piece in result { is_sound(piece, old @cutter.options) }
 
   @scanner.finish(edit @scanned)
   @drain()

@@ -1,7 +1,7 @@
 // Gathers phrases into pieces.
 
 import ./boundaries { Boundary }
-import ./pieces { Ending, Options, Piece, Word, covers, fits }
+import ./pieces { Ending, Options, Piece, Word, are_in_order, covers, is_sound }
 import ./reader { Phrase }
 
 pub type Cutter {
@@ -25,7 +25,7 @@ pub type Cutter {
   claim every i in 1..@waiting.size { not @waiting[i].boundary_before.ends_sentence }
   claim @width == @waiting.sum(width_of)
   claim @waiting.size <= 1 or @width - space_before(@waiting[0]) <= @options.max_piece_size
-  claim every piece in @ready { fits(piece, @options) }
+  claim every piece in @ready { is_sound(piece, @options) }
 
 pub fn Cutter.new(options: Options) -> Cutter { Cutter { options } }
 
@@ -103,7 +103,7 @@ fn Cutter.best_cut(self, next: Phrase) -> Size {
 // Returns the pieces that have been made since the last call.
 pub fn Cutter.collect(edit self) -> List<Piece> {
   claim covers(result, old @collected_to, @collected_to) and @filled_to == old @filled_to
-  claim every piece in result { fits(piece, @options) }
+  claim every piece in result { is_sound(piece, @options) }
 
   @collected_to = @cut_to
   replace(edit @ready, [])
@@ -113,7 +113,7 @@ pub fn Cutter.collect(edit self) -> List<Piece> {
 pub fn Cutter.finish(take self, size: Size) -> List<Piece> {
   proved require @filled_to <= size
   claim covers(result, old @collected_to, size)
-  claim every piece in result { fits(piece, old @options) }
+  claim every piece in result { is_sound(piece, old @options) }
 
   @filled_to = size
   if size > @cut_to { @cut(@waiting.size, size, :end_of_text) }
@@ -123,6 +123,7 @@ pub fn Cutter.finish(take self, size: Size) -> List<Piece> {
 // Makes a piece of the first `count` phrases.
 fn Cutter.cut(edit self, count: Size, end: Size, ending: Ending) {
   proved require count <= @waiting.size and @cut_to < end <= @filled_to
+  proved require every phrase in @waiting[..count] { phrase.end <= end }
   proved require every phrase in @waiting[count..] { end <= phrase.start }
 
   (spoken, words) = speak(@waiting[..count])
@@ -134,13 +135,41 @@ fn Cutter.cut(edit self, count: Size, end: Size, ending: Ending) {
 }
 
 fn speak(phrases: [Phrase]) -> (Text, List<Word>) {
-  claim result.1.size <= phrases.size
+  proved require every phrase in phrases { phrase.start < phrase.end }
+  proved require every j in 0..phrases.size {
+    every i in 0..j { phrases[i].end <= phrases[j].start }
+  }
+
+  claim are_in_order(result.1)
+  claim every word in result.1 {
+    phrases.size > 0
+      and phrases[0].start <= word.start < word.end <= phrases[phrases.size - 1].end
+      and word.spoken_start <= word.spoken_end <= result.0.size
+  }
+
+  claim if phrases.size <= 1 {
+    result.0.is_empty()
+      or (result.1 is [word] and word.spoken_start == 0 and word.spoken_end == result.0.size)
+  }
+
   claim if phrases.size > 0 {
     result.0.size <= phrases.sum(width_of) - space_before(phrases[0])
   }
 
   var spoken = "", words = List<Word>()
   for index, phrase in phrases {
+    invariant are_in_order(words)
+    invariant every word in words {
+      index > 0
+        and phrases[0].start <= word.start < word.end <= phrases[index - 1].end
+        and word.spoken_start <= word.spoken_end <= spoken.size
+    }
+
+    invariant words.size <= index and if index == 0 { spoken.is_empty() }
+    invariant if index == 1 and words is [word] {
+      word.spoken_start == 0 and word.spoken_end == spoken.size
+    }
+
     if index > 0 and phrase.has_space_before { spoken.push(' ') }
     spoken_start = spoken.size
     spoken.add(phrase.spoken)

@@ -77,6 +77,42 @@ pub spec fn covers(pieces: [Piece], from: Int, to: Int) -> Bool {
     and every i in 1..pieces.size { pieces[i - 1].end == pieces[i].start }
 }
 
+// Says that a piece keeps the rules that can be told from it alone.
+pub spec fn is_sound(piece: Piece, options: Options) -> Bool {
+  fits(piece, options) and has_its_pause(piece, options.pauses) and highlights_in_order(piece)
+}
+
+// A piece is too long only if it's one word or expansion, and nothing else.
 pub spec fn fits(piece: Piece, options: Options) -> Bool {
-  piece.spoken.size <= options.max_piece_size or piece.words.size <= 1
+  piece.spoken.size <= options.max_piece_size
+    or (piece.words is [word] and word.spoken_start == 0 and word.spoken_end == piece.spoken.size)
+}
+
+pub spec fn has_its_pause(piece: Piece, pauses: Pauses) -> Bool {
+  piece.pause_ms == match piece.ending {
+    :breath => pauses.breath
+    :clause => pauses.clause
+    :sentence => pauses.sentence
+    :trailing_off => pauses.trailing_off
+    :paragraph => pauses.paragraph
+    :scene => pauses.scene
+    :end_of_text => pauses.paragraph
+  }
+}
+
+// Each word's ranges are inside the piece's source and its speech, and after those of the words
+// before it.
+pub spec fn highlights_in_order(piece: Piece) -> Bool {
+  are_in_order(piece.words) and every word in piece.words {
+    piece.start <= word.start < word.end <= piece.end
+      and word.spoken_start <= word.spoken_end <= piece.spoken.size
+  }
+}
+
+pub spec fn are_in_order(words: [Word]) -> Bool {
+  every j in 0..words.size {
+    every i in 0..j {
+      words[i].end <= words[j].start and words[i].spoken_end <= words[j].spoken_start
+    }
+  }
 }
