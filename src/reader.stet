@@ -23,6 +23,13 @@ pub data Phrase {
   boundary_before: Boundary,
 }
 
+// Says that a token is a part of the phrase, which is a word if the token is.
+pub spec fn Phrase.stands_for(self, token: Token) -> Bool {
+  @start <= token.start < token.end <= @end
+    and (@is_word or not token.is_spoken())
+    and token.is_heard_in(@spoken, @start == token.start and @end == token.end)
+}
+
 pub type Reader { tail: Tail = Tail {}, follows_word: Bool = false }
 
 spec fn Reader.follows_title(self) -> Bool { @tail.stop is :title and not @tail.is_closed }
@@ -41,13 +48,9 @@ pub fn Reader.next(edit self, edit window: Window, lexicon: Lexicon) -> Phrase? 
   claim window.is_closed == old window.is_closed
   claim if window.is_closed and result is none { window.ahead.is_empty() }
 
-  // A token that the author pronounced, and that's read by itself, says just that. It may gain the
-  // period that ends its sentence.
-  claim if result is some(phrase)
-      and (old window).ahead.first() is some(next)
-      and phrase.end == next.end
-      and next.said is some(said) {
-    phrase.is_word and (phrase.spoken == said or phrase.spoken == said + ".")
+  // The phrase stands for every token that it took.
+  claim if result is some(phrase) {
+    every token in tokens.taken_between(old window, window) { phrase.stands_for(token) }
   }
 
   // A break between paragraphs or scenes is passed on, whatever came before it.
@@ -80,9 +83,15 @@ pub fn Reader.next(edit self, edit window: Window, lexicon: Lexicon) -> Phrase? 
 
   count = reading.parts.size
   var spoken = voice(window.ahead[..count], reading, lexicon)
+  spec voiced = spoken
   if keeps_period and not spoken.ends_with(".") { spoken.push('.') }
+  prove every token in window.ahead[..count] {
+    if token.said is some(said) { spoken.contains(said) }
+  } by {
+    still_contains(voiced, spoken, token.said else "")
+  }
 
-  is_word = first.kind is not :mark or first.said is not none or spoken != first.text
+  is_word = count > 1 or first.kind is not :mark or first.said is not none or spoken != first.text
   phrase = Phrase {
     start: first.start,
     end: window.ahead[count - 1].end,
@@ -121,12 +130,47 @@ fn propose(window: Window) -> Reading {
 // Returns what's said for some tokens.
 fn voice(span: [Token], reading: Reading, lexicon: Lexicon) -> Text {
   claim if span.size == 1 and span[0].said is some(said) { result == said }
+  claim every token in span {
+    if token.said is some(said) { result.contains(said) }
+  }
 
   var parts = voice_each(span, reading.parts, lexicon)
   if parts.size == 1 { return parts[0] }
   if reading.is_first_said_last { parts.push(parts.remove(0)) }
-  parts.retain(part => not part.is_empty())
-  parts.join(" ")
+  prove every token in span {
+    if token.said is some(said) { parts.has(said) }
+  }
+
+  with_spaces(parts)
+}
+
+// Joins the parts that aren't silent.
+fn with_spaces(parts: [Text]) -> Text {
+  claim every part in parts { result.contains(part) }
+
+  var spoken = ""
+  for index, part in parts {
+    invariant every earlier in parts[..index] { spoken.contains(earlier) }
+
+    spec before = spoken
+    if not spoken.is_empty() and not part.is_empty() { spoken.push(' ') }
+    spec at = spoken.size
+    spoken.add(part)
+    prove appears_at(spoken, part, at)
+    prove every earlier in parts[..index] { spoken.contains(earlier) } by {
+      still_contains(before, spoken, earlier)
+    }
+  }
+
+  spoken
+}
+
+proof fn still_contains(text: [u8], longer: [u8], part: [u8]) {
+  claim if text.is_prefix_of(longer) and text.contains(part) { longer.contains(part) }
+
+  prove every at in 0..=text.size {
+    if text.is_prefix_of(longer) and appears_at(text, part, at) { appears_at(longer, part, at) }
+  }
 }
 
 // This is where the author's list takes priority.

@@ -32,6 +32,15 @@ const edge = Token { start: 0, end: 0, gap: :paragraph, kind: :edge, text: "" }
 
 pub fn Token.starts_paragraph(self) -> Bool { @gap is :paragraph | :scene }
 
+pub spec fn Token.is_spoken(self) -> Bool { @kind is not :mark or @said is not none }
+
+// Says that the author's words for the token, if it has any, are in some speech. If it's read alone
+// they're all of that speech, except for the period that may end its sentence.
+pub spec fn Token.is_heard_in(self, speech: [u8], is_alone: Bool) -> Bool {
+  said = @said else return true
+  speech.contains(said) and if is_alone { speech == said or speech == said + "." }
+}
+
 pub fn Token.is_capitalized(self) -> Bool {
   var rest = @text[..]
   @kind is :word and rest.next_char() is some(c) and unicode.lower_char(c) != c
@@ -88,6 +97,7 @@ pub fn Window.advance(edit self, count: Size) {
   require 0 < count <= @ahead.size
   proved require @holds(count)
   claim @taken_to == (old @ahead)[count - 1].end and @filled_to == old @filled_to
+  claim @ahead == (old @ahead)[count..]
 
   for token in @ahead[..count] {
     if token.starts_paragraph() { @behind.clear() }
@@ -140,7 +150,17 @@ pub fn Window.is_ordinal_suffix(self, offset: Int) -> Bool fails NeedMore {
   @at(offset - 1).kind is :number and @touching(offset).lower_ascii() is "st" | "nd" | "rd" | "th"
 }
 
-// Says that a stage took the text from `start` to `end` out of a window.
+pub spec fn taken_between(before: Window, after: Window) -> [Token] {
+  before.ahead[..before.ahead.size - min(after.ahead.size, before.ahead.size)]
+}
+
+// Says that a stage took the tokens from `start` to `end` out of a window.
 pub spec fn took(before: Window, after: Window, start: Int, end: Int) -> Bool {
-  before.taken_to <= start < end and end == after.taken_to and after.filled_to == before.filled_to
+  span = taken_between(before, after)
+  before.holds(span.size)
+    and start == span[0].start
+    and end == span[span.size - 1].end
+    and after.ahead == before.ahead[span.size..]
+    and after.taken_to == end
+    and after.filled_to == before.filled_to
 }
