@@ -80,7 +80,10 @@ fn retired(window: Window) -> Reading? {
 fn listed(window: Window) -> Reading? {
   var written = window.at(0).text.lower_ascii(), best: Reading? = none
   for count in 1..=4 {
-    invariant if window.holds(1) { window.holds(count) and is_fair(best, window) }
+    invariant if window.holds(1) and window.ahead[0].kind is :word {
+      window.holds(count) and is_fair(best, window)
+    }
+
     invariant if count % 2 == 0 { window.holds(count) and window.ahead[count - 1].text == "." }
 
     if expansion(written) is some((spoken, stop)) {

@@ -10,7 +10,7 @@ import ./readings { Reading, is_fair, reading_of }
 import ./signs
 import ./times
 import ./titles
-import ./tokens { Token, Window }
+import ./tokens { Token, Window, ends_in_title }
 
 // What's said for one token, or for a few that are read together. It's never divided.
 pub data Phrase {
@@ -33,6 +33,11 @@ pub spec fn Phrase.stands_for(self, token: Token) -> Bool {
 pub type Reader { tail: Tail = Tail {}, follows_word: Bool = false }
 
 spec fn Reader.follows_title(self) -> Bool { @tail.stop is :title and not @tail.is_closed }
+
+// Says that after a title, and any quotes and brackets, it has no stop that could end a sentence.
+pub spec fn Reader.minds_titles(self, taken: [Token]) -> Bool {
+  @tail.stop is :title | :nothing or not ends_in_title(taken)
+}
 
 pub fn Reader.new() -> Reader { Reader {} }
 
@@ -68,6 +73,14 @@ pub fn Reader.next(edit self, edit window: Window, lexicon: Lexicon) -> Phrase? 
     phrase.boundary_before is :bound
   }
 
+  // Nor does it once quotes or brackets have followed it.
+  claim if (old self).minds_titles((old window).taken) { @minds_titles(window.taken) }
+  claim if result is some(phrase)
+      and (old self).minds_titles((old window).taken)
+      and ends_in_title((old window).taken) {
+    phrase.boundary_before is not :sentence | :trailing_off
+  }
+
   claim if result is none { identical(self, old self) }
 
   // Only white space can end a sentence, so a period that's inside a number never does.
@@ -78,7 +91,7 @@ pub fn Reader.next(edit self, edit window: Window, lexicon: Lexicon) -> Phrase? 
   first = try window.ahead.first()
   boundary = boundary_at(window, 0, @tail) catch _ { return none }
   reading = propose(window) catch _ { return none }
-  tail = @tail.after(window, reading.stop) catch _ { return none }
+  tail = @tail_after(window, reading) catch _ { return none }
   keeps_period = has_final_period(window, reading) catch _ { return none }
 
   count = reading.parts.size
@@ -106,11 +119,18 @@ pub fn Reader.next(edit self, edit window: Window, lexicon: Lexicon) -> Phrase? 
   phrase
 }
 
+// Returns how the text ends once this reading has been taken from the window.
+fn Reader.tail_after(self, window: Window, reading: Reading) -> Tail {
+  count = reading.parts.size
+  if window.ahead[count - 1].role is :title { return Tail { stop: :title } }
+  if count == 1 { @tail.after(window, reading.stop) } else { Tail { stop: reading.stop } }
+}
+
 fn propose(window: Window) -> Reading {
   claim if succeeds and window.holds(1) { is_fair(result, window) }
   claim if window.is_closed { succeeds }
   claim if succeeds and window.ahead.first() is some(next) and next.role is :title {
-    result.stop is :title
+    result.stop is :title and result.parts.size == 1
   }
 
   first = window.at(0)

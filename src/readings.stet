@@ -13,12 +13,12 @@ pub data Reading {
   is_first_said_last: Bool = false,
 } where parts.size > 0
 
-// Says that a rule proposed nothing that it mustn't. It stays within the paragraph, and only a
-// period or a token that's read alone makes a stop.
+// Says that a rule proposed nothing that it mustn't. It stays within the paragraph, and doesn't let
+// a quote or a bracket end a sentence by itself.
 pub spec fn is_fair(reading: Reading?, window: Window) -> Bool {
   some(Reading { parts, stop, .. }) = reading else return true
   window.holds(parts.size)
-    and (stop is :nothing or parts.size == 1 or window.ahead[parts.size - 1].text == ".")
+    and (stop is :nothing | :title or not window.ahead[parts.size - 1].is_quote_or_bracket())
 }
 
 // Returns a reading of `count` tokens, of which only the first is heard.

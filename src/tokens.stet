@@ -53,6 +53,16 @@ pub fn Token.is_lowercase(self) -> Bool {
 
 pub fn Token.is_letter(self) -> Bool { @kind is :word and unicode.grapheme_count(@text) == 1 }
 
+pub spec fn Token.is_quote_or_bracket(self) -> Bool {
+  @kind is :mark and @text is "\"" | "'" | "“" | "”" | "‘" | "’" | "«" | "»" | "(" | ")" | "[" | "]"
+}
+
+// Says that the last of these tokens is a title, leaving aside any quotes and brackets.
+pub spec fn ends_in_title(tokens: [Token]) -> Bool {
+  last = tokens.last() else return false
+  last.role is :title or (last.is_quote_or_bracket() and ends_in_title(tokens[..tokens.size - 1]))
+}
+
 // A rule asked about text that hasn't arrived. Its stage waits, and asks again after the next
 // token. So no rule ever guesses, and none waits for more text than it needs.
 pub type NeedMore {}
@@ -68,6 +78,8 @@ pub type Window {
   // Where the last token that was taken ends, and the last that was pushed.
   pub readonly taken_to: Size = 0,
   pub readonly filled_to: Size = 0,
+  // Every token that it has taken.
+  pub readonly taken: ProofOnly<List<Token>> = proof_only([]),
 }
   claim @taken_to <= @filled_to
   claim every token in @ahead { @taken_to <= token.start < token.end <= @filled_to }
@@ -97,7 +109,7 @@ pub fn Window.advance(edit self, count: Size) {
   require 0 < count <= @ahead.size
   proved require @holds(count)
   claim @taken_to == (old @ahead)[count - 1].end and @filled_to == old @filled_to
-  claim @ahead == (old @ahead)[count..]
+  claim @ahead == (old @ahead)[count..] and @taken == old @taken + (old @ahead)[..count]
 
   for token in @ahead[..count] {
     if token.starts_paragraph() { @behind.clear() }
@@ -106,6 +118,7 @@ pub fn Window.advance(edit self, count: Size) {
   }
 
   @taken_to = @ahead[count - 1].end
+  @taken = proof_only(@taken + @ahead[..count])
   @ahead.remove_range(0, count)
 }
 
@@ -161,6 +174,7 @@ pub spec fn took(before: Window, after: Window, start: Int, end: Int) -> Bool {
     and start == span[0].start
     and end == span[span.size - 1].end
     and after.ahead == before.ahead[span.size..]
+    and after.taken == before.taken + span
     and after.taken_to == end
     and after.filled_to == before.filled_to
 }
