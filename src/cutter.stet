@@ -1,6 +1,7 @@
 // Gathers phrases into pieces.
 
 import ./boundaries { Boundary }
+import ./claims/cutting { highlights, keeps_boundaries, says_all }
 import ./pieces { Ending, Options, Piece, Word, are_in_order, covers, is_sound }
 import ./reader { Phrase }
 
@@ -16,6 +17,9 @@ pub type Cutter {
   pub readonly collected_to: Size = 0,
   cut_to: Size = 0,
   pub readonly filled_to: Size = 0,
+  // Every phrase that's in a piece, and every piece that has been collected.
+  cut_off: ProofOnly<List<Phrase>> = proof_only([]),
+  pub readonly collected: ProofOnly<List<Piece>> = proof_only([]),
 }
   claim covers(@ready, @collected_to, @cut_to) and @cut_to <= @filled_to
   claim every phrase in @waiting { @cut_to <= phrase.start < phrase.end <= @filled_to }
@@ -26,6 +30,16 @@ pub type Cutter {
   claim @width == @waiting.sum(width_of)
   claim @waiting.size <= 1 or @width - space_before(@waiting[0]) <= @options.max_piece_size
   claim every piece in @ready { is_sound(piece, @options) }
+  claim says_all(@collected + @ready, @cut_off)
+
+// Every phrase that it has been given.
+pub spec fn Cutter.phrases(self) -> [Phrase] { @cut_off + @waiting }
+
+// The last phrase is still waiting, so the next one can end its piece.
+pub spec fn Cutter.is_faithful(self) -> Bool {
+  keeps_boundaries(@collected + @ready, @phrases())
+    and (@cut_off.is_empty() or not @waiting.is_empty())
+}
 
 pub fn Cutter.new(options: Options) -> Cutter { Cutter { options } }
 
@@ -33,6 +47,9 @@ pub fn Cutter.new(options: Options) -> Cutter { Cutter { options } }
 pub fn Cutter.push(edit self, take phrase: Phrase) {
   proved require @filled_to <= phrase.start < phrase.end
   claim @filled_to == phrase.end and @collected_to == old @collected_to
+
+  claim @phrases() == (old self).phrases() + [phrase] and @collected == old @collected
+  claim if (old self).is_faithful() { @is_faithful() }
 
   // A sentence ends only where the reader said that one does.
   claim every piece in @ready[old @ready.size..] {
@@ -54,12 +71,17 @@ pub fn Cutter.push(edit self, take phrase: Phrase) {
       }
   }
 
+  spec all = @phrases() + [phrase]
+  spec was_faithful = @is_faithful()
   @filled_to = phrase.end
   if phrase.boundary_before.ends_sentence and not @waiting.is_empty() {
     @cut(@waiting.size, phrase.start, phrase.boundary_before.ending)
   }
 
   while not @waiting.is_empty() and not @has_room_for(phrase) {
+    invariant @phrases() + [phrase] == all
+    invariant if was_faithful { keeps_boundaries(@collected + @ready, all) }
+
     count = @best_cut(phrase)
     next = @waiting.get(count) else phrase
     @cut(count, next.start, next.boundary_before.ending)
@@ -104,8 +126,11 @@ fn Cutter.best_cut(self, next: Phrase) -> Size {
 pub fn Cutter.collect(edit self) -> List<Piece> {
   claim covers(result, old @collected_to, @collected_to) and @filled_to == old @filled_to
   claim every piece in result { is_sound(piece, @options) }
+  claim @collected == old @collected + result and @phrases() == (old self).phrases()
+  claim if (old self).is_faithful() { @is_faithful() }
 
   @collected_to = @cut_to
+  @collected = proof_only(@collected + @ready)
   replace(edit @ready, [])
 }
 
@@ -114,6 +139,10 @@ pub fn Cutter.finish(take self, size: Size) -> List<Piece> {
   proved require @filled_to <= size
   claim covers(result, old @collected_to, size)
   claim every piece in result { is_sound(piece, old @options) }
+  claim says_all(old @collected + result, (old self).phrases())
+  claim if (old self).is_faithful() {
+    keeps_boundaries(old @collected + result, (old self).phrases())
+  }
 
   @filled_to = size
   if size > @cut_to { @cut(@waiting.size, size, :end_of_text) }
@@ -125,10 +154,12 @@ fn Cutter.cut(edit self, count: Size, end: Size, ending: Ending) {
   proved require count <= @waiting.size and @cut_to < end <= @filled_to
   proved require every phrase in @waiting[..count] { phrase.end <= end }
   proved require every phrase in @waiting[count..] { end <= phrase.start }
+  claim @phrases() == (old self).phrases()
 
   (spoken, words) = speak(@waiting[..count])
   pause_ms = @options.pauses.after(ending)
   @ready.push(Piece { spoken, start: @cut_to, end, ending, pause_ms, words })
+  @cut_off = proof_only(@cut_off + @waiting[..count])
   @waiting.remove_range(0, count)
   @width = @waiting.sum(width_of)
   @cut_to = end
@@ -141,6 +172,12 @@ fn speak(phrases: [Phrase]) -> (Text, List<Word>) {
   }
 
   claim are_in_order(result.1)
+  claim every phrase in phrases {
+    if phrase.is_word {
+      any word in result.1 { highlights(word, result.0, phrase) }
+    }
+  }
+
   claim every word in result.1 {
     phrases.size > 0
       and phrases[0].start <= word.start < word.end <= phrases[phrases.size - 1].end
@@ -159,6 +196,12 @@ fn speak(phrases: [Phrase]) -> (Text, List<Word>) {
   var spoken = "", words = List<Word>()
   for index, phrase in phrases {
     invariant are_in_order(words)
+    invariant every earlier in phrases[..index] {
+      if earlier.is_word {
+        any word in words { highlights(word, spoken, earlier) }
+      }
+    }
+
     invariant every word in words {
       index > 0
         and phrases[0].start <= word.start < word.end <= phrases[index - 1].end
