@@ -5,13 +5,14 @@
 // ornaments, the reader decides what the rest say and where sentences end, and the cutter makes
 // pieces.
 
+import ./src/claims/reading { are_read_from, one_more_phrase, speaks, stages_agree }
 import ./src/cutter { Cutter }
 import ./src/lexicon { BadPronunciation, Lexicon, Pronunciation }
 import ./src/ornaments { Sieve }
 import ./src/pieces { Options, Piece, covers, is_sound }
 import ./src/reader { Reader }
 import ./src/scanner { Scanner }
-import ./src/tokens { Window }
+import ./src/tokens { Token, Window, taken_between }
 
 // Reads one text. Push each part of it as it arrives, and then call `finish`.
 pub type Feeder {
@@ -28,14 +29,24 @@ pub type Feeder {
   claim @pronounced.filled_to <= @scanned.taken_to
   claim @cutter.filled_to <= @pronounced.taken_to
 
+  // Each stage has passed on what it took.
+  claim @reader.minds_titles(@pronounced.taken)
+  claim are_read_from(@cutter.phrases(), @pronounced.taken)
+  claim @cutter.is_faithful()
+
 // The bytes of text that have been pushed, and those that the returned pieces cover.
 spec fn Feeder.received(self) -> Int { @scanner.position }
 spec fn Feeder.returned(self) -> Int { @cutter.collected_to }
+
+// The pieces that have been returned, and the tokens that have been read.
+pub spec fn Feeder.pieces(self) -> [Piece] { @cutter.collected }
+pub spec fn Feeder.tokens(self) -> [Token] { @pronounced.taken }
 
 export fn Feeder.new(pronunciations: [Pronunciation], options: Options) -> Feeder
     fails BadPronunciation {
   claim if succeeds { result.received() == 0 and result.returned() == 0 }
   claim if succeeds { result.cutter.options == options }
+  claim if succeeds { result.pieces().is_empty() }
 
   Feeder {
     scanner: Scanner.new(options.each_line_is_paragraph),
@@ -58,6 +69,7 @@ export fn Feeder.push(edit self, text: Str) -> List<Piece> {
   claim @received() == (old self).received() + text.size
   claim @cutter.options == old @cutter.options
   claim every piece in result { is_sound(piece, @cutter.options) }
+  claim @pieces() == (old self).pieces() + result
 
   // All that matters is which characters have come, and not how they were divided between calls.
   claim fed(old self, text.chars.remaining()) is some(run)
@@ -71,6 +83,7 @@ export fn Feeder.push(edit self, text: Str) -> List<Piece> {
     invariant covers(pieces, (old self).returned(), @returned())
     invariant @cutter.options == old @cutter.options
     invariant every piece in pieces { is_sound(piece, @cutter.options) }
+    invariant @pieces() == (old self).pieces() + pieces
     invariant done + _rest.chars.remaining() == text.chars.remaining()
     invariant fed(old self, done) is some(run)
       and identical(run.feeder, self)
@@ -93,6 +106,7 @@ fn Feeder.read(edit self, c: Char) -> List<Piece> {
   claim @received() == (old self).received() + c.utf8_size()
   claim @cutter.options == old @cutter.options
   claim every piece in result { is_sound(piece, @cutter.options) }
+  claim @pieces() == (old self).pieces() + result
 
   waiting = @scanned.ahead.size
   @scanner.push(c, edit @scanned)
@@ -123,20 +137,53 @@ fn stepped(feeder: Feeder, c: Char) -> (Feeder, List<Piece>)? {
 export fn Feeder.finish(take self) -> List<Piece> {
   claim covers(result, (old self).returned(), (old self).received())
   claim every piece in result { is_sound(piece, old @cutter.options) }
+  claim ended(old self) is some(last) and speaks((old self).pieces() + result, last.tokens())
+
+  @end_text()
+  spec (earlier, phrases, tokens) = (@pieces(), @cutter.phrases(), @tokens())
+  rest = @cutter.finish(@scanner.position)
+  proof stages_agree(earlier + rest, phrases, tokens)
+  rest
+}
+
+fn Feeder.end_text(edit self) {
+  claim @received() == (old self).received() and @returned() == (old self).returned()
+  claim @pieces() == (old self).pieces() and @cutter.options == old @cutter.options
 
   @scanner.finish(edit @scanned)
   @drain()
-  @cutter.finish(@scanner.position)
+}
+
+// Returns the feeder as it is once all of its text has been read.
+pub fn ended(feeder: Feeder) -> Feeder? {
+  var last = copy feeder
+  last.end_text()
+  last
 }
 
 // Moves each token through the stages as far as it can go.
 fn Feeder.drain(edit self) {
   claim @received() == (old self).received() and @returned() == (old self).returned()
+  claim @pieces() == (old self).pieces() and @cutter.options == old @cutter.options
 
   while @lexicon.next(edit @scanned) is some(token) {
     if @sieve.pass(token) is some(kept) { @pronounced.push(kept) }
   }
 
   if @scanned.is_closed { @pronounced.close() }
-  while @reader.next(edit @pronounced, @lexicon) is some(phrase) { @cutter.push(phrase) }
+  loop {
+    invariant @reader.minds_titles(@pronounced.taken) and @cutter.is_faithful()
+    invariant are_read_from(@cutter.phrases(), @pronounced.taken)
+
+    spec before = @pronounced
+    phrase = @reader.next(edit @pronounced, @lexicon) else break
+    prove @pronounced.taken[..before.taken.size] == before.taken
+    proof one_more_phrase(
+      @cutter.phrases(),
+      before.taken,
+      phrase,
+      taken_between(before, @pronounced),
+    )
+    @cutter.push(phrase)
+  }
 }
