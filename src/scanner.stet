@@ -2,6 +2,7 @@
 // the text was divided.
 
 import unicode
+import ./claims/source { Source, adding_keeps_the_past, what_is_added }
 import ./tokens { Gap, Kind, Token, Window }
 
 pub type Scanner {
@@ -15,6 +16,8 @@ pub type Scanner {
   has_line_break: Bool = false,
   follows_return: Bool = false,
   follows_mark: Bool = false,
+  // The text so far.
+  pub readonly source: ProofOnly<Source>,
 }
   claim if @open is some(open) { open.start < open.end <= @position }
   claim if @joiner is some(joiner) {
@@ -26,15 +29,63 @@ pub spec fn Scanner.next_start(self) -> Int {
   if @open is some(open) { open.start } else { @position }
 }
 
-type Class = letter | accent | digit | mark | space | line_break | invisible
+// Says that the scanner holds what's in the text from `from` on.
+pub spec fn Scanner.is_faithful(self, from: Int) -> Bool {
+  @source.size() == @position
+    and @source.each_line_is_paragraph == @each_line_is_paragraph
+    and @holds_tokens(from)
+    and @minds_lines()
+    and @minds_points()
+}
 
-fn class_of(c: Char) -> Class {
+// Says that a window has the tokens of the text that it spans.
+pub spec fn is_filled(window: Window, source: Source) -> Bool {
+  source.is_split(window.taken_to, window.ahead, window.filled_to)
+}
+
+spec fn Scanner.has_lost_nothing(self, out: Window) -> Bool {
+  is_filled(out, @source) and @holds_tokens(out.filled_to)
+}
+
+spec fn Scanner.holds_tokens(self, from: Int) -> Bool {
+  open = @open else return @source.is_gap(from, @position, @gap is :paragraph)
+  @gap is :touching and @source.goes_on_with(from, open) and match @joiner {
+    some(joiner) => joiner.gap is :touching
+      and joiner.kind is :mark
+      and open.kind is not :mark
+      and @source.goes_on_with(open.end, joiner)
+      and @source.is_gap(joiner.end, @position, false)
+    none => @source.is_gap(open.end, @position, false)
+  }
+}
+
+spec fn Scanner.minds_lines(self) -> Bool {
+  is_blank = @source.is_line_blank(@position)
+  (@has_line_break or not (is_blank or @follows_return))
+    and if @follows_return and (is_blank or @each_line_is_paragraph) { @gap is :paragraph }
+}
+
+// Says that a digit that came next would join the number or the point that the text ends with.
+spec fn Scanner.minds_points(self) -> Bool {
+  match (@source.char(@position - 2), @source.char(@position - 1)) {
+    (_, ' ' | '\n') => @open is none and @gap is not :touching
+    (_, '0'..='9') => @open is some(open) and open.kind is :number and @joiner is none
+    ('0'..='9', '.') => @open is some(open) and open.kind is :number and @joiner is not none
+    (' ' | '\n', '.') =>
+      @open is some(open) and open.text == "." and open.gap is not :touching and @joiner is none
+    else => true
+  }
+}
+
+pub type Class = letter | accent | digit | mark | space | line_break | invisible
+
+pub fn class_of(c: Char) -> Class {
   match c {
     'a'..='z' | 'A'..='Z' => :letter
     '0'..='9' => :digit
     '!'..='~' => :mark
     '\n' | '\r' | '\u{85}' | '\u{2028}' | '\u{2029}' => :line_break
-    ' ' | '\u{200b}' => :space
+    ' ' | '\t' | '\u{200b}' => :space
     else => match unicode.category(c) {
       :control | :space_separator => :space
       :format => :invisible
@@ -44,13 +95,31 @@ fn class_of(c: Char) -> Class {
   }
 }
 
-pub fn Scanner.new(each_line_is_paragraph: Bool) -> Scanner { Scanner { each_line_is_paragraph } }
+pub fn Scanner.new(each_line_is_paragraph: Bool) -> Scanner {
+  Scanner {
+    each_line_is_paragraph,
+    source: proof_only(Source { chars: [], each_line_is_paragraph }),
+  }
+}
 
 // Takes the text's next character, and adds to `out` any tokens that it completes.
 pub fn Scanner.push(edit self, c: Char, edit out: Window) {
   proved require out.filled_to <= @next_start()
   claim out.filled_to <= @next_start() and out.taken_to == old out.taken_to
   claim @position == old @position + c.utf8_size()
+  claim @source == (old @source).add(c) and out.is_closed == old out.is_closed
+  claim if (old self).is_faithful(old out.filled_to) and is_filled(old out, old @source) {
+    @is_faithful(out.filled_to) and is_filled(out, @source)
+  }
+
+  spec was_faithful = @is_faithful(out.filled_to) and is_filled(out, @source)
+  proof {
+    adding_keeps_the_past(@source, c)
+    what_is_added(@source, c)
+  }
+
+  @source = proof_only(@source.add(c))
+  prove if was_faithful { @has_lost_nothing(out) }
 
   class = class_of(c)
   match class {
@@ -72,7 +141,10 @@ pub fn Scanner.push(edit self, c: Char, edit out: Window) {
 pub fn Scanner.finish(edit self, edit out: Window) {
   proved require out.filled_to <= @next_start()
   claim out.filled_to <= @next_start() and out.taken_to == old out.taken_to
-  claim @position == old @position
+  claim @position == old @position and @source == old @source and out.is_closed
+  claim if (old self).is_faithful(old out.filled_to) and is_filled(old out, @source) {
+    is_filled(out, @source) and @source.is_gap(out.filled_to, @position, true)
+  }
 
   @flush(edit out)
   out.close()
@@ -85,8 +157,35 @@ fn Scanner.widen_gap(edit self, c: Char, class: Class) {
   @has_line_break = true
 }
 
+// Says that the next bytes are those of a token of this kind, and that the scanner is ready for a
+// digit that follows a decimal point.
+spec fn Scanner.can_add(self, c: Char, kind: Kind) -> Bool {
+  end = @position + c.utf8_size()
+  end <= @source.size()
+    and (kind is :mark or c is not '.' | ',' | '\'' | '’')
+    and every k in @position..end {
+      byte = @source.at(k)
+      not byte.is_break and (kind is not :mark or not byte.is_word) and match byte.reach {
+        0 => true
+        1 => kind is :number
+          and @joiner is none
+          and @open is some(open)
+          and open.text == "."
+          and open.gap is not :touching
+        2 => kind is :number
+          and @joiner is not none
+          and @open is some(open)
+          and open.kind is :number
+        else => false
+      }
+    }
+}
+
 fn Scanner.add(edit self, c: Char, kind: Kind, edit out: Window) {
   proved require out.filled_to <= @next_start()
+  claim if (old self).has_lost_nothing(old out) and (old self).can_add(c, kind) {
+    @has_lost_nothing(out)
+  }
 
   @settle_joiner(kind, edit out)
   start = @position
@@ -127,6 +226,7 @@ table may_join(kind: Kind, c: Char) -> Bool {
 // Decides whether the joiner is inside the open token or after it, now that we know what's next.
 fn Scanner.settle_joiner(edit self, next: Kind, edit out: Window) {
   proved require out.filled_to <= @next_start()
+  claim if (old self).has_lost_nothing(old out) { @has_lost_nothing(out) }
 
   joiner = @joiner.take() else return
   if edit @open is some(open) and open.kind == next {
@@ -139,6 +239,7 @@ fn Scanner.settle_joiner(edit self, next: Kind, edit out: Window) {
 
 fn Scanner.flush(edit self, edit out: Window) {
   proved require out.filled_to <= @next_start()
+  claim if (old self).has_lost_nothing(old out) { @has_lost_nothing(out) }
 
   @settle_joiner(:edge, edit out)
   @emit(edit out)
@@ -146,6 +247,11 @@ fn Scanner.flush(edit self, edit out: Window) {
 
 fn Scanner.emit(edit self, edit out: Window) {
   proved require out.filled_to <= @next_start() and @joiner is none
+  claim if old @open is some(open)
+      and @source.goes_on_with(old out.filled_to, open)
+      and is_filled(old out, @source) {
+    is_filled(out, @source)
+  }
 
   var token = @open.take() else return
 
