@@ -6,12 +6,14 @@
 // pieces.
 
 import ./src/claims/reading { are_read_from, one_more_phrase, speaks, stages_agree }
+import ./src/claims/rules { are_all }
+import ./src/claims/source { Source, adding_keeps_the_past, joining_keeps_the_split }
 import ./src/cutter { Cutter }
 import ./src/lexicon { BadPronunciation, Lexicon, Pronunciation }
 import ./src/ornaments { Sieve }
 import ./src/pieces { Options, Piece, covers, is_sound }
 import ./src/reader { Reader }
-import ./src/scanner { Scanner }
+import ./src/scanner { Scanner, is_filled }
 import ./src/tokens { Token, Window, taken_between }
 
 // Reads one text. Push each part of it as it arrives, and then call `finish`.
@@ -35,18 +37,42 @@ pub type Feeder {
   claim @cutter.is_faithful()
 
 // The bytes of text that have been pushed, and those that the returned pieces cover.
-spec fn Feeder.received(self) -> Int { @scanner.position }
-spec fn Feeder.returned(self) -> Int { @cutter.collected_to }
+pub spec fn Feeder.received(self) -> Int { @scanner.position }
+pub spec fn Feeder.returned(self) -> Int { @cutter.collected_to }
+
+pub spec fn Feeder.options(self) -> Options { @cutter.options }
 
 // The pieces that have been returned, and the tokens that have been read.
 pub spec fn Feeder.pieces(self) -> [Piece] { @cutter.collected }
 pub spec fn Feeder.tokens(self) -> [Token] { @pronounced.taken }
 
+// The text that has been pushed.
+pub spec fn Feeder.text(self) -> Source { @scanner.source }
+
+// This holds from `new` until `finish`.
+pub spec fn Feeder.is_faithful(self) -> Bool {
+  @scanner.is_faithful(@scanned.filled_to) and @has_lost_nothing()
+}
+
+// Says that the windows have had every token that the scanner has made, except for ornaments.
+spec fn Feeder.has_lost_nothing(self) -> Bool {
+  is_filled(@scanned, @text()) and is_sifted(@text(), @pronounced, @sieve, @scanned.taken_to)
+}
+
+spec fn is_sifted(text: Source, pronounced: Window, sieve: Sieve, to: Int) -> Bool {
+  text.is_split(0, pronounced.taken + pronounced.ahead, pronounced.filled_to)
+    and text.is_gap(pronounced.filled_to, to, sieve.follows_break())
+}
+
 export fn Feeder.new(pronunciations: [Pronunciation], options: Options) -> Feeder
     fails BadPronunciation {
   claim if succeeds { result.received() == 0 and result.returned() == 0 }
-  claim if succeeds { result.cutter.options == options }
-  claim if succeeds { result.pieces().is_empty() }
+  claim if succeeds { result.options() == options }
+  claim if succeeds { result.pieces().is_empty() and result.is_faithful() }
+  claim if succeeds {
+    result.text().size() == 0
+      and result.text().each_line_is_paragraph == options.each_line_is_paragraph
+  }
 
   Feeder {
     scanner: Scanner.new(options.each_line_is_paragraph),
@@ -67,9 +93,11 @@ export fn default_options() -> Options { Options {} }
 export fn Feeder.push(edit self, text: Str) -> List<Piece> {
   claim covers(result, (old self).returned(), @returned())
   claim @received() == (old self).received() + text.size
-  claim @cutter.options == old @cutter.options
-  claim every piece in result { is_sound(piece, @cutter.options) }
+  claim @options() == (old self).options()
+  claim every piece in result { is_sound(piece, @options()) }
   claim @pieces() == (old self).pieces() + result
+  claim @text() == (old self).text().add_all(text.chars.remaining())
+  claim if (old self).is_faithful() { @is_faithful() }
 
   // All that matters is which characters have come, and not how they were divided between calls.
   claim fed(old self, text.chars.remaining()) is some(run)
@@ -81,9 +109,11 @@ export fn Feeder.push(edit self, text: Str) -> List<Piece> {
   for c in text.chars {
     invariant @received() + _rest.size == (old self).received() + text.size
     invariant covers(pieces, (old self).returned(), @returned())
-    invariant @cutter.options == old @cutter.options
-    invariant every piece in pieces { is_sound(piece, @cutter.options) }
+    invariant @options() == (old self).options()
+    invariant every piece in pieces { is_sound(piece, @options()) }
     invariant @pieces() == (old self).pieces() + pieces
+    invariant @text() == (old self).text().add_all(done)
+    invariant if (old self).is_faithful() { @is_faithful() }
     invariant done + _rest.chars.remaining() == text.chars.remaining()
     invariant fed(old self, done) is some(run)
       and identical(run.feeder, self)
@@ -104,12 +134,16 @@ export fn Feeder.push(edit self, text: Str) -> List<Piece> {
 fn Feeder.read(edit self, c: Char) -> List<Piece> {
   claim covers(result, (old self).returned(), @returned())
   claim @received() == (old self).received() + c.utf8_size()
-  claim @cutter.options == old @cutter.options
-  claim every piece in result { is_sound(piece, @cutter.options) }
+  claim @options() == (old self).options()
+  claim every piece in result { is_sound(piece, @options()) }
   claim @pieces() == (old self).pieces() + result
+  claim @text() == (old self).text().add(c)
+  claim if (old self).is_faithful() { @is_faithful() }
 
   waiting = @scanned.ahead.size
+  proof adding_keeps_the_past(@text(), c)
   @scanner.push(c, edit @scanned)
+  prove if (old self).is_faithful() { @has_lost_nothing() }
 
   // Only a new token can answer a rule that's waiting.
   if @scanned.ahead.size > waiting { @drain() }
@@ -136,8 +170,11 @@ fn stepped(feeder: Feeder, c: Char) -> (Feeder, List<Piece>)? {
 // Ends the text, and returns the rest of its pieces.
 export fn Feeder.finish(take self) -> List<Piece> {
   claim covers(result, (old self).returned(), (old self).received())
-  claim every piece in result { is_sound(piece, old @cutter.options) }
+  claim every piece in result { is_sound(piece, (old self).options()) }
   claim ended(old self) is some(last) and speaks((old self).pieces() + result, last.tokens())
+  claim if (old self).is_faithful() and ended(old self) is some(last) {
+    are_all(last.tokens(), (old self).text())
+  }
 
   @end_text()
   spec (earlier, phrases, tokens) = (@pieces(), @cutter.phrases(), @tokens())
@@ -148,7 +185,8 @@ export fn Feeder.finish(take self) -> List<Piece> {
 
 fn Feeder.end_text(edit self) {
   claim @received() == (old self).received() and @returned() == (old self).returned()
-  claim @pieces() == (old self).pieces() and @cutter.options == old @cutter.options
+  claim @pieces() == (old self).pieces() and @options() == (old self).options()
+  claim if (old self).is_faithful() { are_all(@tokens(), (old self).text()) }
 
   @scanner.finish(edit @scanned)
   @drain()
@@ -164,15 +202,42 @@ pub fn ended(feeder: Feeder) -> Feeder? {
 // Moves each token through the stages as far as it can go.
 fn Feeder.drain(edit self) {
   claim @received() == (old self).received() and @returned() == (old self).returned()
-  claim @pieces() == (old self).pieces() and @cutter.options == old @cutter.options
+  claim @pieces() == (old self).pieces() and @options() == (old self).options()
+  claim identical(@scanner, old @scanner) and @scanned.filled_to == old @scanned.filled_to
+  claim if (old self).has_lost_nothing() { @has_lost_nothing() }
+  claim if old @scanned.is_closed { @scanned.ahead.is_empty() and @pronounced.ahead.is_empty() }
 
-  while @lexicon.next(edit @scanned) is some(token) {
-    if @sieve.pass(token) is some(kept) { @pronounced.push(kept) }
+  spec text = @text()
+  spec was_whole = @has_lost_nothing()
+  loop {
+    invariant if was_whole { is_filled(@scanned, text) }
+    invariant if was_whole { is_sifted(text, @pronounced, @sieve, @scanned.taken_to) }
+    invariant @pronounced.taken == old @pronounced.taken
+
+    spec before = @scanned
+    token = @lexicon.next(edit @scanned) else break
+    proof if was_whole {
+      joining_keeps_the_split(
+        text,
+        before.taken_to,
+        before.ahead,
+        before.filled_to,
+        taken_between(before, @scanned).size,
+        token,
+      )
+    }
+
+    if @sieve.pass(token) is some(kept) {
+      prove if was_whole { text.goes_on_with(@pronounced.filled_to, kept) }
+      @pronounced.push(kept)
+    }
   }
 
+  spec all = @pronounced.taken + @pronounced.ahead
   if @scanned.is_closed { @pronounced.close() }
   loop {
     invariant @reader.minds_titles(@pronounced.taken) and @cutter.is_faithful()
+    invariant @pronounced.taken + @pronounced.ahead == all
     invariant are_read_from(@cutter.phrases(), @pronounced.taken)
 
     spec before = @pronounced

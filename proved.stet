@@ -1,11 +1,39 @@
 // What's proved of a whole reading, from `Feeder.new` to `finish`. No build includes this file.
 
-import ./feeder { Feeder, fed }
+import ./feeder { Feeder, ended, fed }
+import ./src/claims/reading { speaks }
+import ./src/claims/rules {
+  are_all, highlights_every_word, keeps_decimals_whole, pauses_at_every_break, rules_follow,
+}
+import ./src/claims/source { Source }
 import ./src/lexicon { Pronunciation }
-import ./src/pieces { Options, Piece }
+import ./src/pieces { Options, Piece, covers, is_sound }
 
 // Makes a caller's calls, and returns all of their pieces.
 pub fn read_aloud(parts: [Text], list: [Pronunciation], options: Options) -> List<Piece> {
+  spec text = source_of(parts, options)
+
+  // Rules 4 and 7, the pauses, and the ranges of the words.
+  claim if succeeds { covers(result, 0, parts.join("").size) }
+  claim if succeeds {
+    every piece in result { is_sound(piece, options) }
+  }
+
+  // Rules 2, 6 and 8, of the text's own characters.
+  claim if succeeds { keeps_decimals_whole(result, text) }
+  claim if succeeds { highlights_every_word(result, text) }
+  claim if succeeds { pauses_at_every_break(result, text) }
+
+  // Rules 1 and 3, of the tokens in which the lexicon has marked the entries and the titles.
+  claim if succeeds {
+    Feeder.new(list, options) returns start
+      and fed(start, chars_of(parts)) is some(run)
+      and ended(run.feeder) is some(last)
+      and are_all(last.tokens(), text)
+      and speaks(result, last.tokens())
+  }
+
+  // For rule 5.
   claim if succeeds {
     Feeder.new(list, options) returns start
       and fed(start, chars_of(parts)) is some(run)
@@ -18,13 +46,33 @@ pub fn read_aloud(parts: [Text], list: [Pronunciation], options: Options) -> Lis
     invariant fed(start, chars_of(parts[..index])) is some(run)
       and identical(run.feeder, feeder)
       and run.pieces == pieces
+    invariant feeder.is_faithful() and feeder.options() == options and feeder.pieces() == pieces
+    invariant feeder.text() == source_of(parts[..index], options)
+    invariant feeder.received() == parts[..index].join("").size
+    invariant covers(pieces, 0, feeder.returned())
+    invariant every piece in pieces { is_sound(piece, options) }
 
     proof feeding_goes_on(start, chars_of(parts[..index]), part.chars.remaining())
     prove parts[..index + 1][..index] == parts[..index]
     pieces.append(feeder.push(part))
   }
 
-  pieces + feeder.finish()
+  prove parts[..parts.size] == parts
+  spec before = feeder
+  all = pieces + feeder.finish()
+  proof if ended(before) is some(last) {
+    rules_follow(all, last.tokens(), source_of(parts, options))
+  }
+
+  all
+}
+
+// The whole text, with a character for each of its bytes.
+spec fn source_of(parts: [Text], options: Options) -> Source {
+  last = parts.last()
+    else return Source { chars: [], each_line_is_paragraph: options.each_line_is_paragraph }
+
+  source_of(parts[..parts.size - 1], options).add_all(last.chars.remaining())
 }
 
 // Rule 5: the pieces are the same however the text was divided.

@@ -215,6 +215,13 @@ pub fn Lexicon.next(self, edit window: Window) -> Token? {
     identical(window, old window)
   }
 
+  claim if result is some(token) {
+    token.gap == (old window).ahead[0].gap
+      and if token.kind is :mark {
+        tokens.taken_between(old window, window) is [only] and only.kind is :mark
+      }
+  }
+
   // Once the text has ended, no token is left waiting.
   claim window.is_closed == old window.is_closed
   claim if window.is_closed and result is none { window.ahead.is_empty() }

@@ -5,10 +5,23 @@ import ./tokens { Gap, Token }
 // `skipped` is the gap that the ornaments since the last real token came after.
 pub type Sieve { skipped: Gap = :touching }
 
+pub spec fn Sieve.follows_break(self) -> Bool { @skipped is :paragraph | :scene }
+
 pub fn Sieve.new() -> Sieve { Sieve {} }
 
 // Returns the token, with the gaps of any ornaments before it, unless it's an ornament itself.
 pub fn Sieve.pass(edit self, take token: Token) -> Token? {
+  spec has_break = (old self).follows_break() or (old token).starts_paragraph()
+
+  // It drops no word, nothing that the author pronounced, and no break.
+  claim if result is some(kept) {
+    kept == Token { ..token, gap: kept.gap }
+      and kept.starts_paragraph() == has_break
+      and not @follows_break()
+  } else {
+    not token.is_spoken() and @follows_break() == has_break
+  }
+
   // A paragraph of nothing but ornaments is a break between scenes.
   gap = if @skipped is :paragraph and token.gap is :paragraph {
     Gap.scene
@@ -33,7 +46,7 @@ fn wider(a: Gap, b: Gap) -> Gap {
 pub fn is_emphasis(token: Token) -> Bool { token.text is "*" | "_" | "~" }
 
 fn is_ornament(token: Token) -> Bool {
-  if token.said is not none { return false }
+  if token.kind is not :mark or token.said is not none { return false }
   if is_emphasis(token) or token.text is "•" | "⁂" { return true }
   token.starts_paragraph() and (token.text is "#" | "=" or token.text.starts_with("---"))
 }

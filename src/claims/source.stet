@@ -12,6 +12,11 @@ pub spec fn Source.add(self, c: Char) -> Source {
   Source { ..self, chars: @chars + range_list(0, c.utf8_size()).map(_ => c) }
 }
 
+pub spec fn Source.add_all(self, chars: [Char]) -> Source {
+  last = chars.last() else return self
+  @add_all(chars[..chars.size - 1]).add(last)
+}
+
 // What the rules need to know of a byte. It depends on nothing that comes after it.
 pub spec data Byte {
   // It's in a letter or a digit.
@@ -119,4 +124,38 @@ pub proof fn what_is_added(source: Source, c: Char) {
   }
 
   lines_stay_blank(source, c, at)
+}
+
+// The first `count` tokens can be made into one, if no break comes between them.
+pub proof fn joining_keeps_the_split(
+  source: Source,
+  from: Int,
+  tokens: [Token],
+  to: Int,
+  count: Int,
+  joined: Token,
+) {
+  require source.is_split(from, tokens, to), 0 < count <= tokens.size
+  require every i in 1..count { not tokens[i].starts_paragraph() }
+  require joined.start == tokens[0].start,
+    joined.end == tokens[count - 1].end,
+    joined.gap == tokens[0].gap
+  require joined.kind is not :mark or (count == 1 and tokens[0].kind is :mark)
+  claim source.goes_on_with(from, joined) and source.is_split(joined.end, tokens[count..], to)
+
+  if count > 1 {
+    joining_keeps_the_split(source, from, tokens, to, count - 1, Token {
+      ..joined,
+      end: tokens[count - 2].end,
+    })
+
+    prove source.goes_on_with(end_of(from, tokens, count - 1), tokens[count - 1])
+  } else {
+    prove source.goes_on_with(end_of(from, tokens, 0), tokens[0])
+  }
+
+  prove every i in 0..tokens.size - count {
+    source.goes_on_with(end_of(from, tokens, count + i), tokens[count + i])
+      and end_of(joined.end, tokens[count..], i) == end_of(from, tokens, count + i)
+  }
 }
