@@ -32,49 +32,82 @@ pub type Lexicon {
   // The keys that another token could extend.
   prefixes: Set<Text> = Set(),
 }
+  claim every key, alike in @entries {
+    every entry in alike { key_of(entry.written) == key }
+  }
+
+spec fn Lexicon.has(self, entry: Pronunciation) -> Bool {
+  @entries.get(key_of(entry.written)) is some(alike) and alike.has(entry)
+}
 
 pub fn Lexicon.new(list: [Pronunciation]) -> Lexicon fails BadPronunciation {
+  // No entry is lost.
+  claim if succeeds {
+    every entry in list { result.has(tidied(entry)) }
+  }
+
   var lexicon = Lexicon {}
   for index, entry in list {
-    // A title matches with its period or without.
-    source = if entry.role is :title {
-      unicode.trim(entry.written).trim_suffix(".")
-    } else {
-      entry.written[..]
+    invariant every earlier in list[..index] { lexicon.has(tidied(earlier)) }
+
+    tidy = tidied(entry)
+    if tidy.written.is_empty() or tidy.spoken.is_empty() { fail :blank(index) }
+    for token in scanner.scan(tidy.written) {
+      if token.end < tidy.written.size { lexicon.prefixes.add(key_of(tidy.written[..token.end])) }
     }
 
-    var written = ""
-    for token in scanner.scan(source) {
-      if not written.is_empty() { lexicon.prefixes.add(key_of(written)) }
-      extend(edit written, token, token.gap is not :touching)
+    edit alike = lexicon.entries.get_or_insert(key_of(tidy.written), [])
+    if alike.any(other => other.written == tidy.written and other != tidy) {
+      fail :conflicting(index)
     }
 
-    spoken = unicode.trim(entry.spoken)
-    if written.is_empty() or spoken.is_empty() { fail :blank(index) }
-
-    tidy = Pronunciation { ..entry, written, spoken }
-    edit alike = lexicon.entries.get_or_insert(key_of(written), [])
-    if alike.any(other => other.written == written and other != tidy) { fail :conflicting(index) }
     alike.push_unique(tidy)
   }
 
   lexicon
 }
 
+// Returns an entry in the form that the text is compared with.
+fn tidied(entry: Pronunciation) -> Pronunciation {
+  // A title matches with its period or without.
+  source = if entry.role is :title {
+    unicode.trim(entry.written).trim_suffix(".")
+  } else {
+    entry.written[..]
+  }
+
+  var written = ""
+  for token in scanner.scan(source) { extend(edit written, token, token.gap is not :touching) }
+  Pronunciation { ..entry, written, spoken: unicode.trim(entry.spoken) }
+}
+
 // Adds a token to a phrase, in a form that doesn't depend on how the phrase was spaced or typed.
 fn extend(edit phrase: Text, token: Token, is_spaced: Bool) {
   if not phrase.is_empty() and is_spaced { phrase.push(' ') }
-  phrase.add(token.text.replace("’", "'"))
+  phrase.add(spelling_of(token))
 }
+
+fn spelling_of(token: Token) -> Text { token.text.replace("’", "'") }
 
 fn key_of(written: Str) -> Text { unicode.lower_simple(written) }
 
 // Returns the entry for exactly this text. If several match, the one with the most capitals wins.
 fn Lexicon.find(self, written: Str) -> Pronunciation? {
+  claim if result is some(entry) { @has(entry) and matches(entry, written) }
+  claim every other: Pronunciation {
+    if @has(other) and matches(other, written) {
+      result is some(entry) and capitals(entry.written) >= capitals(other.written)
+    }
+  }
+
   alike = try @entries.get(key_of(written))
   alike
     .filter(entry => has_capitals_of(written, entry.written))
     .max_by(entry => capitals(entry.written))
+}
+
+spec fn matches(entry: Pronunciation, written: Str) -> Bool {
+  key_of(entry.written) == key_of(written) and has_capitals_of(written, entry.written)
 }
 
 // The two differ only in case.
@@ -136,14 +169,40 @@ fn Lexicon.expects(self, written: Str, token: Token, is_spaced: Bool) -> Bool {
   @entries.has(key_of(longer)) or @prefixes.has(key_of(longer))
 }
 
+// The entry for the window's next token, if that's a whole word, number or mark.
+spec fn Lexicon.entry_for_word(self, window: Window) -> Pronunciation? {
+  first = try window.ahead.first()
+  is_part = (is_number_suffix(window, 0) or is_number_suffix(window, 1)) catch _ { true }
+  if first.kind is :edge or is_part { none } else { @find_with_ending(spelling_of(first)) }
+}
+
 // An entry, the number of tokens that it covers, and their text.
 data Match { count: Size, written: Text, entry: Pronunciation }
 
 fn Lexicon.longest_match(self, window: Window) -> Match? {
+  claim if window.is_closed { succeeds }
+  claim if succeeds and result is some(found) {
+    window.holds(found.count) and @find_with_ending(found.written) == found.entry
+  }
+
+  claim if succeeds and @entry_for_word(window) is some(entry) {
+    result is some(found) and (found.count > 1 or found.entry == entry)
+  }
+
   if is_number_suffix(window, 0) { return none }
 
   var written = "", best: Match? = none, next = Neighbor { offset: 0, is_spaced: false }
   loop {
+    invariant written.is_empty() or next.offset > 0
+    invariant if next.offset == 0 { written.is_empty() and best is none }
+    invariant if best is some(found) {
+      window.holds(found.count) and @find_with_ending(found.written) == found.entry
+    }
+
+    invariant if next.offset > 0 and @entry_for_word(window) is some(entry) {
+      best is some(found) and (found.count > 1 or found.entry == entry)
+    }
+
     token = window.at(next.offset)
     if token.kind is :edge { return best }
     extend(edit written, token, next.is_spaced)
@@ -220,6 +279,21 @@ pub fn Lexicon.next(self, edit window: Window) -> Token? {
       and if token.kind is :mark {
         tokens.taken_between(old window, window) is [only] and only.kind is :mark
       }
+  }
+
+  // A word that has an entry gets the entry's sound, unless it starts a longer entry.
+  claim if result is some(token) and @entry_for_word(old window) is some(entry) {
+    token.said == entry.spoken or (token.said is not none and token.end > (old window).ahead[0].end)
+  }
+
+  // A built-in title and its period are a title, unless an entry takes them both in.
+  claim if result is some(token)
+      and (old window).ahead is [word, period, ..]
+      and titles.in_full(word.text) is not none
+      and period.gap is :touching
+      and period.text == "." {
+    (token.role is :title and token.end == period.end)
+      or (token.said is not none and token.end >= period.end)
   }
 
   // Once the text has ended, no token is left waiting.
