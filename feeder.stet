@@ -108,12 +108,7 @@ export fn Feeder.push(edit self, text: Str) -> List<Piece> {
   spec var done = List<Char>()
   for c in text.chars {
     invariant @received() + _rest.size == (old self).received() + text.size
-    invariant covers(pieces, (old self).returned(), @returned())
-    invariant @options() == (old self).options()
-    invariant every piece in pieces { is_sound(piece, @options()) }
-    invariant @pieces() == (old self).pieces() + pieces
     invariant @text() == (old self).text().add_all(done)
-    invariant if (old self).is_faithful() { @is_faithful() }
     invariant done + _rest.chars.remaining() == text.chars.remaining()
     invariant fed(old self, done) is some(run)
       and identical(run.feeder, self)
@@ -122,7 +117,6 @@ export fn Feeder.push(edit self, text: Str) -> List<Piece> {
     spec before = self
     settled = @read(c)
     prove stepped(before, c) is some(step) and identical(step.0, self) and step.1 == settled
-    prove (done + [c])[..done.size] == done
     spec done = done + [c]
     pieces.append(settled)
   }
@@ -210,9 +204,7 @@ fn Feeder.drain(edit self) {
   spec text = @text()
   spec was_whole = @has_lost_nothing()
   loop {
-    invariant if was_whole { is_filled(@scanned, text) }
     invariant if was_whole { is_sifted(text, @pronounced, @sieve, @scanned.taken_to) }
-    invariant @pronounced.taken == old @pronounced.taken
 
     spec before = @scanned
     token = @lexicon.next(edit @scanned) else break
@@ -233,16 +225,12 @@ fn Feeder.drain(edit self) {
     }
   }
 
-  spec all = @pronounced.taken + @pronounced.ahead
   if @scanned.is_closed { @pronounced.close() }
   loop {
     invariant @reader.minds_titles(@pronounced.taken) and @cutter.is_faithful()
-    invariant @pronounced.taken + @pronounced.ahead == all
-    invariant are_read_from(@cutter.phrases(), @pronounced.taken)
 
     spec before = @pronounced
     phrase = @reader.next(edit @pronounced, @lexicon) else break
-    prove @pronounced.taken[..before.taken.size] == before.taken
     proof one_more_phrase(
       @cutter.phrases(),
       before.taken,

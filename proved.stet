@@ -90,12 +90,6 @@ pub proof fn dividing_changes_nothing(
 
   parts_decode(a)
   parts_decode(b)
-  prove chars_of(a).size == chars_of(b).size
-  prove every i in 0..chars_of(a).size {
-    code_points(chars_of(a))[i] == code_points(chars_of(b))[i]
-  }
-
-  prove chars_of(a) == chars_of(b)
 }
 
 spec fn chars_of(parts: [Text]) -> [Char] {
@@ -111,13 +105,7 @@ proof fn parts_decode(parts: [Text]) {
   if parts.last() is some(last) {
     earlier = parts[..parts.size - 1]
     parts_decode(earlier)
-    utf8_chars_join(earlier.join(""), last)
-    utf8_join(earlier.join(""), last)
-    prove parts.join("") == earlier.join("") + last
     prove last.char_list() == last.chars.remaining()
-    prove code_points(last.chars.remaining()) == utf8_chars(last)
-    prove code_points(chars_of(parts))
-      == code_points(chars_of(earlier)) + code_points(last.chars.remaining())
   }
 }
 
@@ -128,8 +116,5 @@ proof fn feeding_goes_on(start: Feeder, first: [Char], second: [Char]) {
       and run.pieces == before.pieces + after.pieces
   }
 
-  if second.size > 0 {
-    feeding_goes_on(start, first, second[..second.size - 1])
-    prove (first + second)[..first.size + second.size - 1] == first + second[..second.size - 1]
-  }
+  if second.size > 0 { feeding_goes_on(start, first, second[..second.size - 1]) }
 }

@@ -89,6 +89,7 @@ fn may_open(token: Token) -> Bool {
 
 // Returns the boundary between `tail` and the token at `offset`.
 pub fn boundary_at(window: Window, offset: Int, tail: Tail) -> Boundary {
+  claim if window.is_closed { succeeds }
   claim if succeeds
       and offset == 0
       and window.ahead.first() is some(first)

@@ -195,23 +195,7 @@ fn speak(phrases: [Phrase]) -> (Text, List<Word>) {
 
   var spoken = "", words = List<Word>()
   for index, phrase in phrases {
-    invariant are_in_order(words)
-    invariant every earlier in phrases[..index] {
-      if earlier.is_word {
-        any word in words { highlights(word, spoken, earlier) }
-      }
-    }
-
-    invariant every word in words {
-      index > 0
-        and phrases[0].start <= word.start < word.end <= phrases[index - 1].end
-        and word.spoken_start <= word.spoken_end <= spoken.size
-    }
-
     invariant words.size <= index and if index == 0 { spoken.is_empty() }
-    invariant if index == 1 and words is [word] {
-      word.spoken_start == 0 and word.spoken_end == spoken.size
-    }
 
     if index > 0 and phrase.has_space_before { spoken.push(' ') }
     spoken_start = spoken.size

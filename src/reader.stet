@@ -121,6 +121,8 @@ pub fn Reader.next(edit self, edit window: Window, lexicon: Lexicon) -> Phrase? 
 
 // Returns how the text ends once this reading has been taken from the window.
 fn Reader.tail_after(self, window: Window, reading: Reading) -> Tail {
+  claim if window.is_closed { succeeds }
+
   count = reading.parts.size
   if window.ahead[count - 1].role is :title { return Tail { stop: :title } }
   if count == 1 { @tail.after(window, reading.stop) } else { Tail { stop: reading.stop } }
@@ -157,10 +159,6 @@ fn voice(span: [Token], reading: Reading, lexicon: Lexicon) -> Text {
   var parts = voice_each(span, reading.parts, lexicon)
   if parts.size == 1 { return parts[0] }
   if reading.is_first_said_last { parts.push(parts.remove(0)) }
-  prove every token in span {
-    if token.said is some(said) { parts.has(said) }
-  }
-
   with_spaces(parts)
 }
 
@@ -169,17 +167,9 @@ fn with_spaces(parts: [Text]) -> Text {
   claim every part in parts { result.contains(part) }
 
   var spoken = ""
-  for index, part in parts {
-    invariant every earlier in parts[..index] { spoken.contains(earlier) }
-
-    spec before = spoken
+  for part in parts {
     if not spoken.is_empty() and not part.is_empty() { spoken.push(' ') }
-    spec at = spoken.size
     spoken.add(part)
-    prove appears_at(spoken, part, at)
-    prove every earlier in parts[..index] { spoken.contains(earlier) } by {
-      still_contains(before, spoken, earlier)
-    }
   }
 
   spoken
@@ -187,10 +177,6 @@ fn with_spaces(parts: [Text]) -> Text {
 
 proof fn still_contains(text: [u8], longer: [u8], part: [u8]) {
   claim if text.is_prefix_of(longer) and text.contains(part) { longer.contains(part) }
-
-  prove every at in 0..=text.size {
-    if text.is_prefix_of(longer) and appears_at(text, part, at) { appears_at(longer, part, at) }
-  }
 }
 
 // This is where the author's list takes priority.
@@ -211,6 +197,8 @@ fn built_in(token: Token, proposed: Str, lexicon: Lexicon) -> Text {
 // An abbreviation's period is kept if it also ends the sentence, so that the voice falls. A title's
 // does that only at the end of a paragraph.
 fn has_final_period(window: Window, reading: Reading) -> Bool {
+  claim if window.is_closed { succeeds }
+
   if reading.stop is :title {
     return boundaries.is_final(window, reading.parts.size, :title)
   }

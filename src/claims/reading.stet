@@ -77,10 +77,6 @@ pub proof fn one_more_phrase(phrases: [Phrase], tokens: [Token], phrase: Phrase,
   require every token in span { phrase.stands_for(token) }
   require every i in 1..span.size { not span[i].starts_paragraph() }
   claim are_read_from(phrases + [phrase], tokens + span)
-
-  unfold are_read_from(phrases, tokens)
-  unfold are_read_from(phrases + [phrase], tokens + span)
-  prove every i in 0..tokens.size { (tokens + span)[..i] == tokens[..i] }
 }
 
 pub proof fn stages_agree(pieces: [Piece], phrases: [Phrase], tokens: [Token]) {
@@ -88,6 +84,4 @@ pub proof fn stages_agree(pieces: [Piece], phrases: [Phrase], tokens: [Token]) {
     says_all(pieces, phrases),
     keeps_boundaries(pieces, phrases)
   claim speaks(pieces, tokens)
-
-  unfold are_read_from(phrases, tokens)
 }

@@ -52,8 +52,10 @@ pub proof fn rules_follow(pieces: [Piece], tokens: [Token], text: Source) {
   claim keeps_decimals_whole(pieces, text)
   claim pauses_at_every_break(pieces, text)
 
-  prove every k in 0..text.size() { is_placed(k, tokens) } by { place(k, tokens, tokens.size) }
+  // Each byte is in a token or the gap before it, unless it's after them all.
+  prove every k in 0..text.size() { is_placed(k, tokens) }
 
+  // No two pieces overlap, so the one that has a decimal is the only one that could end in it.
   prove every j in 0..pieces.size {
     every i in 0..j { pieces[i].end <= pieces[j].start }
   }
@@ -62,14 +64,6 @@ pub proof fn rules_follow(pieces: [Piece], tokens: [Token], text: Source) {
 spec fn is_placed(k: Int, tokens: [Token]) -> Bool {
   end_of(0, tokens, tokens.size) <= k
     or any i in 0..tokens.size { end_of(0, tokens, i) <= k < tokens[i].end }
-}
-
-proof fn place(k: Int, tokens: [Token], count: Int) {
-  require 0 <= k, 0 <= count <= tokens.size
-  claim end_of(0, tokens, count) <= k
-    or any i in 0..count { end_of(0, tokens, i) <= k < tokens[i].end }
-
-  if count > 0 { place(k, tokens, count - 1) }
 }
 
 // The rules above would say nothing if no byte were ever a decimal's digit or a break.

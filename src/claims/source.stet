@@ -89,24 +89,6 @@ pub spec fn end_of(from: Int, tokens: [Token], count: Int) -> Int {
 pub proof fn adding_keeps_the_past(source: Source, c: Char) {
   claim every k in 0..source.size() { source.add(c).at(k) == source.at(k) }
   claim every k in 0..=source.size() { source.add(c).is_line_blank(k) == source.is_line_blank(k) }
-
-  prove every k in 0..=source.size() {
-    source.add(c).is_line_blank(k) == source.is_line_blank(k)
-  } by {
-    lines_stay_blank(source, c, k)
-  }
-
-  prove every k in 0..source.size() { source.add(c).at(k) == source.at(k) } by {
-    unfold source.at(k)
-    unfold source.add(c).at(k)
-  }
-}
-
-proof fn lines_stay_blank(source: Source, c: Char, k: Int) {
-  require k <= source.size()
-  claim source.add(c).is_line_blank(k) == source.is_line_blank(k)
-
-  if k > 0 { lines_stay_blank(source, c, k - 1) }
 }
 
 pub proof fn what_is_added(source: Source, c: Char) {
@@ -118,12 +100,7 @@ pub proof fn what_is_added(source: Source, c: Char) {
   claim after.char(after.size() - 2) == if c.utf8_size() == 1 { source.char(at - 1) } else { c }
   claim after.is_line_blank(after.size())
     == (c == '\n' or (c is ' ' | '\t' | '\r' and source.is_line_blank(at)))
-  claim every k in at..after.size() { after.at(k) == byte_of(c, source, at) } by {
-    unfold after.at(k)
-    lines_stay_blank(source, c, at)
-  }
-
-  lines_stay_blank(source, c, at)
+  claim every k in at..after.size() { after.at(k) == byte_of(c, source, at) }
 }
 
 // The first `count` tokens can be made into one, if no break comes between them.
@@ -148,14 +125,5 @@ pub proof fn joining_keeps_the_split(
       ..joined,
       end: tokens[count - 2].end,
     })
-
-    prove source.goes_on_with(end_of(from, tokens, count - 1), tokens[count - 1])
-  } else {
-    prove source.goes_on_with(end_of(from, tokens, 0), tokens[0])
-  }
-
-  prove every i in 0..tokens.size - count {
-    source.goes_on_with(end_of(from, tokens, count + i), tokens[count + i])
-      and end_of(joined.end, tokens[count..], i) == end_of(from, tokens, count + i)
   }
 }
