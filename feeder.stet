@@ -5,6 +5,8 @@
 // ornaments, the reader decides what the rest say and where sentences end, and the cutter makes
 // pieces.
 
+part src/claims/feeding
+
 import ./src/claims/reading { are_read_from, one_more_phrase, speaks, stages_agree }
 import ./src/claims/rules { are_all }
 import ./src/claims/source { Source, adding_keeps_the_past, joining_keeps_the_split }
@@ -48,21 +50,6 @@ pub spec fn Feeder.tokens(self) -> [Token] { @pronounced.taken }
 
 // The text that has been pushed.
 pub spec fn Feeder.text(self) -> Source { @scanner.source }
-
-// This holds from `new` until `finish`.
-pub spec fn Feeder.is_faithful(self) -> Bool {
-  @scanner.is_faithful(@scanned.filled_to) and @has_lost_nothing()
-}
-
-// Says that the windows have had every token that the scanner has made, except for ornaments.
-spec fn Feeder.has_lost_nothing(self) -> Bool {
-  is_filled(@scanned, @text()) and is_sifted(@text(), @pronounced, @sieve, @scanned.taken_to)
-}
-
-spec fn is_sifted(text: Source, pronounced: Window, sieve: Sieve, to: Int) -> Bool {
-  text.is_split(0, pronounced.taken + pronounced.ahead, pronounced.filled_to)
-    and text.is_gap(pronounced.filled_to, to, sieve.follows_break())
-}
 
 export fn Feeder.new(pronunciations: [Pronunciation], options: Options) -> Feeder
     fails BadPronunciation {
@@ -144,31 +131,11 @@ fn Feeder.read(edit self, c: Char) -> List<Piece> {
   @cutter.collect()
 }
 
-// A feeder after some characters, and the pieces that it returned for them.
-pub spec data Run { feeder: Feeder, pieces: List<Piece> }
-
-// Reads characters one at a time. It's none only if the code would panic.
-pub spec fn fed(feeder: Feeder, chars: [Char]) -> Run? {
-  last = chars.last() else return Run { feeder, pieces: [] }
-  before = try fed(feeder, chars[..chars.size - 1])
-  (after, pieces) = try stepped(before.feeder, last)
-  Run { feeder: after, pieces: before.pieces + pieces }
-}
-
-fn stepped(feeder: Feeder, c: Char) -> (Feeder, List<Piece>)? {
-  var after = copy feeder
-  pieces = after.read(c)
-  (after, pieces)
-}
-
 // Ends the text, and returns the rest of its pieces.
 export fn Feeder.finish(take self) -> List<Piece> {
   claim covers(result, (old self).returned(), (old self).received())
   claim every piece in result { is_sound(piece, (old self).options()) }
   claim ended(old self) is some(last) and speaks((old self).pieces() + result, last.tokens())
-  claim if (old self).is_faithful() and ended(old self) is some(last) {
-    are_all(last.tokens(), (old self).text())
-  }
 
   @end_text()
   spec (earlier, phrases, tokens) = (@pieces(), @cutter.phrases(), @tokens())
@@ -184,13 +151,6 @@ fn Feeder.end_text(edit self) {
 
   @scanner.finish(edit @scanned)
   @drain()
-}
-
-// Returns the feeder as it is once all of its text has been read.
-pub fn ended(feeder: Feeder) -> Feeder? {
-  var last = copy feeder
-  last.end_text()
-  last
 }
 
 // Moves each token through the stages as far as it can go.
