@@ -136,6 +136,9 @@ export fn Feeder.finish(take self) -> List<Piece> {
   claim covers(result, (old self).returned(), (old self).received())
   claim every piece in result { is_sound(piece, (old self).options()) }
   claim ended(old self) is some(last) and speaks((old self).pieces() + result, last.tokens())
+  claim every piece in (old self).pieces() + result {
+    piece.ending is not :end_of_text or piece.end == (old self).received()
+  }
 
   @end_text()
   spec (earlier, phrases, tokens) = (@pieces(), @cutter.phrases(), @tokens())

@@ -19,6 +19,13 @@ pub fn read_aloud(parts: [Text], list: [Pronunciation], options: Options) -> Lis
     every piece in result { is_sound(piece, options) }
   }
 
+  // The rules about endings let `end_of_text` off, so only the last piece may have it.
+  claim if succeeds {
+    every piece in result {
+      piece.ending is not :end_of_text or piece.end == parts.join("").size
+    }
+  }
+
   // Rules 2, 6 and 8, of the text's own characters.
   claim if succeeds { keeps_decimals_whole(result, text) }
   claim if succeeds { highlights_every_word(result, text) }

@@ -39,6 +39,7 @@ pub spec fn Cutter.phrases(self) -> [Phrase] { @cut_off + @waiting }
 pub spec fn Cutter.is_faithful(self) -> Bool {
   keeps_boundaries(@collected + @ready, @phrases())
     and (@cut_off.is_empty() or not @waiting.is_empty())
+    and every piece in @collected + @ready { piece.ending is not :end_of_text }
 }
 
 pub fn Cutter.new(options: Options) -> Cutter { Cutter { options } }
@@ -142,6 +143,9 @@ pub fn Cutter.finish(take self, size: Size) -> List<Piece> {
   claim says_all(old @collected + result, (old self).phrases())
   claim if (old self).is_faithful() {
     keeps_boundaries(old @collected + result, (old self).phrases())
+      and every piece in old @collected + result {
+        piece.ending is not :end_of_text or piece.end == size
+      }
   }
 
   @filled_to = size
