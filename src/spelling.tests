@@ -1,3 +1,5 @@
+import /tests/listener { heard }
+
 test quantity {
   "0"          => "zero"
   "105"        => "one hundred and five"
@@ -27,30 +29,6 @@ test year {
   1905 => "nineteen oh five"
   2007 => "two thousand and seven"
   3021 => "thirty twenty-one"
-}
-
-// Works out the value as a listener would, with its own list of words.
-fn heard(spoken: Str) -> Int {
-  units = "zero one two three four five six seven eight nine ten eleven twelve thirteen fourteen fifteen sixteen seventeen eighteen nineteen".words()
-    .list()
-  decades = "- - twenty thirty forty fifty sixty seventy eighty ninety".words().list()
-  powers = "- thousand million billion trillion".words().list()
-  var total = 0, group = 0
-  for word in spoken.replace("-", " ").words() {
-    if units.find(word) is some(value) {
-      group += value
-    } else if decades.find(word) is some(value) {
-      group += 10 * value
-    } else if powers.find(word) is some(power) {
-      (total, group) = (total + group * 1000.pow(power), 0)
-    } else if word == "hundred" {
-      group *= 100
-    } else {
-      expect word == "and"
-    }
-  }
-
-  total + group
 }
 
 test "a listener hears the value that was written" (n: Whole) {

@@ -1,0 +1,95 @@
+// Tries the rule that a number is said with the value that was written, in each way of reading one.
+
+import ./helpers { said }
+import ./listener { heard }
+
+// Returns the speech between two words that it has to have.
+fn between(speech: Str, before: Str, after: Str) -> Text {
+  rest = speech.cut_text(before).1 else panic("{speech} has no {before}")
+  (middle, end) = rest.cut_text(after)
+  expect end is not none
+  middle
+}
+
+// A year or a time is said as two numbers, of which the second may start with "oh".
+fn heard_in_pairs(spoken: Str) -> Int {
+  (first, rest) = spoken.cut(' ')
+  second = rest else panic("{spoken} isn't a pair")
+  100 * heard(first)
+    + heard(second.trim_prefix("oh ").replace("hundred", "").replace("o'clock", ""))
+}
+
+fn heard_ordinal(spoken: Str) -> Int {
+  for (ending, plain) in [
+    ("first", "one"),
+    ("second", "two"),
+    ("third", "three"),
+    ("fifth", "five"),
+    ("eighth", "eight"),
+    ("ninth", "nine"),
+    ("twelfth", "twelve"),
+    ("tieth", "ty"),
+    ("th", ""),
+  ] {
+    if spoken.strip_suffix(ending) is some(stem) { return heard("{stem}{plain}") }
+  }
+
+  panic("{spoken} isn't an ordinal")
+}
+
+test "every year" {
+  for year in 1000..=9999 {
+    spoken = between(said("In {year}."), "In ", ".")
+    expect year == if spoken.contains("thousand") { heard(spoken) } else { heard_in_pairs(spoken) }
+  }
+}
+
+test "every ordinal up to 1100" {
+  for n in 1..=1100 { expect heard_ordinal(said("{n}th")) == n }
+}
+
+test "every time of day" {
+  for hour in 0..24 {
+    for minute in 0..60 {
+      expect heard_in_pairs(said("{hour}:{minute.zero_pad(2)}")) == 100 * hour + minute
+    }
+  }
+}
+
+test "every day of the year, in figures" {
+  months = "January February March April May June July August September October November December"
+  for index, name in months.words().list() {
+    for day in 1..=31 {
+      for separator in ["/", "-", "."] {
+        speech = said("{day}{separator}{index + 1}{separator}1960")
+        expect heard_ordinal(between(speech, "the ", " of ")) == day
+        expect speech.ends_with(" of {name} nineteen sixty")
+      }
+
+      expect heard_ordinal(
+        between(said("1960-{index + 1}-{day}"), "{name} the ", " nineteen sixty")
+      ) == day
+    }
+  }
+}
+
+test "any decimal" (whole: u32, fraction: u16, zeros: u8) {
+  digits = "0".repeat(zeros % 3) + "{fraction}"
+  speech = said("Take {Int(whole).with_commas()}.{digits} now")
+  expect heard(between(speech, "Take ", " point ")) == whole
+  expect between(speech, " point ", " now").words().map(word => "{heard(word)}").join("") == digits
+}
+
+test "any amount of naira and kobo" (naira: u32) {
+  for kobo in 0..100 {
+    speech = said("₦{naira}.{kobo.zero_pad(2)}")
+    (large, small) = if speech.cut_text(" naira") is (before, some(after)) {
+      (before, after)
+    } else {
+      ("", speech[..])
+    }
+
+    expect heard(large) == naira and heard(small.trim_suffix(" kobo")) == kobo
+    expect small.is_empty() or small.ends_with(" kobo")
+  }
+}
