@@ -34,6 +34,8 @@ None.
   After "etc." or "p.m." it ends before most capitals, unless the time opened it, as in "At 5 p.m."
 - A title's period is silent, unless it ends a paragraph or the text, with or without closing quotes
   and brackets.
+- A title with no period, and no name after it, is an ordinary word. So "Prof!" and "Prof..." can end
+  a sentence.
 - The period of a title or a unit is always spoken if more than 16 closing marks follow it in a row.
 - The period in "(Rtd.)", in capitals or small letters, is silent and ends no sentence within a
   paragraph. It's spoken where that bracket ends a paragraph or the text.
@@ -44,7 +46,8 @@ None.
 - A long sentence is divided at a semicolon, colon or dash, else a comma, else a conjunction, else a
   space. A clause that would leave under a quarter of a piece is taken only if there's no other.
 - `*`, `_`, `~` and bullets are silent, and a paragraph of such ornaments is a break between scenes.
-  Other punctuation is passed to the engine. Initials are passed as bare capitals.
+  One inside a word divides it. Other punctuation is passed to the engine. Initials are passed as bare
+  capitals.
 
 **Numbers**
 - The English is Nigerian: "one hundred and five", and 1/10/1960 is the first of October.

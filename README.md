@@ -52,31 +52,52 @@ fn main() -> Result<(), Box<dyn std::error::Error>> {
 NOTES.md has the rules for matching and reading. src/titles.stet lists the built-in titles.
 
 ## What's proved
-For any text, list and options, and any division of the text:
-- The pieces' ranges start at 0, end at the text's size, and follow one another with no gap and no
-  overlap. None is empty.
-- A piece that has more than one entry in `words` is no longer than `max_piece_size`.
+proved.stet states these of the pieces that a caller gets, from `Feeder.new` to `finish`. They hold
+for any text, list and options.
+- The pieces are the same however the text is divided between calls.
+- Their ranges start at 0, end at the text's size, and follow one another with no gap and no overlap.
+  None is empty, each has the pause of its ending, and only the last can be `end_of_text`.
+- A piece is no longer than `max_piece_size`, unless all of its speech is one entry in `words`.
+- The ranges in `words` are inside their piece's source and its speech, in order, with no overlap.
+  Every letter and digit of the text is in exactly one of them. That each has something to say, and
+  starts and ends between characters, is only tested.
+- No piece ends at the point of "3.5", or of a ".5" that follows a space or starts a line, and the
+  point is highlighted with the digits beside it. One that touches a mark, as in "(.5)", is only tested.
+- At a blank line between two words, or at any line's end if each is a paragraph, a piece ends before
+  the next word with a paragraph's or a scene's pause. That's for lines that end in LF or CR LF, and
+  have only spaces and tabs if they're blank. Other breaks are only tested, and so is telling a scene
+  from a paragraph.
 
-These are proved of the stages that decide them. That the stages together keep them is only tested.
-- Where a word or a mark starts a new paragraph or scene, the piece before it ends with that ending
-  and its pause, whatever its last word is. Finding the breaks is only tested, and so is that no
-  phrase, date or amount is read across one.
-- Once a word is recognized as a title, the sentence doesn't end directly after it, unless its
-  paragraph or the text does. Recognizing titles is only tested, and so is a title before a closing
-  quote.
-- No sentence ends between two tokens that have no white space between them. That a decimal number
-  is scanned as one token is only tested.
-- A token that matched one of the author's entries gets the author's words in place of any built-in
-  ones. Finding the matches is only tested, and so is joining the parts of a date or an amount.
+These are proved of the pieces too, but start from the titles and entries that have been found.
+- Within a paragraph, no sentence ends after a title, or after the quotes and brackets that follow it.
+- Where an entry has matched, the author's words are in the speech that's highlighted for that place,
+  even in a date, a time or an amount. If it's read alone they're all of that speech, apart from a
+  final period.
+
+Of the finding, this much is proved, of the lexicon alone. It keeps every entry of a list that it
+accepts. A single word, number or sign that has an entry gets its sound, unless a longer entry starts
+there, and of several entries the one with the most capitals wins. A built-in title that its period
+touches is marked as a title, unless an entry takes them both in.
+
+The proofs take the scanner's word for which characters beyond ASCII are letters, and the lexicon's for
+when two spellings are the same.
 
 ## What's only tested
-- The pieces are the same however the text is divided. Every word is highlighted once, and dividing
-  a sentence changes none of its words. These are tried on generated manuscripts.
-- When the period of a title, of "(Rtd.)" or of a unit is spoken, and which sentences those periods
+- Finding phrases and the author's titles, and comparing spellings. Generated lists are checked
+  against a plain search. Every built-in title, and some decimals and entries, are tried touching
+  quotes, brackets and marks of emphasis.
+- That the list is also heard in the words of an expansion.
+- What's said for text that has no entry. In generated manuscripts, each plain word is said once and
+  as it's written, and dividing a sentence changes none of its words.
+- That a number keeps its value. A separate reader of number words checks whole numbers, decimals,
+  years, ordinals, times, dates in figures and amounts of naira.
+- When the period of a title, of "(Rtd.)" or of a unit is spoken, and which sentences the last two
   end. These are tried beside each kind of word and mark.
-- A whole number's words add up to the value that was written, by a separate reader of number words.
-- Which other periods end sentences, how a number is read in its context, and where a long sentence
-  is divided. These are rules of thumb, tried on examples, and the author's list can correct a reading.
+- That sentences do end at other periods, how a number is read in its context, and where a long
+  sentence is divided. These are rules of thumb, tried on examples, and the author's list can correct
+  a reading.
+- That a good list is accepted, and that a piece is returned as soon as it's settled.
 - The crate and its caller, with a novel of 4 MB, which takes about a second, and hostile texts of 1 MB.
 
-Some indexes and sums are checked at run time. If one failed, the call would return a `CallError`.
+The proofs are about calls that return. Some indexes and sums are checked at run time, and if one
+failed, the call would return a `CallError`.
