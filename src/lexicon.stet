@@ -241,10 +241,7 @@ fn Lexicon.period_end(self, window: Window, offset: Size) -> Size? {
 // with its period. A title is still one when the author only gave its sound, or made it the end of
 // a phrase.
 fn Lexicon.title_size(self, window: Window, count: Size, written: Str, role: Role) -> Size? {
-  if count > 1
-      and written.strip_suffix(".") is some(stem)
-      and not stem.ends_with(" ")
-      and @ends_with_title(stem) {
+  if count > 1 and written.strip_suffix(".") is some(stem) and @ends_with_title(stem) {
     return count
   }
 

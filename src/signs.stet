@@ -57,7 +57,7 @@ fn hyphen(window: Window) -> Text? {
 // A straight quote that touches a word closes, as in `"Catch"-22`.
 fn follows_opening_mark(window: Window) -> Bool {
   match window.at(-1).text {
-    "(" | "[" | "“" | "‘" | "«" => true
+    "(" | "[" | "“" | "‘" | "«" | "—" => true
     "\"" | "'" => window.at(-1).gap is not :touching or window.at(-2).text is "(" | "[" | "“" | "—"
     else => false
   }

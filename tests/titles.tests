@@ -37,6 +37,8 @@ test "the end of an ordinal isn't a title" {
   list = [entry("st", "Saint", :title)]
   expect said("He came 31st. Then St. Obi came.", list)
     == "He came thirty-first. | Then Saint Obi came."
+  expect said("He came 31st. Then go.", list + [entry("31st", "last")])
+    == "He came last. | Then go."
 }
 
 test "nor is its number" {

@@ -155,9 +155,9 @@ test "a title or a phrase is looked for across 16 marks of emphasis, and no more
   expect said("Dr{marks}. Obi") == title and said("Mama {marks}Put", list) == phrase
 }
 
-test "a negative number keeps its sign after an opening quote or bracket" {
+test "a negative number keeps its sign after a dash, or an opening quote or bracket" {
   (open, close) = wrappers[each(0..wrappers.size)]
-  before = each("", "It was ")
+  before = each("", "It was ", "It was—")
   expect said("{before}{open}-5{close}") == unstressed("{before}{open}minus five{close}")
 }
 
