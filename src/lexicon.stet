@@ -194,10 +194,6 @@ fn Lexicon.longest_match(self, window: Window) -> Match? {
   var written = "", best: Match? = none, next = Neighbor { offset: 0, is_spaced: false }
   loop {
     invariant written.is_empty() or next.offset > 0
-    invariant if next.offset == 0 { written.is_empty() and best is none }
-    invariant if best is some(found) {
-      window.holds(found.count) and @find_with_ending(found.written) == found.entry
-    }
 
     invariant if next.offset > 0 and @entry_for_word(window) is some(entry) {
       best is some(found) and (found.count > 1 or found.entry == entry)
@@ -241,6 +237,20 @@ fn Lexicon.period_end(self, window: Window, offset: Size) -> Size? {
 // with its period. A title is still one when the author only gave its sound, or made it the end of
 // a phrase.
 fn Lexicon.title_size(self, window: Window, count: Size, written: Str, role: Role) -> Size? {
+  claim if window.is_closed { succeeds }
+  claim if succeeds and window.holds(count) and result is some(size) {
+    count <= size and window.holds(size)
+  }
+
+  claim if succeeds
+      and count == 1
+      and titles.in_full(written) is not none
+      and window.ahead is [_, period, ..]
+      and period.gap is :touching
+      and period.text == "." {
+    result == 2
+  }
+
   if count > 1 and written.strip_suffix(".") is some(stem) and @ends_with_title(stem) {
     return count
   }

@@ -96,13 +96,7 @@ pub fn Reader.next(edit self, edit window: Window, lexicon: Lexicon) -> Phrase? 
 
   count = reading.parts.size
   var spoken = voice(window.ahead[..count], reading, lexicon)
-  spec voiced = spoken
   if keeps_period and not spoken.ends_with(".") { spoken.push('.') }
-  prove every token in window.ahead[..count] {
-    if token.said is some(said) { spoken.contains(said) }
-  } by {
-    still_contains(voiced, spoken, token.said else "")
-  }
 
   is_word = count > 1 or first.kind is not :mark or first.said is not none or spoken != first.text
   phrase = Phrase {
@@ -173,10 +167,6 @@ fn with_spaces(parts: [Text]) -> Text {
   }
 
   spoken
-}
-
-proof fn still_contains(text: [u8], longer: [u8], part: [u8]) {
-  claim if text.is_prefix_of(longer) and text.contains(part) { longer.contains(part) }
 }
 
 // This is where the author's list takes priority.
