@@ -80,7 +80,7 @@ there, and of several entries the one with the most capitals wins. A built-in ti
 touches is marked as a title, unless an entry takes them both in.
 
 The proofs take the scanner's word for which characters beyond ASCII are letters, and the lexicon's for
-when two spellings are the same.
+when two spellings are the same, and for when a number and its ending, as in "3rd", are one word.
 
 ## What's only tested
 - Finding phrases and the author's titles, and comparing spellings. Generated lists are checked

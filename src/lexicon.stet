@@ -126,6 +126,8 @@ const endings = ["'s", "'d", "'ll", "'ve"]
 
 // Like `find`, but an entry for "Ada" also gives one for "Ada's".
 fn Lexicon.find_with_ending(self, written: Str) -> Pronunciation? {
+  claim if @find(written) is some(entry) { result == entry }
+
   if @find(written) is some(entry) { return entry }
   (stem, rest) = written.cut_last('\'')
   ending = "'{(try rest).lower_ascii()}"
