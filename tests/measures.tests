@@ -49,3 +49,11 @@ test "a currency that's also written out is said once" {
   expect said("₦2.50 naira, $1 dollar or a $5 dollar bill")
     == "two point five zero naira, one dollar or a five dollar bill"
 }
+
+test "the k after an amount's kobo isn't a thousand, and their name is said once" {
+  expect said("₦1,250.50k") == "one thousand two hundred and fifty naira fifty kobo"
+  expect said("₦2.50 kobo, £2.50p, $0.05 cents")
+    == "two naira fifty kobo, two pounds fifty pence, five cents"
+  expect said("₦2.5k or $2.25k")
+    == "two point five thousand naira or two point two five thousand dollars"
+}
