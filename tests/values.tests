@@ -1,6 +1,6 @@
 // Tries the rule that a number is said with the value that was written, in each way of reading one.
 
-import ./helpers { said }
+import ./helpers { entry, said }
 import ./listener { heard }
 
 // Returns the speech between two words that it has to have.
@@ -92,4 +92,21 @@ test "any amount of naira and kobo" (naira: u32) {
     expect heard(large) == naira and heard(small.trim_suffix(" kobo")) == kobo
     expect small.is_empty() or small.ends_with(" kobo")
   }
+}
+
+test "an amount is said the same however its hundredths are named" (units: u32, hundredths: u8) {
+  (sign, name) = each(
+    ("₦", "k"),
+    ("N", "K"),
+    ("₦", "kobo"),
+    ("NGN ", " kobo"),
+    ("$", "c"),
+    ("$", " cents"),
+    ("€", " cent"),
+    ("£", "p"),
+    ("£", " pence"),
+  )
+  entries = [entry(each("yam", "kobo", "naira", sign), "zq")]
+  amount = "{sign}{Int(units).with_commas()}.{(1 + hundredths % 99).zero_pad(2)}"
+  expect said("Pay {amount}{name} now", entries) == said("Pay {amount} now", entries)
 }
