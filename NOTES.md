@@ -62,5 +62,6 @@ None.
   a number or a name, and is then spoken. An ellipsis after a unit is passed on.
 - "N" is the naira when it touches a number. A currency that's written out too, as in "N500 naira",
   is said once.
+- After two decimal places, "k" is kobo, so "₦2.50k" is "two naira fifty kobo". "₦2.5k" is thousands.
 - A hyphen that touches a number is "minus" after a space, a long dash, or an opening quote or bracket.
 - A Roman numeral is read only after a word such as "Chapter", or after a name, as in "Ewuare II".

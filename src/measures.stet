@@ -12,16 +12,17 @@ fn Noun.for_amount(self, written: Str) -> Str {
   if written is "1" | "01" { @one } else { @many }
 }
 
-table Currency | main: Noun                              | hundredth: Noun {
-  naira        | Noun { one: "naira", many: "naira" }    | Noun { one: "kobo", many: "kobo" }
-  dollar       | Noun { one: "dollar", many: "dollars" } | Noun { one: "cent", many: "cents" }
-  pound        | Noun { one: "pound", many: "pounds" }   | Noun { one: "penny", many: "pence" }
-  euro         | Noun { one: "euro", many: "euros" }     | Noun { one: "cent", many: "cents" }
+fn Noun.is_written(self, token: Token) -> Bool {
+  written = token.text.lower_ascii()
+  written == @one or written == @many
 }
 
-fn Currency.is_named(self, token: Token) -> Bool {
-  written = token.text.lower_ascii()
-  written == @main.one or written == @main.many
+// `letter` is short for the hundredth.
+table Currency | main: Noun                              | hundredth: Noun                      | letter: Str {
+  naira        | Noun { one: "naira", many: "naira" }    | Noun { one: "kobo", many: "kobo" }   | "k"
+  dollar       | Noun { one: "dollar", many: "dollars" } | Noun { one: "cent", many: "cents" }  | "c"
+  pound        | Noun { one: "pound", many: "pounds" }   | Noun { one: "penny", many: "pence" } | "p"
+  euro         | Noun { one: "euro", many: "euros" }     | Noun { one: "cent", many: "cents" }  | "c"
 }
 
 table currency_of(sign: Str) -> Currency? {
@@ -80,32 +81,52 @@ fn money(window: Window) -> Reading? {
     return none
   }
 
-  var parts: List<Text> = [currency.main.for_amount(number.text), spelling.quantity(number.text)]
-  after = window.at(2)
-  if scale_of(after.text.lower_ascii()) is some(scale)
-      and (after.gap is :touching or after.text.size > 1) {
-    parts[0] = currency.main.many
-    parts.push(scale)
-  } else if sign.said is none
-      and number.said is none
-      and not currency.is_named(after)
-      and with_hundredths(number.text, currency) is some(spoken) {
-    return reading_of(spoken, 2)
-  }
+  suffix = suffix_of(number, window.at(2), currency)
 
   // "N500 naira" names its currency once.
-  if currency.is_named(window.at(parts.size)) { parts[0] = "" }
+  is_named = currency.main.is_written(window.at(if suffix is none { 2 } else { 3 }))
+  if sign.said is none
+      and number.said is none
+      and suffix is none | some("")
+      and not is_named
+      and with_hundredths(number.text, currency) is some((figure, name)) {
+    // A name that's written out is its own token's part, where an entry for it can replace it.
+    return Reading { parts: if suffix is none { [figure, name] } else { [figure, "", name] } }
+  }
+
+  var parts: List<Text> = [currency.main.for_amount(number.text), spelling.quantity(number.text)]
+  if suffix is some(spoken) {
+    parts[0] = currency.main.many
+    parts.push(spoken)
+  }
+
+  if is_named { parts[0] = "" }
   Reading { parts, is_first_said_last: true }
 }
 
-// Says "2.50" as "two naira fifty kobo".
-fn with_hundredths(written: Str, currency: Currency) -> Text? {
+// If `after` belongs to a sum of money, returns what it adds. That's a scale such as "million", or
+// nothing if it only names the hundredths, as in "₦2.50k".
+fn suffix_of(number: Token, after: Token, currency: Currency) -> Text? {
+  written = after.text.lower_ascii()
+  if after.gap is not :touching and written.size == 1 { return none }
+  has_hundredths = number.text.cut('.').1?.size == 2
+  if has_hundredths and (written == currency.letter or currency.hundredth.is_written(after)) {
+    return ""
+  }
+
+  copy try scale_of(written)
+}
+
+// Says "2.50" as "two naira fifty" and "kobo".
+fn with_hundredths(written: Str, currency: Currency) -> (Text, Text)? {
   (units, rest) = written.cut('.')
   hundredths = try rest
   if hundredths.size != 2 { return none }
   large = "{spelling.quantity(units)} {currency.main.for_amount(units)}"
-  small = "{spelling.cardinal(try spelling.whole(hundredths))} {currency.hundredth.for_amount(hundredths)}"
-  if units is "" | "0" { small } else if hundredths == "00" { large } else { "{large} {small}" }
+  small = spelling.cardinal(try spelling.whole(hundredths))
+  name = currency.hundredth.for_amount(hundredths)
+  if units is "" | "0" { return (small, name) }
+  if hundredths == "00" { (large, "") } else { ("{large} {small}", name) }
 }
 
 // As in 5'6".
