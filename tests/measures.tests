@@ -57,3 +57,14 @@ test "the k after an amount's kobo isn't a thousand, and their name is said once
   expect said("₦2.5k or $2.25k")
     == "two point five thousand naira or two point two five thousand dollars"
 }
+
+test "a range of money has one scale and one currency" {
+  expect said("₦5-10m or $1–2 million") == "five to ten million naira or one to two million dollars"
+  expect said("₦500k-2m or ₦500-700")
+    == "five hundred thousand to two million naira or five hundred to seven hundred naira"
+}
+
+test "money isn't measured in metres" {
+  expect said("₦5 m was lost. He paid $5 B. Obi said.")
+    == "five million naira was lost. | He paid five dollars B Obi said."
+}
