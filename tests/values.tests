@@ -110,3 +110,35 @@ test "an amount is said the same however its hundredths are named" (units: u32, 
   amount = "{sign}{Int(units).with_commas()}.{(1 + hundredths % 99).zero_pad(2)}"
   expect said("Pay {amount}{name} now", entries) == said("Pay {amount} now", entries)
 }
+
+// Returns the sums that a listener hears in an amount or a range. A scale at the end of a range
+// also applies to a start that has none.
+fn heard_sums(speech: Str, currency: Str) -> List<Int> {
+  figures = speech.strip_suffix(" {currency}") else panic("{speech} isn't in {currency}")
+  (first, rest) = figures.cut_text(" to ")
+  second = rest else return [heard(first)]
+  scale = second.words().list().last_where(is_scale) else ""
+  [heard(if first.words().any(is_scale) { "{first}" } else { "{first} {scale}" }), heard(second)]
+}
+
+fn is_scale(word: Str) -> Bool { word is "thousand" | "million" | "billion" }
+
+test "any sum or range of money, however its scale is written" (a: u8, b: u8) {
+  (sign, currency) = each(("₦", "naira"), ("N", "naira"), ("USD ", "dollars"), ("£", "pounds"))
+  (suffix, scale) = each(
+    ("", 1),
+    ("k", 1000),
+    (" k", 1000),
+    ("m", 1_000_000),
+    ("M", 1_000_000),
+    (" m", 1_000_000),
+    (" million", 1_000_000),
+    ("bn", 1_000_000_000),
+  )
+  (low, high) = (Int(a) + 2, Int(a) + b + 3)
+  expect heard_sums(said("{sign}{low}{suffix}"), currency) == [low * scale]
+  for dash in "-|–|{suffix}-".split('|') {
+    expect heard_sums(said("{sign}{low}{dash}{high}{suffix}"), currency)
+      == [low * scale, high * scale]
+  }
+}
