@@ -63,5 +63,6 @@ None.
 - "N" is the naira when it touches a number. A currency that's written out too, as in "N500 naira",
   is said once.
 - After two decimal places, "k" is kobo, so "₦2.50k" is "two naira fifty kobo". "₦2.5k" is thousands.
+- A range with one sign names its currency last, so "₦5-10m" is "five to ten million naira".
 - A hyphen that touches a number is "minus" after a space, a long dash, or an opening quote or bracket.
 - A Roman numeral is read only after a word such as "Chapter", or after a name, as in "Ewuare II".

@@ -81,34 +81,50 @@ fn money(window: Window) -> Reading? {
     return none
   }
 
-  suffix = suffix_of(number, window.at(2), currency)
+  var figures = figure_at(window, 1, currency)
+
+  // The ends of "₦5-10m" share a currency.
+  dash = 1 + figures.size
+  if window.touching(dash) is "-" | "–" and window.has_touching_number(dash + 1) {
+    figures.push("to")
+    figures.append(figure_at(window, dash + 1, currency))
+  }
 
   // "N500 naira" names its currency once.
-  is_named = currency.main.is_written(window.at(if suffix is none { 2 } else { 3 }))
+  if currency.main.is_written(window.at(1 + figures.size)) {
+    return Reading { parts: [""] + figures, is_first_said_last: true }
+  }
+
   if sign.said is none
       and number.said is none
-      and suffix is none | some("")
-      and not is_named
-      and with_hundredths(number.text, currency) is some((figure, name)) {
+      and figures is [_] | [_, ""]
+      and with_hundredths(number.text, currency) is some((spoken, name)) {
     // A name that's written out is its own token's part, where an entry for it can replace it.
-    return Reading { parts: if suffix is none { [figure, name] } else { [figure, "", name] } }
+    return Reading { parts: if figures.size == 1 { [spoken, name] } else { [spoken, "", name] } }
   }
 
-  var parts: List<Text> = [currency.main.for_amount(number.text), spelling.quantity(number.text)]
-  if suffix is some(spoken) {
-    parts[0] = currency.main.many
-    parts.push(spoken)
-  }
+  name = if figures.size == 1 { currency.main.for_amount(number.text) } else { currency.main.many }
+  Reading { parts: ["{name}"] + figures, is_first_said_last: true }
+}
 
-  if is_named { parts[0] = "" }
-  Reading { parts, is_first_said_last: true }
+// Returns a part for the number at `offset` in a sum of money, and one for its suffix if it has
+// one.
+fn figure_at(window: Window, offset: Size, currency: Currency) -> List<Text> {
+  number = window.at(offset)
+  var parts: List<Text> = [spelling.quantity(number.text)]
+  if suffix_of(number, window.at(offset + 1), currency) is some(suffix) { parts.push(suffix) }
+  parts
 }
 
 // If `after` belongs to a sum of money, returns what it adds. That's a scale such as "million", or
 // nothing if it only names the hundredths, as in "₦2.50k".
 fn suffix_of(number: Token, after: Token, currency: Currency) -> Text? {
+  // A letter after a space may be an initial.
+  if after.gap is not :touching and after.text.size == 1 and after.text is not "k" | "m" {
+    return none
+  }
+
   written = after.text.lower_ascii()
-  if after.gap is not :touching and written.size == 1 { return none }
   has_hundredths = number.text.cut('.').1?.size == 2
   if has_hundredths and (written == currency.letter or currency.hundredth.is_written(after)) {
     return ""

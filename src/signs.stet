@@ -29,7 +29,7 @@ fn sign(window: Window) -> Text? {
     "½" => say_fraction(window, 1, 2)
     "¼" => say_fraction(window, 1, 4)
     "¾" => say_fraction(window, 3, 4)
-    "#" if window.at(1).kind is :number and window.at(1).gap is :touching => "number"
+    "#" if window.has_touching_number(1) => "number"
     "-" | "–" => hyphen(window)
     else => none
   }
@@ -42,7 +42,7 @@ fn hyphen(window: Window) -> Text? {
     return "to"
   }
 
-  if window.at(1).kind is not :number or window.at(1).gap is not :touching { return none }
+  if not window.has_touching_number(1) { return none }
   if window.at(0).gap is not :touching or follows_opening_mark(window) {
     return if window.at(0).text == "-" { "minus" } else { none }
   }
@@ -93,7 +93,7 @@ fn denominator(top: Whole, bottom: Whole) -> Text {
 // The mark in "24/7" or "119:105" is silent.
 fn before_separator(window: Window) -> Reading? {
   if window.touching(1) is not "/" | ":" { return none }
-  if window.at(2).kind is not :number or window.at(2).gap is not :touching { return none }
+  if not window.has_touching_number(2) { return none }
   reading_of(numbers.alone(window), 2)
 }
 

@@ -152,6 +152,12 @@ pub fn Window.touching(self, offset: Int) -> Str fails NeedMore {
   if token.gap is :touching { token.text } else { "" }
 }
 
+// Returns true if the token at `offset` is a number, and no space comes before it.
+pub fn Window.has_touching_number(self, offset: Int) -> Bool fails NeedMore {
+  token = @at(offset)
+  token.kind is :number and token.gap is :touching
+}
+
 // Returns true if the tokens at `offset` are one capital and a period.
 pub fn Window.has_initial(self, offset: Int) -> Bool fails NeedMore {
   letter = @at(offset)
