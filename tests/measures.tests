@@ -68,3 +68,14 @@ test "money isn't measured in metres" {
   expect said("₦5 m was lost. He paid $5 B. Obi said.")
     == "five million naira was lost. | He paid five dollars B Obi said."
 }
+
+test "a debt keeps its sign" {
+  expect said(each("It was -₦500.", "It was ₦-500.", "It was -N500."))
+    == "It was minus five hundred naira."
+  expect said("(-$2.50) or -½") == "(minus two dollars fifty cents) or minus one half"
+}
+
+test "a hyphen before a currency is otherwise no sign" {
+  expect said("₦5 -₦7, non-₦5 notes, the -N word, Flight N-500")
+    == "five naira to seven naira, non-five naira notes, the -N word, Flight N-five hundred"
+}
