@@ -142,3 +142,36 @@ test "any sum or range of money, however its scale is written" (a: u8, b: u8) {
       == [low * scale, high * scale]
   }
 }
+
+test "whatever kind of quantity is negative, it's said with a minus and nothing else changes" {
+  quantity = each(
+    "5",
+    ".5",
+    "1,000.25",
+    "½",
+    "3/4",
+    "2½",
+    "5%",
+    "5°C",
+    "7 km",
+    "50k",
+    "₦500",
+    "N500",
+    "NGN 5",
+    "$2.50",
+    "₦2.50k",
+    "£1.5m",
+    "€5 million",
+    "₦5 naira",
+  )
+  (open, minus) = (each("", "It was ", "(", "“", "It was—"), each("-", "−"))
+  expected = said("{quantity} now")
+  expect said("{open}{minus}{quantity} now") == "{open}minus {expected}"
+
+  // The minus may also follow a currency's sign.
+  for sign in "₦ $ £ €".words() {
+    if quantity.strip_prefix(sign) is some(figures) {
+      expect said("{open}{sign}{minus}{figures} now") == "{open}minus {expected}"
+    }
+  }
+}
