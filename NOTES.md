@@ -64,5 +64,6 @@ None.
   is said once.
 - After two decimal places, "k" is kobo, so "₦2.50k" is "two naira fifty kobo". "₦2.5k" is thousands.
 - A range with one sign names its currency last, so "₦5-10m" is "five to ten million naira".
-- A hyphen that touches a number is "minus" after a space, a long dash, or an opening quote or bracket.
+- A hyphen that touches a number or a sum of money is "minus" after a space, a long dash, or an opening
+  quote or bracket. So is the one in "₦-500".
 - A Roman numeral is read only after a word such as "Chapter", or after a name, as in "Ewuare II".

@@ -33,8 +33,6 @@ table currency_of(sign: Str) -> Currency? {
   else                => none
 }
 
-pub fn is_currency(sign: Str) -> Bool { currency_of(sign) is not none }
-
 table scale_of(written: Str) -> Str? {
   "k" or "thousand"        => some("thousand")
   "m" or "mn" or "million" => some("million")
@@ -73,38 +71,62 @@ pub fn read(window: Window) -> Reading? {
   }
 }
 
+// Returns true if the tokens at `offset` are a currency and a number.
+pub fn starts_money(window: Window, offset: Int) -> Bool {
+  sign = window.at(offset).text
+  currency_of(sign) is not none
+    and window.at(offset + 1).kind is :number
+    and (sign != "N" or window.has_touching_number(offset + 1))
+}
+
+// As in "₦-500", but not "5$-10$" or "Flight N-500".
+fn has_inner_minus(window: Window) -> Bool {
+  window.at(0).kind is :mark
+    and window.at(-1).kind is not :number
+    and window.touching(1) is "-" | "−"
+    and window.has_touching_number(2)
+}
+
 fn money(window: Window) -> Reading? {
   sign = window.at(0)
   currency = try currency_of(sign.text)
-  number = window.at(1)
-  if number.kind is not :number or (sign.text == "N" and number.gap is not :touching) {
+
+  // The first part is the currency's, and is said last.
+  var parts: List<Text> = [""]
+  if has_inner_minus(window) {
+    parts.push("minus")
+  } else if not starts_money(window, 0) {
     return none
   }
 
-  var figures = figure_at(window, 1, currency)
+  number = window.at(parts.size)
+  var figures = figure_at(window, parts.size, currency)
 
   // The ends of "₦5-10m" share a currency.
-  dash = 1 + figures.size
+  dash = parts.size + figures.size
   if window.touching(dash) is "-" | "–" and window.has_touching_number(dash + 1) {
     figures.push("to")
     figures.append(figure_at(window, dash + 1, currency))
   }
 
   // "N500 naira" names its currency once.
-  if currency.main.is_written(window.at(1 + figures.size)) {
-    return Reading { parts: [""] + figures, is_first_said_last: true }
+  if not currency.main.is_written(window.at(parts.size + figures.size)) {
+    if sign.said is none
+        and number.said is none
+        and figures is [_] | [_, ""]
+        and with_hundredths(number.text, currency) is some((spoken, name)) {
+      // A name that's written out is its own token's part, where an entry for it can replace it.
+      figures = if figures.size == 1 { ["{spoken} {name}".trim()] } else { [spoken, name] }
+    } else {
+      parts[0] = if figures.size == 1 {
+        currency.main.for_amount(number.text)
+      } else {
+        currency.main.many
+      }
+    }
   }
 
-  if sign.said is none
-      and number.said is none
-      and figures is [_] | [_, ""]
-      and with_hundredths(number.text, currency) is some((spoken, name)) {
-    // A name that's written out is its own token's part, where an entry for it can replace it.
-    return Reading { parts: if figures.size == 1 { [spoken, name] } else { [spoken, "", name] } }
-  }
-
-  name = if figures.size == 1 { currency.main.for_amount(number.text) } else { currency.main.many }
-  Reading { parts: ["{name}"] + figures, is_first_said_last: true }
+  Reading { parts: parts + figures, is_first_said_last: true }
 }
 
 // Returns a part for the number at `offset` in a sum of money, and one for its suffix if it has

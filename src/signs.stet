@@ -18,7 +18,19 @@ pub fn read(window: Window) -> Reading? {
   }
 }
 
+// The fractions that are one character.
+table fraction_of(sign: Str) -> (Whole, Whole)? {
+  "½"  => some((1, 2))
+  "¼"  => some((1, 4))
+  "¾"  => some((3, 4))
+  else => none
+}
+
 fn sign(window: Window) -> Text? {
+  if fraction_of(window.at(0).text) is some((top, bottom)) {
+    return "{numerator(window, top)} {denominator(top, bottom)}"
+  }
+
   match window.at(0).text {
     "&" => "and"
     "+" => "plus"
@@ -26,9 +38,6 @@ fn sign(window: Window) -> Text? {
     "@" => "at"
     "×" => "times"
     "−" => "minus"
-    "½" => say_fraction(window, 1, 2)
-    "¼" => say_fraction(window, 1, 4)
-    "¾" => say_fraction(window, 3, 4)
     "#" if window.has_touching_number(1) => "number"
     "-" | "–" => hyphen(window)
     else => none
@@ -38,14 +47,17 @@ fn sign(window: Window) -> Text? {
 // A hyphen is "to" in "10-15" and "minus" in "-5", but it's only a hyphen in "B-52".
 fn hyphen(window: Window) -> Text? {
   follows_number = window.at(-1).kind is :number
-  if follows_number and measures.is_currency(window.touching(1)) and window.at(2).kind is :number {
-    return "to"
+  if window.at(1).gap is not :touching { return none }
+  is_money = measures.starts_money(window, 1)
+  if follows_number and is_money { return "to" }
+
+  is_number = window.at(1).kind is :number
+  if window.at(0).gap is not :touching or follows_opening_mark(window) {
+    is_quantity = is_number or is_money or fraction_of(window.at(1).text) is not none
+    return if is_quantity and window.at(0).text == "-" { "minus" } else { none }
   }
 
-  if not window.has_touching_number(1) { return none }
-  if window.at(0).gap is not :touching or follows_opening_mark(window) {
-    return if window.at(0).text == "-" { "minus" } else { none }
-  }
+  if not is_number { return none }
 
   // "4-4-2" isn't a range.
   is_chain = (window.touching(2) == "-" and window.at(3).kind is :number)
@@ -73,10 +85,6 @@ fn fraction(window: Window) -> Reading? {
   }
 
   Reading { parts: [numerator(window, top), "", denominator(top, bottom)] }
-}
-
-fn say_fraction(window: Window, top: Whole, bottom: Whole) -> Text {
-  "{numerator(window, top)} {denominator(top, bottom)}"
 }
 
 fn numerator(window: Window, top: Whole) -> Text {

@@ -76,6 +76,6 @@ test "a debt keeps its sign" {
 }
 
 test "a hyphen before a currency is otherwise no sign" {
-  expect said("₦5 -₦7, non-₦5 notes, the -N word, Flight N-500")
-    == "five naira to seven naira, non-five naira notes, the -N word, Flight N-five hundred"
+  expect said("₦5 -₦7, non-₦5 notes, the -N word, Flight N-500, 5$-7$")
+    == "five naira to seven naira, non-five naira notes, the -N word, Flight N-five hundred, five$-seven$"
 }
