@@ -79,3 +79,8 @@ test "a hyphen before a currency is otherwise no sign" {
   expect said("₦5 -₦7, non-₦5 notes, the -N word, Flight N-500, 5$-7$")
     == "five naira to seven naira, non-five naira notes, the -N word, Flight N-five hundred, five$-seven$"
 }
+
+test "a distance isn't said as millions, nor millions as a distance" {
+  expect said("He ran 100m towards the gate.") == "He ran one hundred metres towards the gate."
+  expect said("20m Nigerians voted.") == "twenty million Nigerians voted."
+}
