@@ -175,3 +175,25 @@ test "whatever kind of quantity is negative, it's said with a minus and nothing 
     }
   }
 }
+
+test "a word that only looks plural is counted by no number" {
+  words = """
+    across afterwards always as backwards besides does downstairs downwards eastwards forwards has his
+    indoors inwards is its less northwards onwards outdoors outwards perhaps plus radius says seems sideways
+    sometimes southwards this thus towards unless upstairs upwards various versus was westwards whereas men's women’s
+    """
+  before = each("100m", "1967", "May 5")
+  for word in words.words() {
+    expect said("{before} {word}") == said("{before} today").replace("today", word)
+  }
+}
+
+test "an m is millions of whatever is counted, in either case, and is the length of a race" {
+  for word in "people votes awards taxis naira Naira Nigerians Muslims Women".words() {
+    expect said("2.5m {word}") == "two point five million {word}"
+  }
+
+  for word in "race races heats hurdles sprints relays Finals Olympics Ada".words() {
+    expect said("100m {word}") == "one hundred metres {word}"
+  }
+}
