@@ -60,6 +60,8 @@ None.
   sentence goes on, and is highlighted with the unit. That holds if an entry gives the sound of the
   unit, or of the number and the unit. It ends a sentence wherever another period would, even before
   a number or a name, and is then spoken. An ellipsis after a unit is passed on.
+- Outside a sum of money, "5m" is five million before a plural, as in "5m Nigerians", and otherwise
+  five metres. It's metres before a race too, as in "100m hurdles".
 - "N" is the naira when it touches a number. A currency that's written out too, as in "N500 naira",
   is said once.
 - After two decimal places, "k" is kobo, so "₦2.50k" is "two naira fifty kobo". "₦2.5k" is thousands.

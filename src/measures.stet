@@ -5,6 +5,7 @@ import ./numbers
 import ./readings { Reading, is_fair, reading_of }
 import ./spelling
 import ./tokens { Token, Window }
+import ./vocabulary { is_among, word_set }
 
 data Noun { one: Str, many: Str }
 
@@ -182,10 +183,16 @@ fn amount(window: Window) -> Reading? {
   spoken = spelling.quantity(window.at(0).text)
   suffix = window.touching(1)
 
-  // "5m" is a distance, but "5m people" isn't.
-  is_scale = suffix is "k" | "bn" or (suffix == "m" and numbers.is_plural(window.at(2)))
+  is_scale = suffix is "k" | "bn" or (suffix == "m" and comes_in_millions(window.at(2)))
   if is_scale { return Reading { parts: [spoken, try scale_of(suffix)] } }
   if unit_of(window.at(1).text) is none { none } else { reading_of(spoken) }
+}
+
+const races = word_set("finals heats hurdles olympics races relays sprints")
+
+// "5m" is a distance, and so is "100m hurdles", but "5m people" isn't.
+fn comes_in_millions(word: Token) -> Bool {
+  numbers.has_plural_form(word) and not is_among(word, races)
 }
 
 fn unit(window: Window) -> Reading? {

@@ -78,7 +78,12 @@ const count_cues = word_set("all almost another least nearly only over some than
 const eras = word_set("ad bc bce ce")
 const periods = word_set("days hours minutes months seconds weeks years")
 const irregular_plurals = word_set("cattle children feet men naira people sheep women")
-const singulars = word_set("across always as does has his is its perhaps this thus was")
+const singulars = word_set("""
+  afterwards always as backwards besides does downstairs downwards eastwards forwards has his
+  indoors inwards is its northwards onwards outdoors outwards perhaps plus radius says seems
+  sideways sometimes southwards this thus towards upstairs upwards versus was westwards whereas
+  """)
+const singular_endings = ["ss", "ous", "'s", "’s"]
 
 // Four digits with no comma are a year if the words around them say so, or if they're in the usual
 // range and count nothing.
@@ -91,8 +96,12 @@ fn is_year(window: Window, value: Whole) -> Bool {
   value < 2100 and not is_among(before, count_cues) and not is_plural(after)
 }
 
-pub fn is_plural(word: Token) -> Bool {
-  word.is_lowercase()
-    and (is_among(word, irregular_plurals)
-      or (word.text.ends_with("s") and not is_among(word, singulars)))
+// A capital is left out, since "By 1967 Nigerians knew" counts nobody.
+pub fn is_plural(word: Token) -> Bool { word.is_lowercase() and has_plural_form(word) }
+
+pub fn has_plural_form(word: Token) -> Bool {
+  is_among(word, irregular_plurals)
+    or (word.text.ends_with("s")
+      and not is_among(word, singulars)
+      and not singular_endings.any(ending => word.text.ends_with(ending)))
 }
