@@ -17,3 +17,13 @@ test read {
   "In World War I we met Malcolm X"              => "In World War one we met Malcolm X"
   "The Book I read, Obi IIX, in VI"              => "The Book I read, Obi IIX, in VI"
 }
+
+test "a fraction belongs to a whole number before it, and to nothing else" {
+  expect said("2-1/2 years") == "two and a half years"
+  expect said("In 1960 1/2 of us left") == "In nineteen sixty one half of us left"
+  expect said("Sizes 1/4 1/2 3/4") == "Sizes one quarter one half three quarters"
+}
+
+test "no fraction of one character is lost" {
+  expect said("“⅓.” He took 2⅔.") == "“one third.” | He took two and two thirds."
+}
