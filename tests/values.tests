@@ -197,3 +197,45 @@ test "an m is millions of whatever is counted, in either case, and is the length
     expect said("100m {word}") == "one hundred metres {word}"
   }
 }
+
+// Returns the whole part, the numerator and the denominator.
+fn heard_fraction(speech: Str) -> (Int, Int, Int) {
+  (before, after) = speech.cut_text(" and ")
+  (top, rest) = (after else speech).cut(' ')
+  name = (rest else panic("{speech} isn't a fraction")).trim_suffix("s")
+  (
+    if after is none { 0 } else { heard(before) },
+    if top == "a" { 1 } else { heard(top) },
+    match name {
+      "half" => 2
+      "quarter" => 4
+      else => heard_ordinal(name)
+    },
+  )
+}
+
+fn expect_fraction(written: Str, top: Int, bottom: Int) {
+  expect heard_fraction(said(written)) == (0, top, bottom)
+  for whole in [1, 2, 12, 99] {
+    expect heard_fraction(said("{whole} {written}")) == (whole, top, bottom)
+    expect heard_fraction(said("{whole}-{written}")) == (whole, top, bottom)
+  }
+
+  // These have no fractional part.
+  for number in ["1960", "3.5", "1/4", "10:30", "1/10/60"] {
+    expect said("{number} {written}") == "{said(number)} {said(written)}"
+  }
+
+  expect said("1/8-{written}") == "one eighth to {said(written)}"
+}
+
+test "every fraction, alone and after each kind of number" {
+  for bottom in 2..=10 {
+    for top in 1..bottom { expect_fraction("{top}/{bottom}", top, bottom) }
+  }
+
+  for pair in "½12 ⅓13 ⅔23 ¼14 ¾34 ⅕15 ⅖25 ⅗35 ⅘45 ⅙16 ⅚56 ⅐17 ⅛18 ⅜38 ⅝58 ⅞78 ⅑19".words() {
+    value = pair.last_bytes(2).to_int() else panic("{pair} has no value")
+    expect_fraction(pair.first_bytes(pair.size - 2), value / 10, value % 10)
+  }
+}
