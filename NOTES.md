@@ -68,4 +68,6 @@ None.
 - A range with one sign names its currency last, so "₦5-10m" is "five to ten million naira".
 - A hyphen that touches a number or a sum of money is "minus" after a space, a long dash, or an opening
   quote or bracket. So is the one in "₦-500".
+- Two numbers with a slash are a fraction up to tenths, and otherwise just two numbers, as in "24/7". A
+  whole number before a fraction is its whole part, as in "2 1/2" or "2-1/2", unless it may be a year.
 - A Roman numeral is read only after a word such as "Chapter", or after a name, as in "Ewuare II".

@@ -1,5 +1,6 @@
 // Reads fractions, Roman numerals, and the signs that go before and between numbers.
 
+import unicode
 import ./measures
 import ./numbers { plain_value }
 import ./readings { Reading, is_fair, reading_of }
@@ -11,26 +12,15 @@ pub fn read(window: Window) -> Reading? {
   claim if succeeds and window.holds(1) { is_fair(result, window) }
   claim if window.is_closed { succeeds }
 
+  if fraction(window) is some(reading) { return reading }
   match window.at(0).kind {
-    :number => fraction(window) else before_separator(window)
+    :number => before_separator(window)
     :word => roman_numeral(window)
     :mark | :edge => reading_of(try sign(window))
   }
 }
 
-// The fractions that are one character.
-table fraction_of(sign: Str) -> (Whole, Whole)? {
-  "½"  => some((1, 2))
-  "¼"  => some((1, 4))
-  "¾"  => some((3, 4))
-  else => none
-}
-
 fn sign(window: Window) -> Text? {
-  if fraction_of(window.at(0).text) is some((top, bottom)) {
-    return "{numerator(window, top)} {denominator(top, bottom)}"
-  }
-
   match window.at(0).text {
     "&" => "and"
     "+" => "plus"
@@ -44,20 +34,22 @@ fn sign(window: Window) -> Text? {
   }
 }
 
-// A hyphen is "to" in "10-15" and "minus" in "-5", but it's only a hyphen in "B-52".
+// A hyphen is "to" in "10-15", "minus" in "-5" and "and" in "2-1/2", but it's only a hyphen in
+// "B-52".
 fn hyphen(window: Window) -> Text? {
   follows_number = window.at(-1).kind is :number
   if window.at(1).gap is not :touching { return none }
   is_money = measures.starts_money(window, 1)
   if follows_number and is_money { return "to" }
 
-  is_number = window.at(1).kind is :number
+  is_fraction = fraction_at(window, 1) is not none
+  is_number = is_fraction or window.at(1).kind is :number
   if window.at(0).gap is not :touching or follows_opening_mark(window) {
-    is_quantity = is_number or is_money or fraction_of(window.at(1).text) is not none
-    return if is_quantity and window.at(0).text == "-" { "minus" } else { none }
+    return if (is_number or is_money) and window.at(0).text == "-" { "minus" } else { none }
   }
 
   if not is_number { return none }
+  if is_fraction and is_whole_part(window, -1) { return "and" }
 
   // "4-4-2" isn't a range.
   is_chain = (window.touching(2) == "-" and window.at(3).kind is :number)
@@ -75,21 +67,53 @@ fn follows_opening_mark(window: Window) -> Bool {
   }
 }
 
-// As in "3/4". Nobody says "24/7" or "9/11" as a fraction.
-fn fraction(window: Window) -> Reading? {
-  top = try plain_value(window.at(0), 1, 1)
-  if window.touching(1) != "/" or window.touching(2).is_empty() { return none }
-  bottom = try plain_value(window.at(2), 1, 2)
-  if not 0 < top < bottom <= 10 or window.touching(3) == "/" or window.at(-1).text == "/" {
+// Returns the numerator and the denominator of "¾" or "3/4". Nobody says "24/7" or "9/11" as a
+// fraction.
+fn fraction_at(window: Window, offset: Int) -> (Whole, Whole)? {
+  first = window.at(offset)
+  if first.kind is :mark and not first.text.is_ascii() {
+    expanded = unicode.nfkd(first.text)
+    (above, below) = expanded.cut_text("\u{2044}")
+    return (try spelling.whole(above), try spelling.whole(try below))
+  }
+
+  top = try plain_value(first, 1, 1)
+  if window.touching(offset + 1) != "/" or not window.has_touching_number(offset + 2) {
     return none
   }
 
-  Reading { parts: [numerator(window, top), "", denominator(top, bottom)] }
+  bottom = try plain_value(window.at(offset + 2), 1, 2)
+  is_in_series = window.touching(offset + 3) == "/" or window.at(offset - 1).text == "/"
+  if 0 < top < bottom <= 10 and not is_in_series { (top, bottom) } else { none }
+}
+
+fn fraction(window: Window) -> Reading? {
+  (top, bottom) = try fraction_at(window, 0)
+  (above, below) = (numerator(window, top), denominator(top, bottom))
+  if window.at(0).kind is :mark {
+    reading_of("{above} {below}")
+  } else {
+    Reading { parts: [above, "", below] }
+  }
+}
+
+// Returns true for the 2 of "2 1/2". It's false of a year, and of the end of a time, a date or a
+// fraction.
+fn is_whole_part(window: Window, offset: Int) -> Bool {
+  number = window.at(offset)
+  value = spelling.whole(number.text) else return false
+  is_year = number.text.size == 4 and window.at(offset + 1).gap is not :touching
+  is_last_field = number.gap is :touching and window.at(offset - 1).text is "/" | ":"
+  value > 0 and not is_year and not is_last_field
 }
 
 fn numerator(window: Window, top: Whole) -> Text {
-  if window.at(-1).kind is not :number { return spelling.cardinal(top) }
-  if top > 1 { "and {spelling.cardinal(top)}" } else { "and a" }
+  after_whole = if top > 1 { spelling.cardinal(top) } else { "a" }
+  if is_whole_part(window, -1) { return "and {after_whole}" }
+
+  // The hyphen has said "and".
+  has_hyphen = window.at(0).gap is :touching and window.touching(-1) is "-" | "–"
+  if has_hyphen and is_whole_part(window, -2) { after_whole } else { spelling.cardinal(top) }
 }
 
 fn denominator(top: Whole, bottom: Whole) -> Text {
