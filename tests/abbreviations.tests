@@ -53,3 +53,12 @@ test "outside brackets of its own, \"Rtd.\" can end a sentence" {
   expect said("He is Gen. Eze, Rtd. Ada (a major, rtd.) Obi came.")
     == "He is General Eze, retired. | Ada (a major, retired.) | Obi came."
 }
+
+test "an entry for an abbreviation moves no sentence's end" {
+  expect said("He left at 5.30 p.m. Ada stayed.", [entry("p.m.", "pee em")])
+    == "He left at five thirty pee em. | Ada stayed."
+  expect said("He was 7 ft. Ada wasn't.", [entry("ft.", "fut")])
+    == "He was seven fut. | Ada wasn't."
+  expect said("Ask T.Y. Bello.", [entry("T.Y", "tee why")]) == "Ask tee why Bello."
+  expect said("Hmm... Run.", [entry("Hmm...", "hum...")]) == "hum... | Run."
+}
