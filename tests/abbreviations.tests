@@ -1,4 +1,7 @@
-import ./helpers { entry, said }
+import /src/lexicon { Pronunciation }
+import /src/pieces { Ending }
+import ./helpers { entry, read_all, said }
+import ./manuscripts { split_at_bars }
 
 fn read(text: Str) -> Text { said(text) }
 
@@ -61,4 +64,32 @@ test "an entry for an abbreviation moves no sentence's end" {
     == "He was seven fut. | Ada wasn't."
   expect said("Ask T.Y. Bello.", [entry("T.Y", "tee why")]) == "Ask tee why Bello."
   expect said("Hmm... Run.", [entry("Hmm...", "hum...")]) == "hum... | Run."
+}
+
+// Returns where each piece ends and why, and whether its voice falls.
+fn endings(text: Str, list: [Pronunciation]) -> List<(Int, Ending, Bool)> {
+  read_all(text, list)
+    .map(piece => (Int(piece.end), piece.ending, piece.spoken.trim_suffix("”").ends_with(".")))
+}
+
+test "however much of an abbreviation's setting an entry spells, only the sound changes" {
+  for setting in split_at_bars(
+    "He left at 5 p.m|At 5 p.m|By 5:30 A.M|It was 5 Dec|It was Dec|On Oct|He was 7 ft|It went 80 km/h|It was 38 °C|"
+      + "We live on Broad St|Visit St|I met Obi Sr|Try Obi Ltd|Yams etc|Towns, e.g|She has a Ph.D|Climb Mt|See No|"
+      + "See vol|Ask T.Y|Join the U.S|Ask J|Try Plan B|So did I|He is Eze Rtd"
+  ) {
+    words = setting.words().list()
+    for from in 0..words.size {
+      phrase = words[from..].join(" ")
+      for next in [
+        " Ada left.", " He left.", " Dr. Obi left.", " 7 left.", " and left.", ", Ada",
+        "” Ada left.", "” Ada said.", "\n\nAda", "",
+      ].map(text => "{text}") {
+        text = "{setting}.{next}"
+        for written in [phrase, "{phrase}."] {
+          expect endings(text, [entry(written, "zq")]) == endings(text, [])
+        }
+      }
+    }
+  }
 }
