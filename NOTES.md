@@ -26,7 +26,8 @@ None.
 - Entries also apply to the words of an expansion, so one for "naira" is heard in "₦5". What the
   author wrote as `spoken` is never expanded.
 - An entry for a built-in title or abbreviation changes its sound, and not what its period means. So
-  a character called Sen or Gen never ends a sentence with a period, within a paragraph.
+  a character called Sen or Gen never ends a sentence with a period, within a paragraph. In any
+  other entry that's written with a final period, as "Kwv." is, the period is like an initial's.
 
 **Sentences**
 - A sentence ends only at white space, and never before a small letter in the same paragraph.

@@ -2,7 +2,7 @@
 
 import ./boundaries { Stop }
 import ./readings { Reading, is_fair, reading_of }
-import ./tokens { Window }
+import ./tokens { Token, Window }
 import ./vocabulary { is_among, is_name, is_opener, word_set }
 
 // Those that lead up to something, as "e.g." does, have no stop. One that's a word when it has no
@@ -48,32 +48,27 @@ table label(written: Str) -> Str? {
   else             => none
 }
 
+pub fn is_label(word: Token) -> Bool { label("{word.text.lower_ascii()}.") is not none }
+
 pub fn read(window: Window) -> Reading? {
   claim if succeeds and window.holds(1) { is_fair(result, window) }
   claim if window.is_closed { succeeds }
 
-  first = window.at(0)
-  if first.kind is not :word { return none }
-  if retired(window) is some(reading) { return reading }
-
-  // The author's entry took the period in. It changes the sound, and not what the period means.
-  if first.text.ends_with(".") {
-    return reading_of(first.text, stop: expansion(first.text.lower_ascii())?.1 else :initial)
-  }
-
-  listed(window) else before_number(window) else saint_or_sister(window) else initial(window)
+  if window.at(0).kind is not :word { return none }
+  retired(window)
+    else listed(window)
+    else before_number(window)
+    else saint_or_sister(window)
+    else initial(window)
 }
 
-// As in "Gen. (Rtd.) Bello". The author's entry may have taken the period in.
+// As in "Gen. (Rtd.) Bello".
 fn retired(window: Window) -> Reading? {
-  if window.at(-1).text != "(" { return none }
-  count = match window.touching(0).lower_ascii() {
-    "rtd." => 1
-    "rtd" if window.touching(1) == "." => 2
-    else => return none
-  }
-
-  if window.touching(count) == ")" { reading_of("retired", count, :aside) } else { none }
+  is_aside = window.at(-1).text == "("
+    and window.touching(0).lower_ascii() == "rtd"
+    and window.touching(1) == "."
+    and window.touching(2) == ")"
+  if is_aside { reading_of("retired", 2, :aside) } else { none }
 }
 
 // Tries the longest form first: "e.g.", then "etc.", then "etc".
@@ -143,7 +138,8 @@ fn initial(window: Window) -> Reading? {
   is_pronoun = letter.text == "I"
     and (before.is_lowercase() or is_opener(before))
     and not is_among(before, prepositions)
-  is_label = is_among(before, letter_labels) or (before.kind is :number and letter.gap is :touching)
-  if (is_pronoun or is_label) and not window.has_initial(2) { return none }
+  is_in_label =
+    is_among(before, letter_labels) or (before.kind is :number and letter.gap is :touching)
+  if (is_pronoun or is_in_label) and not window.has_initial(2) { return none }
   reading_of(letter.text, 2, :initial)
 }

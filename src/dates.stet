@@ -28,7 +28,7 @@ fn month_of(token: Token) -> Str? {
 
 fn is_month(token: Token) -> Bool { token.role is :month or month_of(token) is not none }
 
-fn is_short_month(token: Token) -> Bool {
+pub fn is_short_month(token: Token) -> Bool {
   month_of(token) is some(month) and token.text.size < month.size
 }
 

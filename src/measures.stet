@@ -61,6 +61,8 @@ table unit_of(written: Str) -> Noun? {
   else            => none
 }
 
+pub fn is_unit(word: Token) -> Bool { unit_of(word.text) is not none }
+
 pub fn read(window: Window) -> Reading? {
   claim if succeeds and window.holds(1) { is_fair(result, window) }
   claim if window.is_closed { succeeds }
@@ -68,7 +70,7 @@ pub fn read(window: Window) -> Reading? {
   if window.at(0).kind is :number {
     height(window) else amount(window)
   } else {
-    money(window) else with_period(window, try (unit(window) else pronounced_unit(window)))
+    money(window) else with_period(window, try unit(window))
   }
 }
 
@@ -212,19 +214,6 @@ fn unit(window: Window) -> Reading? {
   }
 
   reading_of(spoken)
-}
-
-const number_chars = ascii_set("0123456789., ")
-
-// The author's entry makes one token of all that it matches, as in "km/h", "°C" or "7 ft".
-fn pronounced_unit(window: Window) -> Reading? {
-  token = window.at(0)
-  if token.said is none { return none }
-  written = token.text.trim_start_chars(number_chars)
-  has_number = written != token.text or window.at(-1).kind is :number
-  is_unit =
-    written is "°C" | "°F" or unit_of(written.trim_suffix("/h").trim_suffix("/hr")) is not none
-  if has_number and is_unit { reading_of(token.text) } else { none }
 }
 
 // A unit in letters takes its period in, silently, if the sentence goes on after it. Otherwise the

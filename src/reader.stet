@@ -7,6 +7,7 @@ import ./lexicon { Lexicon }
 import ./measures
 import ./numbers
 import ./readings { Reading, is_fair, reading_of }
+import ./scanner
 import ./signs
 import ./times
 import ./titles
@@ -134,6 +135,15 @@ fn propose(window: Window) -> Reading {
     return reading_of(titles.in_full(first.text.trim_suffix(".")) else first.text, stop: :title)
   }
 
+  entry_with_period(window) else by_rules(window)
+}
+
+fn by_rules(window: Window) -> Reading {
+  claim if succeeds and window.holds(1) { is_fair(result, window) }
+  claim if window.is_closed { succeeds }
+
+  first = window.at(0)
+
   // The first rule that fits wins, so "1/2/1960" is a date before it's a fraction.
   special =
     measures.read(window) else dates.read(window) else times.read(window) else signs.read(window)
@@ -141,6 +151,52 @@ fn propose(window: Window) -> Reading {
 
   if first.kind is :number { return numbers.read(window) }
   abbreviations.read(window) else reading_of(first.text, stop: boundaries.stop_of(first))
+}
+
+// An entry makes one token of all that it matches, as in "p.m.", "T.Y" or "Obi Ltd.". It changes
+// the sound and not what the period at its end means, so the rules are tried on what was written.
+fn entry_with_period(window: Window) -> Reading? {
+  claim if succeeds and window.holds(1) { is_fair(result, window) }
+  claim if window.is_closed { succeeds }
+
+  first = window.at(0)
+  if first.said is none or first.text.ends_with("..") { return none }
+  count = if first.text.ends_with(".") {
+    1
+  } else if window.touching(1) == "." {
+    2
+  } else {
+    return none
+  }
+
+  written = scanner.scan(first.text)
+  [.., before_last, _] = written else return none
+
+  reading = last_reading(window.with_next_as(written), window.ahead.size - count)
+  if reading.parts.size > 1 { return reading_of(first.text, count, reading.stop) }
+
+  // No rule took the period in. If it's in the entry, it may shorten a word of the author's own.
+  if count == 2 { return none }
+  reading_of(first.text, stop: if is_short_form(before_last) { :period } else { :initial })
+}
+
+// Reads on until no more than `rest` tokens are left.
+fn last_reading(take window: Window, rest: Size) -> Reading {
+  claim if old window.is_closed { succeeds }
+
+  loop {
+    reading = by_rules(window)
+    if window.ahead.size - reading.parts.size <= rest { return reading }
+    window.advance(reading.parts.size)
+  }
+}
+
+// Returns true for a word that some rule takes for an abbreviation, though not in every setting.
+fn is_short_form(word: Token) -> Bool {
+  word.is_letter()
+    or abbreviations.is_label(word)
+    or dates.is_short_month(word)
+    or measures.is_unit(word)
 }
 
 // Returns what's said for some tokens.
@@ -189,8 +245,9 @@ fn built_in(token: Token, proposed: Str, lexicon: Lexicon) -> Text {
 fn has_final_period(window: Window, reading: Reading) -> Bool {
   claim if window.is_closed { succeeds }
 
-  if reading.stop is :title {
-    return boundaries.is_final(window, reading.parts.size, :title)
+  // The second is a period that an entry took in.
+  if reading.stop is :title or (reading.stop is :period and window.at(0).kind is :word) {
+    return boundaries.is_final(window, reading.parts.size, reading.stop)
   }
 
   if reading.stop is not :initial | :abbreviation | :aside { return false }

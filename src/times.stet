@@ -59,8 +59,9 @@ fn with_period(window: Window) -> Reading? {
 // Returns a part for each token of "am", "pm", "a.m" or "p.m." at `offset`.
 fn half_at(window: Window, offset: Int) -> List<Text>? {
   match window.at(offset).text.upper_ascii() {
-    "AM" => ["A M"]
-    "PM" => ["P M"]
+    // An entry may have made one token of it.
+    "AM" | "A.M" | "A.M." => ["A M"]
+    "PM" | "P.M" | "P.M." => ["P M"]
     "A" | "P"
         if window.touching(offset + 1) == "." and window.touching(offset + 2) is "m" | "M" => {
       letters: List<Text> = [window.at(offset).text.upper_ascii(), "", "M"]

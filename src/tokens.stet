@@ -122,6 +122,21 @@ pub fn Window.advance(edit self, count: Size) {
   @ahead.remove_range(0, count)
 }
 
+// Returns a copy with some tokens in place of the next one. It's only for trying rules on, since
+// its positions aren't those of the text.
+pub fn Window.with_next_as(self, tokens: [Token]) -> Window {
+  require not @ahead.is_empty()
+  claim result.is_closed == @is_closed
+
+  var trial = Window { behind: @behind, is_closed: @is_closed }
+  for index, token in tokens + @ahead[1..] {
+    gap = if index == 0 { @ahead[0].gap } else { token.gap }
+    trial.push(Token { ..token, start: trial.filled_to, end: trial.filled_to + 1, gap })
+  }
+
+  trial
+}
+
 // Returns the token that's `offset` places from the next one, or an edge if that's outside the next
 // one's paragraph.
 pub fn Window.at(self, offset: Int) -> read Token fails NeedMore {
