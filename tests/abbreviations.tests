@@ -93,3 +93,8 @@ test "however much of an abbreviation's setting an entry spells, only the sound 
     }
   }
 }
+
+test "the initial I doesn't cut a name in two" {
+  expect said("She met I. Okafor. Then I. Okafor left.")
+    == "She met I Okafor. | Then I Okafor left."
+}
