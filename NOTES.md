@@ -33,6 +33,7 @@ None.
 - A sentence ends only at white space, and never before a small letter in the same paragraph.
 - After an initial, it ends only at a closing quote, or before a title or a common word such as "The".
   After "etc." or "p.m." it ends before most capitals, unless the time opened it, as in "At 5 p.m."
+- "I." is an initial, except after a word such as "did", "and" or "than", as in "So did I."
 - A title's period is silent, unless it ends a paragraph or the text, with or without closing quotes
   and brackets.
 - A title with no period, and no name after it, is an ordinary word. So "Prof!" and "Prof..." can end

@@ -3,7 +3,7 @@
 import ./boundaries { Stop }
 import ./readings { Reading, is_fair, reading_of }
 import ./tokens { Token, Window }
-import ./vocabulary { is_among, is_name, is_opener, word_set }
+import ./vocabulary { is_among, is_name, word_set }
 
 // Those that lead up to something, as "e.g." does, have no stop. One that's a word when it has no
 // period, as in "Ave Maria", is only listed with it.
@@ -126,7 +126,16 @@ fn saint_or_sister(window: Window) -> Reading? {
 }
 
 const letter_labels = word_set("an block class grade plan vitamin wing")
-const prepositions = word_set("by for from of to with")
+
+// The pronoun "I" ends a sentence only after words like these. As an object it would be "me".
+const pronoun_cues = word_set("""
+  also am and as but can cannot could did do even had have is may might must neither nor not only or
+  said say says shall should than thought was were will would
+  """)
+
+fn may_precede_pronoun(word: Token) -> Bool {
+  is_among(word, pronoun_cues) or word.text.ends_with("n't") or word.text.ends_with("n’t")
+}
 
 fn initial(window: Window) -> Reading? {
   if not window.has_initial(0) { return none }
@@ -135,9 +144,7 @@ fn initial(window: Window) -> Reading? {
   // follow.
   letter = window.at(0)
   before = window.at(-1)
-  is_pronoun = letter.text == "I"
-    and (before.is_lowercase() or is_opener(before))
-    and not is_among(before, prepositions)
+  is_pronoun = letter.text == "I" and may_precede_pronoun(before)
   is_in_label =
     is_among(before, letter_labels) or (before.kind is :number and letter.gap is :touching)
   if (is_pronoun or is_in_label) and not window.has_initial(2) { return none }
