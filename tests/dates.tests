@@ -39,3 +39,7 @@ test time {
 test "a number after a time's colon and a space isn't its seconds" {
   expect time("At 10:30: 15 men came") == "At ten thirty: fifteen men came"
 }
+
+test "a time that's a whole sentence ends it" {
+  expect time("“When?” “At 5 p.m.” She nodded.") == "“When?” | “At five P M.” | She nodded."
+}
