@@ -1,4 +1,5 @@
 import ./helpers { entry, said }
+import ./manuscripts { split_at_bars }
 
 fn date(text: Str) -> Text { said(text) }
 
@@ -42,4 +43,14 @@ test "a number after a time's colon and a space isn't its seconds" {
 
 test "a time that's a whole sentence ends it" {
   expect time("“When?” “At 5 p.m.” She nodded.") == "“When?” | “At five P M.” | She nodded."
+}
+
+test "where its sentence can't go on, a time that opens it ends like any other" {
+  word = each("At", "By", "Around", "After", "Before")
+  clock = each("5 p.m.", "5:15 A.M.", "5.30p.m.")
+  for rest in split_at_bars(
+    "” She left.|\" Ada left.|” Ada said.|” she said.|’” Go.|) He left.|”\n\nGo.|\n\nGo.|"
+  ) {
+    expect time("{word} {clock}{rest}") == time("Till {clock}{rest}").replace("Till", word)
+  }
 }
