@@ -32,7 +32,8 @@ None.
 **Sentences**
 - A sentence ends only at white space, and never before a small letter in the same paragraph.
 - After an initial, it ends only at a closing quote, or before a title or a common word such as "The".
-  After "etc." or "p.m." it ends before most capitals, unless the time opened it, as in "At 5 p.m."
+  After "etc." or "p.m." it ends before most capitals, unless the time opened it and no closing
+  mark follows, as in "At 5 p.m. Ada left."
 - "I." is an initial, except after a word such as "did", "and" or "than", as in "So did I."
 - A title's period is silent, unless it ends a paragraph or the text, with or without closing quotes
   and brackets.

@@ -1,6 +1,6 @@
 // Reads times of day.
 
-import ./boundaries { Stop }
+import ./boundaries { Stop, closes }
 import ./numbers { plain_value }
 import ./readings { Reading, is_fair, reading_of }
 import ./spelling
@@ -77,8 +77,9 @@ fn half_of_day(window: Window) -> Reading? {
   Reading { parts, stop: if parts.size == 4 { stop_after_time(window) } else { :nothing } }
 }
 
-// A sentence that opens with a time goes on after it, as in "At 5 p.m. Ada left."
+// A sentence that opens with a time goes on after it, as in "At 5 p.m. Ada left.", if it can.
 fn stop_after_time(window: Window) -> Stop {
+  if window.at(4).kind is :edge or closes(window, 4) { return :abbreviation }
   before = window.at(if window.at(-2).text == ":" { -4 } else { -2 })
   if before.text is "At" | "By" | "Around" | "After" | "Before" { :nothing } else { :abbreviation }
 }
