@@ -37,3 +37,8 @@ test "a blank or contradictory entry is refused, and a repeated one isn't" {
   expect said("", [ade, entry(" Ade", "aid")]) fails :conflicting(1)
   expect said("Ade", [ade, ade]) == "ah-DAY"
 }
+
+test "the apostrophe of a Hausa keyboard hides no entry" {
+  list = [entry("Sa'adu", "sah-AH-doo"), entry("Ade", "ah-DAY")]
+  expect said("Saʼadu took Adeʼs goat.", list) == "sah-AH-doo took ah-DAY's goat."
+}
