@@ -42,3 +42,18 @@ test "the apostrophe of a Hausa keyboard hides no entry" {
   list = [entry("Sa'adu", "sah-AH-doo"), entry("Ade", "ah-DAY")]
   expect said("Saʼadu took Adeʼs goat.", list) == "sah-AH-doo took ah-DAY's goat."
 }
+
+test "an entry matches whichever apostrophe the list and the text were typed with" {
+  (in_list, in_text) = (each("'", "’", "ʼ"), each("'", "’", "ʼ"))
+  for (written, text, spoken) in [
+    ("Sa'adu", "Sa'adu", "zq"),
+    ("Sa'adu", "Sa'adu's", "zq's"),
+    ("Ade", "Ade'll", "zq'll"),
+    ("'yan", "'yan", "zq"),
+    ("Dan'", "Dan'", "zq"),
+    ("Malam Ja'o", "Malam Ja'o", "zq"),
+  ] {
+    list = [entry(written.replace("'", in_list), "zq")]
+    expect said("See {text.replace("'", in_text)} now", list) == "See {spoken} now"
+  }
+}
