@@ -17,8 +17,8 @@ None.
 **The author's list**
 - An entry matches whole words. "Ade" matches in "Ade's" and "Ade-Bello" but not "Adebayo", and "3"
   doesn't match in "3.5" or "3rd".
-- A small letter in an entry matches either case, and a capital only a capital. Tone marks count, but
-  not how they were typed.
+- A small letter in an entry matches either case, and a capital only a capital. Tone marks and
+  apostrophes count, but not how they were typed.
 - The entry that starts first wins, then the longest, then the one with the most capitals. A phrase
   may cross a line but not a paragraph.
 - Up to 16 marks of emphasis in a row are ignored inside a phrase, and between a title and its period

@@ -87,7 +87,8 @@ fn extend(edit phrase: Text, token: Token, is_spaced: Bool) {
   phrase.add(spelling_of(token))
 }
 
-fn spelling_of(token: Token) -> Text { token.text.replace("’", "'") }
+// The second is the apostrophe of Hausa keyboards, which is a letter.
+fn spelling_of(token: Token) -> Text { token.text.replace("’", "'").replace("\u{2bc}", "'") }
 
 fn key_of(written: Str) -> Text { unicode.lower_simple(written) }
 
