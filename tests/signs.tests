@@ -27,3 +27,7 @@ test "a fraction belongs to a whole number before it, and to nothing else" {
 test "no fraction of one character is lost" {
   expect said("“⅓.” He took 2⅔.") == "“one third.” | He took two and two thirds."
 }
+
+test "a ruler's numeral is read in the possessive" {
+  expect said("Ewuare II's sword") == "Ewuare the second's sword"
+}
