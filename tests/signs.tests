@@ -31,3 +31,13 @@ test "no fraction of one character is lost" {
 test "a ruler's numeral is read in the possessive" {
   expect said("Ewuare II's sword") == "Ewuare the second's sword"
 }
+
+test "a possessive changes nothing about how a numeral is read" {
+  (before, ending) = (each("Ewuare", "Chapter", "World War", "the", "Malcolm"), each("'s", "’s"))
+  for tens in "|X|XX|XXX|XL|L|XC".split('|') {
+    for units in "I II III IV V VI VII VIII IX IIX".words() {
+      expect said("{before} {tens}{units}{ending} End")
+        == said("{before} {tens}{units} End").replace(" End", "{ending} End")
+    }
+  }
+}
