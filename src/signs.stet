@@ -137,16 +137,18 @@ fn roman_numeral(window: Window) -> Reading? {
   numeral = window.at(0)
   before = window.at(-1)
   if numeral.gap is not :space or not before.is_capitalized() { return none }
-  value = try roman_value(numeral.text)
+  letters = numeral.text.trim_suffix("'s").trim_suffix("’s")
+  ending = numeral.text.trim_prefix(letters)
+  value = try roman_value(letters)
   if is_among(before, numbered_things) {
     // Not in "the War I lost".
     is_pronoun =
       numeral.text == "I" and window.at(1).is_lowercase() and window.at(-2).text != "World"
-    return if is_pronoun { none } else { reading_of(spelling.cardinal(value)) }
+    return if is_pronoun { none } else { reading_of(spelling.cardinal(value) + ending) }
   }
 
-  if numeral.text.size < 2 or value >= 40 or not is_name(before) { return none }
-  reading_of("the {spelling.ordinal(value)}")
+  if letters.size < 2 or value >= 40 or not is_name(before) { return none }
+  reading_of("the {spelling.ordinal(value)}{ending}")
 }
 
 const tens_letters = ascii_set("XLC")
