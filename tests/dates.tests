@@ -54,3 +54,7 @@ test "where its sentence can't go on, a time that opens it ends like any other" 
     expect time("{word} {clock}{rest}") == time("Till {clock}{rest}").replace("Till", word)
   }
 }
+
+test "a short month is spelled out after \"of\"" {
+  expect date("On the 1st of Oct. we left.") == "On the first of October we left."
+}
