@@ -58,3 +58,16 @@ test "where its sentence can't go on, a time that opens it ends like any other" 
 test "a short month is spelled out after \"of\"" {
   expect date("On the 1st of Oct. we left.") == "On the first of October we left."
 }
+
+test "in every form of date, a short month is read as the full one" {
+  month = each("January", "February", "August", "September", "October", "December")
+  short = month.first_bytes(3) + each("", ".")
+  for form in split_at_bars(
+    "1 @|1st @|the 1st of @|the 22nd of @, 3021|@ 1|@ 1st, 3021|@ 3021|12–14 @"
+  ) {
+    for rest in [" we left.", ", at dawn"].map(text => "{text}") {
+      expect date("By {form.replace("@", short)}{rest}")
+        == date("By {form.replace("@", month)}{rest}")
+    }
+  }
+}
