@@ -40,13 +40,15 @@ pub fn read(window: Window) -> Reading? {
   in_figures(window) else with_periods(window) else day(window) else year(window)
 }
 
-// "Jan" is a name unless it's beside a number.
+// "Jan" is a name unless it's beside a number, or follows "1st of".
 fn short_month(window: Window) -> Reading? {
   first = window.at(0)
   if not is_short_month(first) { return none }
   month = try month_of(first)
   count = if window.touching(1) == "." { 2 } else { 1 }
-  if not ends_day(window, -1) and window.at(count).kind is not :number { return none }
+  follows_day =
+    ends_day(window, -1) or (window.at(-1).text == "of" and window.is_ordinal_suffix(-2))
+  if not follows_day and window.at(count).kind is not :number { return none }
   reading_of(month, count, if count == 2 { :abbreviation } else { :nothing })
 }
 
