@@ -27,3 +27,16 @@ fn nothing_is_read_with_a_list_that_contradicts_itself() {
     assert_eq!((output.status.code(), output.stdout.len()), (Some(1), 0));
     assert_eq!(output.stderr, b"read-aloud: pronunciation 2 contradicts an earlier one\n");
 }
+
+fn assert_read_as_the_example(name: &str, list: &str) {
+    let path = format!("{}/{name}.txt", env!("CARGO_TARGET_TMPDIR"));
+    fs::write(&path, list).unwrap();
+    let expected = fs::read_to_string(format!("{EXAMPLES}/story.out")).unwrap();
+    assert_eq!(String::from_utf8(read_story(&path).stdout).unwrap(), expected, "with {list:?}");
+}
+
+#[test]
+fn a_byte_order_mark_does_not_hide_the_first_title() {
+    let list = "\u{feff}title: Olr. = oh-LOH-ree\nmonth: Ọ̀pẹ = aw-PEH\nẸ̀bùn = eh-BOON\nOkafor = oh-KAH-for\n";
+    assert_read_as_the_example("marked", list);
+}
