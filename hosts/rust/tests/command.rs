@@ -40,3 +40,17 @@ fn a_byte_order_mark_does_not_hide_the_first_title() {
     let list = "\u{feff}title: Olr. = oh-LOH-ree\nmonth: Ọ̀pẹ = aw-PEH\nẸ̀bùn = eh-BOON\nOkafor = oh-KAH-for\n";
     assert_read_as_the_example("marked", list);
 }
+
+#[test]
+fn a_list_means_the_same_however_it_was_typed_and_saved() {
+    let example = fs::read_to_string(format!("{EXAMPLES}/pronunciations.txt")).unwrap();
+    for list in [example.clone(), example.replace("title:", "Title:").replace("month:", "MONTH :")] {
+        let mut lines: Vec<_> = list.lines().collect();
+        for _ in 0..lines.len() {
+            lines.rotate_left(1);
+            for (start, between) in [("", "\n"), ("\u{feff}", "\r\n"), ("\u{feff}\n", "\n\n"), ("  ", "\n\t")] {
+                assert_read_as_the_example("retyped", &format!("{start}{}", lines.join(between)));
+            }
+        }
+    }
+}
