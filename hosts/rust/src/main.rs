@@ -36,14 +36,16 @@ fn run() -> Result<(), Box<dyn Error>> {
 }
 
 fn parse_list(list: &str) -> Result<Vec<Pronunciation>, String> {
-    list.lines().filter(|line| !line.trim().is_empty()).map(parse_entry).collect()
+    // Some editors start a file with a byte order mark.
+    let lines = list.trim_start_matches('\u{feff}').lines();
+    lines.filter(|line| !line.trim().is_empty()).map(parse_entry).collect()
 }
 
 fn parse_entry(line: &str) -> Result<Pronunciation, String> {
     let (written, spoken) = line.split_once(" = ").ok_or(format!("no \" = \" in {line:?}"))?;
     let (role, written) = match written.split_once(':') {
-        Some(("title", rest)) => (Role::Title, rest),
-        Some(("month", rest)) => (Role::Month, rest),
+        Some((label, rest)) if label.trim().eq_ignore_ascii_case("title") => (Role::Title, rest),
+        Some((label, rest)) if label.trim().eq_ignore_ascii_case("month") => (Role::Month, rest),
         _ => (Role::Word, written),
     };
     Ok(Pronunciation { written: written.into(), spoken: spoken.into(), role })
