@@ -84,3 +84,12 @@ test "a distance isn't said as millions, nor millions as a distance" {
   expect said("He ran 100m towards the gate.") == "He ran one hundred metres towards the gate."
   expect said("20m Nigerians voted.") == "twenty million Nigerians voted."
 }
+
+test "a number before a unit is never a year, however an entry spells the unit" {
+  for unit in "km m ft kg mph hrs % °C °F km/h m/hr".words() {
+    for written in ["{unit}", "{unit}."] {
+      expect said("It rose 1960 {unit}. or so", [entry(written, "zq")])
+        .starts_with("It rose one thousand nine hundred and sixty zq")
+    }
+  }
+}
