@@ -61,7 +61,11 @@ table unit_of(written: Str) -> Noun? {
   else            => none
 }
 
-pub fn is_unit(word: Token) -> Bool { unit_of(word.text) is not none }
+// An entry may have made one token of "ft.", "km/h" or "°C".
+pub fn is_unit(token: Token) -> Bool {
+  written = token.text.trim_suffix(".").cut('/').0
+  written is "°C" | "°F" or unit_of(written) is not none
+}
 
 pub fn read(window: Window) -> Reading? {
   claim if succeeds and window.holds(1) { is_fair(result, window) }
@@ -187,7 +191,7 @@ fn amount(window: Window) -> Reading? {
 
   is_scale = suffix is "k" | "bn" or (suffix == "m" and comes_in_millions(window.at(2)))
   if is_scale { return Reading { parts: [spoken, try scale_of(suffix)] } }
-  if unit_of(window.at(1).text) is none { none } else { reading_of(spoken) }
+  if is_unit(window.at(1)) { reading_of(spoken) } else { none }
 }
 
 const races = word_set("finals heats hurdles olympics races relays sprints")
