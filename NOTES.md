@@ -1,7 +1,29 @@
 # Notes
 
 ## Open questions
-None.
+The spec doesn't settle these. Each says what happens today, and then the alternative.
+1. **Should emphasis inside a word divide it?** "un\*believ\*able" is said as three words, and
+   "\*Ade\*bayo" gets the entry for "Ade" and not for "Adebayo". Joining the parts would also join
+   "f\*ck" and "file\_name".
+2. **Should a title that's also a word or a name always be a title?** "Joan of Arc. She" is "Joan of
+   Architect She", "Rev. 21:4" is "Reverend twenty-one four", and "bros." is "Brothers". An entry mends
+   the sound, but can't make a title's period end a sentence. A role for that could be added.
+3. **May an ellipsis, "?" or "!" after a title end a sentence?** It does, as in "Prof... He left" and
+   "Is it you, Prof.? Come in". A strict reading of the spec would run those together.
+4. **Should a title with no period and no name be spelled out?** The first in "Mr and Mrs Obi" and both
+   in "Dr (Mrs) Obi" are passed on as written. Spelling them all out would make "Gen Z" a general.
+5. **How should "1/20" or "15/20" be said?** Beyond tenths they're two numbers, as "24/7" is, so "1/20"
+   sounds like 120. They could be fractions, or have "over" between them.
+6. **Is an en dash before a number a minus?** It isn't, since it may be a dash, so "–5°C" has no sign.
+7. **Should a line of ornaments with no blank line beside it end a scene?** It doesn't, unless each
+   line is a paragraph. Under a heading, "=====" is read out as "equals".
+8. **Are these guesses about numbers good enough?** An entry for the phrase corrects any of them.
+   - "₦2.25k" is naira and kobo, and not 2,250 naira.
+   - The "m" is metres in "₦5 to 10m", and million before a name that ends in s, as in "400m Lagos".
+   - In "On May 5, 3250 people marched", the count is said as a year.
+   - A phone number that has a short group, such as "+44 20 7946 0958", is said as quantities, and the
+     200 in "Flight 001 200 people" as more digits.
+   - A paragraph that starts "#1 fan" starts "one fan", as a heading would.
 
 ## Rules that must always hold
 1. The author's pronunciation is the one that's heard, whatever the library would have said.
@@ -19,8 +41,8 @@ None.
   doesn't match in "3.5" or "3rd".
 - A small letter in an entry matches either case, and a capital only a capital. Tone marks and
   apostrophes count, but not how they were typed.
-- The entry that starts first wins, then the longest, then the one with the most capitals. A phrase
-  may cross a line but not a paragraph.
+- The entry that starts first wins, then the longest, then the one with the most capitals. Only
+  the winner's role counts. A phrase may cross a line but not a paragraph.
 - Up to 16 marks of emphasis in a row are ignored inside a phrase, and between a title and its period
   or name, as in "*Mama* Put" and "*Dr*. Obi". A mark that an entry spells or pronounces isn't emphasis.
 - Entries also apply to the words of an expansion, so one for "naira" is heard in "₦5". What the
@@ -48,9 +70,9 @@ None.
   before them too, and otherwise Street and Senior.
 - A long sentence is divided at a semicolon, colon or dash, else a comma, else a conjunction, else a
   space. A clause that would leave under a quarter of a piece is taken only if there's no other.
-- `*`, `_`, `~` and bullets are silent, and a paragraph of such ornaments is a break between scenes.
-  One inside a word divides it. Other punctuation is passed to the engine. Initials are passed as bare
-  capitals.
+- `*`, `_`, `~` and bullets are silent, and so are `#`, `=` and `---` at a paragraph's start. A
+  paragraph of such ornaments is a break between scenes, and one inside a word divides it. Other
+  punctuation is passed to the engine. Initials are passed as bare capitals.
 
 **Numbers**
 - The English is Nigerian: "one hundred and five", and 1/10/1960 is the first of October.

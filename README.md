@@ -42,7 +42,7 @@ fn main() -> Result<(), Box<dyn std::error::Error>> {
   A sentence usually comes out two words into the next. **`finish`** returns the rest.
 - **A piece** has `spoken`, `pause_ms`, the reason for its `ending`, and `start..end` in bytes of the
   whole text. Its `words` pair each range of `spoken` with the source that it came from. `spoken` is
-  empty if the source had only punctuation or white space.
+  empty if the source had only punctuation, white space, or signs that have no reading, such as "①".
 - **A pronunciation** may be a word, a phrase, a number or a sign. Its role may be `Title`, so that its
   period ends no sentence within a paragraph, or `Month`, so that the numbers beside it are read as a
   date. A blank entry is refused, and so are two that disagree about the same text.
@@ -59,8 +59,8 @@ for any text, list and options.
   None is empty, each has the pause of its ending, and only the last can be `end_of_text`.
 - A piece is no longer than `max_piece_size`, unless all of its speech is one entry in `words`.
 - The ranges in `words` are inside their piece's source and its speech, in order, with no overlap.
-  Every letter and digit of the text is in exactly one of them. That each has something to say, and
-  starts and ends between characters, is only tested.
+  Every letter of the text, and every digit from 0 to 9, is in exactly one of them. That each has
+  something to say, and starts and ends between characters, is only tested.
 - No piece ends at the point of "3.5", or of a ".5" that follows a space or starts a line, and the
   point is highlighted with the digits beside it. One that touches a mark, as in "(.5)", is only tested.
 - At a blank line between two words, or at any line's end if each is a paragraph, a piece ends before
@@ -69,15 +69,16 @@ for any text, list and options.
   from a paragraph.
 
 These are proved of the pieces too, but start from the titles and entries that have been found.
-- Within a paragraph, no sentence ends after a title, or after the quotes and brackets that follow it.
+- Within a paragraph, no sentence ends at a title, or at the quotes and brackets that follow it. One can
+  end at a "?", a "!" or an ellipsis after it, and a sentence that's too long may be divided there.
 - Where an entry has matched, the author's words are in the speech that's highlighted for that place,
   even in a date, a time or an amount. If it's read alone they're all of that speech, apart from a
   final period.
 
 Of the finding, this much is proved, of the lexicon alone. It keeps every entry of a list that it
 accepts. A single word, number or sign that has an entry gets its sound, unless a longer entry starts
-there, and of several entries the one with the most capitals wins. A built-in title that its period
-touches is marked as a title, unless an entry takes them both in.
+there, and of several entries the one with the most capitals wins. A built-in title that has a capital,
+and that a single period touches, is marked as a title, unless an entry takes them both in.
 
 The proofs take the scanner's word for which characters beyond ASCII are letters, and the lexicon's for
 when two spellings are the same, and for when a number and its ending, as in "3rd", are one word.
@@ -90,7 +91,9 @@ when two spellings are the same, and for when a number and its ending, as in "3r
 - What's said for text that has no entry. In generated manuscripts, each plain word is said once and
   as it's written, and dividing a sentence changes none of its words.
 - That a number keeps its value. A separate reader of number words checks whole numbers, decimals,
-  years, ordinals, times, dates in figures and amounts of naira.
+  years, ordinals, fractions, times, dates in figures, and sums and ranges of money. Each kind of
+  quantity is tried with a minus.
+- That an entry for an abbreviation, or for a phrase that ends in one, moves no sentence's end.
 - When the period of a title, of "(Rtd.)" or of a unit is spoken, and which sentences the last two
   end. These are tried beside each kind of word and mark.
 - That sentences do end at other periods, how a number is read in its context, and where a long
