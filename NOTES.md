@@ -15,9 +15,7 @@ The spec doesn't settle these. Each says what happens today, and then the altern
 5. **How should "1/20" or "15/20" be said?** Beyond tenths they're two numbers, as "24/7" is, so "1/20"
    sounds like 120. They could be fractions, or have "over" between them.
 6. **Is an en dash before a number a minus?** It isn't, since it may be a dash, so "–5°C" has no sign.
-7. **Should a line of ornaments with no blank line beside it end a scene?** It doesn't, unless each
-   line is a paragraph. Under a heading, "=====" is read out as "equals".
-8. **Are these guesses about numbers good enough?** An entry for the phrase corrects any of them.
+7. **Are these guesses about numbers good enough?** An entry for the phrase corrects any of them.
    - "₦2.25k" is naira and kobo, and not 2,250 naira.
    - The "m" is metres in "₦5 to 10m", and million before a name that ends in s, as in "400m Lagos".
    - In "On May 5, 3250 people marched", the count is said as a year.
@@ -70,9 +68,11 @@ The spec doesn't settle these. Each says what happens today, and then the altern
   before them too, and otherwise Street and Senior.
 - A long sentence is divided at a semicolon, colon or dash, else a comma, else a conjunction, else a
   space. A clause that would leave under a quarter of a piece is taken only if there's no other.
-- `*`, `_`, `~` and bullets are silent, and so are `#`, `=` and `---` at a paragraph's start. A
-  paragraph of such ornaments is a break between scenes, and one inside a word divides it. Other
-  punctuation is passed to the engine. Initials are passed as bare capitals.
+- `*`, `_`, `~` and bullets are silent, and so are `#`, `=` and `---` at a paragraph's start. One
+  inside a word divides it. Other punctuation is passed to the engine. Initials are passed as bare
+  capitals.
+- A line of nothing but those ornaments is a break between scenes, and is read as if it had blank lines
+  around it. It isn't one if an entry matches within the line, but no phrase reaches into it or across it.
 
 **Numbers**
 - The English is Nigerian: "one hundred and five", and 1/10/1960 is the first of October.

@@ -1,9 +1,9 @@
 // Cuts arriving prose into speakable pieces.
 //
 // Each character goes through these stages, each of which waits only for the text that it needs:
-// the scanner makes tokens, the lexicon gives them the author's pronunciations, the sieve drops
-// ornaments, the reader decides what the rest say and where sentences end, and the cutter makes
-// pieces.
+// the scanner makes tokens, the scene finder sets lines of ornaments apart, the lexicon gives
+// tokens the author's pronunciations, the sieve drops ornaments, the reader decides what the rest
+// say and where sentences end, and the cutter makes pieces.
 
 part src/claims/feeding
 
@@ -16,12 +16,15 @@ import ./src/ornaments { Sieve }
 import ./src/pieces { Options, Piece, covers, is_sound }
 import ./src/reader { Reader }
 import ./src/scanner { Scanner, is_filled }
+import ./src/scenes { SceneFinder }
 import ./src/tokens { Token, Window, taken_between }
 
 // Reads one text. Push each part of it as it arrives, and then call `finish`.
 pub type Feeder {
   scanner: Scanner,
   scanned: Window,
+  scenes: SceneFinder,
+  parted: Window,
   lexicon: Lexicon,
   sieve: Sieve,
   pronounced: Window,
@@ -30,7 +33,8 @@ pub type Feeder {
 }
   // No stage is ahead of the one that feeds it.
   claim @scanned.filled_to <= @scanner.next_start()
-  claim @pronounced.filled_to <= @scanned.taken_to
+  claim @parted.filled_to <= @scanned.taken_to
+  claim @pronounced.filled_to <= @parted.taken_to
   claim @cutter.filled_to <= @pronounced.taken_to
 
   // Each stage has passed on what it took.
@@ -64,6 +68,8 @@ export fn Feeder.new(pronunciations: [Pronunciation], options: Options) -> Feede
   Feeder {
     scanner: Scanner.new(options.each_line_is_paragraph),
     scanned: Window.new(),
+    scenes: SceneFinder.new(),
+    parted: Window.new(),
     lexicon: Lexicon.new(pronunciations),
     sieve: Sieve.new(),
     pronounced: Window.new(),
@@ -164,20 +170,36 @@ fn Feeder.drain(edit self) {
   claim if (old self).has_lost_nothing() { @has_lost_nothing() }
   claim if old @scanned.is_closed { @scanned.ahead.is_empty() and @pronounced.ahead.is_empty() }
 
+  // A line may have any length, and a window is only quick while it's short.
+  while @scenes.next(edit @scanned, @lexicon) is some(run) {
+    for token in take run {
+      @parted.push(token)
+      @pronounce()
+    }
+  }
+
+  if @scanned.is_closed {
+    @parted.close()
+    @pronounce()
+  }
+}
+
+// Does the same for the stages from the lexicon on.
+fn Feeder.pronounce(edit self) {
   spec text = @text()
   spec was_whole = @has_lost_nothing()
   loop {
-    invariant if was_whole { is_sifted(text, @pronounced, @sieve, @scanned.taken_to) }
+    invariant if was_whole { is_sifted(text, @pronounced, @sieve, @parted.taken_to) }
 
-    spec before = @scanned
-    token = @lexicon.next(edit @scanned) else break
+    spec before = @parted
+    token = @lexicon.next(edit @parted) else break
     proof if was_whole {
       joining_keeps_the_split(
         text,
         before.taken_to,
         before.ahead,
         before.filled_to,
-        taken_between(before, @scanned).size,
+        taken_between(before, @parted).size,
         token,
       )
     }
@@ -188,7 +210,7 @@ fn Feeder.drain(edit self) {
     }
   }
 
-  if @scanned.is_closed { @pronounced.close() }
+  if @parted.is_closed { @pronounced.close() }
   loop {
     invariant @reader.minds_titles(@pronounced.taken) and @cutter.is_faithful()
 

@@ -329,6 +329,20 @@ pub fn Lexicon.next(self, edit window: Window) -> Token? {
   token
 }
 
+// Returns true if any entry matches in these tokens, when they stand alone.
+pub fn Lexicon.has_match(self, line: [Token]) -> Bool {
+  var window = Window.new()
+  for index, token in line {
+    window.push(token)
+    if index == line.size - 1 { window.close() }
+    while @next(edit window) is some(next) {
+      if next.said is not none { return true }
+    }
+  }
+
+  false
+}
+
 // Applies the list to the words of a built-in expansion, so that an entry for "Doctor" is also
 // heard in "Dr."
 pub fn Lexicon.respell(self, expansion: Str) -> Text {

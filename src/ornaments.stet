@@ -45,8 +45,16 @@ fn wider(a: Gap, b: Gap) -> Gap {
 
 pub fn is_emphasis(token: Token) -> Bool { token.text is "*" | "_" | "~" }
 
+// Returns true for a mark that's an ornament at least at the start of a paragraph.
+pub fn may_be_ornament(token: Token) -> Bool {
+  token.kind is :mark
+    and (is_silent_anywhere(token) or token.text is "#" | "=" or token.text.starts_with("---"))
+}
+
+fn is_silent_anywhere(token: Token) -> Bool { is_emphasis(token) or token.text is "•" | "⁂" }
+
 fn is_ornament(token: Token) -> Bool {
-  if token.kind is not :mark or token.said is not none { return false }
-  if is_emphasis(token) or token.text is "•" | "⁂" { return true }
-  token.starts_paragraph() and (token.text is "#" | "=" or token.text.starts_with("---"))
+  may_be_ornament(token)
+    and token.said is none
+    and (token.starts_paragraph() or is_silent_anywhere(token))
 }

@@ -202,7 +202,8 @@ fn Scanner.add(edit self, c: Char, kind: Kind, edit out: Window) {
     }
   }
 
-  token = Token { start, end: @position, gap: @gap, kind, text: "{c}" }
+  starts_line = @has_line_break or @gap is :paragraph
+  token = Token { start, end: @position, gap: @gap, kind, text: "{c}", starts_line }
   (@gap, @has_line_break) = (:touching, false)
   if @open is some(open) and may_join(open.kind, c) {
     @joiner = token

@@ -23,6 +23,7 @@ pub data Token {
   gap: Gap,
   kind: Kind,
   text: Text,
+  starts_line: Bool = false,
   // The author's pronunciation.
   said: Text? = none,
   role: Role = :word,
@@ -120,6 +121,16 @@ pub fn Window.advance(edit self, count: Size) {
   @taken_to = @ahead[count - 1].end
   @taken = proof_only(@taken + @ahead[..count])
   @ahead.remove_range(0, count)
+}
+
+// Returns the next `count` tokens, for a stage that hands them on and never looks back.
+pub fn Window.remove_first(edit self, count: Size) -> List<Token> {
+  require 0 < count <= @ahead.size
+
+  @taken_to = @ahead[count - 1].end
+  @taken = proof_only(@taken + @ahead[..count])
+  rest = @ahead.split_off(count)
+  replace(edit @ahead, rest)
 }
 
 // Returns a copy with some tokens in place of the next one. It's only for trying rules on, since

@@ -50,6 +50,14 @@ fn a_title_or_a_phrase_that_waits_for_its_emphasis_to_end() {
 }
 
 #[test]
+fn a_line_of_ornaments_that_waits_for_its_end() {
+    for end in ["\nDawn", " dawn"] {
+        assert_read_promptly(&format!("Dusk\n{}{end}", "=".repeat(MEGABYTE)));
+    }
+    assert_read_promptly(&"*\n".repeat(MEGABYTE / 2));
+}
+
+#[test]
 fn a_long_number_that_waits_for_a_long_word() {
     assert_read_promptly(&format!("{} {}", "1".repeat(MEGABYTE), "a".repeat(MEGABYTE)));
 }
