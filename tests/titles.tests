@@ -73,3 +73,12 @@ test "within a paragraph, a title's period is silent before a line break or a cl
   expect said("I met Dr.\nOkafor today. “Yes, Prof.” She sat.")
     == "I met Doctor Okafor today. | “Yes, Professor” She sat."
 }
+
+test "a title with no period is spelled out if it leads to a name" {
+  expect said("Mr and Mrs Obi met Dr (Mrs) Eze and Maj Gen (Rtd) Bello.")
+    == "Mister and Missus Obi met Doctor (Missus) Eze and Major General (retired) Bello."
+
+  list = [entry("Olr.", "oh-LOH-ree", :title)]
+  expect said("Gen Z laughed. Prof and Ada left. Chief (Dr) Obi met Mr & Olr. Eze.", list)
+    == "Gen Z laughed. | Prof and Ada left. | Chief (Doctor) Obi met Mister and oh-LOH-ree Eze."
+}
