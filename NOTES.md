@@ -10,12 +10,10 @@ The spec doesn't settle these. Each says what happens today, and then the altern
    the sound, but can't make a title's period end a sentence. A role for that could be added.
 3. **May an ellipsis, "?" or "!" after a title end a sentence?** It does, as in "Prof... He left" and
    "Is it you, Prof.? Come in". A strict reading of the spec would run those together.
-4. **Should a title with no period and no name be spelled out?** The first in "Mr and Mrs Obi" and both
-   in "Dr (Mrs) Obi" are passed on as written. Spelling them all out would make "Gen Z" a general.
-5. **How should "1/20" or "15/20" be said?** Beyond tenths they're two numbers, as "24/7" is, so "1/20"
+4. **How should "1/20" or "15/20" be said?** Beyond tenths they're two numbers, as "24/7" is, so "1/20"
    sounds like 120. They could be fractions, or have "over" between them.
-6. **Is an en dash before a number a minus?** It isn't, since it may be a dash, so "–5°C" has no sign.
-7. **Are these guesses about numbers good enough?** An entry for the phrase corrects any of them.
+5. **Is an en dash before a number a minus?** It isn't, since it may be a dash, so "–5°C" has no sign.
+6. **Are these guesses about numbers good enough?** An entry for the phrase corrects any of them.
    - "₦2.25k" is naira and kobo, and not 2,250 naira.
    - The "m" is metres in "₦5 to 10m", and million before a name that ends in s, as in "400m Lagos".
    - In "On May 5, 3250 people marched", the count is said as a year.
@@ -41,8 +39,9 @@ The spec doesn't settle these. Each says what happens today, and then the altern
   apostrophes count, but not how they were typed.
 - The entry that starts first wins, then the longest, then the one with the most capitals. Only
   the winner's role counts. A phrase may cross a line but not a paragraph.
-- Up to 16 marks of emphasis in a row are ignored inside a phrase, and between a title and its period
-  or name, as in "*Mama* Put" and "*Dr*. Obi". A mark that an entry spells or pronounces isn't emphasis.
+- Up to 16 marks of emphasis in a row are ignored inside a phrase, and between a title and its period,
+  as in "*Mama* Put" and "*Dr*. Obi". Any number are ignored on the way from a title to its name. A
+  mark that an entry spells or pronounces isn't emphasis.
 - Entries also apply to the words of an expansion, so one for "naira" is heard in "₦5". What the
   author wrote as `spoken` is never expanded.
 - An entry for a built-in title or abbreviation changes its sound, and not what its period means. So
@@ -57,8 +56,12 @@ The spec doesn't settle these. Each says what happens today, and then the altern
 - "I." is an initial, except after a word such as "did", "and" or "than", as in "So did I."
 - A title's period is silent, unless it ends a paragraph or the text, with or without closing quotes
   and brackets.
-- A title with no period, and no name after it, is an ordinary word. So "Prof!" and "Prof..." can end
-  a sentence.
+- A title with no period is a title if it leads to a name, and otherwise an ordinary word. The way may
+  pass through any number of other titles, round or square brackets that hold only a title or "Rtd",
+  and an "and" or "&" between two titles, which may be bracketed. It stays within the paragraph.
+- That name is an initial, or any longer word with a capital that isn't "And" or a title. "Barr" and
+  "Sen" are names too. So is a title that has a capital and a period or an entry, straight after one
+  that has no period, as in "the Lt Col."
 - The period of a title or a unit is always spoken if more than 16 closing marks follow it in a row.
 - The period in "(Rtd.)", in capitals or small letters, is silent and ends no sentence within a
   paragraph. It's spoken where that bracket ends a paragraph or the text.

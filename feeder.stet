@@ -2,8 +2,9 @@
 //
 // Each character goes through these stages, each of which waits only for the text that it needs:
 // the scanner makes tokens, the scene finder sets lines of ornaments apart, the lexicon gives
-// tokens the author's pronunciations, the sieve drops ornaments, the reader decides what the rest
-// say and where sentences end, and the cutter makes pieces.
+// tokens the author's pronunciations, the name finder settles the titles that have no period, the
+// sieve drops ornaments, the reader decides what the rest say and where sentences end, and the
+// cutter makes pieces.
 
 part src/claims/feeding
 
@@ -12,6 +13,7 @@ import ./src/claims/rules { are_all }
 import ./src/claims/source { Source, adding_keeps_the_past, joining_keeps_the_split }
 import ./src/cutter { Cutter }
 import ./src/lexicon { BadPronunciation, Lexicon, Pronunciation }
+import ./src/names { NameFinder }
 import ./src/ornaments { Sieve }
 import ./src/pieces { Options, Piece, covers, is_sound }
 import ./src/reader { Reader }
@@ -26,6 +28,7 @@ pub type Feeder {
   scenes: SceneFinder,
   parted: Window,
   lexicon: Lexicon,
+  names: NameFinder,
   sieve: Sieve,
   pronounced: Window,
   reader: Reader,
@@ -71,6 +74,7 @@ export fn Feeder.new(pronunciations: [Pronunciation], options: Options) -> Feede
     scenes: SceneFinder.new(),
     parted: Window.new(),
     lexicon: Lexicon.new(pronunciations),
+    names: NameFinder.new(),
     sieve: Sieve.new(),
     pronounced: Window.new(),
     reader: Reader.new(),
@@ -204,13 +208,28 @@ fn Feeder.pronounce(edit self) {
       )
     }
 
-    if @sieve.pass(token) is some(kept) {
-      prove if was_whole { text.goes_on_with(@pronounced.filled_to, kept) }
-      @pronounced.push(kept)
-    }
+    @sift(@names.pass(token, @lexicon))
   }
 
-  if @parted.is_closed { @pronounced.close() }
+  if @parted.is_closed {
+    @sift(@names.finish())
+    @pronounced.close()
+    @speak()
+  }
+}
+
+// Does the same from the sieve on.
+fn Feeder.sift(edit self, take run: List<Token>) {
+  for token in take run {
+    if @sieve.pass(token) is some(kept) {
+      @pronounced.push(kept)
+      @speak()
+    }
+  }
+}
+
+// Does the same from the reader on.
+fn Feeder.speak(edit self) {
   loop {
     invariant @reader.minds_titles(@pronounced.taken) and @cutter.is_faithful()
 

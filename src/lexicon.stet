@@ -138,7 +138,7 @@ fn Lexicon.find_with_ending(self, written: Str) -> Pronunciation? {
 }
 
 // Returns true for a mark of emphasis that the author hasn't pronounced.
-fn Lexicon.is_emphasis(self, token: Token) -> Bool {
+pub fn Lexicon.is_emphasis(self, token: Token) -> Bool {
   ornaments.is_emphasis(token) and not @entries.has(token.text)
 }
 
@@ -236,13 +236,15 @@ fn Lexicon.period_end(self, window: Window, offset: Size) -> Size? {
   if not next.is_spaced and window.at(next.offset).text == "." { next.offset + 1 } else { none }
 }
 
-// If the next `count` tokens, which spell `written`, end with a title, returns how many there are
-// with its period. A title is still one when the author only gave its sound, or made it the end of
-// a phrase.
-fn Lexicon.title_size(self, window: Window, count: Size, written: Str, role: Role) -> Size? {
+// `size` is the number of its tokens, with its period if it has one.
+data Title { size: Size, has_period: Bool }
+
+// Returns a title if the next `count` tokens, which spell `written`, end with one. A title is still
+// one when the author only gave its sound, or made it the end of a phrase.
+fn Lexicon.title(self, window: Window, count: Size, written: Str, role: Role) -> Title? {
   claim if window.is_closed { succeeds }
-  claim if succeeds and window.holds(count) and result is some(size) {
-    count <= size and window.holds(size)
+  claim if succeeds and window.holds(count) and result is some(title) {
+    count <= title.size and window.holds(title.size)
   }
 
   claim if succeeds
@@ -251,28 +253,19 @@ fn Lexicon.title_size(self, window: Window, count: Size, written: Str, role: Rol
       and window.ahead is [_, period, ..]
       and period.gap is :touching
       and period.text == "." {
-    result == 2
+    result is some(title) and title.size == 2 and title.has_period
   }
 
   if count > 1 and written.strip_suffix(".") is some(stem) and @ends_with_title(stem) {
-    return count
+    return Title { size: count, has_period: true }
   }
 
   is_title = role is :title
     or titles.in_full(written) is not none
     or (count > 1 and @ends_with_title(written) and not is_number_suffix(window, count - 1))
   if not is_title { return none }
-  if @period_end(window, count) is some(end) { return end }
-
-  // Without a period it needs a name, which "Gen Z" and "Thanks, Prof" don't have.
-  offset = @neighbor(window, count).offset
-  name = window.at(offset)
-  if name.is_capitalized()
-      and (not name.is_letter() or @period_end(window, offset + 1) is not none) {
-    count
-  } else {
-    none
-  }
+  end = @period_end(window, count)
+  Title { size: end else count, has_period: end is not none }
 }
 
 // Takes the next token from the window, unless that needs more text. The tokens of an entry come
@@ -316,17 +309,42 @@ pub fn Lexicon.next(self, edit window: Window) -> Token? {
   if matched > 1 and found is some(phrase) { token.text = phrase.written }
 
   role = found?.entry.role else :word
-  title_size = @title_size(window, matched, token.text, role) catch _ { return none }
-  count = title_size else matched
+  title = @title(window, matched, token.text, role) catch _ { return none }
+  count = title?.size else matched
   if count > matched { token.text.push('.') }
   if count > 1 {
     (token.kind, token.end) = (:word, window.ahead[count - 1].end)
   }
 
   token.said = found?.entry.spoken
-  token.role = if title_size is not none { :title } else if role is :month { :month } else { :word }
+  has_period = title?.has_period else false
+  token.role = if has_period { :title } else if role is :month { :month } else { :word }
+  token.is_bare_title = title is not none and not has_period
   window.advance(count)
   token
+}
+
+// Returns the tokens that an entry joined into this one. A title among them is still one token.
+pub fn Lexicon.parts_of(self, token: Token) -> List<Token> {
+  written = spelling_of(token)
+  var parts = List<Token>()
+  for part in scanner.scan(written) {
+    parts.push(Token {
+      ..part,
+      gap: if parts.is_empty() { token.gap } else { part.gap },
+      said: token.said,
+    })
+
+    first = parts.find_where(other => @is_title(written[other.start..part.end].trim_suffix(".")))
+      else continue
+    parts.truncate(first + 1)
+    edit title = parts[first]
+    title.text = written[title.start..part.end]
+    title.is_bare_title = part.text != "."
+    title.role = if title.is_bare_title { :word } else { :title }
+  }
+
+  parts
 }
 
 // Returns true if any entry matches in these tokens, when they stand alone.

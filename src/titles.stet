@@ -46,3 +46,6 @@ pub fn in_full(word: Str) -> Str? {
   if word.get(0) is not some('A'..='Z') { return none }
   titles.get(word.lower_ascii())
 }
+
+// Returns true for a title that's also a common surname, as in "Dr Sen".
+pub fn is_surname(word: Str) -> Bool { word is "Barr" | "BARR" | "Sen" | "SEN" }

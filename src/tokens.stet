@@ -27,6 +27,8 @@ pub data Token {
   // The author's pronunciation.
   said: Text? = none,
   role: Role = :word,
+  // It's a title with no period, which gets that role only if it leads to a name.
+  is_bare_title: Bool = false,
 }
 
 const edge = Token { start: 0, end: 0, gap: :paragraph, kind: :edge, text: "" }

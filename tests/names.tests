@@ -1,6 +1,7 @@
 // Tries every way from a title with no period to a name, against a plain model of the rule.
 
 import random
+import /src/pieces { Options }
 import ./helpers { entry, said }
 
 type Kind = title | bracketed_title | rtd | joiner | name | other
@@ -38,6 +39,8 @@ const steps: List<Step> = [
 
 const list = [entry("olr", "oh-LOH-ree", :title), entry("H.R.M.", "His Majesty", :title)]
 
+const undivided = Options { max_piece_size: 1_000_000 }
+
 // Says whether the first of these steps leads to a name.
 fn leads_to_name(way: [Step]) -> Bool {
   for index in 1..way.size {
@@ -67,7 +70,7 @@ fn expect_as_modeled(way: [Step], space: Str = " ") {
     way[i].without_name
   })
 
-  expect said("Ask {way.map(next => next.written).join(space)} now", list)
+  expect said("Ask {way.map(next => next.written).join(space)} now", list, undivided)
     == "Ask {expected.join(" ")} now"
 }
 
@@ -87,7 +90,7 @@ test "longer ways, across lines" (seed: Int) {
 }
 
 test "a way may have any length" {
-  expect said("{"Mr and Dr (Mrs) & ".repeat(200)}Ms Obi")
+  expect said("{"Mr and Dr (Mrs) & ".repeat(200)}Ms Obi", [], undivided)
     == "{"Mister and Doctor (Missus) and ".repeat(200)}Miz Obi"
 }
 
@@ -101,11 +104,11 @@ test "no way crosses a break, a comma or a bullet" {
 test "an entry for any part of the way changes only that part" {
   parts: List<(Text, Text)> = [
     ("Mr", "Mister"),
-    ("and", "and"),
+    ("&", "and"),
     ("H.R.M.", "His Majesty"),
     ("Gen", "General"),
     ("(Rtd.)", "(retired)"),
-    ("&", "and"),
+    ("AND", "AND"),
     ("Dr", "Doctor"),
     ("(Mrs)", "(Missus)"),
     ("J.", "J"),

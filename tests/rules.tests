@@ -106,8 +106,13 @@ test "within a paragraph, \"(Rtd.)\" is read as if it were written out, whatever
   for before in fragments {
     for after in fragments.filter(fragment => fragment != "\n\n") {
       (left, right) = ("{before}{space}", "{space}{after} Obi came.")
-      expect said("{left}{short}{right}", entries)
-        == said("{left}{long}{right}", entries).replace("Retired", "retired")
+      (speech, expected) =
+        (said("{left}{short}{right}", entries), said("{left}{long}{right}", entries))
+
+      // Only the short form can lead a title to its name, which names.tests tries.
+      title = if before == "Dr" { "Dr" } else { "Doctor" }
+      expect speech.replace("Doctor", title)
+        == expected.replace("Doctor", title).replace("Retired", "retired")
     }
   }
 }

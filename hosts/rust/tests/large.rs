@@ -58,6 +58,13 @@ fn a_line_of_ornaments_that_waits_for_its_end() {
 }
 
 #[test]
+fn titles_that_wait_for_their_name() {
+    for part in ["Mr ", "Mr and ", "Dr (Mrs) ", "(Dr "] {
+        assert_read_promptly(&format!("{}Obi", part.repeat(MEGABYTE / part.len())));
+    }
+}
+
+#[test]
 fn a_long_number_that_waits_for_a_long_word() {
     assert_read_promptly(&format!("{} {}", "1".repeat(MEGABYTE), "a".repeat(MEGABYTE)));
 }
