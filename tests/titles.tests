@@ -82,3 +82,10 @@ test "a title with no period is spelled out if it leads to a name" {
   expect said("Gen Z laughed. Prof and Ada left. Chief (Dr) Obi met Mr & Olr. Eze.", list)
     == "Gen Z laughed. | Prof and Ada left. | Chief (Doctor) Obi met Mister and oh-LOH-ree Eze."
 }
+
+test "a book of the Bible gets no rank" {
+  text = "He read Gen. 1:1-3, Col. 3:12 and Rev. 21:4 to Rev. Obi."
+  rest = "one one to three, Colossians three twelve and Revelation twenty-one four to Reverend Obi."
+  expect said(text) == "He read Genesis {rest}"
+  expect said(text, [entry("Gen", "Jen")]) == "He read Jen {rest}"
+}
