@@ -89,3 +89,31 @@ test "a book of the Bible gets no rank" {
   expect said(text) == "He read Genesis {rest}"
   expect said(text, [entry("Gen", "Jen")]) == "He read Jen {rest}"
 }
+
+const books: List<(Text, Text, Text)> = [
+  ("Gen.", "Genesis", "General"),
+  ("COL.", "Colossians", "Colonel"),
+  ("*Rev*.", "Revelation", "Reverend"),
+]
+
+test "before any chapter and verse, a short book is read as the full one" {
+  (short, full, _) = books[each(0..books.size)]
+  list = [entry(each("yam", "3", "16", "3:16", "3:", "16 now", ":", full), "zq")]
+  for verse in "1:1|3:16|3:16-18|21:4, 5|22:00|50:26|119:105|3: 16|3:16a|*3*:16".split('|') {
+    for (before, space) in [("", " "), ("See (", "\n"), ("Go. ", " "), ("Ask Dr. ", " ")] {
+      expect said("{before}{short}{space}{verse} now. Go", list)
+        == said("{before}{full}{space}{verse} now. Go", list)
+    }
+  }
+}
+
+test "before anything else it's a title, and so is any other title before a verse" {
+  (short, _, title) = books[each(0..books.size)]
+  for rest in "Obi|3|3 men|3:|3: go|3.16|3/16|(3:16)|Obi 3:16|\n\n3:16|3\n\n:16|3:\n\n16|3:\n#\n16".split(
+    '|'
+  ) {
+    expect said("{short} {rest}").starts_with(title)
+  }
+
+  expect said("Dr. 3:16 or Gen 3:16") == "Doctor three sixteen or Gen three sixteen"
+}
