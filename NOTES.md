@@ -6,7 +6,7 @@ The spec doesn't settle these. Each says what happens today, and then the altern
    "\*Ade\*bayo" gets the entry for "Ade" and not for "Adebayo". Joining the parts would also join
    "f\*ck" and "file\_name".
 2. **Should a title that's also a word or a name always be a title?** "Joan of Arc. She" is "Joan of
-   Architect She", "Rev. 21:4" is "Reverend twenty-one four", and "bros." is "Brothers". An entry mends
+   Architect She", and "bros." is "Brothers". An entry mends
    the sound, but can't make a title's period end a sentence. A role for that could be added.
 3. **May an ellipsis, "?" or "!" after a title end a sentence?** It does, as in "Prof... He left" and
    "Is it you, Prof.? Come in". A strict reading of the spec would run those together.
@@ -67,6 +67,8 @@ The spec doesn't settle these. Each says what happens today, and then the altern
   paragraph. It's spoken where that bracket ends a paragraph or the text.
 - A speech tag stays with its quote, as in `"Run!" Ada shouted.`
 - An ellipsis ends a sentence before any capital but "I", and gets a longer pause.
+- "Gen.", "Col." and "Rev." are Genesis, Colossians and Revelation directly before a number, a colon and
+  a number, spaced or not, in the same paragraph. Their period is like a title's.
 - "St." and "Sr." aren't listed titles. They're Saint and Sister before a name, unless a name comes
   before them too, and otherwise Street and Senior.
 - A long sentence is divided at a semicolon, colon or dash, else a comma, else a conjunction, else a

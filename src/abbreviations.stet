@@ -2,6 +2,8 @@
 
 import ./boundaries { Stop }
 import ./readings { Reading, is_fair, reading_of }
+import ./scanner
+import ./titles
 import ./tokens { Token, Window }
 import ./vocabulary { is_among, is_name, word_set }
 
@@ -60,6 +62,38 @@ pub fn read(window: Window) -> Reading? {
     else before_number(window)
     else saint_or_sister(window)
     else initial(window)
+}
+
+table book(written: Str) -> Str? {
+  "gen." => some("Genesis")
+  "col." => some("Colossians")
+  "rev." => some("Revelation")
+  else   => none
+}
+
+// The window's next token is a title. Before a verse it may be a book of the Bible, whose period is
+// like a title's.
+pub fn title(window: Window) -> Text {
+  claim if window.is_closed { succeeds }
+
+  written = window.at(0).text
+  if book(written.lower_ascii()) is some(name) and precedes_verse(window) { return name }
+  titles.in_full(written.trim_suffix(".")) else written
+}
+
+// Looks for a number, a colon and a number. An entry may have made one token of "3:16".
+fn precedes_verse(window: Window) -> Bool {
+  var found = 0
+  for offset in 1..=3 {
+    for part in scanner.scan(window.at(offset).text) {
+      fits = if found == 1 { part.text == ":" } else { part.kind is :number }
+      if not fits { return false }
+      if found == 2 { return true }
+      found += 1
+    }
+  }
+
+  false
 }
 
 // As in "Gen. (Rtd.) Bello".

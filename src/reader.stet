@@ -10,7 +10,6 @@ import ./readings { Reading, is_fair, reading_of }
 import ./scanner
 import ./signs
 import ./times
-import ./titles
 import ./tokens { Token, Window, ends_in_title }
 
 // What's said for one token, or for a few that are read together. It's never divided.
@@ -130,11 +129,7 @@ fn propose(window: Window) -> Reading {
     result.stop is :title and result.parts.size == 1
   }
 
-  first = window.at(0)
-  if first.role is :title {
-    return reading_of(titles.in_full(first.text.trim_suffix(".")) else first.text, stop: :title)
-  }
-
+  if window.at(0).role is :title { return reading_of(abbreviations.title(window), stop: :title) }
   entry_with_period(window) else by_rules(window)
 }
 
