@@ -110,3 +110,8 @@ test "I is an initial like any other, except where the pronoun could end a sente
     expect said("{phrase} I. Ada laughed.") == "{phrase} I. | Ada laughed."
   }
 }
+
+test "one friend isn't a firm of brothers" {
+  expect said("Thank you, bros. Obi & Bros. sold it. Sorry, Bros. Ada has it.")
+    == "Thank you, bros. | Obi and Brothers sold it. | Sorry, Bros. | Ada has it."
+}
