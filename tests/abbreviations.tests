@@ -76,7 +76,7 @@ test "however much of an abbreviation's setting an entry spells, only the sound 
   for setting in split_at_bars(
     "He left at 5 p.m|At 5 p.m|By 5:30 A.M|It was 5 Dec|It was Dec|On Oct|He was 7 ft|It went 80 km/h|It was 38 °C|"
       + "We live on Broad St|Visit St|I met Obi Sr|Try Obi Ltd|Yams etc|Towns, e.g|She has a Ph.D|Climb Mt|See No|"
-      + "See vol|Ask T.Y|Join the U.S|Ask J|Try Plan B|So did I|He is Eze Rtd"
+      + "See vol|Ask T.Y|Join the U.S|Ask J|Try Plan B|So did I|He is Eze Rtd|Try Obi Bros|Obi and Bros"
   ) {
     words = setting.words().list()
     for from in 0..words.size {
@@ -114,4 +114,46 @@ test "I is an initial like any other, except where the pronoun could end a sente
 test "one friend isn't a firm of brothers" {
   expect said("Thank you, bros. Obi & Bros. sold it. Sorry, Bros. Ada has it.")
     == "Thank you, bros. | Obi and Brothers sold it. | Sorry, Bros. | Ada has it."
+}
+
+const after_bros = split_at_bars(
+  " Ada left.| Ltd. shut.| Monday came.| 7 left.| (Aba)| sold it.|, Ada|” Ada said.|\n\nAda|"
+)
+
+test "\"Bros.\" is read like \"Inc.\" in a firm's name, whatever entries are beside it" {
+  (written, list) =
+    (each("Bros.", "BROS."), [entry(each("yam", "Obi", "de Souza", "Obi and", "&"), "zq")])
+  for before in split_at_bars("Obi|Try *Obi*|Try de Souza|Obi and|OBI AND|Obi &|Ọlá’s|Mr Obi\n") {
+    for after in after_bros {
+      expect said("{before} {written}{after}", list)
+        == said("{before} Inc.{after}", list).replace("Incorporated", "Brothers")
+    }
+  }
+}
+
+test "anywhere else it's read like any other word, with an entry or without" {
+  (before, word) = each(
+    ("Obi ", "bros"),
+    ("Obi & ", "bros"),
+    ("", "Bros"),
+    ("Sorry, ", "Bros"),
+    ("Thank you ", "BROS"),
+    ("My ", "Bros"),
+    ("Obi. ", "Bros"),
+    ("Obi “", "Bros"),
+    ("Obi\n\n", "Bros"),
+    ("Obi 2 ", "Bros"),
+    ("Dr. ", "Bros"),
+  )
+  for after in after_bros {
+    text = "{before}{word}.{after}"
+    other = "{word.first_bytes(3)}w"
+    for list in [[entry("yam", "zq")], [entry("Thank you", "zq")]] {
+      expect said(text, list) == said(text.replace(word, other), list).replace(other, word)
+    }
+
+    for written in ["bros", "bros.", "you bros", "you bros.", "Obi bros."] {
+      expect endings(text, [entry(written, "zq")]) == endings(text, [])
+    }
+  }
 }
