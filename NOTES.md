@@ -6,7 +6,7 @@ The spec doesn't settle these. Each says what happens today, and then the altern
    "\*Ade\*bayo" gets the entry for "Ade" and not for "Adebayo". Joining the parts would also join
    "f\*ck" and "file\_name".
 2. **Should a title that's also a word or a name always be a title?** "Joan of Arc. She" is "Joan of
-   Architect She", and "bros." is "Brothers". An entry mends
+   Architect She". An entry mends
    the sound, but can't make a title's period end a sentence. A role for that could be added.
 3. **May an ellipsis, "?" or "!" after a title end a sentence?** It does, as in "Prof... He left" and
    "Is it you, Prof.? Come in". A strict reading of the spec would run those together.
@@ -71,6 +71,8 @@ The spec doesn't settle these. Each says what happens today, and then the altern
   a number, spaced or not, in the same paragraph. Their period is like a title's.
 - "St." and "Sr." aren't listed titles. They're Saint and Sister before a name, unless a name comes
   before them too, and otherwise Street and Senior.
+- "Bros." is Brothers only if it has a capital and comes straight after a name, "and" or "&". A title or
+  a common word such as "My" isn't a name. Elsewhere it's an ordinary word, with an ordinary period.
 - A long sentence is divided at a semicolon, colon or dash, else a comma, else a conjunction, else a
   space. A clause that would leave under a quarter of a piece is taken only if there's no other.
 - `*`, `_`, `~` and bullets are silent, and so are `#`, `=` and `---` at a paragraph's start. One

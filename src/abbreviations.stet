@@ -24,7 +24,6 @@ table expansion(written: Str) -> (Str, Stop)? {
   "nig."                => some(("Nigeria", :initial))
   "co."                 => some(("Company", :initial))
   "ave."                => some(("Avenue", :abbreviation))
-  "bros."               => some(("Brothers", :abbreviation))
   "esq."                => some(("Esquire", :abbreviation))
   "etc." or "etc"       => some(("et cetera", :abbreviation))
   "inc."                => some(("Incorporated", :abbreviation))
@@ -52,6 +51,8 @@ table label(written: Str) -> Str? {
 
 pub fn is_label(word: Token) -> Bool { label("{word.text.lower_ascii()}.") is not none }
 
+pub fn is_bros(word: Token) -> Bool { word.text.equals_no_case_ascii("bros") }
+
 pub fn read(window: Window) -> Reading? {
   claim if succeeds and window.holds(1) { is_fair(result, window) }
   claim if window.is_closed { succeeds }
@@ -60,6 +61,7 @@ pub fn read(window: Window) -> Reading? {
   retired(window)
     else listed(window)
     else before_number(window)
+    else brothers(window)
     else saint_or_sister(window)
     else initial(window)
 }
@@ -139,6 +141,19 @@ fn before_number(window: Window) -> Reading? {
   // "No." names a number, but "She said no. 40 men left" doesn't.
   if written == "no" and window.at(-1).text is "said" | "say" | "says" | "was" { return none }
   if window.at(2).kind is :number { reading_of(spoken, 2) } else { none }
+}
+
+// As in "Obi Bros." or "Obi & Bros.", but "Thank you, bros." is said to one friend.
+fn brothers(window: Window) -> Reading? {
+  word = window.at(0)
+  if not is_bros(word) or not word.is_capitalized() or window.touching(1) != "." { return none }
+  if window.at(-1).role is :title { return none }
+
+  // An entry may have made one token of "de Souza".
+  written = scanner.scan(window.at(-1).text)
+  before = try written.last()
+  is_firm = is_name(before) or before.text.lower_ascii() is "and" | "&"
+  if is_firm { reading_of("Brothers", 2, :abbreviation) } else { none }
 }
 
 // "St." and "Sr." each mean one thing before a name, and another after one.

@@ -190,6 +190,7 @@ fn last_reading(take window: Window, rest: Size) -> Reading {
 fn is_short_form(word: Token) -> Bool {
   word.is_letter()
     or abbreviations.is_label(word)
+    or abbreviations.is_bros(word)
     or dates.is_short_month(word)
     or measures.is_unit(word)
 }
