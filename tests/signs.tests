@@ -1,4 +1,4 @@
-import ./helpers { said }
+import ./helpers { entry, said }
 
 fn read(text: Str) -> Text { said(text) }
 
@@ -40,4 +40,11 @@ test "a possessive changes nothing about how a numeral is read" {
         == said("{before} {tens}{units} End").replace(" End", "{ending} End")
     }
   }
+}
+
+test "a mark out of twenty doesn't sound like a year" {
+  text = "After 9/11 she got 15/20 and 65/100, cut 2 3/16 inches and worked 24/7."
+  expect said(text, [entry("9/11", "nine eleven")])
+    == "After nine eleven she got fifteen over twenty and sixty-five over one hundred, "
+      + "cut two and three over sixteen inches and worked twenty-four seven."
 }
