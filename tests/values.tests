@@ -239,3 +239,54 @@ test "every fraction, alone and after each kind of number" {
     expect_fraction(pair.first_bytes(pair.size - 2), value / 10, value % 10)
   }
 }
+
+fn heard_over(speech: Str) -> (Int, Int) {
+  (top, bottom) = speech.cut_text(" over ")
+  (heard(top), heard(bottom else panic("{speech} has no \"over\"")))
+}
+
+test "a slash is \"over\" between a smaller number and one from 11 to 999, and only there" {
+  for bottom in 0..=1001 {
+    for top in [0, 1, 9, 10, 11, 99, 100, max(bottom - 1, 0), bottom, bottom + 1] {
+      speech = said("{top}/{bottom}")
+      if top < bottom and 11 <= bottom <= 999 {
+        expect heard_over(speech) == (top, bottom)
+      } else {
+        expect not speech.contains("over")
+      }
+    }
+  }
+}
+
+test "such a fraction is joined to what's beside it as any other is" {
+  (written, spoken) = each(
+    ("3/16", "three over sixteen"),
+    ("101/999", "one hundred and one over nine hundred and ninety-nine"),
+  )
+  for before in "|2 |2-|12–|1960 |3.5 |1/4 |1/8-|10:30 |1/10/60 |-|(|Got: ".split('|') {
+    for after in "|.|, 5| km|mm| inches|%|-7/8|: good|) Ada".split('|') {
+      expect said("{before}{written}{after}")
+        == said("{before}3/4{after}").replace("three quarters", spoken)
+    }
+  }
+
+  expect said(each("2 1/16", "2-1/16")) == "two and one over sixteen"
+}
+
+fn not_a_fraction(text: Str) -> Text { said(text) }
+
+test not_a_fraction {
+  "09/20, 9/020, 00/20" => "zero nine twenty, nine zero two zero, zero zero twenty"
+  "1.5/20, 15/20.5"     => "one point five twenty, fifteen twenty point five"
+  "5/12/1960"           => "the fifth of December nineteen sixty"
+  "12/14 May"           => "twelve the fourteenth of May"
+  "May 12/14"           => "May the twelfth/fourteen"
+  "15/20/25/30"         => "fifteen twenty twenty-five thirty"
+  "1/20th, 3/32nds"     => "one twentieth, three thirty-two nds"
+  "70/80s, 70/80's"     => "seventy eighties, seventy eighties"
+  "10/11:30"            => "ten eleven thirty"
+  "15/20k"              => "fifteen twenty thousand"
+  "5/20m people"        => "five twenty million people"
+  "₦15/20"              => "fifteen naira/twenty"
+  "50/50"               => "fifty fifty"
+}
