@@ -10,10 +10,8 @@ The spec doesn't settle these. Each says what happens today, and then the altern
    the sound, but can't make a title's period end a sentence. A role for that could be added.
 3. **May an ellipsis, "?" or "!" after a title end a sentence?** It does, as in "Prof... He left" and
    "Is it you, Prof.? Come in". A strict reading of the spec would run those together.
-4. **How should "1/20" or "15/20" be said?** Beyond tenths they're two numbers, as "24/7" is, so "1/20"
-   sounds like 120. They could be fractions, or have "over" between them.
-5. **Is an en dash before a number a minus?** It isn't, since it may be a dash, so "–5°C" has no sign.
-6. **Are these guesses about numbers good enough?** An entry for the phrase corrects any of them.
+4. **Is an en dash before a number a minus?** It isn't, since it may be a dash, so "–5°C" has no sign.
+5. **Are these guesses about numbers good enough?** An entry for the phrase corrects any of them.
    - "₦2.25k" is naira and kobo, and not 2,250 naira.
    - The "m" is metres in "₦5 to 10m", and million before a name that ends in s, as in "400m Lagos".
    - In "On May 5, 3250 people marched", the count is said as a year.
@@ -100,6 +98,9 @@ The spec doesn't settle these. Each says what happens today, and then the altern
 - A range with one sign names its currency last, so "₦5-10m" is "five to ten million naira".
 - A hyphen that touches a number or a sum of money is "minus" after a space, a long dash, or an opening
   quote or bracket. So is the one in "₦-500".
-- Two numbers with a slash are a fraction up to tenths, and otherwise just two numbers, as in "24/7". A
-  whole number before a fraction is its whole part, as in "2 1/2" or "2-1/2", unless it may be a year.
+- Two whole numbers with a slash are a fraction if the first is the smaller. It has its name up to
+  tenths, and is said with "over" if the second is from 11 to 999 and neither is padded with a zero.
+- Otherwise they're just two numbers, as in "24/7" or a longer series. So are two beyond tenths if either
+  has a reading of its own, as in "1/20th", "70/80s", "12/14 May", "10/11:30" or "₦15/20".
+- A whole number before a fraction is its whole part, as in "2 1/2" or "2-3/16", unless it may be a year.
 - A Roman numeral is read only after a word such as "Chapter", or after a name, as in "Ewuare II".

@@ -1,10 +1,12 @@
 // Reads fractions, Roman numerals, and the signs that go before and between numbers.
 
 import unicode
+import ./dates
 import ./measures
 import ./numbers { plain_value }
 import ./readings { Reading, is_fair, reading_of }
 import ./spelling { Whole }
+import ./times
 import ./tokens { Window }
 import ./vocabulary { is_among, is_name, word_set }
 
@@ -67,7 +69,7 @@ fn follows_opening_mark(window: Window) -> Bool {
   }
 }
 
-// Returns the numerator and the denominator of "¾" or "3/4". Nobody says "24/7" or "9/11" as a
+// Returns the numerator and the denominator of "¾", "3/4" or "15/20". Nobody says "24/7" as a
 // fraction.
 fn fraction_at(window: Window, offset: Int) -> (Whole, Whole)? {
   first = window.at(offset)
@@ -77,19 +79,51 @@ fn fraction_at(window: Window, offset: Int) -> (Whole, Whole)? {
     return (try spelling.whole(above), try spelling.whole(try below))
   }
 
-  top = try plain_value(first, 1, 1)
+  top = try plain_value(first, 1, 3)
   if window.touching(offset + 1) != "/" or not window.has_touching_number(offset + 2) {
     return none
   }
 
-  bottom = try plain_value(window.at(offset + 2), 1, 2)
+  second = window.at(offset + 2)
+  bottom = try plain_value(second, 1, 3)
   is_in_series = window.touching(offset + 3) == "/" or window.at(offset - 1).text == "/"
-  if 0 < top < bottom <= 10 and not is_in_series { (top, bottom) } else { none }
+  if top >= bottom or is_in_series { return none }
+
+  is_padded = first.text != "{top}"
+  fits = if bottom <= max_named_denominator {
+    top > 0 and not is_padded and second.text.size <= 2
+  } else {
+    not is_padded and is_said_plainly(window, offset + 2, bottom)
+  }
+
+  if fits { (top, bottom) } else { none }
+}
+
+// Beyond tenths, a fraction is said with "over".
+const max_named_denominator = 10
+
+// Returns true if the number at `offset` is only its value. It isn't in "1/020", "1/20th",
+// "70/80s", "12/14 May" or "10/11:30", where it has a reading of its own.
+fn is_said_plainly(window: Window, offset: Int, value: Whole) -> Bool {
+  if window.touching(offset + 1).lower_ascii() is "sts" | "nds" | "rds" | "ths" { return false }
+
+  var rest = copy window
+  rest.advance(offset)
+  reading = measures.read(rest)
+    else dates.read(rest)
+    else times.read(rest)
+    else before_separator(rest)
+    else numbers.read(rest)
+  reading.parts == [spelling.cardinal(value)]
 }
 
 fn fraction(window: Window) -> Reading? {
   (top, bottom) = try fraction_at(window, 0)
-  (above, below) = (numerator(window, top), denominator(top, bottom))
+  if bottom > max_named_denominator {
+    return Reading { parts: [numerator(window, top, "one"), "over", spelling.cardinal(bottom)] }
+  }
+
+  (above, below) = (numerator(window, top, "a"), denominator(top, bottom))
   if window.at(0).kind is :mark {
     reading_of("{above} {below}")
   } else {
@@ -107,8 +141,9 @@ fn is_whole_part(window: Window, offset: Int) -> Bool {
   value > 0 and not is_year and not is_last_field
 }
 
-fn numerator(window: Window, top: Whole) -> Text {
-  after_whole = if top > 1 { spelling.cardinal(top) } else { "a" }
+// `one` is how a 1 is said after a whole part.
+fn numerator(window: Window, top: Whole, one: Str) -> Text {
+  after_whole: Text = if top == 1 { one } else { spelling.cardinal(top) }
   if is_whole_part(window, -1) { return "and {after_whole}" }
 
   // The hyphen has said "and".
