@@ -13,12 +13,11 @@ const months: List<Text> = [
 // Returns the month that a token names in full or in short, as "Sept." or "OCT" does.
 fn month_of(token: Token) -> Str? {
   if not token.is_capitalized() { return none }
-  written = token.text.trim_suffix(".").lower_ascii()
+  written = token.text.trim_suffix(".")
   for month in months {
-    name = month.lower_ascii()
-    if written == name
-        or written == name.first_bytes(3)
-        or (written == "sept" and name == "september") {
+    if written.equals_no_case_ascii(month)
+        or written.equals_no_case_ascii(month.first_bytes(3))
+        or (month == "September" and written.equals_no_case_ascii("sept")) {
       return month
     }
   }
