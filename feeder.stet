@@ -19,7 +19,7 @@ import ./src/pieces { Options, Piece, covers, is_sound }
 import ./src/reader { Reader }
 import ./src/scanner { Scanner, is_filled }
 import ./src/scenes { SceneFinder }
-import ./src/tokens { Token, Window, taken_between }
+import ./src/tokens { Token, Window, lie_within, taken_between }
 
 // Reads one text. Push each part of it as it arrives, and then call `finish`.
 pub type Feeder {
@@ -37,7 +37,7 @@ pub type Feeder {
   // No stage is ahead of the one that feeds it.
   claim @scanned.filled_to <= @scanner.next_start()
   claim @parted.filled_to <= @scanned.taken_to
-  claim @pronounced.filled_to <= @parted.taken_to
+  claim lie_within(@names.held, @pronounced.filled_to, @parted.taken_to)
   claim @cutter.filled_to <= @pronounced.taken_to
 
   // Each stage has passed on what it took.
@@ -166,17 +166,27 @@ fn Feeder.end_text(edit self) {
   @drain()
 }
 
-// Moves each token through the stages as far as it can go.
+// Moves each token through the stages as far as it can go. A stage may release any number at once,
+// and a window is only quick while it's short, so they go on one at a time.
 fn Feeder.drain(edit self) {
-  claim @received() == (old self).received() and @returned() == (old self).returned()
-  claim @pieces() == (old self).pieces() and @options() == (old self).options()
-  claim identical(@scanner, old @scanner) and @scanned.filled_to == old @scanned.filled_to
+  claim @has_only_moved_tokens(old self) and @scanned.filled_to == old @scanned.filled_to
   claim if (old self).has_lost_nothing() { @has_lost_nothing() }
-  claim if old @scanned.is_closed { @scanned.ahead.is_empty() and @pronounced.ahead.is_empty() }
+  claim if old @scanned.is_closed { @scanned.ahead.is_empty() and @is_drained() }
 
-  // A line may have any length, and a window is only quick while it's short.
+  spec was_whole = @has_lost_nothing()
   while @scenes.next(edit @scanned, @lexicon) is some(run) {
-    for token in take run {
+    invariant @has_only_moved_tokens(old self)
+    invariant if was_whole { @has_lost_nothing() }
+
+    spec tokens = run
+    for index, token in take run {
+      invariant @has_only_moved_tokens(old self)
+      invariant lie_within(tokens[index..], @parted.filled_to, @scanned.taken_to)
+      invariant if was_whole {
+        @has_kept_parted()
+          and @text().is_split(@parted.filled_to, tokens[index..], @scanned.taken_to)
+      }
+
       @parted.push(token)
       @pronounce()
     }
@@ -188,18 +198,22 @@ fn Feeder.drain(edit self) {
   }
 }
 
-// Does the same for the stages from the lexicon on.
+// Does the same from the lexicon on.
 fn Feeder.pronounce(edit self) {
-  spec text = @text()
-  spec was_whole = @has_lost_nothing()
+  claim @has_only_moved_tokens(old self) and @parted.filled_to == old @parted.filled_to
+  claim if (old self).has_kept_parted() { @has_kept_parted() }
+  claim if old @parted.is_closed { @is_drained() }
+
+  spec was_whole = @has_kept_parted()
   loop {
-    invariant if was_whole { is_sifted(text, @pronounced, @sieve, @parted.taken_to) }
+    invariant @has_only_moved_tokens(old self)
+    invariant if was_whole { @has_kept_parted() }
 
     spec before = @parted
     token = @lexicon.next(edit @parted) else break
     proof if was_whole {
       joining_keeps_the_split(
-        text,
+        @text(),
         before.taken_to,
         before.ahead,
         before.filled_to,
@@ -218,10 +232,30 @@ fn Feeder.pronounce(edit self) {
   }
 }
 
-// Does the same from the sieve on.
+// Does the same from the sieve on, for the tokens that the name finder has released.
 fn Feeder.sift(edit self, take run: List<Token>) {
-  for token in take run {
+  proved require run.is_empty() or @names.held.is_empty()
+  proved require lie_within(run, @pronounced.filled_to, @parted.taken_to)
+  claim @has_only_moved_tokens(old self)
+  claim if (old run).is_empty() { identical(self, old self) }
+  claim if is_sifted(@text(), old @pronounced, old @sieve)
+      and @text().is_split(old @sieve.taken_to, old run, @parted.taken_to) {
+    is_sifted(@text(), @pronounced, @sieve) and @sieve.taken_to == @parted.taken_to
+  }
+
+  spec tokens = run
+  spec was_whole = is_sifted(@text(), @pronounced, @sieve)
+    and @text().is_split(@sieve.taken_to, run, @parted.taken_to)
+  for index, token in take run {
+    invariant @has_only_moved_tokens(old self) and if index == 0 { identical(self, old self) }
+    invariant lie_within(tokens[index..], @pronounced.filled_to, @parted.taken_to)
+    invariant if was_whole {
+      is_sifted(@text(), @pronounced, @sieve)
+        and @text().is_split(@sieve.taken_to, tokens[index..], @parted.taken_to)
+    }
+
     if @sieve.pass(token) is some(kept) {
+      prove if was_whole { @text().goes_on_with(@pronounced.filled_to, kept) }
       @pronounced.push(kept)
       @speak()
     }
@@ -230,6 +264,10 @@ fn Feeder.sift(edit self, take run: List<Token>) {
 
 // Does the same from the reader on.
 fn Feeder.speak(edit self) {
+  claim @has_only_moved_tokens(old self) and @pronounced.filled_to == old @pronounced.filled_to
+  claim @pronounced.taken + @pronounced.ahead == old @pronounced.taken + old @pronounced.ahead
+  claim if old @pronounced.is_closed { @pronounced.ahead.is_empty() }
+
   loop {
     invariant @reader.minds_titles(@pronounced.taken) and @cutter.is_faithful()
 

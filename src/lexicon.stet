@@ -4,7 +4,7 @@ import unicode
 import ./ornaments
 import ./scanner { Scanner }
 import ./titles
-import ./tokens { Role, Token, Window }
+import ./tokens { Role, Token, Window, lie_within }
 
 // How the author wants a word, a phrase, a number or a sign to be said. A small letter in `written`
 // also matches its capital, but a capital only matches itself.
@@ -349,8 +349,12 @@ pub fn Lexicon.parts_of(self, token: Token) -> List<Token> {
 
 // Returns true if any entry matches in these tokens, when they stand alone.
 pub fn Lexicon.has_match(self, line: [Token]) -> Bool {
+  proved require lie_within(line, 0, Int.max_value())
+
   var window = Window.new()
   for index, token in line {
+    invariant every later in line[index..] { window.filled_to <= later.start }
+
     window.push(token)
     if index == line.size - 1 { window.close() }
     while @next(edit window) is some(next) {

@@ -4,7 +4,7 @@
 
 import ./lexicon { Lexicon }
 import ./titles
-import ./tokens { Token }
+import ./tokens { Token, are_handed_on }
 
 type Step = title | rtd | joiner | opening | closing | period | letter | name | other
 
@@ -68,22 +68,30 @@ fn Way.place_after(self, step: Step) -> Place? {
 
 pub type NameFinder {
   // The tokens that haven't been passed on, and where the titles that wait for a name are in them.
-  held: List<Token> = [],
+  pub readonly held: List<Token> = [],
   waiting: List<Size> = [],
   // How many of those titles came before the last opening bracket.
   before_bracket: Size = 0,
   way: Way = Way {},
 }
+  claim every index in @waiting { index < @held.size and @held[index].is_bare_title }
 
 pub fn NameFinder.new() -> NameFinder { NameFinder {} }
 
 // Takes the next token, and returns those that it settles.
 pub fn NameFinder.pass(edit self, take token: Token, lexicon: Lexicon) -> List<Token> {
+  claim result.is_empty() or @held.is_empty()
+  claim are_handed_on(old @held + [old token], if result.is_empty() { @held } else { result })
+
   if token.said is none or @waiting.is_empty() {
     @follow(token, lexicon)
   } else {
     // An entry may have taken in any part of the way.
-    for part in lexicon.parts_of(token) { @follow(part, lexicon) }
+    for part in lexicon.parts_of(token) {
+      invariant are_handed_on(old @held, @held)
+
+      @follow(part, lexicon)
+    }
   }
 
   if token.is_bare_title { @waiting.push(@held.size) }
@@ -93,11 +101,15 @@ pub fn NameFinder.pass(edit self, take token: Token, lexicon: Lexicon) -> List<T
 
 // Returns the rest of the tokens, once the text has ended.
 pub fn NameFinder.finish(edit self) -> List<Token> {
+  claim result == old @held and @held.is_empty()
+
   @start_again()
   replace(edit @held, [])
 }
 
 fn NameFinder.follow(edit self, token: Token, lexicon: Lexicon) {
+  claim are_handed_on(old @held, @held)
+
   may_start_way = token.is_bare_title or token.text is "(" | "["
   if @waiting.is_empty() and @way.place is :outside and not may_start_way { return }
 
@@ -115,7 +127,12 @@ fn NameFinder.follow(edit self, token: Token, lexicon: Lexicon) {
   }
 
   if @way.reaches_name(step, token) {
-    for index in @waiting { @held[index].role = :title }
+    for index in @waiting {
+      invariant are_handed_on(old @held, @held)
+
+      @held[index].role = :title
+    }
+
     @start_again()
   }
 

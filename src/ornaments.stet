@@ -2,8 +2,9 @@
 
 import ./tokens { Gap, Token }
 
-// `skipped` is the gap that the ornaments since the last real token came after.
-pub type Sieve { skipped: Gap = :touching }
+// `skipped` is the gap that the ornaments since the last real token came after, and `taken_to` is
+// where the last token of any kind ends.
+pub type Sieve { skipped: Gap = :touching, pub readonly taken_to: Size = 0 }
 
 pub spec fn Sieve.follows_break(self) -> Bool { @skipped is :paragraph | :scene }
 
@@ -21,6 +22,10 @@ pub fn Sieve.pass(edit self, take token: Token) -> Token? {
   } else {
     not token.is_spoken() and @follows_break() == has_break
   }
+
+  claim @taken_to == (old token).end
+
+  @taken_to = token.end
 
   // A paragraph of nothing but ornaments is a break between scenes.
   gap = if @skipped is :paragraph and token.gap is :paragraph {

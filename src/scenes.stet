@@ -3,7 +3,7 @@
 
 import ./lexicon { Lexicon }
 import ./ornaments { may_be_ornament }
-import ./tokens { Token, Window }
+import ./tokens { Token, Window, are_handed_on, lie_within }
 
 pub type SceneFinder {
   // How many of the window's tokens are known to be the ornaments that start a line.
@@ -16,6 +16,21 @@ pub fn SceneFinder.new() -> SceneFinder { SceneFinder {} }
 // Takes the next token from the window, or all the ornaments that start a line, unless that needs
 // more text.
 pub fn SceneFinder.next(edit self, edit window: Window, lexicon: Lexicon) -> List<Token>? {
+  claim if result is some(run) {
+    0 < run.size <= (old window).ahead.size
+      and are_handed_on((old window).ahead[..run.size], run)
+      and lie_within(run, (old window).taken_to, window.taken_to)
+      and window.ahead == (old window).ahead[run.size..]
+      and window.taken_to == run[run.size - 1].end
+      and window.filled_to == (old window).filled_to
+  } else {
+    identical(window, old window)
+  }
+
+  // Once the text has ended, no token is left waiting.
+  claim window.is_closed == old window.is_closed
+  claim if window.is_closed and result is none { window.ahead.is_empty() }
+
   while window.ahead.get(@checked) is some(token)
       and may_be_ornament(token)
       and token.starts_line == (@checked == 0) {

@@ -71,7 +71,12 @@ fn follows_opening_mark(window: Window) -> Bool {
 
 // Returns the numerator and the denominator of "¾", "3/4" or "15/20". Nobody says "24/7" as a
 // fraction.
-fn fraction_at(window: Window, offset: Int) -> (Whole, Whole)? {
+fn fraction_at(window: Window, offset: Size) -> (Whole, Whole)? {
+  claim if window.is_closed { succeeds }
+  claim if succeeds and result is not none and window.ahead.get(offset)?.kind is not some(:mark) {
+    window.holds(offset + 3)
+  }
+
   first = window.at(offset)
   if first.kind is :mark and not first.text.is_ascii() {
     expanded = unicode.nfkd(first.text)
@@ -105,6 +110,9 @@ const max_named_denominator = 10
 // Returns true if the number at `offset` is only its value. It isn't in "1/020", "1/20th",
 // "70/80s", "12/14 May" or "10/11:30", where it has a reading of its own.
 fn is_said_plainly(window: Window, offset: Int, value: Whole) -> Bool {
+  proved require window.holds(offset)
+  claim if window.is_closed { succeeds }
+
   if window.touching(offset + 1).lower_ascii() is "sts" | "nds" | "rds" | "ths" { return false }
 
   var rest = copy window
@@ -118,16 +126,16 @@ fn is_said_plainly(window: Window, offset: Int, value: Whole) -> Bool {
 }
 
 fn fraction(window: Window) -> Reading? {
-  (top, bottom) = try fraction_at(window, 0)
-  if bottom > max_named_denominator {
-    return Reading { parts: [numerator(window, top, "one"), "over", spelling.cardinal(bottom)] }
-  }
+  claim if succeeds and window.holds(1) { is_fair(result, window) }
+  claim if window.is_closed { succeeds }
 
-  (above, below) = (numerator(window, top, "a"), denominator(top, bottom))
+  (top, bottom) = try fraction_at(window, 0)
   if window.at(0).kind is :mark {
-    reading_of("{above} {below}")
+    reading_of("{numerator(window, top, "a")} {denominator(top, bottom)}")
+  } else if bottom <= max_named_denominator {
+    Reading { parts: [numerator(window, top, "a"), "", denominator(top, bottom)] }
   } else {
-    Reading { parts: [above, "", below] }
+    Reading { parts: [numerator(window, top, "one"), "over", spelling.cardinal(bottom)] }
   }
 }
 

@@ -66,6 +66,25 @@ pub spec fn ends_in_title(tokens: [Token]) -> Bool {
   last.role is :title or (last.is_quote_or_bracket() and ends_in_title(tokens[..tokens.size - 1]))
 }
 
+// Says that the tokens are in `from..to`, in order, with no overlap.
+pub spec fn lie_within(tokens: [Token], from: Int, to: Int) -> Bool {
+  from <= to
+    and every token in tokens { from <= token.start < token.end <= to }
+    and every j in 0..tokens.size {
+      every i in 0..j { tokens[i].end <= tokens[j].start }
+    }
+}
+
+// Says that a stage has handed on the tokens that it was given, with their text and their sounds.
+// It may have added a break, or made a title of one that has no period.
+pub spec fn are_handed_on(given: [Token], handed: [Token]) -> Bool {
+  given.size == handed.size and every i in 0..given.size {
+    handed[i] == Token { ..given[i], gap: handed[i].gap, role: handed[i].role }
+      and (handed[i].gap == given[i].gap or handed[i].gap is :paragraph)
+      and (handed[i].role == given[i].role or (given[i].is_bare_title and handed[i].role is :title))
+  }
+}
+
 // A rule asked about text that hasn't arrived. Its stage waits, and asks again after the next
 // token. So no rule ever guesses, and none waits for more text than it needs.
 pub type NeedMore {}
@@ -128,6 +147,8 @@ pub fn Window.advance(edit self, count: Size) {
 // Returns the next `count` tokens, for a stage that hands them on and never looks back.
 pub fn Window.remove_first(edit self, count: Size) -> List<Token> {
   require 0 < count <= @ahead.size
+  claim result == (old @ahead)[..count] and @ahead == (old @ahead)[count..]
+  claim @taken_to == result[count - 1].end and @filled_to == old @filled_to
 
   @taken_to = @ahead[count - 1].end
   @taken = proof_only(@taken + @ahead[..count])

@@ -9,12 +9,31 @@ pub spec fn Feeder.is_faithful(self) -> Bool {
 
 // Says that the windows have had every token that the scanner has made, except for ornaments.
 spec fn Feeder.has_lost_nothing(self) -> Bool {
-  is_filled(@scanned, @text()) and is_sifted(@text(), @pronounced, @sieve, @scanned.taken_to)
+  is_filled(@scanned, @text()) and @parted.filled_to == @scanned.taken_to and @has_kept_parted()
 }
 
-spec fn is_sifted(text: Source, pronounced: Window, sieve: Sieve, to: Int) -> Bool {
+// The same, from the lexicon's window on.
+spec fn Feeder.has_kept_parted(self) -> Bool {
+  is_filled(@parted, @text())
+    and @text().is_split(@sieve.taken_to, @names.held, @parted.taken_to)
+    and is_sifted(@text(), @pronounced, @sieve)
+}
+
+spec fn is_sifted(text: Source, pronounced: Window, sieve: Sieve) -> Bool {
   text.is_split(0, pronounced.taken + pronounced.ahead, pronounced.filled_to)
-    and text.is_gap(pronounced.filled_to, to, sieve.follows_break())
+    and text.is_gap(pronounced.filled_to, sieve.taken_to, sieve.follows_break())
+}
+
+// Says that since `before`, it has had no more text and returned no more pieces.
+spec fn Feeder.has_only_moved_tokens(self, before: Feeder) -> Bool {
+  identical(@scanner, before.scanner)
+    and @returned() == before.returned()
+    and @pieces() == before.pieces()
+    and @options() == before.options()
+}
+
+spec fn Feeder.is_drained(self) -> Bool {
+  @parted.ahead.is_empty() and @names.held.is_empty() and @pronounced.ahead.is_empty()
 }
 
 // A feeder after some characters, and the pieces that it returned for them.
