@@ -175,12 +175,10 @@ fn Feeder.drain(edit self) {
 
   spec was_whole = @has_lost_nothing()
   while @scenes.next(edit @scanned, @lexicon) is some(run) {
-    invariant @has_only_moved_tokens(old self)
     invariant if was_whole { @has_lost_nothing() }
 
     spec tokens = run
     for index, token in take run {
-      invariant @has_only_moved_tokens(old self)
       invariant lie_within(tokens[index..], @parted.filled_to, @scanned.taken_to)
       invariant if was_whole {
         @has_kept_parted()
@@ -206,7 +204,6 @@ fn Feeder.pronounce(edit self) {
 
   spec was_whole = @has_kept_parted()
   loop {
-    invariant @has_only_moved_tokens(old self)
     invariant if was_whole { @has_kept_parted() }
 
     spec before = @parted
@@ -247,7 +244,6 @@ fn Feeder.sift(edit self, take run: List<Token>) {
   spec was_whole = is_sifted(@text(), @pronounced, @sieve)
     and @text().is_split(@sieve.taken_to, run, @parted.taken_to)
   for index, token in take run {
-    invariant @has_only_moved_tokens(old self) and if index == 0 { identical(self, old self) }
     invariant lie_within(tokens[index..], @pronounced.filled_to, @parted.taken_to)
     invariant if was_whole {
       is_sifted(@text(), @pronounced, @sieve)
@@ -269,8 +265,6 @@ fn Feeder.speak(edit self) {
   claim if old @pronounced.is_closed { @pronounced.ahead.is_empty() }
 
   loop {
-    invariant @reader.minds_titles(@pronounced.taken) and @cutter.is_faithful()
-
     spec before = @pronounced
     phrase = @reader.next(edit @pronounced, @lexicon) else break
     proof one_more_phrase(

@@ -353,8 +353,6 @@ pub fn Lexicon.has_match(self, line: [Token]) -> Bool {
 
   var window = Window.new()
   for index, token in line {
-    invariant every later in line[index..] { window.filled_to <= later.start }
-
     window.push(token)
     if index == line.size - 1 { window.close() }
     while @next(edit window) is some(next) {

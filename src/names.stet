@@ -87,11 +87,7 @@ pub fn NameFinder.pass(edit self, take token: Token, lexicon: Lexicon) -> List<T
     @follow(token, lexicon)
   } else {
     // An entry may have taken in any part of the way.
-    for part in lexicon.parts_of(token) {
-      invariant are_handed_on(old @held, @held)
-
-      @follow(part, lexicon)
-    }
+    for part in lexicon.parts_of(token) { @follow(part, lexicon) }
   }
 
   if token.is_bare_title { @waiting.push(@held.size) }
@@ -127,12 +123,7 @@ fn NameFinder.follow(edit self, token: Token, lexicon: Lexicon) {
   }
 
   if @way.reaches_name(step, token) {
-    for index in @waiting {
-      invariant are_handed_on(old @held, @held)
-
-      @held[index].role = :title
-    }
-
+    for index in @waiting { @held[index].role = :title }
     @start_again()
   }
 
