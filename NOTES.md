@@ -1,23 +1,9 @@
 # Notes
 
 ## Open questions
-The spec doesn't settle these. Each says what happens today, and then the alternative.
-1. **Should emphasis inside a word divide it?** "un\*believ\*able" is said as three words, and
-   "\*Ade\*bayo" gets the entry for "Ade" and not for "Adebayo". Joining the parts would also join
-   "f\*ck" and "file\_name".
-2. **Should a title that's also a word or a name always be a title?** "Joan of Arc. She" is "Joan of
-   Architect She". An entry mends
-   the sound, but can't make a title's period end a sentence. A role for that could be added.
-3. **May an ellipsis, "?" or "!" after a title end a sentence?** It does, as in "Prof... He left" and
-   "Is it you, Prof.? Come in". A strict reading of the spec would run those together.
-4. **Is an en dash before a number a minus?** It isn't, since it may be a dash, so "–5°C" has no sign.
-5. **Are these guesses about numbers good enough?** An entry for the phrase corrects any of them.
-   - "₦2.25k" is naira and kobo, and not 2,250 naira.
-   - The "m" is metres in "₦5 to 10m", and million before a name that ends in s, as in "400m Lagos".
-   - In "On May 5, 3250 people marched", the count is said as a year.
-   - A phone number that has a short group, such as "+44 20 7946 0958", is said as quantities, and the
-     200 in "Flight 001 200 people" as more digits.
-   - A paragraph that starts "#1 fan" starts "one fan", as a heading would.
+**May a second title stand in for the name?** Today it does only where the first would otherwise be
+left half read, so "the Lt Col." is "the Lieutenant Colonel", and "the Maj Gen" stays as written. A
+strict reading would give "the Lt Colonel".
 
 ## Rules that must always hold
 1. The author's pronunciation is the one that's heard, whatever the library would have said.
@@ -73,9 +59,8 @@ The spec doesn't settle these. Each says what happens today, and then the altern
   a common word such as "My" isn't a name. Elsewhere it's an ordinary word, with an ordinary period.
 - A long sentence is divided at a semicolon, colon or dash, else a comma, else a conjunction, else a
   space. A clause that would leave under a quarter of a piece is taken only if there's no other.
-- `*`, `_`, `~` and bullets are silent, and so are `#`, `=` and `---` at a paragraph's start. One
-  inside a word divides it. Other punctuation is passed to the engine. Initials are passed as bare
-  capitals.
+- `*`, `_`, `~` and bullets are silent, and so are `#`, `=` and `---` at a paragraph's start. Other
+  punctuation is passed to the engine. Initials are passed as bare capitals.
 - A line of nothing but those ornaments is a break between scenes, and is read as if it had blank lines
   around it. It isn't one if an entry matches within the line, but no phrase reaches into it or across it.
 

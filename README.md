@@ -49,7 +49,32 @@ fn main() -> Result<(), Box<dyn std::error::Error>> {
 - **`Options`** sets `max_piece_size` (240 bytes of speech), the `pauses`, and
   `each_line_is_paragraph` for a manuscript that has no blank lines between paragraphs.
 
-NOTES.md has the rules for matching and reading. src/titles.stet lists the built-in titles.
+A line of nothing but ornaments, such as "\* \* \*" or "=====", is a break between scenes, with or
+without blank lines around it. NOTES.md has the rules for matching and reading. src/titles.stet lists
+the built-in titles.
+
+## When to write an entry
+An entry for the word or the phrase corrects the sound of any of these.
+- Emphasis inside a word divides it, so "un\*believ\*able" is three words, and "\*Ade\*bayo" gets the
+  entry for "Ade".
+- "Arc." is a title even in "Joan of Arc.", and no entry makes a title's period end a sentence. An
+  ellipsis, "?" or "!" after a title may end one.
+- A title with no period is spelled out only if it leads to a name, through nothing but titles, "and"
+  or "&" between two, and brackets such as "(Mrs)" or "(Rtd)". "Gen Z" and "Prof and Ada" stay as written.
+- "Gen.", "Col." and "Rev." are books of the Bible only before a chapter and verse, as in "Gen. 1:1", so
+  "Rev. 21" is "Reverend". Other books aren't spelled out.
+- "Bros." is "Brothers" only with a capital, straight after a name, "and" or "&". A sentence's first
+  word may pass for a name, as in "Thanks Bros."
+- A slash is "over" if the first number is the smaller, the second is from 11 to 999, and neither is
+  padded with a zero. So "9/11" needs an entry. Dates, longer series, "1/20th" and "24/7" have no "over".
+- An en dash is no minus, so "–5°C" has no sign.
+- Some numbers are guesses:
+  - "₦2.25k" is naira and kobo, and not 2,250 naira.
+  - The "m" is metres in "₦5 to 10m", and million before a name that ends in s, as in "400m Lagos".
+  - In "On May 5, 3250 people marched", the count is said as a year.
+  - A phone number that has a short group, such as "+44 20 7946 0958", is said as quantities, and the
+    200 in "Flight 001 200 people" as more digits.
+  - A paragraph that starts "#1 fan" starts "one fan", as a heading would.
 
 ## What's proved
 proved.stet states these of the pieces that a caller gets, from `Feeder.new` to `finish`. They hold
@@ -65,8 +90,8 @@ for any text, list and options.
   point is highlighted with the digits beside it. One that touches a mark, as in "(.5)", is only tested.
 - At a blank line between two words, or at any line's end if each is a paragraph, a piece ends before
   the next word with a paragraph's or a scene's pause. That's for lines that end in LF or CR LF, and
-  have only spaces and tabs if they're blank. Other breaks are only tested, and so is telling a scene
-  from a paragraph.
+  have only spaces and tabs if they're blank. Other breaks, such as a line of ornaments, are only
+  tested, and so is telling a scene from a paragraph.
 
 These are proved of the pieces too, but start from the titles and entries that have been found.
 - Within a paragraph, no sentence ends at a title, or at the quotes and brackets that follow it. One can
@@ -87,6 +112,9 @@ when two spellings are the same, and for when a number and its ending, as in "3r
 - Finding phrases and the author's titles, and comparing spellings. Generated lists are checked
   against a plain search. Every built-in title, and some decimals and entries, are tried touching
   quotes, brackets and marks of emphasis.
+- That a line of ornaments is read the same with blank lines around it or without, in generated
+  manuscripts with any list.
+- Which titles with no period lead to a name. Generated runs of titles are checked against a plain model.
 - That the list is also heard in the words of an expansion.
 - What's said for text that has no entry. In generated manuscripts, each plain word is said once and
   as it's written, and dividing a sentence changes none of its words.
@@ -96,9 +124,9 @@ when two spellings are the same, and for when a number and its ending, as in "3r
 - That an entry for an abbreviation, or for a phrase that ends in one, moves no sentence's end.
 - When the period of a title, of "(Rtd.)" or of a unit is spoken, and which sentences the last two
   end. These are tried beside each kind of word and mark.
-- That sentences do end at other periods, how a number is read in its context, and where a long
-  sentence is divided. These are rules of thumb, tried on examples, and the author's list can correct
-  a reading.
+- That sentences do end at other periods, how a number, "Bros." or a book of the Bible is read in its
+  context, and where a long sentence is divided. These are rules of thumb, tried on examples, and the
+  author's list can correct a reading.
 - That a good list is accepted, and that a piece is returned as soon as it's settled.
 - The crate and its caller, with a novel of 4 MB, which takes about a second, and hostile texts of 1 MB.
 
