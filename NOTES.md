@@ -1,9 +1,11 @@
 # Notes
 
 ## Open questions
-**May a second title stand in for the name?** Today it does only where the first would otherwise be
-left half read, so "the Lt Col." is "the Lieutenant Colonel", and "the Maj Gen" stays as written. A
-strict reading would give "the Lt Colonel".
+**Which of two cues is the mistake, if they meet inside a word?** In "{Ade|x}{bayo|y}", either is good
+once the other is read as text. Today the first counts.
+
+**Is a dash or an ellipsis closing punctuation?** Today it stays before a pause unless it opens what
+follows, so "Wait{pause 800}—no" pauses after the dash, and "Wait {pause 800}—no" before it.
 
 ## Rules that must always hold
 1. The author's pronunciation is the one that's heard, whatever the library would have said.
@@ -11,9 +13,13 @@ strict reading would give "the Lt Colonel".
 3. Within a paragraph, a listed title never ends a sentence.
 4. The pieces' ranges cover the whole text, in order, with no gap and no overlap.
 5. The pieces are the same however the text was divided between calls.
-6. No word is lost or said twice, and a number is said with the value that was written.
+6. No word is lost or said twice, unless a cue silences it, and a number is said with the value that
+   was written.
 7. A piece is never longer than the reader asked for, unless it's a single word or expansion.
 8. Every break between paragraphs or scenes gets its pause, whatever word comes before it.
+9. The listener never hears a good cue's markup or silenced text. Hiding the listed ranges takes from
+   the page exactly that markup, and none of the story.
+10. Pause cues change no word that's said, and never shorten the pause at a break.
 
 ## Other rules that a user would notice
 **The author's list**
@@ -31,6 +37,21 @@ strict reading would give "the Lt Colonel".
 - An entry for a built-in title or abbreviation changes its sound, and not what its period means. So
   a character called Sen or Gen never ends a sentence with a period, within a paragraph. In any
   other entry that's written with a final period, as "Kwv." is, the period is like an initial's.
+
+**Cues**
+- Where `written` starts and ends is judged on the page, which has silenced text and no pause cues. So
+  "{Ade|x}{pause 9}bayo" has a mistake, as "{3|x}rd" and "Ade{bayo|}" do. White space at either end of
+  `written` is a space on the page, and is heard as one unless the cue is silent.
+- A line of ornaments ends a paragraph, so no cue crosses one. A line that has only ornaments, pauses
+  and silent cues is still a break between scenes.
+- A cue whose `spoken` is only white space is silent. Between two letters or digits, a silent cue is
+  read as a space. An amount or a phrase of the list may go on across it, and is highlighted as one.
+- A title's period that has a cue of its own is heard, and still ends no sentence.
+- "pause" is in small letters, straight after the brace, and nothing follows its digits.
+- Closing punctuation is a closing quote or bracket, one of ".,;:!?", or a dash or an ellipsis. After
+  a space, a straight quote, a dash or an ellipsis that touches the next word opens it instead. A pause
+  waits for a whole run of such marks, and so does one that has moved to the end of a word.
+- A pause before the first word has the ending "cue" and its own length, even if a blank line follows.
 
 **Sentences**
 - A sentence ends only at white space, and never before a small letter in the same paragraph.
