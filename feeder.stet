@@ -131,6 +131,8 @@ fn Feeder.read(edit self, c: Char) -> List<Piece> {
   claim @text() == (old self).text().add(c)
   claim if (old self).is_faithful() { @is_faithful() }
 
+  if @cutter.options.cues and c is '{' | '}' { @cutter.add_mistake(@scanner.position) }
+
   waiting = @scanned.ahead.size
   proof adding_keeps_the_past(@text(), c)
   @scanner.push(c, edit @scanned)

@@ -2,11 +2,13 @@
 
 import ./boundaries { Boundary }
 import ./claims/cutting { highlights, keeps_boundaries, says_all }
+import ./margin { Margin }
 import ./pieces { Ending, Options, Piece, Word, are_in_order, covers, is_sound }
 import ./reader { Phrase }
 
 pub type Cutter {
   pub readonly options: Options,
+  margin: Margin = Margin.new(),
   // The phrases that aren't in a piece yet.
   waiting: List<Phrase> = [],
   // The sum of their widths.
@@ -43,6 +45,9 @@ pub spec fn Cutter.is_faithful(self) -> Bool {
 }
 
 pub fn Cutter.new(options: Options) -> Cutter { Cutter { options } }
+
+// Notes a brace that's a mistake, before the phrase that has it comes.
+pub fn Cutter.add_mistake(edit self, at: Size) { @margin.add_mistake(at) }
 
 // Takes the next phrase, and makes any pieces that it completes.
 pub fn Cutter.push(edit self, take phrase: Phrase) {
@@ -162,7 +167,8 @@ fn Cutter.cut(edit self, count: Size, end: Size, ending: Ending) {
 
   (spoken, words) = speak(@waiting[..count])
   pause_ms = @options.pauses.after(ending)
-  @ready.push(Piece { spoken, start: @cut_to, end, ending, pause_ms, words })
+  mistakes = @margin.take_mistakes(end)
+  @ready.push(Piece { spoken, start: @cut_to, end, ending, pause_ms, words, mistakes })
   @cut_off = proof_only(@cut_off + @waiting[..count])
   @waiting.remove_range(0, count)
   @width = @waiting.sum(width_of)

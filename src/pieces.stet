@@ -46,6 +46,8 @@ pub data Options {
   // Set this if the manuscript has a paragraph on each line. Otherwise only a blank line ends one.
   each_line_is_paragraph: Bool = false,
   pauses: Pauses = Pauses {},
+  // Set this to follow the cues that the author wrote in braces. Otherwise a brace is only a mark.
+  cues: Bool = false,
 }
 
 // A word or an expansion, for highlighting as it's said. `start..end` is where it is in the whole
@@ -65,6 +67,8 @@ pub data Piece {
   // The silence that follows the piece.
   pause_ms: Milliseconds,
   words: List<Word>,
+  // Where it has a brace that isn't part of a cue, in order. It's empty if cues are off.
+  mistakes: List<Size> = [],
 }
 
 // Says that the pieces cover `from..to` in order, with no gap and no overlap, and that none is

@@ -3,6 +3,8 @@ import /src/lexicon { Pronunciation }
 import /src/pieces { Options, Piece }
 import /src/tokens { Role }
 
+pub const with_cues = Options { cues: true }
+
 pub fn entry(written: Str, spoken: Str, role: Role = :word) -> Pronunciation {
   Pronunciation { written, spoken, role }
 }

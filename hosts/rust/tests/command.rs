@@ -54,3 +54,25 @@ fn a_list_means_the_same_however_it_was_typed_and_saved() {
         }
     }
 }
+
+/// Returns what's printed on standard output and on standard error, by a run that has to succeed.
+fn read_text(name: &str, text: &str, args: &[&str]) -> (String, String) {
+    let path = format!("{}/{name}.txt", env!("CARGO_TARGET_TMPDIR"));
+    fs::write(&path, text).unwrap();
+    let mut command = Command::new(env!("CARGO_BIN_EXE_read-aloud"));
+    let output = command.args(args).stdin(File::open(path).unwrap()).output().unwrap();
+    assert!(output.status.success());
+    (String::from_utf8(output.stdout).unwrap(), String::from_utf8(output.stderr).unwrap())
+}
+
+#[test]
+fn with_cues_each_mistake_is_reported_and_the_reading_goes_on() {
+    let text = "He {left}.\nOkafor came.";
+    let list = format!("{EXAMPLES}/pronunciations.txt");
+    let speech = "0..11\t450ms\tHe {left}.\n11..23\t900ms\toh-KAH-for came.\n";
+    let report = "read-aloud: the brace at byte 3 isn't part of a cue\n\
+                  read-aloud: the brace at byte 8 isn't part of a cue\n";
+    assert_eq!(read_text("mistaken", text, &["--cues", &list]), (speech.into(), report.into()));
+    assert_eq!(read_text("mistaken", text, &[&list, "--cues"]), (speech.into(), report.into()));
+    assert_eq!(read_text("mistaken", text, &[&list]), (speech.into(), "".into()));
+}
