@@ -4,10 +4,11 @@
 // the scanner makes tokens, the scene finder sets lines of ornaments apart, the lexicon gives
 // tokens the author's pronunciations, the name finder settles the titles that have no period, the
 // sieve drops ornaments, the reader decides what the rest say and where sentences end, and the
-// cutter makes pieces.
+// cutter makes pieces. With cues on, the backlog comes first, and takes the cues out of the text.
 
 part src/claims/feeding
 
+import ./src/backlog { Backlog }
 import ./src/claims/reading { are_read_from, one_more_phrase, speaks, stages_agree }
 import ./src/claims/rules { are_all }
 import ./src/claims/source { Source, adding_keeps_the_past, joining_keeps_the_split }
@@ -23,6 +24,7 @@ import ./src/tokens { Token, Window, lie_within, taken_between }
 
 // Reads one text. Push each part of it as it arrives, and then call `finish`.
 pub type Feeder {
+  backlog: Backlog,
   scanner: Scanner,
   scanned: Window,
   scenes: SceneFinder,
@@ -69,6 +71,7 @@ export fn Feeder.new(pronunciations: [Pronunciation], options: Options) -> Feede
   }
 
   Feeder {
+    backlog: Backlog.new(options.each_line_is_paragraph),
     scanner: Scanner.new(options.each_line_is_paragraph),
     scanned: Window.new(),
     scenes: SceneFinder.new(),
@@ -131,8 +134,28 @@ fn Feeder.read(edit self, c: Char) -> List<Piece> {
   claim @text() == (old self).text().add(c)
   claim if (old self).is_faithful() { @is_faithful() }
 
-  if @cutter.options.cues and c is '{' | '}' { @cutter.add_mistake(@scanner.position) }
+  if @cutter.options.cues {
+    @backlog.push(c, @lexicon)
+    @release()
+  } else {
+    @scan(c)
+  }
 
+  @cutter.collect()
+}
+
+// Passes on as much of the backlog as is settled.
+fn Feeder.release(edit self) {
+  while @backlog.next() is some(step) {
+    @cutter.note(@scanner.position, step)
+    match step {
+      :char(c) => @scan(c)
+      :cue(:pause(_), size) => @scanner.skip_pause(size)
+    }
+  }
+}
+
+fn Feeder.scan(edit self, c: Char) {
   waiting = @scanned.ahead.size
   proof adding_keeps_the_past(@text(), c)
   @scanner.push(c, edit @scanned)
@@ -140,7 +163,6 @@ fn Feeder.read(edit self, c: Char) -> List<Piece> {
 
   // Only a new token can answer a rule that's waiting.
   if @scanned.ahead.size > waiting { @drain() }
-  @cutter.collect()
 }
 
 // Ends the text, and returns the rest of its pieces.
@@ -164,6 +186,8 @@ fn Feeder.end_text(edit self) {
   claim @pieces() == (old self).pieces() and @options() == (old self).options()
   claim if (old self).is_faithful() { are_all(@tokens(), (old self).text()) }
 
+  @backlog.close()
+  @release()
   @scanner.finish(edit @scanned)
   @drain()
 }

@@ -87,6 +87,26 @@ fn may_open(token: Token) -> Bool {
   token.text is "“" | "‘" | "«" | "\"" | "'" | "’" | "(" | "[" | "—" | "…" | "..."
 }
 
+// Returns true if the window's next token is closing punctuation that touches what's before it,
+// which may be a pause cue.
+pub fn is_closing_punctuation(window: Window) -> Bool {
+  claim if window.is_closed { succeeds }
+
+  mark = window.at(0)
+  if mark.gap is not :touching and not mark.follows_pause { return false }
+  if only_closes(window, 0) { return true }
+  is_dash_or_ellipsis = stop_of(mark) is :dash | :ellipsis
+  if mark.gap is :touching { return is_dash_or_ellipsis }
+
+  // After a space, these may open what follows.
+  (is_dash_or_ellipsis or mark.text is "\"" | "'")
+    and (window.at(1).gap is not :touching or only_closes(window, 1))
+}
+
+fn only_closes(window: Window, offset: Int) -> Bool {
+  window.at(offset).text is "." | "," | ";" | ":" | "!" | "?" or closes(window, offset)
+}
+
 // Returns the boundary between `tail` and the token at `offset`.
 pub fn boundary_at(window: Window, offset: Int, tail: Tail) -> Boundary {
   claim if window.is_closed { succeeds }
@@ -105,7 +125,7 @@ pub fn boundary_at(window: Window, offset: Int, tail: Tail) -> Boundary {
     return if tail.stop is :dash | :ellipsis and next.kind is :word { :semicolon } else { :bound }
   }
 
-  if next.text is "." | "," | ";" | ":" | "!" | "?" or closes(window, offset) { return :bound }
+  if only_closes(window, offset) { return :bound }
   if not starts_sentence(window, offset, tail) { return inside_sentence(next, tail) }
   if tail.stop is :ellipsis { :trailing_off } else { :sentence }
 }

@@ -1,9 +1,10 @@
 // Gathers phrases into pieces.
 
+import ./backlog { Step }
 import ./boundaries { Boundary }
 import ./claims/cutting { highlights, keeps_boundaries, says_all }
 import ./margin { Margin }
-import ./pieces { Ending, Options, Piece, Word, are_in_order, covers, is_sound }
+import ./pieces { Ending, Milliseconds, Options, Piece, Word, are_in_order, covers, is_sound }
 import ./reader { Phrase }
 
 pub type Cutter {
@@ -46,8 +47,8 @@ pub spec fn Cutter.is_faithful(self) -> Bool {
 
 pub fn Cutter.new(options: Options) -> Cutter { Cutter { options } }
 
-// Notes a brace that's a mistake, before the phrase that has it comes.
-pub fn Cutter.add_mistake(edit self, at: Size) { @margin.add_mistake(at) }
+// Notes any cue or mistake that's at `start`, before the phrases after it come.
+pub fn Cutter.note(edit self, start: Size, step: Step) { @margin.note(start, step) }
 
 // Takes the next phrase, and makes any pieces that it completes.
 pub fn Cutter.push(edit self, take phrase: Phrase) {
@@ -81,7 +82,10 @@ pub fn Cutter.push(edit self, take phrase: Phrase) {
   spec was_faithful = @is_faithful()
   @filled_to = phrase.end
   if phrase.boundary_before.ends_sentence and not @waiting.is_empty() {
-    @cut(@waiting.size, phrase.start, phrase.boundary_before.ending)
+    asked = @margin.take_pause(phrase.start) else 0
+    @cut(@waiting.size, phrase.start, phrase.boundary_before.ending, asked)
+  } else if not phrase.is_closing and @margin.take_pause(phrase.start) is some(asked) {
+    @cut(@waiting.size, phrase.start, :cue, asked)
   }
 
   while not @waiting.is_empty() and not @has_room_for(phrase) {
@@ -154,21 +158,25 @@ pub fn Cutter.finish(take self, size: Size) -> List<Piece> {
   }
 
   @filled_to = size
-  if size > @cut_to { @cut(@waiting.size, size, :end_of_text) }
+  if size > @cut_to {
+    asked = @margin.take_pause(size) else 0
+    @cut(@waiting.size, size, :end_of_text, asked)
+  }
+
   @collect()
 }
 
-// Makes a piece of the first `count` phrases.
-fn Cutter.cut(edit self, count: Size, end: Size, ending: Ending) {
+// Makes a piece of the first `count` phrases. `asked` is the pause that its cues ask for.
+fn Cutter.cut(edit self, count: Size, end: Size, ending: Ending, asked: Milliseconds = 0) {
   proved require count <= @waiting.size and @cut_to < end <= @filled_to
   proved require every phrase in @waiting[..count] { phrase.end <= end }
   proved require every phrase in @waiting[count..] { end <= phrase.start }
   claim @phrases() == (old self).phrases()
 
   (spoken, words) = speak(@waiting[..count])
-  pause_ms = @options.pauses.after(ending)
-  mistakes = @margin.take_mistakes(end)
-  @ready.push(Piece { spoken, start: @cut_to, end, ending, pause_ms, words, mistakes })
+  pause_ms = max(@options.pauses.after(ending), asked)
+  (hidden, mistakes) = (@margin.take_hidden(end), @margin.take_mistakes(end))
+  @ready.push(Piece { spoken, start: @cut_to, end, ending, pause_ms, words, hidden, mistakes })
   @cut_off = proof_only(@cut_off + @waiting[..count])
   @waiting.remove_range(0, count)
   @width = @waiting.sum(width_of)

@@ -1,19 +1,46 @@
 // What the braces have asked of the text that isn't in a piece yet. It's kept beside the stages, by
 // position, so that no rule has to look past it.
 
-pub type Margin { mistakes: Deque<Size> = Deque() }
+import ./backlog { Step }
+import ./pieces { Milliseconds, Range }
+
+data Pause { at: Size, ms: Milliseconds }
+
+// Each queue is in the order of the text.
+pub type Margin {
+  pauses: Deque<Pause> = Deque(),
+  hidden: Deque<Range> = Deque(),
+  mistakes: Deque<Size> = Deque(),
+}
 
 pub fn Margin.new() -> Margin { Margin {} }
 
-pub fn Margin.add_mistake(edit self, at: Size) { @mistakes.push_back(at) }
-
-// Removes and returns the mistakes that are before `end`.
-pub fn Margin.take_mistakes(edit self, end: Size) -> List<Size> {
-  var taken = List<Size>()
-  while @mistakes.first() is some(at) and at < end {
-    taken.push(at)
-    @mistakes.pop_front()
+// Notes the step that's at `start`.
+pub fn Margin.note(edit self, start: Size, step: Step) {
+  match step {
+    :char(c) => if c is '{' | '}' { @mistakes.push_back(start) }
+    :cue(:pause(ms), size) => {
+      @pauses.push_back(Pause { at: start, ms })
+      @hidden.push_back(Range { start, end: start + size })
+    }
   }
+}
 
+// Removes the pauses that are before `end`, and returns the longest.
+pub fn Margin.take_pause(edit self, end: Size) -> Milliseconds? {
+  take_while(edit @pauses, pause => pause.at < end).map(pause => pause.ms).max()
+}
+
+pub fn Margin.take_hidden(edit self, end: Size) -> List<Range> {
+  take_while(edit @hidden, range => range.start < end)
+}
+
+pub fn Margin.take_mistakes(edit self, end: Size) -> List<Size> {
+  take_while(edit @mistakes, at => at < end)
+}
+
+fn take_while<T: Owned>(edit queue: Deque<T>, is_due: fn(T) -> Bool) -> List<T> {
+  var taken = List<T>()
+  while queue.first() is some(first) and is_due(first) { taken.push(queue.remove(0)) }
   taken
 }

@@ -13,6 +13,8 @@ pub type Ending =
   // A line of ornaments follows, such as "* * *".
   | scene
   | end_of_text
+  // The author asked for a pause, where no sentence ends.
+  | cue
 
 pub type Milliseconds = u32
 
@@ -26,6 +28,7 @@ pub data Pauses {
   scene: Milliseconds = 1800,
 }
 
+// Returns the pause that an ending has unless a cue asks for more.
 pub fn Pauses.after(self, ending: Ending) -> Milliseconds {
   match ending {
     :breath => @breath
@@ -34,6 +37,7 @@ pub fn Pauses.after(self, ending: Ending) -> Milliseconds {
     :trailing_off => @trailing_off
     :paragraph | :end_of_text => @paragraph
     :scene => @scene
+    :cue => 0
   }
 }
 
@@ -54,6 +58,9 @@ pub data Options {
 // text, and `spoken_start..spoken_end` is where it is in its piece's `spoken`. All count bytes.
 pub data Word { start: Size, end: Size, spoken_start: Size, spoken_end: Size }
 
+// Some bytes of the whole text.
+pub data Range { start: Size, end: Size }
+
 // A sentence, or a part of a long one.
 pub data Piece {
   // What to give the speech engine. It's empty if the source has no words, and only the pause is
@@ -67,6 +74,8 @@ pub data Piece {
   // The silence that follows the piece.
   pause_ms: Milliseconds,
   words: List<Word>,
+  // The markup of its cues, in order, which a page shouldn't show.
+  hidden: List<Range> = [],
   // Where it has a brace that isn't part of a cue, in order. It's empty if cues are off.
   mistakes: List<Size> = [],
 }
@@ -83,7 +92,7 @@ pub spec fn covers(pieces: [Piece], from: Int, to: Int) -> Bool {
 
 // Says that a piece keeps the rules that can be told from it alone.
 pub spec fn is_sound(piece: Piece, options: Options) -> Bool {
-  fits(piece, options) and has_its_pause(piece, options.pauses) and highlights_in_order(piece)
+  fits(piece, options) and has_its_pause(piece, options) and highlights_in_order(piece)
 }
 
 // A piece is too long only if it's one word or expansion, and nothing else.
@@ -92,8 +101,10 @@ pub spec fn fits(piece: Piece, options: Options) -> Bool {
     or (piece.words is [word] and word.spoken_start == 0 and word.spoken_end == piece.spoken.size)
 }
 
-pub spec fn has_its_pause(piece: Piece, pauses: Pauses) -> Bool {
-  piece.pause_ms == match piece.ending {
+// Only a cue makes a pause longer than its ending's, and nothing makes one shorter.
+pub spec fn has_its_pause(piece: Piece, options: Options) -> Bool {
+  pauses = options.pauses
+  usual = match piece.ending {
     :breath => pauses.breath
     :clause => pauses.clause
     :sentence => pauses.sentence
@@ -101,6 +112,13 @@ pub spec fn has_its_pause(piece: Piece, pauses: Pauses) -> Bool {
     :paragraph => pauses.paragraph
     :scene => pauses.scene
     :end_of_text => pauses.paragraph
+    :cue => 0
+  }
+
+  if options.cues {
+    piece.pause_ms >= usual
+  } else {
+    piece.pause_ms == usual and piece.ending is not :cue
   }
 }
 

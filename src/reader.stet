@@ -19,6 +19,8 @@ pub data Phrase {
   spoken: Text,
   // Punctuation isn't a word.
   is_word: Bool,
+  // It's closing punctuation, which a pause that it touches has to wait for.
+  is_closing: Bool,
   has_space_before: Bool,
   boundary_before: Boundary,
 }
@@ -93,6 +95,9 @@ pub fn Reader.next(edit self, edit window: Window, lexicon: Lexicon) -> Phrase? 
   reading = propose(window) catch _ { return none }
   tail = @tail_after(window, reading) catch _ { return none }
   keeps_period = has_final_period(window, reading) catch _ { return none }
+  is_closing = (first.kind is :mark and boundaries.is_closing_punctuation(window)) catch _ {
+    return none
+  }
 
   count = reading.parts.size
   var spoken = voice(window.ahead[..count], reading, lexicon)
@@ -104,6 +109,7 @@ pub fn Reader.next(edit self, edit window: Window, lexicon: Lexicon) -> Phrase? 
     end: window.ahead[count - 1].end,
     spoken,
     is_word,
+    is_closing: is_closing and not is_word,
     has_space_before: first.gap is not :touching or (is_word and @follows_word),
     boundary_before: boundary,
   }

@@ -16,6 +16,9 @@ pub type Scanner {
   has_line_break: Bool = false,
   follows_return: Bool = false,
   follows_mark: Bool = false,
+  follows_pause: Bool = false,
+  // A cue keeps its line from being blank, even if it makes no token.
+  line_has_cue: Bool = false,
   // The text so far.
   pub readonly source: ProofOnly<Source>,
 }
@@ -95,6 +98,8 @@ pub fn class_of(c: Char) -> Class {
   }
 }
 
+pub fn is_white_space(c: Char) -> Bool { class_of(c) is :space | :line_break }
+
 pub fn Scanner.new(each_line_is_paragraph: Bool) -> Scanner {
   Scanner {
     each_line_is_paragraph,
@@ -137,6 +142,12 @@ pub fn Scanner.push(edit self, c: Char, edit out: Window) {
   @follows_return = c == '\r'
 }
 
+// Passes over a pause cue, which may be in the middle of a token.
+pub fn Scanner.skip_pause(edit self, size: Size) {
+  @position += size
+  (@follows_pause, @follows_return, @line_has_cue) = (true, false, true)
+}
+
 // Adds the last tokens to `out`, and closes it.
 pub fn Scanner.finish(edit self, edit out: Window) {
   proved require out.filled_to <= @next_start()
@@ -152,9 +163,11 @@ pub fn Scanner.finish(edit self, edit out: Window) {
 
 fn Scanner.widen_gap(edit self, c: Char, class: Class) {
   if @gap is :touching { @gap = :space }
+  @follows_pause = false
   if class is not :line_break or (c == '\n' and @follows_return) { return }
-  if @has_line_break or @each_line_is_paragraph or c == '\u{2029}' { @gap = :paragraph }
-  @has_line_break = true
+  is_blank = @has_line_break and not @line_has_cue
+  if is_blank or @each_line_is_paragraph or c == '\u{2029}' { @gap = :paragraph }
+  (@has_line_break, @line_has_cue) = (true, false)
 }
 
 // Says that the next bytes are those of a token of this kind, and that the scanner is ready for a
@@ -203,7 +216,16 @@ fn Scanner.add(edit self, c: Char, kind: Kind, edit out: Window) {
   }
 
   starts_line = @has_line_break or @gap is :paragraph
-  token = Token { start, end: @position, gap: @gap, kind, text: "{c}", starts_line }
+  token = Token {
+    start,
+    end: @position,
+    gap: @gap,
+    kind,
+    text: "{c}",
+    starts_line,
+    follows_pause: @follows_pause,
+  }
+
   (@gap, @has_line_break) = (:touching, false)
   if @open is some(open) and may_join(open.kind, c) {
     @joiner = token

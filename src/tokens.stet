@@ -24,6 +24,8 @@ pub data Token {
   kind: Kind,
   text: Text,
   starts_line: Bool = false,
+  // A pause cue has come since the last white space.
+  follows_pause: Bool = false,
   // The author's pronunciation.
   said: Text? = none,
   role: Role = :word,

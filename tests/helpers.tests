@@ -33,3 +33,16 @@ pub fn outline(text: Str, list: [Pronunciation] = [], options: Options = Options
   read_all(text, list, options)
     .map(piece => "{piece.start}..{piece.end} {piece.ending.name} {piece.pause_ms}: {piece.spoken}")
 }
+
+// The rest are with cues on.
+pub fn cued(text: Str, list: [Pronunciation] = []) -> Text { said(text, list, with_cues) }
+
+// Returns the ranges that each piece hides.
+pub fn hidden(text: Str) -> List<Text> {
+  read_all(text, options: with_cues)
+    .map(piece => piece.hidden.map(range => "{range.start}..{range.end}").join(" "))
+}
+
+pub fn mistakes(text: Str, list: [Pronunciation] = []) -> List<Size> {
+  read_all(text, list, with_cues).flat_map(piece => piece.mistakes)
+}

@@ -47,6 +47,7 @@ pub spec fn may_end(ending: Ending, end: Int, tokens: [Token], i: Int) -> Bool {
     :sentence | :trailing_off => tokens[i].gap is :space and not ends_in_title(tokens[..i])
     :paragraph => tokens[i].gap is :paragraph
     :scene => tokens[i].gap is :scene
+    :cue => i == 0 or not tokens[i].starts_paragraph()
     :end_of_text => false
   }
 }
