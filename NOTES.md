@@ -45,7 +45,8 @@ follows, so "Wait{pause 800}â€”no" pauses after the dash, and "Wait {pause 800}â
 - A line of ornaments ends a paragraph, so no cue crosses one. A line that has only ornaments, pauses
   and silent cues is still a break between scenes.
 - A cue whose `spoken` is only white space is silent. Between two letters or digits, a silent cue is
-  read as a space. An amount or a phrase of the list may go on across it, and is highlighted as one.
+  read as a space. An amount, a phrase of the list or a word with an ending such as "'s" may go on
+  across it, and is highlighted as one.
 - A title's period that has a cue of its own is heard, and still ends no sentence.
 - "pause" is in small letters, straight after the brace, and nothing follows its digits.
 - Closing punctuation is a closing quote or bracket, one of ".,;:!?", or a dash or an ellipsis. After

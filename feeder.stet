@@ -151,6 +151,10 @@ fn Feeder.release(edit self) {
     match step {
       :char(c) => @scan(c)
       :cue(:pause(_), size) => @scanner.skip_pause(size)
+      :cue(:silence(_, silence), size) => {
+        @scanner.skip_silence(size, silence, edit @scanned)
+        @drain()
+      }
     }
   }
 }

@@ -24,7 +24,10 @@ pub fn Backlog.push(edit self, c: Char, lexicon: Lexicon) {
 }
 
 // Says that the text has ended.
-pub fn Backlog.close(edit self) { @is_closed = true }
+pub fn Backlog.close(edit self) {
+  @finder.finish()
+  @is_closed = true
+}
 
 // Takes the next step, unless that needs more text.
 pub fn Backlog.next(edit self) -> Step? {

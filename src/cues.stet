@@ -2,11 +2,14 @@
 
 import ./lexicon { Lexicon }
 import ./pieces { Milliseconds }
-import ./scanner { Scanner, is_white_space }
+import ./scanner { Scanner, Silence, class_of, is_white_space }
 import ./scenes { SceneFinder }
 import ./tokens { Window }
 
-pub type Cue = pause(Milliseconds)
+pub type Cue =
+  | pause(Milliseconds)
+  // It has the size of the text that's shown.
+  | silence(Size, Silence)
 
 // In bytes, with its braces.
 const max_cue_size = 1000
@@ -60,9 +63,26 @@ fn single_spaced(text: Str) -> Text {
   tidy
 }
 
+// A cue that has a bar. It's good only if what follows doesn't go on with its last word.
+data Candidate {
+  start: Size,
+  // With its braces.
+  text: Text,
+  written: Text,
+  // What the page has after it, so far.
+  after: Text = "",
+}
+
+// Enough to tell the ending of "Ade'll" from the start of "Ade'll'a".
+const lookahead = 5
+
 pub type CueFinder {
   each_line_is_paragraph: Bool,
   position: Size = 0,
+  // The last two characters on the page, which tell whether the next goes on with their token. They
+  // come before the candidate, and that comes before the draft.
+  shown: (Char, Char) = (' ', ' '),
+  candidate: Candidate? = none,
   draft: Draft? = none,
   // The good cues that haven't been taken, by where they start.
   found: Map<Size, Cue> = Map(),
@@ -75,22 +95,76 @@ pub fn CueFinder.new(each_line_is_paragraph: Bool) -> CueFinder {
 // Takes the text's next character.
 pub fn CueFinder.push(edit self, c: Char, lexicon: Lexicon) {
   if c == '{' {
+    @drop_draft()
     @draft = Draft { start: @position, scanner: Scanner.new(@each_line_is_paragraph) }
   }
 
   @position += c.utf8_size()
-  edit draft = @draft else return
+  edit draft = @draft else return @show(c)
   draft.add(c, lexicon)
-  if not draft.may_be_cue() {
-    @draft = none
+  if not draft.may_be_cue() or (c == '}' and not @accept(draft.start, draft.text)) {
+    @drop_draft()
   } else if c == '}' {
-    if pause_of(draft.text[1..draft.text.size - 1]) is some(ms) { @found[draft.start] = :pause(ms) }
     @draft = none
   }
 }
 
+// Settles whatever was waiting for more text.
+pub fn CueFinder.finish(edit self) {
+  @drop_draft()
+  @judge_candidate()
+}
+
+// Takes in some text in braces, unless it has the form of no cue.
+fn CueFinder.accept(edit self, start: Size, text: Str) -> Bool {
+  inside = text[1..text.size - 1]
+  if pause_of(inside) is some(ms) {
+    @found[start] = :pause(ms)
+    return true
+  }
+
+  [written, spoken] = inside.split('|').list() else return false
+  if not single_spaced(spoken).is_empty() { return false }
+
+  // If this cue goes on with the last one's word, it's this one that's the mistake.
+  @judge_candidate()
+  @candidate = Candidate { start, text, written }
+  true
+}
+
+fn CueFinder.drop_draft(edit self) {
+  draft = @draft.take() else return
+  for c in draft.text.chars { @show(c) }
+}
+
+// Takes the next character that's on the page.
+fn CueFinder.show(edit self, c: Char) {
+  if class_of(c) is :invisible { return }
+  if edit @candidate is some(candidate) {
+    candidate.after.push_char(c)
+    if is_white_space(c) or candidate.after.char_count() == lookahead { @judge_candidate() }
+  } else {
+    @shown = (@shown.1, c)
+  }
+}
+
+fn CueFinder.judge_candidate(edit self) {
+  Candidate { start, text, written, after } = @candidate.take() else return
+  is_good = lexicon.could_match("{@shown.0}{@shown.1}", written, after)
+  if is_good {
+    // Nothing is after it if another cue is, and then that one decides.
+    is_in_word = after.is_empty() or lexicon.starts_with_ending(after)
+    @found[start] = :silence(written.size, if is_in_word { :before_ending } else { :between_words })
+  }
+
+  page = if is_good { written + after } else { text + after }
+  for c in page.chars {
+    if class_of(c) is not :invisible { @shown = (@shown.1, c) }
+  }
+}
+
 // Every cue that starts before this has been found.
-pub fn CueFinder.settled_to(self) -> Size { @draft?.start else @position }
+pub fn CueFinder.settled_to(self) -> Size { @candidate?.start else @draft?.start else @position }
 
 // Removes and returns the cue that starts here, if one does.
 pub fn CueFinder.take_cue(edit self, start: Size) -> Cue? { @found.swap_remove(start) }

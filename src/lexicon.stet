@@ -87,8 +87,10 @@ fn extend(edit phrase: Text, token: Token, is_spaced: Bool) {
   phrase.add(spelling_of(token))
 }
 
+fn spelling_of(token: Token) -> Text { with_plain_apostrophes(token.text) }
+
 // The second is the apostrophe of Hausa keyboards, which is a letter.
-fn spelling_of(token: Token) -> Text { token.text.replace("’", "'").replace("\u{2bc}", "'") }
+fn with_plain_apostrophes(text: Str) -> Text { text.replace("’", "'").replace("\u{2bc}", "'") }
 
 fn key_of(written: Str) -> Text { unicode.lower_simple(written) }
 
@@ -124,6 +126,14 @@ fn has_capitals_of(text: Str, pattern: Str) -> Bool {
 fn capitals(text: Str) -> Int { text.char_list().count(c => unicode.is_upper(c)) }
 
 const endings = ["'s", "'d", "'ll", "'ve"]
+
+fn is_ending(text: Str) -> Bool { endings.has(with_plain_apostrophes(text).lower_ascii()) }
+
+// Returns true if this text would be no more than an ending to a word that it touched.
+pub fn starts_with_ending(text: Str) -> Bool {
+  word = "a{text}"
+  is_ending(word[1..scanner.scan(word)[0].end])
+}
 
 // Like `find`, but an entry for "Ada" also gives one for "Ada's".
 fn Lexicon.find_with_ending(self, written: Str) -> Pronunciation? {
@@ -217,8 +227,31 @@ fn Lexicon.longest_match(self, window: Window) -> Match? {
 
 // "3rd" is two tokens, but it's one word, which an entry for "3" or for "rd" doesn't match.
 fn is_number_suffix(window: Window, offset: Int) -> Bool {
-  window.is_ordinal_suffix(offset)
-    or (window.at(offset - 1).kind is :number and window.touching(offset) == "s")
+  window.at(offset - 1).kind is :number and is_number_ending(window.touching(offset))
+}
+
+fn is_number_ending(text: Str) -> Bool { tokens.is_ordinal_ending(text) or text == "s" }
+
+// The same, for the token at `index` in a list, if there is one.
+fn continues_number(parts: [Token], index: Int) -> Bool {
+  parts.get(index - 1)?.kind is some(:number)
+    and parts.get(index) is some(part)
+    and part.gap is :touching
+    and is_number_ending(part.text)
+}
+
+// Returns true if an entry for `written` could match it between these two texts.
+pub fn could_match(before: Str, written: Str, after: Str) -> Bool {
+  text = "{before}{written}{after}"
+  (start, end) = (before.size, before.size + written.size)
+  parts = scanner.scan(text)
+  first = parts.find_where(part => part.end > start) else return false
+  last = parts.find_last_where(part => part.start < end) else return false
+  first <= last
+    and parts[first].start >= start
+    and (parts[last].end <= end or is_ending(text[end..parts[last].end]))
+    and not continues_number(parts, first)
+    and not continues_number(parts, last + 1)
 }
 
 fn Lexicon.is_title(self, word: Str) -> Bool {

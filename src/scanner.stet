@@ -17,6 +17,8 @@ pub type Scanner {
   follows_return: Bool = false,
   follows_mark: Bool = false,
   follows_pause: Bool = false,
+  // A silent cue has come straight after a word or a number.
+  is_parted: Bool = false,
   // A cue keeps its line from being blank, even if it makes no token.
   line_has_cue: Bool = false,
   // The text so far.
@@ -144,8 +146,24 @@ pub fn Scanner.push(edit self, c: Char, edit out: Window) {
 
 // Passes over a pause cue, which may be in the middle of a token.
 pub fn Scanner.skip_pause(edit self, size: Size) {
+  @follows_pause = true
+  @skip(size)
+}
+
+// Where a silent cue stands. It's before an ending in "Ade{[1]|}'s", which is still one word.
+pub type Silence = between_words | before_ending
+
+// Passes over a silent cue. It may end a word or a number, but a run of periods goes on across it.
+pub fn Scanner.skip_silence(edit self, size: Size, silence: Silence, edit out: Window) {
+  @settle_joiner(:mark, edit out)
+  @is_parted = if @open is some(open) { open.kind is not :mark } else { not @follows_mark }
+  if @is_parted and silence is :between_words { @emit(edit out) }
+  @skip(size)
+}
+
+fn Scanner.skip(edit self, size: Size) {
   @position += size
-  (@follows_pause, @follows_return, @line_has_cue) = (true, false, true)
+  (@follows_return, @line_has_cue) = (false, true)
 }
 
 // Adds the last tokens to `out`, and closes it.
@@ -211,10 +229,12 @@ fn Scanner.add(edit self, c: Char, kind: Kind, edit out: Window) {
     if extends(open, c, kind) {
       open.text.push_char(c)
       open.end = @position
+      @is_parted = false
       return
     }
   }
 
+  if @is_parted and kind is not :mark and @gap is :touching { @gap = :space }
   starts_line = @has_line_break or @gap is :paragraph
   token = Token {
     start,
@@ -226,7 +246,7 @@ fn Scanner.add(edit self, c: Char, kind: Kind, edit out: Window) {
     follows_pause: @follows_pause,
   }
 
-  (@gap, @has_line_break) = (:touching, false)
+  (@gap, @has_line_break, @is_parted) = (:touching, false, false)
   if @open is some(open) and may_join(open.kind, c) {
     @joiner = token
   } else {

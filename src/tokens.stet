@@ -217,8 +217,10 @@ pub fn Window.has_initial(self, offset: Int) -> Bool fails NeedMore {
 
 // Returns true if the token at `offset` is the "st" of "21st", or the like.
 pub fn Window.is_ordinal_suffix(self, offset: Int) -> Bool fails NeedMore {
-  @at(offset - 1).kind is :number and @touching(offset).lower_ascii() is "st" | "nd" | "rd" | "th"
+  @at(offset - 1).kind is :number and is_ordinal_ending(@touching(offset))
 }
+
+pub fn is_ordinal_ending(text: Str) -> Bool { text.lower_ascii() is "st" | "nd" | "rd" | "th" }
 
 pub spec fn taken_between(before: Window, after: Window) -> [Token] {
   before.ahead[..before.ahead.size - min(after.ahead.size, before.ahead.size)]
