@@ -155,6 +155,10 @@ fn Feeder.release(edit self) {
         @scanner.skip_silence(size, silence, edit @scanned)
         @drain()
       }
+      :cue(:sound(_, sound), size) => {
+        @scanner.push_sound(size, sound, edit @scanned)
+        @drain()
+      }
     }
   }
 }

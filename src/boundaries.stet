@@ -62,6 +62,9 @@ pub fn Tail.after(self, window: Window, stop: Stop) -> Tail {
   if stop is :title { return Tail { stop } }
   if closes(window, 0) { return Tail { ..self, is_closed: true } }
 
+  // A title's period is a token of its own if a cue gives its sound.
+  if @is_open_title() and window.at(0).is_cue() and window.touching(0) == "." { return self }
+
   // An ellipsis may be spaced, as in ". . ."
   is_spaced_dot =
     window.at(0).text == "." and window.at(-1).text.ends_with(".") and @stop is :period | :ellipsis

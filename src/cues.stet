@@ -2,14 +2,15 @@
 
 import ./lexicon { Lexicon }
 import ./pieces { Milliseconds }
-import ./scanner { Scanner, Silence, class_of, is_white_space }
+import ./scanner { Scanner, Silence, Sound, class_of, is_white_space }
 import ./scenes { SceneFinder }
 import ./tokens { Window }
 
 pub type Cue =
   | pause(Milliseconds)
-  // It has the size of the text that's shown.
+  // These two have the size of the text that's shown.
   | silence(Size, Silence)
+  | sound(Size, Sound)
 
 // In bytes, with its braces.
 const max_cue_size = 1000
@@ -69,8 +70,32 @@ data Candidate {
   // With its braces.
   text: Text,
   written: Text,
+  spoken: Text,
   // What the page has after it, so far.
   after: Text = "",
+}
+
+// Returns the cue, if it's a good one after this text.
+fn Candidate.cue(self, before: Str) -> Cue? {
+  if not lexicon.could_match(before, @written, @after) { return none }
+  if not @spoken.is_empty() { return :sound(@written.size, sound_of(@written, @spoken)) }
+
+  // Nothing is after it if another cue is, and then that one decides.
+  is_in_word = @after.is_empty() or lexicon.starts_with_ending(@after)
+  :silence(@written.size, if is_in_word { :before_ending } else { :between_words })
+}
+
+fn sound_of(written: Str, said: Str) -> Sound {
+  parts = scanner.scan(written)
+  (first, last) = (parts[0], parts[parts.size - 1])
+  Sound {
+    text: if parts.size == 1 { first.text } else { lexicon.phrase_of(parts) },
+    kind: if parts.size == 1 { first.kind } else { :word },
+    said,
+    last_kind: last.kind,
+    starts_with_space: written[..first.start].chars.any(is_white_space),
+    ends_with_space: written[last.end..].chars.any(is_white_space),
+  }
 }
 
 // Enough to tell the ending of "Ade'll" from the start of "Ade'll'a".
@@ -124,11 +149,10 @@ fn CueFinder.accept(edit self, start: Size, text: Str) -> Bool {
   }
 
   [written, spoken] = inside.split('|').list() else return false
-  if not single_spaced(spoken).is_empty() { return false }
 
   // If this cue goes on with the last one's word, it's this one that's the mistake.
   @judge_candidate()
-  @candidate = Candidate { start, text, written }
+  @candidate = Candidate { start, text, written, spoken: single_spaced(spoken) }
   true
 }
 
@@ -149,15 +173,10 @@ fn CueFinder.show(edit self, c: Char) {
 }
 
 fn CueFinder.judge_candidate(edit self) {
-  Candidate { start, text, written, after } = @candidate.take() else return
-  is_good = lexicon.could_match("{@shown.0}{@shown.1}", written, after)
-  if is_good {
-    // Nothing is after it if another cue is, and then that one decides.
-    is_in_word = after.is_empty() or lexicon.starts_with_ending(after)
-    @found[start] = :silence(written.size, if is_in_word { :before_ending } else { :between_words })
-  }
-
-  page = if is_good { written + after } else { text + after }
+  candidate = @candidate.take() else return
+  cue = candidate.cue("{@shown.0}{@shown.1}")
+  page = (if cue is none { candidate.text } else { candidate.written }) + candidate.after
+  if take cue is some(good) { @found[candidate.start] = good }
   for c in page.chars {
     if class_of(c) is not :invisible { @shown = (@shown.1, c) }
   }

@@ -76,9 +76,14 @@ fn tidied(entry: Pronunciation) -> Pronunciation {
     entry.written[..]
   }
 
-  var written = ""
-  for token in scanner.scan(source) { extend(edit written, token, token.gap is not :touching) }
+  written = phrase_of(scanner.scan(source))
   Pronunciation { ..entry, written, spoken: unicode.trim(entry.spoken) }
+}
+
+pub fn phrase_of(parts: [Token]) -> Text {
+  var phrase = ""
+  for part in parts { extend(edit phrase, part, part.gap is not :touching) }
+  phrase
 }
 
 // Adds a token to a phrase, in a form that doesn't depend on how the phrase was spaced or typed.
@@ -149,7 +154,7 @@ fn Lexicon.find_with_ending(self, written: Str) -> Pronunciation? {
 
 // Returns true for a mark of emphasis that the author hasn't pronounced.
 pub fn Lexicon.is_emphasis(self, token: Token) -> Bool {
-  ornaments.is_emphasis(token) and not @entries.has(token.text)
+  ornaments.is_emphasis(token) and not token.is_cue() and not @entries.has(token.text)
 }
 
 // Far more than prose has in a row. A window is only quick while it's short, so a rule can't wait
@@ -186,12 +191,26 @@ fn Lexicon.expects(self, written: Str, token: Token, is_spaced: Bool) -> Bool {
 spec fn Lexicon.entry_for_word(self, window: Window) -> Pronunciation? {
   first = try window.ahead.first()
   is_part = (is_number_suffix(window, 0) or is_number_suffix(window, 1)) catch _ { true }
-  if first.kind is :edge or is_part { none } else { @find_with_ending(spelling_of(first)) }
+  if first.kind is :edge or first.is_cue() or is_part {
+    none
+  } else {
+    @find_with_ending(spelling_of(first))
+  }
 }
 
 // An entry, the number of tokens that it covers, and their text.
 data Match { count: Size, written: Text, entry: Pronunciation }
 
+// A cue is an entry for its own token. The list gives it nothing but a role.
+fn Lexicon.match_of_cue(self, cue: Token) -> Match? {
+  said = try cue.said
+  written = spelling_of(cue)
+  ending = with_plain_apostrophes(cue.text[cue.cued_size..]).lower_ascii()
+  role = @find(written)?.role else :word
+  Match { count: 1, written, entry: Pronunciation { written, spoken: said + ending, role } }
+}
+
+// No entry reaches into a cue.
 fn Lexicon.longest_match(self, window: Window) -> Match? {
   claim if window.is_closed { succeeds }
   claim if succeeds and result is some(found) {
@@ -213,7 +232,7 @@ fn Lexicon.longest_match(self, window: Window) -> Match? {
     }
 
     token = window.at(next.offset)
-    if token.kind is :edge { return best }
+    if token.kind is :edge or token.is_cue() { return best }
     extend(edit written, token, next.is_spaced)
     count = next.offset + 1
     if @find_with_ending(written) is some(entry) and not is_number_suffix(window, count) {
@@ -238,6 +257,11 @@ fn continues_number(parts: [Token], index: Int) -> Bool {
     and parts.get(index) is some(part)
     and part.gap is :touching
     and is_number_ending(part.text)
+}
+
+fn ends_with_number_suffix(phrase: Str) -> Bool {
+  parts = scanner.scan(phrase)
+  continues_number(parts, parts.size - 1)
 }
 
 // Returns true if an entry for `written` could match it between these two texts.
@@ -285,20 +309,25 @@ fn Lexicon.title(self, window: Window, count: Size, written: Str, role: Role) ->
       and titles.in_full(written) is not none
       and window.ahead is [_, period, ..]
       and period.gap is :touching
-      and period.text == "." {
+      and period.text == "."
+      and not period.is_cue() {
     result is some(title) and title.size == 2 and title.has_period
   }
 
-  if count > 1 and written.strip_suffix(".") is some(stem) and @ends_with_title(stem) {
+  is_cue = window.at(0).is_cue()
+  if (count > 1 or is_cue) and written.strip_suffix(".") is some(stem) and @ends_with_title(stem) {
     return Title { size: count, has_period: true }
   }
 
   is_title = role is :title
     or titles.in_full(written) is not none
     or (count > 1 and @ends_with_title(written) and not is_number_suffix(window, count - 1))
+    or (is_cue and @ends_with_title(written) and not ends_with_number_suffix(written))
   if not is_title { return none }
-  end = @period_end(window, count)
-  Title { size: end else count, has_period: end is not none }
+  end = @period_end(window, count) else return Title { size: count, has_period: false }
+
+  // A period that's a cue has to be heard, so the title doesn't take it in.
+  Title { size: if window.at(end - 1).is_cue() { count } else { end }, has_period: true }
 }
 
 // Takes the next token from the window, unless that needs more text. The tokens of an entry come
@@ -328,7 +357,7 @@ pub fn Lexicon.next(self, edit window: Window) -> Token? {
       and titles.in_full(word.text) is not none
       and period.gap is :touching
       and period.text == "." {
-    (token.role is :title and token.end == period.end)
+    (token.role is :title and (token.end == period.end or period.is_cue()))
       or (token.said is not none and token.end >= period.end)
   }
 
@@ -337,7 +366,12 @@ pub fn Lexicon.next(self, edit window: Window) -> Token? {
   claim if window.is_closed and result is none { window.ahead.is_empty() }
 
   var token = try window.ahead.first()
-  found = @longest_match(window) catch _ { return none }
+  found = if token.is_cue() {
+    @match_of_cue(token)
+  } else {
+    @longest_match(window) catch _ { return none }
+  }
+
   matched = found?.count else 1
   if matched > 1 and found is some(phrase) { token.text = phrase.written }
 
@@ -359,6 +393,8 @@ pub fn Lexicon.next(self, edit window: Window) -> Token? {
 
 // Returns the tokens that an entry joined into this one. A title among them is still one token.
 pub fn Lexicon.parts_of(self, token: Token) -> List<Token> {
+  if token.is_cue() and token.kind is :mark { return [token] }
+
   written = spelling_of(token)
   var parts = List<Token>()
   for part in scanner.scan(written) {

@@ -23,7 +23,7 @@ pub fn Margin.note(edit self, start: Size, step: Step) {
       @pauses.push_back(Pause { at: start, ms })
       @hidden.push_back(Range { start, end: start + size })
     }
-    :cue(:silence(shown, _), size) => {
+    :cue(:silence(shown, _) | :sound(shown, _), size) => {
       @hidden.push_back(Range { start, end: start + 1 })
       @hidden.push_back(Range { start: start + 1 + shown, end: start + size })
     }

@@ -161,6 +161,33 @@ pub fn Scanner.skip_silence(edit self, size: Size, silence: Silence, edit out: W
   @skip(size)
 }
 
+// What a cue shows and says. `text` and `kind` are those of the token that an entry would make.
+pub data Sound {
+  text: Text,
+  kind: Kind,
+  said: Text,
+  // The kind of the last token that's written.
+  last_kind: Kind,
+  starts_with_space: Bool,
+  ends_with_space: Bool,
+}
+
+// Makes one token of a cue that gives a sound.
+pub fn Scanner.push_sound(edit self, size: Size, sound: Sound, edit out: Window) {
+  @flush(edit out)
+  if sound.starts_with_space { @widen_gap(' ', :space) }
+  start = @position
+  @skip(size)
+  token = @new_token(start, sound.kind, sound.text)
+  @open = Token { ..token, said: sound.said, cued_size: sound.text.size }
+
+  // A word stays open for its ending. If anything else went on with it, it wouldn't be a cue.
+  if sound.last_kind is :word and not sound.ends_with_space { return }
+  @emit(edit out)
+  @follows_mark = sound.last_kind is :mark
+  if sound.ends_with_space { @widen_gap(' ', :space) }
+}
+
 fn Scanner.skip(edit self, size: Size) {
   @position += size
   (@follows_return, @line_has_cue) = (false, true)
@@ -234,25 +261,21 @@ fn Scanner.add(edit self, c: Char, kind: Kind, edit out: Window) {
     }
   }
 
-  if @is_parted and kind is not :mark and @gap is :touching { @gap = :space }
-  starts_line = @has_line_break or @gap is :paragraph
-  token = Token {
-    start,
-    end: @position,
-    gap: @gap,
-    kind,
-    text: "{c}",
-    starts_line,
-    follows_pause: @follows_pause,
-  }
-
-  (@gap, @has_line_break, @is_parted) = (:touching, false, false)
+  token = @new_token(start, kind, "{c}")
   if @open is some(open) and may_join(open.kind, c) {
     @joiner = token
   } else {
     @emit(edit out)
     @open = token
   }
+}
+
+// Returns a token for the text from `start` on, which takes the gap that came before it.
+fn Scanner.new_token(edit self, start: Size, kind: Kind, take text: Text) -> Token {
+  gap = if @is_parted and kind is not :mark and @gap is :touching { Gap.space } else { @gap }
+  starts_line = @has_line_break or gap is :paragraph
+  (@gap, @has_line_break, @is_parted) = (:touching, false, false)
+  Token { start, end: @position, gap, kind, text, starts_line, follows_pause: @follows_pause }
 }
 
 // A run of periods or hyphens is one mark, so that "..." and "--" aren't taken for "." and "-".
@@ -299,7 +322,7 @@ fn Scanner.emit(edit self, edit out: Window) {
   var token = @open.take() else return
 
   // Keyboards differ in whether a tone mark is typed as part of its letter.
-  if not token.text.is_ascii() { token.text = unicode.nfc(token.text) }
+  if not token.text.is_ascii() and not token.is_cue() { token.text = unicode.nfc(token.text) }
   @follows_mark = token.kind is :mark
   out.push(token)
 }

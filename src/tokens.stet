@@ -28,6 +28,8 @@ pub data Token {
   follows_pause: Bool = false,
   // The author's pronunciation.
   said: Text? = none,
+  // If that's from a cue, this is the size of the cue's part of `text`. The rest is an ending.
+  cued_size: Size = 0,
   role: Role = :word,
   // It's a title with no period, which gets that role only if it leads to a name.
   is_bare_title: Bool = false,
@@ -36,6 +38,8 @@ pub data Token {
 const edge = Token { start: 0, end: 0, gap: :paragraph, kind: :edge, text: "" }
 
 pub fn Token.starts_paragraph(self) -> Bool { @gap is :paragraph | :scene }
+
+pub fn Token.is_cue(self) -> Bool { @cued_size > 0 }
 
 pub spec fn Token.is_spoken(self) -> Bool { @kind is not :mark or @said is not none }
 

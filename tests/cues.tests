@@ -40,7 +40,7 @@ test "a cue can't start or end where an entry couldn't" {
     ("Well", ".", ".."),
     ("a -", "-", ""),
   )
-  expect_mistaken(before, "{written}|", after)
+  expect_mistaken(before, "{written}|{each("", "x")}", after)
 }
 
 test "it can wherever one could" {
@@ -55,7 +55,7 @@ test "it can wherever one could" {
     ("No.", "5", ""),
     ("Ade", " bayo ", "s"),
   )
-  expect mistakes("{before}\{{written}|}{after}").is_empty()
+  expect mistakes("{before}\{{written}|{each("", "x")}}{after}").is_empty()
 }
 
 test "a cue needs something written, one bar and one paragraph" {

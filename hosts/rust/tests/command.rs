@@ -76,3 +76,10 @@ fn with_cues_each_mistake_is_reported_and_the_reading_goes_on() {
     assert_eq!(read_text("mistaken", text, &[&list, "--cues"]), (speech.into(), report.into()));
     assert_eq!(read_text("mistaken", text, &[&list]), (speech.into(), "".into()));
 }
+
+#[test]
+fn with_cues_the_pieces_are_printed_as_ever() {
+    let text = "At {7.30|seven\nthirty}{[1]|} {pause 600} he left.";
+    let speech = "0..41\t600ms\tAt seven thirty\n41..49\t900ms\the left.\n";
+    assert_eq!(read_text("cued", text, &["--cues"]), (speech.into(), "".into()));
+}
