@@ -28,6 +28,24 @@ pub fn manuscript(seed: Int) -> Text {
   List.filled_by(150, _ => fragments[rng.below(fragments.size)]).join("")
 }
 
+// The same, with good cues, bad ones and stray parts of them.
+pub fn cued_manuscript(seed: Int) -> Text {
+  var rng = random.new(seed), text = ""
+  for _ in 0..100 {
+    some_text = List.filled_by(1 + rng.below(3), _ => fragments[rng.below(fragments.size)]).join("")
+    text.add(match rng.below(16) {
+      0 | 1 => "\{{some_text}|zq}"
+      2 => "\{{some_text}|}"
+      3 => `{[goat]| }`
+      4 | 5 => "\{pause {rng.below(70_000)}}"
+      6 => "{["\{", "}", "|", "\{pause ", "'ll", "rd"][rng.below(6)]}"
+      else => fragments[rng.below(fragments.size)]
+    })
+  }
+
+  text
+}
+
 // Returns entries for runs of a text's own tokens, marks included, in every role.
 pub fn any_list(text: Str, edit rng: random.Rng) -> List<Pronunciation> {
   tokens = scanner.scan(text)
