@@ -1,15 +1,23 @@
 //! Large and hostile texts. Any of these would take hours if a stage went back over what it had seen.
 
 use std::time::{Duration, Instant};
-use stet_feeder::{default_options, Feeder, Pronunciation};
+use stet_feeder::{default_options, Feeder, Options, Pronunciation};
 
 const MEGABYTE: usize = 1 << 20;
 
 fn assert_read_promptly(text: &str) {
+    assert_read_promptly_with(text, &default_options().unwrap());
+}
+
+fn assert_cues_read_promptly(text: &str) {
+    assert_read_promptly_with(text, &Options { cues: true, ..default_options().unwrap() });
+}
+
+fn assert_read_promptly_with(text: &str, options: &Options) {
     let began = Instant::now();
     let list = [("Ọlá", "aw-LAH"), ("Mama Put", "the food seller")]
         .map(|(written, spoken)| Pronunciation::with_defaults(written.into(), spoken.into()));
-    let mut feeder = Feeder::new(&list, &default_options().unwrap()).unwrap();
+    let mut feeder = Feeder::new(&list, options).unwrap();
     let mut pieces = feeder.push(text).unwrap();
     pieces.extend(feeder.finish().unwrap());
     assert!(began.elapsed() < Duration::from_secs(60));
@@ -67,4 +75,25 @@ fn titles_that_wait_for_their_name() {
 #[test]
 fn a_long_number_that_waits_for_a_long_word() {
     assert_read_promptly(&format!("{} {}", "1".repeat(MEGABYTE), "a".repeat(MEGABYTE)));
+}
+
+#[test]
+fn a_long_novel_with_cues() {
+    let paragraph = "“Run!” {pause 600} {Dr|Doc}. Ọlá called.{[1]|} At {7.30|seven thirty}, he {paid.\n\n";
+    assert_cues_read_promptly(&paragraph.repeat(4 * MEGABYTE / paragraph.len()));
+}
+
+#[test]
+fn one_cue_or_mistake_over_and_over() {
+    let unclosed = format!("{{{}", "a ".repeat(600));
+    for part in ["{", "}", "{a|b}", "{a|b} ", "{[1]|}", "a{pause 1}", "a {pause 1}", "Mr {pause 1}", &unclosed] {
+        assert_cues_read_promptly(&part.repeat(MEGABYTE / part.len()));
+    }
+}
+
+#[test]
+fn a_cue_that_waits_for_what_follows_it() {
+    for part in ["{pause 1}", "\u{ad}"] {
+        assert_cues_read_promptly(&format!("{{Ade|x}}{}bayo", part.repeat(MEGABYTE / part.len())));
+    }
 }
