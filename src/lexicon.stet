@@ -31,6 +31,8 @@ pub type Lexicon {
   entries: Map<Text, List<Pronunciation>> = Map(),
   // The keys that another token could extend.
   prefixes: Set<Text> = Set(),
+  // The most characters in a title, whether built in or listed.
+  max_title_length: Size = titles.max_size,
 }
   claim every key, alike in @entries {
     every entry in alike { key_of(entry.written) == key }
@@ -54,6 +56,10 @@ pub fn Lexicon.new(list: [Pronunciation]) -> Lexicon fails BadPronunciation {
     if tidy.written.is_empty() or tidy.spoken.is_empty() { fail :blank(index) }
     for token in scanner.scan(tidy.written) {
       if token.end < tidy.written.size { lexicon.prefixes.add(key_of(tidy.written[..token.end])) }
+    }
+
+    if tidy.role is :title {
+      lexicon.max_title_length = max(lexicon.max_title_length, tidy.written.char_count())
     }
 
     edit alike = lexicon.entries.get_or_insert(key_of(tidy.written), [])
@@ -278,7 +284,11 @@ pub fn could_match(before: Str, written: Str, after: Str) -> Bool {
     and not continues_number(parts, last + 1)
 }
 
+const max_char_size = 4
+
 fn Lexicon.is_title(self, word: Str) -> Bool {
+  // Every part of a cue may be tried, so one that's too long is refused without being read.
+  if word.size > @max_title_length * max_char_size { return false }
   titles.in_full(word) is not none or @find(word)?.role == some(:title)
 }
 

@@ -40,6 +40,8 @@ const titles = Map.of_pairs([
   ("ven", "Venerable"),
 ])
 
+pub const max_size: Size = titles.keys().map(title => title.size).max() else 0
+
 // Returns what a title stands for. It has to start with a capital, since "gen." and "arc." are
 // words.
 pub fn in_full(word: Str) -> Str? {

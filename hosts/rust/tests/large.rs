@@ -92,6 +92,14 @@ fn one_cue_or_mistake_over_and_over() {
 }
 
 #[test]
+fn the_longest_cues_where_each_part_has_a_meaning() {
+    for part in ["Dr ", "( ", "a."] {
+        let cue = format!("Mr {{{}|x}} ", part.repeat(996 / part.len()));
+        assert_cues_read_promptly(&cue.repeat(MEGABYTE / cue.len()));
+    }
+}
+
+#[test]
 fn a_cue_that_waits_for_what_follows_it() {
     for part in ["{pause 1}", "\u{ad}"] {
         assert_cues_read_promptly(&format!("{{Ade|x}}{}bayo", part.repeat(MEGABYTE / part.len())));
