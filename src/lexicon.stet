@@ -101,7 +101,9 @@ fn extend(edit phrase: Text, token: Token, is_spaced: Bool) {
 fn spelling_of(token: Token) -> Text { with_plain_apostrophes(token.text) }
 
 // The second is the apostrophe of Hausa keyboards, which is a letter.
-fn with_plain_apostrophes(text: Str) -> Text { text.replace("’", "'").replace("\u{2bc}", "'") }
+fn with_plain_apostrophes(text: Str) -> Text {
+  if text.is_ascii() { text } else { text.replace("’", "'").replace("\u{2bc}", "'") }
+}
 
 fn key_of(written: Str) -> Text { unicode.lower_simple(written) }
 
