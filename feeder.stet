@@ -11,7 +11,11 @@ part src/claims/feeding
 import ./src/backlog { Backlog }
 import ./src/claims/reading { are_read_from, one_more_phrase, speaks, stages_agree }
 import ./src/claims/rules { are_all }
-import ./src/claims/source { Source, adding_keeps_the_past, joining_keeps_the_split }
+import ./src/claims/source {
+  Source, a_char_is_heard, a_cue_is_blanked, adding_keeps_the_past, joining_keeps_the_split,
+  what_a_cue_adds,
+}
+import ./src/cues { Cue }
 import ./src/cutter { Cutter }
 import ./src/lexicon { BadPronunciation, Lexicon, Pronunciation }
 import ./src/names { NameFinder }
@@ -36,6 +40,8 @@ pub type Feeder {
   reader: Reader,
   cutter: Cutter,
 }
+  claim @cutter.options.cues or @backlog.is_empty()
+
   // No stage is ahead of the one that feeds it.
   claim @scanned.filled_to <= @scanner.next_start()
   claim @parted.filled_to <= @scanned.taken_to
@@ -48,7 +54,7 @@ pub type Feeder {
   claim @cutter.is_faithful()
 
 // The bytes of text that have been pushed, and those that the returned pieces cover.
-pub spec fn Feeder.received(self) -> Int { @scanner.position }
+pub spec fn Feeder.received(self) -> Int { @scanner.position + @backlog.size() }
 pub spec fn Feeder.returned(self) -> Int { @cutter.collected_to }
 
 pub spec fn Feeder.options(self) -> Options { @cutter.options }
@@ -57,8 +63,12 @@ pub spec fn Feeder.options(self) -> Options { @cutter.options }
 pub spec fn Feeder.pieces(self) -> [Piece] { @cutter.collected }
 pub spec fn Feeder.tokens(self) -> [Token] { @pronounced.taken }
 
-// The text that has been pushed.
-pub spec fn Feeder.text(self) -> Source { @scanner.source }
+// The text that has been pushed, and what the scanner has had of it, with any cues blanked out.
+pub spec fn Feeder.text(self) -> Source {
+  if @options().cues { @backlog.text() } else { @heard() }
+}
+
+pub spec fn Feeder.heard(self) -> Source { @scanner.source }
 
 export fn Feeder.new(pronunciations: [Pronunciation], options: Options) -> Feeder
     fails BadPronunciation {
@@ -146,28 +156,57 @@ fn Feeder.read(edit self, c: Char) -> List<Piece> {
 
 // Passes on as much of the backlog as is settled.
 fn Feeder.release(edit self) {
-  while @backlog.next() is some(step) {
+  claim @received() == (old self).received() and @returned() == (old self).returned()
+  claim @pieces() == (old self).pieces() and @options() == (old self).options()
+  claim @text() == (old self).text() and if old @backlog.is_closed { @backlog.is_empty() }
+  claim if (old self).is_faithful() { @is_faithful() }
+
+  loop {
+    invariant @received() == (old self).received() and @text() == (old self).text()
+    invariant if (old self).is_faithful() { @is_faithful() }
+
+    spec before = @backlog.passed
+    step = @backlog.next() else break
     @cutter.note(@scanner.position, step)
-    match step {
-      :char(c) => @scan(c)
-      :cue(:pause(_), size) => @scanner.skip_pause(size)
-      :cue(:silence(_, silence), size) => {
-        @scanner.skip_silence(size, silence, edit @scanned)
-        @drain()
+    match take step {
+      :char(c) => {
+        proof a_char_is_heard(@heard(), before, c)
+        @scan(c)
       }
-      :cue(:sound(_, sound), size) => {
-        @scanner.push_sound(size, sound, edit @scanned)
-        @drain()
+      :cue(cue, size) => {
+        proof a_cue_is_blanked(@heard(), before, @backlog.passed, size)
+        @scan_cue(cue, size)
       }
     }
   }
 }
 
+fn Feeder.scan_cue(edit self, cue: Cue, size: Size) {
+  proved require size > 0
+  claim @has_only_scanned(old self) and @scanner.position == old @scanner.position + size
+  claim @heard() == (old self).heard().add_cue(size)
+  claim if (old self).is_scanned() { @is_scanned() }
+
+  proof what_a_cue_adds(@heard(), size)
+  match cue {
+    :pause(_) => @scanner.skip_pause(size)
+    :silence(_, silence) => @scanner.skip_silence(size, silence, edit @scanned)
+    :sound(_, sound) => @scanner.push_sound(size, sound, edit @scanned)
+  }
+
+  prove if (old self).is_scanned() { @has_lost_nothing() }
+  @drain()
+}
+
 fn Feeder.scan(edit self, c: Char) {
+  claim @has_only_scanned(old self) and @scanner.position == old @scanner.position + c.utf8_size()
+  claim @heard() == (old self).heard().add(c)
+  claim if (old self).is_scanned() { @is_scanned() }
+
   waiting = @scanned.ahead.size
-  proof adding_keeps_the_past(@text(), c)
+  proof adding_keeps_the_past(@heard(), c)
   @scanner.push(c, edit @scanned)
-  prove if (old self).is_faithful() { @has_lost_nothing() }
+  prove if (old self).is_scanned() { @has_lost_nothing() }
 
   // Only a new token can answer a rule that's waiting.
   if @scanned.ahead.size > waiting { @drain() }
@@ -192,7 +231,11 @@ export fn Feeder.finish(take self) -> List<Piece> {
 fn Feeder.end_text(edit self) {
   claim @received() == (old self).received() and @returned() == (old self).returned()
   claim @pieces() == (old self).pieces() and @options() == (old self).options()
-  claim if (old self).is_faithful() { are_all(@tokens(), (old self).text()) }
+  claim if (old self).is_faithful() {
+    @has_read((old self).text()) and @heard().size() == @received()
+  }
+
+  claim @received() == @scanner.position
 
   @backlog.close()
   @release()
@@ -216,7 +259,7 @@ fn Feeder.drain(edit self) {
       invariant lie_within(tokens[index..], @parted.filled_to, @scanned.taken_to)
       invariant if was_whole {
         @has_kept_parted()
-          and @text().is_split(@parted.filled_to, tokens[index..], @scanned.taken_to)
+          and @heard().is_split(@parted.filled_to, tokens[index..], @scanned.taken_to)
       }
 
       @parted.push(token)
@@ -244,7 +287,7 @@ fn Feeder.pronounce(edit self) {
     token = @lexicon.next(edit @parted) else break
     proof if was_whole {
       joining_keeps_the_split(
-        @text(),
+        @heard(),
         before.taken_to,
         before.ahead,
         before.filled_to,
@@ -269,23 +312,23 @@ fn Feeder.sift(edit self, take run: List<Token>) {
   proved require lie_within(run, @pronounced.filled_to, @parted.taken_to)
   claim @has_only_moved_tokens(old self)
   claim if (old run).is_empty() { identical(self, old self) }
-  claim if is_sifted(@text(), old @pronounced, old @sieve)
-      and @text().is_split(old @sieve.taken_to, old run, @parted.taken_to) {
-    is_sifted(@text(), @pronounced, @sieve) and @sieve.taken_to == @parted.taken_to
+  claim if is_sifted(@heard(), old @pronounced, old @sieve)
+      and @heard().is_split(old @sieve.taken_to, old run, @parted.taken_to) {
+    is_sifted(@heard(), @pronounced, @sieve) and @sieve.taken_to == @parted.taken_to
   }
 
   spec tokens = run
-  spec was_whole = is_sifted(@text(), @pronounced, @sieve)
-    and @text().is_split(@sieve.taken_to, run, @parted.taken_to)
+  spec was_whole = is_sifted(@heard(), @pronounced, @sieve)
+    and @heard().is_split(@sieve.taken_to, run, @parted.taken_to)
   for index, token in take run {
     invariant lie_within(tokens[index..], @pronounced.filled_to, @parted.taken_to)
     invariant if was_whole {
-      is_sifted(@text(), @pronounced, @sieve)
-        and @text().is_split(@sieve.taken_to, tokens[index..], @parted.taken_to)
+      is_sifted(@heard(), @pronounced, @sieve)
+        and @heard().is_split(@sieve.taken_to, tokens[index..], @parted.taken_to)
     }
 
     if @sieve.pass(token) is some(kept) {
-      prove if was_whole { @text().goes_on_with(@pronounced.filled_to, kept) }
+      prove if was_whole { @heard().goes_on_with(@pronounced.filled_to, kept) }
       @pronounced.push(kept)
       @speak()
     }

@@ -3,7 +3,7 @@
 import ./feeder { Feeder, ended, fed }
 import ./src/claims/reading { speaks }
 import ./src/claims/rules {
-  are_all, highlights_every_word, keeps_decimals_whole, pauses_at_every_break, rules_follow,
+  highlights_every_word, keeps_decimals_whole, pauses_at_every_break, rules_follow,
 }
 import ./src/claims/source { Source }
 import ./src/lexicon { Pronunciation }
@@ -27,16 +27,27 @@ pub fn read_aloud(parts: [Text], list: [Pronunciation], options: Options) -> Lis
   }
 
   // Rules 2, 6 and 8, of the text's own characters.
-  claim if succeeds { keeps_decimals_whole(result, text) }
-  claim if succeeds { highlights_every_word(result, text) }
-  claim if succeeds { pauses_at_every_break(result, text) }
+  claim if succeeds and not options.cues { keeps_decimals_whole(result, text) }
+  claim if succeeds and not options.cues { highlights_every_word(result, text) }
+  claim if succeeds and not options.cues { pauses_at_every_break(result, text) }
+
+  // With cues on, they hold of the text that's around the cues.
+  claim if succeeds {
+    Feeder.new(list, options) returns start
+      and fed(start, chars_of(parts)) is some(run)
+      and ended(run.feeder) is some(last)
+      and last.heard().is_heard_of(text)
+      and keeps_decimals_whole(result, last.heard())
+      and highlights_every_word(result, last.heard())
+      and pauses_at_every_break(result, last.heard())
+  }
 
   // Rules 1 and 3, of the tokens in which the lexicon has marked the entries and the titles.
   claim if succeeds {
     Feeder.new(list, options) returns start
       and fed(start, chars_of(parts)) is some(run)
       and ended(run.feeder) is some(last)
-      and are_all(last.tokens(), text)
+      and last.has_read(text)
       and speaks(result, last.tokens())
   }
 
@@ -67,9 +78,7 @@ pub fn read_aloud(parts: [Text], list: [Pronunciation], options: Options) -> Lis
   prove parts[..parts.size] == parts
   spec before = feeder
   all = pieces + feeder.finish()
-  proof if ended(before) is some(last) {
-    rules_follow(all, last.tokens(), source_of(parts, options))
-  }
+  proof if ended(before) is some(last) { rules_follow(all, last.tokens(), last.heard()) }
 
   all
 }

@@ -34,6 +34,7 @@ pub type Cutter {
   claim @waiting.size <= 1 or @width - space_before(@waiting[0]) <= @options.max_piece_size
   claim every piece in @ready { is_sound(piece, @options) }
   claim says_all(@collected + @ready, @cut_off)
+  claim @options.cues or @margin.is_empty()
 
 // Every phrase that it has been given.
 pub spec fn Cutter.phrases(self) -> [Phrase] { @cut_off + @waiting }
@@ -41,45 +42,50 @@ pub spec fn Cutter.phrases(self) -> [Phrase] { @cut_off + @waiting }
 // The last phrase is still waiting, so the next one can end its piece.
 pub spec fn Cutter.is_faithful(self) -> Bool {
   keeps_boundaries(@collected + @ready, @phrases())
-    and (@cut_off.is_empty() or not @waiting.is_empty())
+    and ((@cut_off.is_empty() and @cut_to == 0) or not @waiting.is_empty())
     and every piece in @collected + @ready { piece.ending is not :end_of_text }
 }
 
 pub fn Cutter.new(options: Options) -> Cutter { Cutter { options } }
 
 // Notes any cue or mistake that's at `start`, before the phrases after it come.
-pub fn Cutter.note(edit self, start: Size, step: Step) { @margin.note(start, step) }
+pub fn Cutter.note(edit self, start: Size, step: Step) {
+  proved require @options.cues
+  claim identical(self, Cutter { ..old self, margin: @margin })
+
+  @margin.note(start, step)
+}
 
 // Takes the next phrase, and makes any pieces that it completes.
 pub fn Cutter.push(edit self, take phrase: Phrase) {
-  proved require @filled_to <= phrase.start < phrase.end
+  proved require @filled_to <= phrase.start < phrase.end and @is_faithful()
   claim @filled_to == phrase.end and @collected_to == old @collected_to
 
   claim @phrases() == (old self).phrases() + [phrase] and @collected == old @collected
-  claim if (old self).is_faithful() { @is_faithful() }
+  claim @is_faithful()
 
   // A sentence ends only where the reader said that one does.
   claim every piece in @ready[old @ready.size..] {
-    piece.ending is :breath | :clause
+    piece.ending is :breath | :clause | :cue
       or (phrase.boundary_before.ends_sentence and piece.end == phrase.start)
   }
 
-  // And wherever the reader said so, a piece ends, with that ending and its pause.
+  // And wherever the reader said so, a piece ends, with that ending and at least its pause.
   claim not @waiting.is_empty()
   claim if phrase.boundary_before.ends_sentence and not (old @waiting).is_empty() {
     @ready.last() is some(piece)
       and piece.end == phrase.start
       and piece.ending == phrase.boundary_before.ending
-      and piece.pause_ms == @options.pauses.after(piece.ending)
+      and piece.pause_ms >= @options.pauses.after(piece.ending)
+      and (@options.cues or piece.pause_ms == @options.pauses.after(piece.ending))
       and match phrase.boundary_before {
-        :paragraph => piece.ending is :paragraph and piece.pause_ms == @options.pauses.paragraph
-        :scene => piece.ending is :scene and piece.pause_ms == @options.pauses.scene
+        :paragraph => piece.ending is :paragraph and piece.pause_ms >= @options.pauses.paragraph
+        :scene => piece.ending is :scene and piece.pause_ms >= @options.pauses.scene
         else => true
       }
   }
 
   spec all = @phrases() + [phrase]
-  spec was_faithful = @is_faithful()
   @filled_to = phrase.end
   if phrase.boundary_before.ends_sentence and not @waiting.is_empty() {
     asked = @margin.take_pause(phrase.start) else 0
@@ -90,7 +96,7 @@ pub fn Cutter.push(edit self, take phrase: Phrase) {
 
   while not @waiting.is_empty() and not @has_room_for(phrase) {
     invariant @phrases() + [phrase] == all
-    invariant if was_faithful { keeps_boundaries(@collected + @ready, all) }
+    invariant keeps_boundaries(@collected + @ready, all)
 
     count = @best_cut(phrase)
     next = @waiting.get(count) else phrase
@@ -169,6 +175,7 @@ pub fn Cutter.finish(take self, size: Size) -> List<Piece> {
 // Makes a piece of the first `count` phrases. `asked` is the pause that its cues ask for.
 fn Cutter.cut(edit self, count: Size, end: Size, ending: Ending, asked: Milliseconds = 0) {
   proved require count <= @waiting.size and @cut_to < end <= @filled_to
+  proved require @options.cues or (asked == 0 and ending is not :cue)
   proved require every phrase in @waiting[..count] { phrase.end <= end }
   proved require every phrase in @waiting[count..] { end <= phrase.start }
   claim @phrases() == (old self).phrases()

@@ -301,6 +301,19 @@ fn Lexicon.ends_with_title(self, phrase: Str) -> Bool {
 
 // If the token at `offset` is a period that touches what's before it, returns where that ends.
 fn Lexicon.period_end(self, window: Window, offset: Size) -> Size? {
+  claim if window.is_closed { succeeds }
+  claim if succeeds and window.holds(offset) and result is some(end) {
+    offset < end and window.holds(end)
+  }
+
+  claim if succeeds
+      and window.holds(offset)
+      and window.ahead.get(offset) is some(period)
+      and period.gap is :touching
+      and period.text == "." {
+    result == offset + 1
+  }
+
   next = @neighbor(window, offset)
   if not next.is_spaced and window.at(next.offset).text == "." { next.offset + 1 } else { none }
 }
@@ -326,15 +339,19 @@ fn Lexicon.title(self, window: Window, count: Size, written: Str, role: Role) ->
     result is some(title) and title.size == 2 and title.has_period
   }
 
-  is_cue = window.at(0).is_cue()
-  if (count > 1 or is_cue) and written.strip_suffix(".") is some(stem) and @ends_with_title(stem) {
+  // A cue is one token, though it may be a phrase.
+  is_built_in = titles.in_full(written) is not none
+  is_cued_phrase = window.at(0).is_cue() and not is_built_in
+  if (count > 1 or is_cued_phrase)
+      and written.strip_suffix(".") is some(stem)
+      and @ends_with_title(stem) {
     return Title { size: count, has_period: true }
   }
 
   is_title = role is :title
-    or titles.in_full(written) is not none
+    or is_built_in
     or (count > 1 and @ends_with_title(written) and not is_number_suffix(window, count - 1))
-    or (is_cue and @ends_with_title(written) and not ends_with_number_suffix(written))
+    or (is_cued_phrase and @ends_with_title(written) and not ends_with_number_suffix(written))
   if not is_title { return none }
   end = @period_end(window, count) else return Title { size: count, has_period: false }
 

@@ -13,6 +13,10 @@ pub type Margin {
   mistakes: Deque<Size> = Deque(),
 }
 
+pub spec fn Margin.is_empty(self) -> Bool {
+  @pauses.size == 0 and @hidden.size == 0 and @mistakes.size == 0
+}
+
 pub fn Margin.new() -> Margin { Margin {} }
 
 // Notes the step that's at `start`.
@@ -32,6 +36,9 @@ pub fn Margin.note(edit self, start: Size, step: Step) {
 
 // Removes the pauses that are before `end`, and returns the longest.
 pub fn Margin.take_pause(edit self, end: Size) -> Milliseconds? {
+  claim if (old self).is_empty() { @is_empty() and result is none }
+  claim if result is not none { end > 0 }
+
   take_while(edit @pauses, pause => pause.at < end).map(pause => pause.ms).max()
 }
 
@@ -44,6 +51,9 @@ pub fn Margin.take_mistakes(edit self, end: Size) -> List<Size> {
 }
 
 fn take_while<T: Owned>(edit queue: Deque<T>, is_due: fn(T) -> Bool) -> List<T> {
+  claim result.size + queue.size == old queue.size
+  claim every item in result { is_due(item) }
+
   var taken = List<T>()
   while queue.first() is some(first) and is_due(first) { taken.push(queue.remove(0)) }
   taken

@@ -92,7 +92,10 @@ pub spec fn covers(pieces: [Piece], from: Int, to: Int) -> Bool {
 
 // Says that a piece keeps the rules that can be told from it alone.
 pub spec fn is_sound(piece: Piece, options: Options) -> Bool {
-  fits(piece, options) and has_its_pause(piece, options) and highlights_in_order(piece)
+  fits(piece, options)
+    and has_its_pause(piece, options)
+    and highlights_in_order(piece)
+    and (options.cues or (piece.hidden.is_empty() and piece.mistakes.is_empty()))
 }
 
 // A piece is too long only if it's one word or expansion, and nothing else.

@@ -2,7 +2,7 @@
 // the text was divided.
 
 import unicode
-import ./claims/source { Source, adding_keeps_the_past, what_is_added }
+import ./claims/source { Source, adding_keeps_the_past, what_a_cue_adds, what_is_added }
 import ./tokens { Gap, Kind, Token, Window }
 
 pub type Scanner {
@@ -21,7 +21,7 @@ pub type Scanner {
   is_parted: Bool = false,
   // A cue keeps its line from being blank, even if it makes no token.
   line_has_cue: Bool = false,
-  // The text so far.
+  // The text so far, with its cues blanked out.
   pub readonly source: ProofOnly<Source>,
 }
   claim if @open is some(open) { open.start < open.end <= @position }
@@ -66,7 +66,7 @@ spec fn Scanner.holds_tokens(self, from: Int) -> Bool {
 
 spec fn Scanner.minds_lines(self) -> Bool {
   is_blank = @source.is_line_blank(@position)
-  (@has_line_break or not (is_blank or @follows_return))
+  ((@has_line_break and not @line_has_cue) or not (is_blank or @follows_return))
     and if @follows_return and (is_blank or @each_line_is_paragraph) { @gap is :paragraph }
 }
 
@@ -80,6 +80,24 @@ spec fn Scanner.minds_points(self) -> Bool {
       @open is some(open) and open.text == "." and open.gap is not :touching and @joiner is none
     else => true
   }
+}
+
+// Says that since `before` it has taken a cue, and has lost nothing of the text around it.
+pub spec fn Scanner.has_passed_cue(
+  self,
+  before: Scanner,
+  size: Int,
+  out_before: Window,
+  out: Window,
+) -> Bool {
+  @position == before.position + size
+    and @source == before.source.add_cue(size)
+    and (out_before.filled_to > before.next_start() or out.filled_to <= @next_start())
+    and out.taken_to == out_before.taken_to
+    and out.is_closed == out_before.is_closed
+    and if before.is_faithful(out_before.filled_to) and is_filled(out_before, before.source) {
+      @is_faithful(out.filled_to) and is_filled(out, @source)
+    }
 }
 
 pub type Class = letter | accent | digit | mark | space | line_break | invisible
@@ -146,6 +164,9 @@ pub fn Scanner.push(edit self, c: Char, edit out: Window) {
 
 // Passes over a pause cue, which may be in the middle of a token.
 pub fn Scanner.skip_pause(edit self, size: Size) {
+  proved require size > 0
+  claim every out: Window { @has_passed_cue(old self, size, out, out) }
+
   @follows_pause = true
   @skip(size)
 }
@@ -155,6 +176,9 @@ pub type Silence = between_words | before_ending
 
 // Passes over a silent cue. It may end a word or a number, but a run of periods goes on across it.
 pub fn Scanner.skip_silence(edit self, size: Size, silence: Silence, edit out: Window) {
+  proved require size > 0 and out.filled_to <= @next_start()
+  claim @has_passed_cue(old self, size, old out, out)
+
   @settle_joiner(:mark, edit out)
   @is_parted = if @open is some(open) { open.kind is not :mark } else { not @follows_mark }
   if @is_parted and silence is :between_words { @emit(edit out) }
@@ -174,6 +198,10 @@ pub data Sound {
 
 // Makes one token of a cue that gives a sound.
 pub fn Scanner.push_sound(edit self, size: Size, sound: Sound, edit out: Window) {
+  proved require size > 0 and out.filled_to <= @next_start()
+  claim @has_passed_cue(old self, size, old out, out)
+
+  proof what_a_cue_adds(@source, size)
   @flush(edit out)
   if sound.starts_with_space { @widen_gap(' ', :space) }
   start = @position
@@ -189,6 +217,10 @@ pub fn Scanner.push_sound(edit self, size: Size, sound: Sound, edit out: Window)
 }
 
 fn Scanner.skip(edit self, size: Size) {
+  proved require size > 0
+
+  proof what_a_cue_adds(@source, size)
+  @source = proof_only(@source.add_cue(size))
   @position += size
   (@follows_return, @line_has_cue) = (false, true)
 }

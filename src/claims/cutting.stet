@@ -29,10 +29,11 @@ pub spec fn highlights(word: Word, spoken: [u8], phrase: Phrase) -> Bool {
     and spoken[word.spoken_start..word.spoken_end] == phrase.spoken
 }
 
-// A piece ends only where a phrase starts, and for the reason that the reader gave there.
+// Unless a cue ends it, a piece ends only where a phrase starts, and for the reason that the reader
+// gave there.
 pub spec fn ends_at_boundaries(pieces: [Piece], phrases: [Phrase]) -> Bool {
   every piece in pieces {
-    piece.ending is :end_of_text or any phrase in phrases { ends_before(piece, phrase) }
+    piece.ending is :end_of_text | :cue or any phrase in phrases { ends_before(piece, phrase) }
   }
 }
 

@@ -11,7 +11,7 @@ pub spec fn speaks(pieces: [Piece], tokens: [Token]) -> Bool {
     any piece in pieces { is_in(token, piece) }
   }
     and every piece in pieces {
-      piece.ending is :end_of_text
+      piece.ending is :end_of_text | :cue
         or any i in 0..tokens.size { may_end(piece.ending, piece.end, tokens, i) }
     }
     and every i in 1..tokens.size {
@@ -47,8 +47,7 @@ pub spec fn may_end(ending: Ending, end: Int, tokens: [Token], i: Int) -> Bool {
     :sentence | :trailing_off => tokens[i].gap is :space and not ends_in_title(tokens[..i])
     :paragraph => tokens[i].gap is :paragraph
     :scene => tokens[i].gap is :scene
-    :cue => i == 0 or not tokens[i].starts_paragraph()
-    :end_of_text => false
+    :end_of_text | :cue => false
   }
 }
 

@@ -17,6 +17,32 @@ pub spec fn Source.add_all(self, chars: [Char]) -> Source {
   @add_all(chars[..chars.size - 1]).add(last)
 }
 
+// A cue's bytes are blanked out with a mark that no rule takes for a word, a point or a space.
+pub spec fn Source.add_cue(self, size: Int) -> Source {
+  Source { ..self, chars: @chars + range_list(0, size).map(_ => '|') }
+}
+
+// Says that this is `text`, except for some of what's in braces.
+pub spec fn Source.is_heard_of(self, text: Source) -> Bool {
+  @size() == text.size()
+    and @each_line_is_paragraph == text.each_line_is_paragraph
+    and every k in 0..@size() {
+      @char(k) == text.char(k)
+        or (@char(k) == '|' and any start in 0..=k { text.is_open(start, k) })
+    }
+}
+
+// Says that a brace opens at `start`, and that none closes it before `k`.
+pub spec fn Source.is_open(self, start: Int, k: Int) -> Bool {
+  start <= k < @size() and @char(start) == '{' and every j in start..k { @char(j) != '}' }
+}
+
+pub spec fn Source.starts_with(self, earlier: Source) -> Bool {
+  earlier.size() <= @size()
+    and @each_line_is_paragraph == earlier.each_line_is_paragraph
+    and every k in 0..earlier.size() { @char(k) == earlier.char(k) }
+}
+
 // What the rules need to know of a byte. It depends on nothing that comes after it.
 pub spec data Byte {
   // It's in a letter or a digit.
@@ -101,6 +127,49 @@ pub proof fn what_is_added(source: Source, c: Char) {
   claim after.is_line_blank(after.size())
     == (c == '\n' or (c is ' ' | '\t' | '\r' and source.is_line_blank(at)))
   claim every k in at..after.size() { after.at(k) == byte_of(c, source, at) }
+}
+
+pub proof fn what_a_cue_adds(source: Source, size: Int) {
+  require size > 0
+
+  spec (after, at) = (source.add_cue(size), source.size())
+
+  claim after.size() == at + size and after.each_line_is_paragraph == source.each_line_is_paragraph
+  claim after.char(after.size() - 1) == '|' and not after.is_line_blank(after.size())
+  claim every k in 0..at { after.at(k) == source.at(k) }
+  claim after.is_gap(at, at + size, false)
+
+  prove every k in 0..=at { after.is_line_blank(k) == source.is_line_blank(k) }
+}
+
+pub proof fn a_char_is_heard(heard: Source, text: Source, c: Char) {
+  claim if heard.is_heard_of(text) { heard.add(c).is_heard_of(text.add(c)) }
+
+  prove every k in 0..text.size() {
+    every start in 0..=k {
+      if text.is_open(start, k) { text.add(c).is_open(start, k) }
+    }
+  }
+}
+
+pub proof fn a_cue_is_blanked(heard: Source, text: Source, longer: Source, size: Int) {
+  require longer.starts_with(text), longer.size() == text.size() + size
+  require longer.is_open(text.size(), longer.size() - 1)
+  claim if heard.is_heard_of(text) { heard.add_cue(size).is_heard_of(longer) }
+
+  prove every k in 0..text.size() {
+    every start in 0..=k {
+      if text.is_open(start, k) { longer.is_open(start, k) }
+    }
+  }
+
+  prove every k in text.size()..longer.size() { longer.is_open(text.size(), k) }
+}
+
+pub proof fn adding_the_first(source: Source, c: Char, rest: [Char]) {
+  claim source.add(c).add_all(rest) == source.add_all([c] + rest)
+
+  if rest.size > 0 { adding_the_first(source, c, rest[..rest.size - 1]) }
 }
 
 // The first `count` tokens can be made into one, if no break comes between them.
