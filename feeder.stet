@@ -162,7 +162,6 @@ fn Feeder.release(edit self) {
   claim if (old self).is_faithful() { @is_faithful() }
 
   loop {
-    invariant @received() == (old self).received() and @text() == (old self).text()
     invariant if (old self).is_faithful() { @is_faithful() }
 
     spec before = @backlog.passed

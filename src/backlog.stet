@@ -70,7 +70,6 @@ pub fn Backlog.next(edit self) -> Step? {
   cue = @finder.take_cue(start) else return :char(first)
   loop {
     invariant @text() == (old self).text() and @passed.starts_with(old @passed)
-    invariant @passed.size() + @size() == (old @passed).size() + (old self).size()
     invariant start < @position and @passed.char(start) == '{'
     invariant every k in start..@position { @passed.char(k) != '}' }
 

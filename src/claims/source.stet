@@ -138,32 +138,16 @@ pub proof fn what_a_cue_adds(source: Source, size: Int) {
   claim after.char(after.size() - 1) == '|' and not after.is_line_blank(after.size())
   claim every k in 0..at { after.at(k) == source.at(k) }
   claim after.is_gap(at, at + size, false)
-
-  prove every k in 0..=at { after.is_line_blank(k) == source.is_line_blank(k) }
 }
 
 pub proof fn a_char_is_heard(heard: Source, text: Source, c: Char) {
   claim if heard.is_heard_of(text) { heard.add(c).is_heard_of(text.add(c)) }
-
-  prove every k in 0..text.size() {
-    every start in 0..=k {
-      if text.is_open(start, k) { text.add(c).is_open(start, k) }
-    }
-  }
 }
 
 pub proof fn a_cue_is_blanked(heard: Source, text: Source, longer: Source, size: Int) {
   require longer.starts_with(text), longer.size() == text.size() + size
   require longer.is_open(text.size(), longer.size() - 1)
   claim if heard.is_heard_of(text) { heard.add_cue(size).is_heard_of(longer) }
-
-  prove every k in 0..text.size() {
-    every start in 0..=k {
-      if text.is_open(start, k) { longer.is_open(start, k) }
-    }
-  }
-
-  prove every k in text.size()..longer.size() { longer.is_open(text.size(), k) }
 }
 
 pub proof fn adding_the_first(source: Source, c: Char, rest: [Char]) {
