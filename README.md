@@ -17,6 +17,9 @@ It prints each piece's range, its pause and what to say:
     117..148	450ms	He had walked three point five kilometres by five P M.
     148..165	900ms	Nobody followed.
 
+With `-- --cues` before the list, it follows the story's cues, and reports each mistaken brace on
+standard error.
+
 ## Call it
 Add `stet_feeder = { path = "dist/rust" }` to your dependencies. For a crate to ship, build it with
 `release` in place of `build`.
@@ -46,15 +49,44 @@ fn main() -> Result<(), Box<dyn std::error::Error>> {
 - **A pronunciation** may be a word, a phrase, a number or a sign. Its role may be `Title`, so that its
   period ends no sentence within a paragraph, or `Month`, so that the numbers beside it are read as a
   date. A blank entry is refused, and so are two that disagree about the same text.
-- **`Options`** sets `max_piece_size` (240 bytes of speech), the `pauses`, and
-  `each_line_is_paragraph` for a manuscript that has no blank lines between paragraphs.
+- **`Options`** sets `max_piece_size` (240 bytes of speech), the `pauses`,
+  `each_line_is_paragraph` for a manuscript that has no blank lines between paragraphs, and `cues`.
+- **With `cues` on,** a piece's `hidden` has the ranges of markup to take off the page, in order, and
+  its `mistakes` has the position of each brace that isn't part of a cue. Its `ending` is `Cue` if a
+  pause cue ends it where no sentence ends. A "{" that's never closed holds the text back for up to
+  1,000 bytes, or until the next paragraph.
 
 A line of nothing but ornaments, such as "\* \* \*" or "=====", is a break between scenes, with or
 without blank lines around it. NOTES.md has the rules for matching and reading. src/titles.stet lists
 the built-in titles.
 
+## When to write a cue
+An entry applies everywhere, so write one for a name, or anything else that's always said the same
+way. A cue directs one place, so write one where an entry would spoil another, as one for the
+time "7.30" would spoil "7.30 kg". Only a cue can ask for a pause or silence some text. Cues
+are off unless the reader turns them on.
+
+| You write | The page shows | The listener hears |
+|-|-|-|
+| `Light went at {7.30\|seven thirty}.` | Light went at 7.30. | Light went at seven thirty. |
+| `He left.{[1]\|} She came.` | He left.[1] She came. | He left. She came. |
+| `Wait—{pause 800}no.` | Wait—no. | Wait—, 800 ms of silence, no. |
+
+- **`{written|spoken}` gives the sound of this place.** It's read as an entry would be, and beats the
+  list. So `{Ade|AH-day}’s` keeps its ending, `₦{419|four one nine}` is still in naira, and
+  `{Dr|Doc}. Obi` still has a title. Spell `spoken` out, since it's never expanded.
+- **`{written|}` is shown but not said,** which suits a caption or a footnote's mark. The rest is read
+  as if it weren't there, but it never joins two words or numbers.
+- **`{pause 1500}` asks for that many milliseconds,** from 0 to 60000, and changes no word. It comes
+  after any closing punctuation that touches it, and after the word, amount or phrase that it's in.
+  Where a sentence, a paragraph or a scene ends anyway, or several cues meet, the longest pause counts.
+
+A cue has at most 1,000 bytes, with no brace inside it and no second bar. It may cross a line but not
+a paragraph. `written` can't be blank, or start or end inside a word or a number, as in `Ade{bayo|x}`
+or `{3|x}.5`. Any other brace is a mistake, which is reported, and is shown and read as plain text.
+
 ## When to write an entry
-An entry for the word or the phrase corrects the sound of any of these.
+An entry for the word or the phrase corrects the sound of any of these, and so does a cue.
 - Emphasis inside a word divides it, so "un\*believ\*able" is three words, and "\*Ade\*bayo" gets the
   entry for "Ade".
 - "Arc." is a title even in "Joan of Arc.", and no entry makes a title's period end a sentence. An
@@ -81,7 +113,9 @@ proved.stet states these of the pieces that a caller gets, from `Feeder.new` to 
 for any text, list and options.
 - The pieces are the same however the text is divided between calls.
 - Their ranges start at 0, end at the text's size, and follow one another with no gap and no overlap.
-  None is empty, each has the pause of its ending, and only the last can be `end_of_text`.
+  None is empty, and only the last can be `end_of_text`.
+- Each has the pause of its ending, or with cues on, at least that. With them off, none ends at a cue,
+  hides anything or has a mistake.
 - A piece is no longer than `max_piece_size`, unless all of its speech is one entry in `words`.
 - The ranges in `words` are inside their piece's source and its speech, in order, with no overlap.
   Every letter of the text, and every digit from 0 to 9, is in exactly one of them. That each has
@@ -93,17 +127,21 @@ for any text, list and options.
   have only spaces and tabs if they're blank. Other breaks, such as a line of ornaments, are only
   tested, and so is telling a scene from a paragraph.
 
-These are proved of the pieces too, but start from the titles and entries that have been found.
+With cues on, the rules on letters, decimals and breaks are proved only outside braces. What's from a
+"{" to the next "}" is only tested, and so is a decimal that has a cue inside it or just before it.
+
+These are proved of the pieces too, but start from the titles, entries and cues that have been found.
 - Within a paragraph, no sentence ends at a title, or at the quotes and brackets that follow it. One can
   end at a "?", a "!" or an ellipsis after it, and a sentence that's too long may be divided there.
-- Where an entry has matched, the author's words are in the speech that's highlighted for that place,
+- Where an entry has matched, or a cue gives a sound, the author's words are in the speech that's highlighted for that place,
   even in a date, a time or an amount. If it's read alone they're all of that speech, apart from a
   final period.
 
 Of the finding, this much is proved, of the lexicon alone. It keeps every entry of a list that it
-accepts. A single word, number or sign that has an entry gets its sound, unless a longer entry starts
-there, and of several entries the one with the most capitals wins. A built-in title that has a capital,
-and that a single period touches, is marked as a title, unless an entry takes them both in.
+accepts. A single word, number or sign that has an entry gets its sound, unless it's a cue or a
+longer entry starts there, and of several entries the one with the most capitals wins. A built-in title
+that has a capital, and that a single period touches, is marked as a title, unless an entry or a cue
+takes them both in.
 
 The proofs take the scanner's word for which characters beyond ASCII are letters, and the lexicon's for
 when two spellings are the same, and for when a number and its ending, as in "3rd", are one word.
@@ -112,6 +150,11 @@ when two spellings are the same, and for when a number and its ending, as in "3r
 - Finding phrases and the author's titles, and comparing spellings. Generated lists are checked
   against a plain search. Every built-in title, and some decimals and entries, are tried touching
   quotes, brackets and marks of emphasis.
+- Which braces are cues, and what each piece hides and reports. Generated manuscripts are checked
+  against a plain model, and no markup or silenced text may be heard in them.
+- That a pause cue gets its pause and changes no word, that a silent cue changes nothing around it, and
+  that a cue is read as an entry would be. Each is put into generated manuscripts, and the reading is
+  compared with one that has no cues. Where a pause goes among punctuation is tried on examples.
 - That a line of ornaments is read the same with blank lines around it or without, in generated
   manuscripts with any list.
 - Which titles with no period lead to a name. Generated runs of titles are checked against a plain model.
@@ -128,7 +171,8 @@ when two spellings are the same, and for when a number and its ending, as in "3r
   context, and where a long sentence is divided. These are rules of thumb, tried on examples, and the
   author's list can correct a reading.
 - That a good list is accepted, and that a piece is returned as soon as it's settled.
-- The crate and its caller, with a novel of 4 MB, which takes about a second, and hostile texts of 1 MB.
+- The crate and its caller, with a novel of 4 MB, which takes about a second, and hostile texts of 1 MB,
+  with cues and without.
 
 The proofs are about calls that return. Some indexes and sums are checked at run time, and if one
 failed, the call would return a `CallError`.
