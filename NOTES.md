@@ -1,11 +1,9 @@
 # Notes
 
 ## Open questions
-**Which of two cues is the mistake, if they meet inside a word?** In "{Ade|x}{bayo|y}", either is good
-once the other is read as text. Today the first counts.
-
-**Is a dash or an ellipsis closing punctuation?** Today it stays before a pause unless it opens what
-follows, so "Wait{pause 800}—no" pauses after the dash, and "Wait {pause 800}—no" before it.
+**Should a short piece be joined across a break, or beyond the most that the reader asked for?** The
+ticket on joining names neither exception, but such a join would break rule 8 or rule 7. Today those
+rules win, so a paragraph that's only "No." is still a piece, and so is a "No." before a full piece.
 
 ## Rules that must always hold
 1. The author's pronunciation is the one that's heard, whatever the library would have said.
@@ -20,6 +18,8 @@ follows, so "Wait{pause 800}—no" pauses after the dash, and "Wait {pause 800}�
 9. The listener never hears a good cue's markup or silenced text. Hiding the listed ranges takes from
    the page exactly that markup, and none of the story.
 10. Pause cues change no word that's said, and never shorten the pause at a break.
+11. Joining changes no word that's said, and each highlight still pairs the same source with the same
+    speech. With a least size of 0, nothing is joined.
 
 ## Other rules that a user would notice
 **The author's list**
@@ -42,6 +42,8 @@ follows, so "Wait{pause 800}—no" pauses after the dash, and "Wait {pause 800}�
 - Where `written` starts and ends is judged on the page, which has silenced text and no pause cues. So
   "{Ade|x}{pause 9}bayo" has a mistake, as "{3|x}rd" and "Ade{bayo|}" do. White space at either end of
   `written` is a space on the page, and is heard as one unless the cue is silent.
+- Of two cues that meet inside a word, as in "{Ade|x}{bayo|y}", the first counts and the second is a
+  mistake.
 - A line of ornaments ends a paragraph, so no cue crosses one. A line that has only ornaments, pauses
   and silent cues is still a break between scenes.
 - A cue whose `spoken` is only white space is silent. Between two letters or digits, a silent cue is
@@ -51,7 +53,8 @@ follows, so "Wait{pause 800}—no" pauses after the dash, and "Wait {pause 800}�
 - "pause" is in small letters, straight after the brace, and nothing follows its digits.
 - Closing punctuation is a closing quote or bracket, one of ".,;:!?", or a dash or an ellipsis. After
   a space, a straight quote, a dash or an ellipsis that touches the next word opens it instead. A pause
-  waits for a whole run of such marks, and so does one that has moved to the end of a word.
+  waits for a whole run of such marks, and so does one that has moved to the end of a word. So
+  "Wait{pause 800}—no" pauses after the dash, and "Wait {pause 800}—no" before it.
 - A pause before the first word has the ending "cue" and its own length, even if a blank line follows.
 
 **Sentences**
@@ -85,6 +88,15 @@ follows, so "Wait{pause 800}—no" pauses after the dash, and "Wait {pause 800}�
   punctuation is passed to the engine. Initials are passed as bare capitals.
 - A line of nothing but those ornaments is a break between scenes, and is read as if it had blank lines
   around it. It isn't one if an entry matches within the line, but no phrase reaches into it or across it.
+
+**Joining**
+- A piece whose speech is under the least size is joined to the next, from the start of the text, and
+  again while it's still short. The last piece has no next, and stays short.
+- There's no join where a pause cue takes effect, even if the ending's own pause is longer, or at a
+  break between paragraphs or scenes. A short piece that ends there doesn't wait for the next.
+- There's no join whose speech, with its space, would be over the most that the reader asked for. The
+  next piece isn't divided again to make room. A piece that says nothing always has room, even beside a
+  word that's too long.
 
 **Numbers**
 - The English is Nigerian: "one hundred and five", and 1/10/1960 is the first of October.
