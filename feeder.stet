@@ -4,7 +4,8 @@
 // the scanner makes tokens, the scene finder sets lines of ornaments apart, the lexicon gives
 // tokens the author's pronunciations, the name finder settles the titles that have no period, the
 // sieve drops ornaments, the reader decides what the rest say and where sentences end, and the
-// cutter makes pieces. With cues on, the backlog comes first, and takes the cues out of the text.
+// cutter makes pieces, which its joiner puts together if they're too short. With cues on, the
+// backlog comes first, and takes the cues out of the text.
 
 part src/claims/feeding
 
@@ -55,12 +56,12 @@ pub type Feeder {
 
 // The bytes of text that have been pushed, and those that the returned pieces cover.
 pub spec fn Feeder.received(self) -> Int { @scanner.position + @backlog.size() }
-pub spec fn Feeder.returned(self) -> Int { @cutter.collected_to }
+pub spec fn Feeder.returned(self) -> Int { @cutter.joiner.collected_to }
 
 pub spec fn Feeder.options(self) -> Options { @cutter.options }
 
 // The pieces that have been returned, and the tokens that have been read.
-pub spec fn Feeder.pieces(self) -> [Piece] { @cutter.collected }
+pub spec fn Feeder.pieces(self) -> [Piece] { @cutter.joiner.collected }
 pub spec fn Feeder.tokens(self) -> [Token] { @pronounced.taken }
 
 // The text that has been pushed, and what the scanner has had of it, with any cues blanked out.

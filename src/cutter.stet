@@ -3,6 +3,7 @@
 import ./backlog { Step }
 import ./boundaries { Boundary }
 import ./claims/cutting { highlights, keeps_boundaries, says_all }
+import ./joiner { Joiner }
 import ./margin { Margin }
 import ./pieces { Ending, Milliseconds, Options, Piece, Word, are_in_order, covers, is_sound }
 import ./reader { Phrase }
@@ -14,17 +15,15 @@ pub type Cutter {
   waiting: List<Phrase> = [],
   // The sum of their widths.
   width: Int = 0,
-  // The pieces that haven't been collected.
-  ready: List<Piece> = [],
-  // Where the last piece that was collected ends, the last that was made, and the last phrase.
-  pub readonly collected_to: Size = 0,
+  // It has each piece from when it's cut until it's collected.
+  pub readonly joiner: Joiner,
+  // Where the last piece that was cut ends, and the last phrase.
   cut_to: Size = 0,
   pub readonly filled_to: Size = 0,
-  // Every phrase that's in a piece, and every piece that has been collected.
+  // Every phrase that's in a piece.
   cut_off: ProofOnly<List<Phrase>> = proof_only([]),
-  pub readonly collected: ProofOnly<List<Piece>> = proof_only([]),
 }
-  claim covers(@ready, @collected_to, @cut_to) and @cut_to <= @filled_to
+  claim covers(@joiner.taken, 0, @cut_to) and @cut_to <= @filled_to
   claim every phrase in @waiting { @cut_to <= phrase.start < phrase.end <= @filled_to }
   claim every j in 0..@waiting.size {
     every i in 0..j { @waiting[i].end <= @waiting[j].start }
@@ -32,8 +31,8 @@ pub type Cutter {
   claim every i in 1..@waiting.size { not @waiting[i].boundary_before.ends_sentence }
   claim @width == @waiting.sum(width_of)
   claim @waiting.size <= 1 or @width - space_before(@waiting[0]) <= @options.max_piece_size
-  claim every piece in @ready { is_sound(piece, @options) }
-  claim says_all(@collected + @ready, @cut_off)
+  claim @joiner.options == @options
+  claim says_all(@joiner.taken, @cut_off)
   claim @options.cues or @margin.is_empty()
 
 // Every phrase that it has been given.
@@ -41,12 +40,12 @@ pub spec fn Cutter.phrases(self) -> [Phrase] { @cut_off + @waiting }
 
 // The last phrase is still waiting, so the next one can end its piece.
 pub spec fn Cutter.is_faithful(self) -> Bool {
-  keeps_boundaries(@collected + @ready, @phrases())
+  keeps_boundaries(@joiner.taken, @phrases())
     and ((@cut_off.is_empty() and @cut_to == 0) or not @waiting.is_empty())
-    and every piece in @collected + @ready { piece.ending is not :end_of_text }
+    and every piece in @joiner.taken { piece.ending is not :end_of_text }
 }
 
-pub fn Cutter.new(options: Options) -> Cutter { Cutter { options } }
+pub fn Cutter.new(options: Options) -> Cutter { Cutter { options, joiner: Joiner.new(options) } }
 
 // Notes any cue or mistake that's at `start`, before the phrases after it come.
 pub fn Cutter.note(edit self, start: Size, step: Step) {
@@ -59,13 +58,13 @@ pub fn Cutter.note(edit self, start: Size, step: Step) {
 // Takes the next phrase, and makes any pieces that it completes.
 pub fn Cutter.push(edit self, take phrase: Phrase) {
   proved require @filled_to <= phrase.start < phrase.end and @is_faithful()
-  claim @filled_to == phrase.end and @collected_to == old @collected_to
+  claim @filled_to == phrase.end and @joiner.collected_to == old @joiner.collected_to
 
-  claim @phrases() == (old self).phrases() + [phrase] and @collected == old @collected
+  claim @phrases() == (old self).phrases() + [phrase] and @joiner.collected == old @joiner.collected
   claim @is_faithful()
 
   // A sentence ends only where the reader said that one does.
-  claim every piece in @ready[old @ready.size..] {
+  claim every piece in @joiner.taken[old @joiner.taken.size..] {
     piece.ending is :breath | :clause | :cue
       or (phrase.boundary_before.ends_sentence and piece.end == phrase.start)
   }
@@ -73,7 +72,7 @@ pub fn Cutter.push(edit self, take phrase: Phrase) {
   // And wherever the reader said so, a piece ends, with that ending and at least its pause.
   claim not @waiting.is_empty()
   claim if phrase.boundary_before.ends_sentence and not (old @waiting).is_empty() {
-    @ready.last() is some(piece)
+    @joiner.taken.last() is some(piece)
       and piece.end == phrase.start
       and piece.ending == phrase.boundary_before.ending
       and piece.pause_ms >= @options.pauses.after(piece.ending)
@@ -88,7 +87,7 @@ pub fn Cutter.push(edit self, take phrase: Phrase) {
   spec all = @phrases() + [phrase]
   @filled_to = phrase.end
   if phrase.boundary_before.ends_sentence and not @waiting.is_empty() {
-    asked = @margin.take_pause(phrase.start) else 0
+    asked = @margin.take_pause(phrase.start)
     @cut(@waiting.size, phrase.start, phrase.boundary_before.ending, asked)
   } else if not phrase.is_closing and @margin.take_pause(phrase.start) is some(asked) {
     @cut(@waiting.size, phrase.start, :cue, asked)
@@ -96,7 +95,7 @@ pub fn Cutter.push(edit self, take phrase: Phrase) {
 
   while not @waiting.is_empty() and not @has_room_for(phrase) {
     invariant @phrases() + [phrase] == all
-    invariant keeps_boundaries(@collected + @ready, all)
+    invariant keeps_boundaries(@joiner.taken, all)
 
     count = @best_cut(phrase)
     next = @waiting.get(count) else phrase
@@ -138,52 +137,52 @@ fn Cutter.best_cut(self, next: Phrase) -> Size {
   best
 }
 
-// Returns the pieces that have been made since the last call.
+// Returns the pieces that have been settled since the last call.
 pub fn Cutter.collect(edit self) -> List<Piece> {
-  claim covers(result, old @collected_to, @collected_to) and @filled_to == old @filled_to
+  claim covers(result, old @joiner.collected_to, @joiner.collected_to)
+    and @filled_to == old @filled_to
   claim every piece in result { is_sound(piece, @options) }
-  claim @collected == old @collected + result and @phrases() == (old self).phrases()
+  claim @joiner.collected == old @joiner.collected + result and @phrases() == (old self).phrases()
   claim if (old self).is_faithful() { @is_faithful() }
 
-  @collected_to = @cut_to
-  @collected = proof_only(@collected + @ready)
-  replace(edit @ready, [])
+  @joiner.collect()
 }
 
 // Returns the rest of the pieces. `size` is the size of the whole text.
 pub fn Cutter.finish(take self, size: Size) -> List<Piece> {
   proved require @filled_to <= size
-  claim covers(result, old @collected_to, size)
+  claim covers(result, old @joiner.collected_to, size)
   claim every piece in result { is_sound(piece, old @options) }
-  claim says_all(old @collected + result, (old self).phrases())
+  claim says_all(old @joiner.collected + result, (old self).phrases())
   claim if (old self).is_faithful() {
-    keeps_boundaries(old @collected + result, (old self).phrases())
-      and every piece in old @collected + result {
+    keeps_boundaries(old @joiner.collected + result, (old self).phrases())
+      and every piece in old @joiner.collected + result {
         piece.ending is not :end_of_text or piece.end == size
       }
   }
 
   @filled_to = size
   if size > @cut_to {
-    asked = @margin.take_pause(size) else 0
+    asked = @margin.take_pause(size)
     @cut(@waiting.size, size, :end_of_text, asked)
   }
 
   @collect()
 }
 
-// Makes a piece of the first `count` phrases. `asked` is the pause that its cues ask for.
-fn Cutter.cut(edit self, count: Size, end: Size, ending: Ending, asked: Milliseconds = 0) {
+// Makes a piece of the first `count` phrases. `asked` is the pause that its cues ask for, if any.
+fn Cutter.cut(edit self, count: Size, end: Size, ending: Ending, asked: Milliseconds? = none) {
   proved require count <= @waiting.size and @cut_to < end <= @filled_to
-  proved require @options.cues or (asked == 0 and ending is not :cue)
+  proved require @options.cues or (asked is none and ending is not :cue)
   proved require every phrase in @waiting[..count] { phrase.end <= end }
   proved require every phrase in @waiting[count..] { end <= phrase.start }
   claim @phrases() == (old self).phrases()
 
   (spoken, words) = speak(@waiting[..count])
-  pause_ms = max(@options.pauses.after(ending), asked)
+  pause_ms = max(@options.pauses.after(ending), asked else 0)
   (hidden, mistakes) = (@margin.take_hidden(end), @margin.take_mistakes(end))
-  @ready.push(Piece { spoken, start: @cut_to, end, ending, pause_ms, words, hidden, mistakes })
+  piece = Piece { spoken, start: @cut_to, end, ending, pause_ms, words, hidden, mistakes }
+  @joiner.push(piece, is_paused: asked is not none)
   @cut_off = proof_only(@cut_off + @waiting[..count])
   @waiting.remove_range(0, count)
   @width = @waiting.sum(width_of)

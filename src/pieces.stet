@@ -52,6 +52,9 @@ pub data Options {
   pauses: Pauses = Pauses {},
   // Set this to follow the cues that the author wrote in braces. Otherwise a brace is only a mark.
   cues: Bool = false,
+  // A piece with fewer bytes in its `spoken` is joined to the next, unless a pause cue or a break
+  // comes between them, or the two would be too long.
+  min_piece_size: Size = 0,
 }
 
 // A word or an expansion, for highlighting as it's said. `start..end` is where it is in the whole
@@ -61,7 +64,7 @@ pub data Word { start: Size, end: Size, spoken_start: Size, spoken_end: Size }
 // Some bytes of the whole text.
 pub data Range { start: Size, end: Size }
 
-// A sentence, or a part of a long one.
+// A sentence, or a part of a long one, and any short ones before it that were joined to it.
 pub data Piece {
   // What to give the speech engine. It's empty if the source has no words, and only the pause is
   // left.
