@@ -2,13 +2,14 @@
 //!
 //! Its argument, if any, is a file of pronunciations, with `written = spoken` on each line.
 //! A line may begin with `title:` or `month:`. With `--cues`, it follows the manuscript's cues, and
-//! reports each mistaken brace on standard error.
+//! reports each mistaken brace on standard error. With `--min N`, it joins a piece of fewer than N bytes
+//! of speech to the next.
 
 use std::error::Error;
 use std::io::{self, BufRead, Write};
 use std::process::ExitCode;
 use std::{env, fs};
-use stet_feeder::{default_options, Feeder, Options, Piece, Pronunciation, Role};
+use stet_feeder::{default_options, Feeder, Piece, Pronunciation, Role};
 
 fn main() -> ExitCode {
     match run() {
@@ -21,13 +22,21 @@ fn main() -> ExitCode {
 }
 
 fn run() -> Result<(), Box<dyn Error>> {
-    let (flags, paths): (Vec<_>, Vec<_>) = env::args().skip(1).partition(|arg| arg == "--cues");
+    let mut options = default_options()?;
+    let mut paths = Vec::new();
+    let mut args = env::args().skip(1);
+    while let Some(arg) = args.next() {
+        match arg.as_str() {
+            "--cues" => options.cues = true,
+            "--min" => options.min_piece_size = parse_min(args.next())?,
+            _ => paths.push(arg),
+        }
+    }
     let pronunciations = match &paths[..] {
         [] => Vec::new(),
         [path] => parse_list(&fs::read_to_string(path).map_err(|error| format!("{path}: {error}"))?)?,
-        _ => return Err("usage: read-aloud [--cues] [PRONUNCIATIONS] < MANUSCRIPT".into()),
+        _ => return Err("usage: read-aloud [--cues] [--min N] [PRONUNCIATIONS] < MANUSCRIPT".into()),
     };
-    let options = Options { cues: !flags.is_empty(), ..default_options()? };
     let mut feeder = Feeder::new(&pronunciations, &options)?;
     let mut input = io::stdin().lock();
     let mut line = String::new();
@@ -36,6 +45,17 @@ fn run() -> Result<(), Box<dyn Error>> {
         line.clear();
     }
     Ok(speak(&feeder.finish()?)?)
+}
+
+fn parse_min(arg: Option<String>) -> Result<usize, String> {
+    // The library takes no greater size. No piece is this long, so a greater number means the same.
+    const GREATEST: usize = 1 << 56;
+
+    let digits = arg.ok_or("--min needs a whole number")?;
+    if digits.is_empty() || !digits.bytes().all(|byte| byte.is_ascii_digit()) {
+        return Err(format!("--min needs a whole number, not {digits:?}"));
+    }
+    Ok(digits.parse().map_or(GREATEST, |size: usize| size.min(GREATEST)))
 }
 
 fn parse_list(list: &str) -> Result<Vec<Pronunciation>, String> {

@@ -55,12 +55,16 @@ fn a_list_means_the_same_however_it_was_typed_and_saved() {
     }
 }
 
-/// Returns what's printed on standard output and on standard error, by a run that has to succeed.
-fn read_text(name: &str, text: &str, args: &[&str]) -> (String, String) {
+fn run_on(name: &str, text: &str, args: &[&str]) -> Output {
     let path = format!("{}/{name}.txt", env!("CARGO_TARGET_TMPDIR"));
     fs::write(&path, text).unwrap();
     let mut command = Command::new(env!("CARGO_BIN_EXE_read-aloud"));
-    let output = command.args(args).stdin(File::open(path).unwrap()).output().unwrap();
+    command.args(args).stdin(File::open(path).unwrap()).output().unwrap()
+}
+
+/// Returns what's printed on standard output and on standard error, by a run that has to succeed.
+fn read_text(name: &str, text: &str, args: &[&str]) -> (String, String) {
+    let output = run_on(name, text, args);
     assert!(output.status.success());
     (String::from_utf8(output.stdout).unwrap(), String::from_utf8(output.stderr).unwrap())
 }
@@ -82,4 +86,38 @@ fn with_cues_the_pieces_are_printed_as_ever() {
     let text = "At {7.30|seven\nthirty}{[1]|} {pause 600} he left.";
     let speech = "0..41\t600ms\tAt seven thirty\n41..49\t900ms\the left.\n";
     assert_eq!(read_text("cued", text, &["--cues"]), (speech.into(), "".into()));
+}
+
+const SHORT_SENTENCES: &str = "No. She ran. The gate was already locked. He waited for her there.";
+
+#[test]
+fn with_a_least_size_the_short_pieces_are_joined() {
+    let list = format!("{EXAMPLES}/pronunciations.txt");
+    let speech = "0..42\t450ms\tNo. She ran. The gate was already locked.\n\
+                  42..66\t900ms\tHe waited for her there.\n";
+    for args in [&["--min", "20"][..], &["--cues", "--min", "020", &list], &[&list, "--min", "20", "--cues"]] {
+        assert_eq!(read_text("short", SHORT_SENTENCES, args), (speech.into(), "".into()));
+    }
+}
+
+#[test]
+fn any_whole_number_is_a_least_size() {
+    let read = |args: &[&str]| read_text("whole", SHORT_SENTENCES, args).0;
+    assert_eq!(read(&["--min", "0"]), read(&[]));
+    for size in ["1000", "18446744073709551615", "99999999999999999999999"] {
+        assert_eq!(read(&["--min", size]), format!("0..66\t900ms\t{SHORT_SENTENCES}\n"));
+    }
+}
+
+#[test]
+fn nothing_is_read_unless_the_least_size_is_a_whole_number() {
+    let assert_refused = |args: &[&str], reason: &str| {
+        let output = run_on("refused", SHORT_SENTENCES, args);
+        assert_eq!((output.status.code(), output.stdout.len()), (Some(1), 0));
+        assert_eq!(String::from_utf8(output.stderr).unwrap(), format!("read-aloud: {reason}\n"));
+    };
+    assert_refused(&["--min"], "--min needs a whole number");
+    for size in ["x", "", "-1", "+5", "2.5", "20 ", "1e3", "--cues"] {
+        assert_refused(&["--min", size], &format!("--min needs a whole number, not \"{size}\""));
+    }
 }

@@ -105,3 +105,13 @@ fn a_cue_that_waits_for_what_follows_it() {
         assert_cues_read_promptly(&format!("{{Ade|x}}{}bayo", part.repeat(MEGABYTE / part.len())));
     }
 }
+
+#[test]
+fn short_sentences_that_are_joined_into_many_pieces_or_one() {
+    for (min_piece_size, max_piece_size) in [(20, 240), (8 * MEGABYTE, 8 * MEGABYTE)] {
+        let options = Options { min_piece_size, max_piece_size, cues: true, ..default_options().unwrap() };
+        for part in ["Go. ", "?! ", "Go{[1]|}. } "] {
+            assert_read_promptly_with(&part.repeat(MEGABYTE / part.len()), &options);
+        }
+    }
+}
