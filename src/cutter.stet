@@ -2,7 +2,8 @@
 
 import ./backlog { Step }
 import ./boundaries { Boundary }
-import ./claims/cutting { highlights, keeps_boundaries, says_all }
+import ./claims/cutting { highlights, keeps_boundaries, keeps_breaks, says_all }
+import ./claims/joining { joining_keeps_the_phrases }
 import ./joiner { Joiner }
 import ./margin { Margin }
 import ./pieces { Ending, Milliseconds, Options, Piece, Word, are_in_order, covers, is_sound }
@@ -23,7 +24,8 @@ pub type Cutter {
   // Every phrase that's in a piece.
   cut_off: ProofOnly<List<Phrase>> = proof_only([]),
 }
-  claim covers(@joiner.taken, 0, @cut_to) and @cut_to <= @filled_to
+  claim @joiner.filled_to() == @cut_to <= @filled_to
+  claim if @joiner.is_waiting() { @cut_to < @filled_to }
   claim every phrase in @waiting { @cut_to <= phrase.start < phrase.end <= @filled_to }
   claim every j in 0..@waiting.size {
     every i in 0..j { @waiting[i].end <= @waiting[j].start }
@@ -96,6 +98,7 @@ pub fn Cutter.push(edit self, take phrase: Phrase) {
   while not @waiting.is_empty() and not @has_room_for(phrase) {
     invariant @phrases() + [phrase] == all
     invariant keeps_boundaries(@joiner.taken, all)
+    invariant every piece in @joiner.taken { piece.ending is not :end_of_text }
 
     count = @best_cut(phrase)
     next = @waiting.get(count) else phrase
@@ -144,6 +147,9 @@ pub fn Cutter.collect(edit self) -> List<Piece> {
   claim every piece in result { is_sound(piece, @options) }
   claim @joiner.collected == old @joiner.collected + result and @phrases() == (old self).phrases()
   claim if (old self).is_faithful() { @is_faithful() }
+  claim if not (old @joiner).is_waiting() {
+    @joiner.collected == (old @joiner).pieces() and @joiner.collected_to == old @cut_to
+  }
 
   @joiner.collect()
 }
@@ -155,10 +161,14 @@ pub fn Cutter.finish(take self, size: Size) -> List<Piece> {
   claim every piece in result { is_sound(piece, old @options) }
   claim says_all(old @joiner.collected + result, (old self).phrases())
   claim if (old self).is_faithful() {
-    keeps_boundaries(old @joiner.collected + result, (old self).phrases())
+    keeps_breaks(old @joiner.collected + result, (old self).phrases())
       and every piece in old @joiner.collected + result {
         piece.ending is not :end_of_text or piece.end == size
       }
+  }
+
+  claim if (old self).is_faithful() and old @options.min_piece_size == 0 {
+    keeps_boundaries(old @joiner.collected + result, (old self).phrases())
   }
 
   @filled_to = size
@@ -167,16 +177,26 @@ pub fn Cutter.finish(take self, size: Size) -> List<Piece> {
     @cut(@waiting.size, size, :end_of_text, asked)
   }
 
+  prove not @joiner.is_waiting() and @joiner.filled_to() == size
+  proof joining_keeps_the_phrases(@joiner.pieces(), @joiner.taken, @phrases())
   @collect()
 }
 
 // Makes a piece of the first `count` phrases. `asked` is the pause that its cues ask for, if any.
 fn Cutter.cut(edit self, count: Size, end: Size, ending: Ending, asked: Milliseconds? = none) {
   proved require count <= @waiting.size and @cut_to < end <= @filled_to
+  proved require end < @filled_to or ending is :end_of_text
   proved require @options.cues or (asked is none and ending is not :cue)
   proved require every phrase in @waiting[..count] { phrase.end <= end }
   proved require every phrase in @waiting[count..] { end <= phrase.start }
   claim @phrases() == (old self).phrases()
+  claim @cut_to == end and if ending is :end_of_text { not @joiner.is_waiting() }
+  claim @joiner.taken.last() is some(last)
+    and @joiner.taken == old @joiner.taken + [last]
+    and last.end == end
+    and last.ending == ending
+    and last.pause_ms == max(@options.pauses.after(ending), asked else 0)
+  claim @waiting == (old @waiting)[count..]
 
   (spoken, words) = speak(@waiting[..count])
   pause_ms = max(@options.pauses.after(ending), asked else 0)
@@ -195,7 +215,7 @@ fn speak(phrases: [Phrase]) -> (Text, List<Word>) {
     every i in 0..j { phrases[i].end <= phrases[j].start }
   }
 
-  claim are_in_order(result.1)
+  claim are_in_order(result.1) and if result.1.is_empty() { result.0.is_empty() }
   claim every phrase in phrases {
     if phrase.is_word {
       any word in result.1 { highlights(word, result.0, phrase) }

@@ -98,6 +98,7 @@ pub spec fn is_sound(piece: Piece, options: Options) -> Bool {
   fits(piece, options)
     and has_its_pause(piece, options)
     and highlights_in_order(piece)
+    and (piece.spoken.is_empty() or not piece.words.is_empty())
     and (options.cues or (piece.hidden.is_empty() and piece.mistakes.is_empty()))
 }
 

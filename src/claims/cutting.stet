@@ -7,6 +7,15 @@ pub spec fn keeps_boundaries(pieces: [Piece], phrases: [Phrase]) -> Bool {
   ends_at_boundaries(pieces, phrases) and ends_every_sentence(pieces, phrases)
 }
 
+// What's left of that once short pieces have been joined.
+pub spec fn keeps_breaks(pieces: [Piece], phrases: [Phrase]) -> Bool {
+  ends_at_boundaries(pieces, phrases) and every i in 1..phrases.size {
+    if phrases[i].boundary_before is :paragraph | :scene {
+      any piece in pieces { ends_before(piece, phrases[i]) }
+    }
+  }
+}
+
 // Says that each phrase is whole in one piece, and is highlighted there if it's a word.
 pub spec fn says_all(pieces: [Piece], phrases: [Phrase]) -> Bool {
   every phrase in phrases {

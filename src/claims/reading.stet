@@ -3,7 +3,7 @@
 import ../pieces { Ending, Piece }
 import ../reader { Phrase }
 import ../tokens { Token, ends_in_title }
-import ./cutting { ends_before, keeps_boundaries, says, says_all }
+import ./cutting { ends_before, keeps_breaks, says, says_all }
 
 // Says that the pieces are a true reading of the tokens.
 pub spec fn speaks(pieces: [Piece], tokens: [Token]) -> Bool {
@@ -80,8 +80,6 @@ pub proof fn one_more_phrase(phrases: [Phrase], tokens: [Token], phrase: Phrase,
 }
 
 pub proof fn stages_agree(pieces: [Piece], phrases: [Phrase], tokens: [Token]) {
-  require are_read_from(phrases, tokens),
-    says_all(pieces, phrases),
-    keeps_boundaries(pieces, phrases)
+  require are_read_from(phrases, tokens), says_all(pieces, phrases), keeps_breaks(pieces, phrases)
   claim speaks(pieces, tokens)
 }
