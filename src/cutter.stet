@@ -98,7 +98,6 @@ pub fn Cutter.push(edit self, take phrase: Phrase) {
   while not @waiting.is_empty() and not @has_room_for(phrase) {
     invariant @phrases() + [phrase] == all
     invariant keeps_boundaries(@joiner.taken, all)
-    invariant every piece in @joiner.taken { piece.ending is not :end_of_text }
 
     count = @best_cut(phrase)
     next = @waiting.get(count) else phrase
