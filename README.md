@@ -18,7 +18,7 @@ It prints each piece's range, its pause and what to say:
     148..165	900ms	Nobody followed.
 
 With `-- --cues` before the list, it follows the story's cues, and reports each mistaken brace on
-standard error.
+standard error. With `-- --min 20`, it joins a piece of under 20 bytes of speech to the next.
 
 ## Call it
 Add `stet_feeder = { path = "dist/rust" }` to your dependencies. For a crate to ship, build it with
@@ -49,8 +49,13 @@ fn main() -> Result<(), Box<dyn std::error::Error>> {
 - **A pronunciation** may be a word, a phrase, a number or a sign. Its role may be `Title`, so that its
   period ends no sentence within a paragraph, or `Month`, so that the numbers beside it are read as a
   date. A blank entry is refused, and so are two that disagree about the same text.
-- **`Options`** sets `max_piece_size` (240 bytes of speech), the `pauses`,
+- **`Options`** sets `max_piece_size` (240 bytes of speech), `min_piece_size` (0), the `pauses`,
   `each_line_is_paragraph` for a manuscript that has no blank lines between paragraphs, and `cues`.
+- **Set `min_piece_size` if short pieces sound clipped.** A piece with fewer bytes of speech waits for
+  the next and is joined to it, and again while it's still short. So at 20, "No. She ran. The gate was
+  locked." is one piece. It has a space between its parts, the last one's ending and pause, and the
+  `words`, `hidden` and `mistakes` of them all. A piece stays short if it's the last, if a paragraph,
+  a scene or a pause cue ends it, or if the join would take it over `max_piece_size`.
 - **With `cues` on,** a piece's `hidden` has the ranges of markup to take off the page, in order, and
   its `mistakes` has the position of each brace that isn't part of a cue. Its `ending` is `Cue` if a
   pause cue ends it where no sentence ends. A "{" that's never closed holds the text back for up to
@@ -80,6 +85,7 @@ are off unless the reader turns them on.
 - **`{pause 1500}` asks for that many milliseconds,** from 0 to 60000, and changes no word. It comes
   after any closing punctuation that touches it, and after the word, amount or phrase that it's in.
   Where a sentence, a paragraph or a scene ends anyway, or several cues meet, the longest pause counts.
+  No pieces are joined there, so `No.{pause 0}` keeps a short sentence apart, with its usual pause.
 
 A cue has at most 1,000 bytes, with no brace inside it and no second bar. It may cross a line but not
 a paragraph. `written` can't be blank, or start or end inside a word or a number, as in `Ade{bayo|x}`
@@ -137,6 +143,10 @@ These are proved of the pieces too, but start from the titles, entries and cues 
   even in a date, a time or an amount. If it's read alone they're all of that speech, apart from a
   final period.
 
+Of joining, this much is proved, of the joiner alone. Each highlight of a piece that it's given is in a
+piece that it makes, with the same source and the same speech. It holds back only a piece that's short,
+and none at a break. With `min_piece_size` at 0, it passes on every piece as it is.
+
 Of the finding, this much is proved, of the lexicon alone. It keeps every entry of a list that it
 accepts. A single word, number or sign that has an entry gets its sound, unless it's a cue or a
 longer entry starts there, and of several entries the one with the most capitals wins. A built-in title
@@ -155,6 +165,9 @@ when two spellings are the same, and for when a number and its ending, as in "3r
 - That a pause cue gets its pause and changes no word, that a silent cue changes nothing around it, and
   that a cue is read as an entry would be. Each is put into generated manuscripts, and the reading is
   compared with one that has no cues. Where a pause goes among punctuation is tried on examples.
+- Which pieces are joined and when they come out, that a pause cue keeps them apart, and that a joined
+  piece has the speech and the markup of its parts and nothing more. Generated manuscripts are checked
+  against a plain model, and against the reading that joins nothing.
 - That a line of ornaments is read the same with blank lines around it or without, in generated
   manuscripts with any list.
 - Which titles with no period lead to a name. Generated runs of titles are checked against a plain model.
