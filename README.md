@@ -116,45 +116,50 @@ An entry for the word or the phrase corrects the sound of any of these, and so d
 
 ## What's proved
 proved.stet states these of the pieces that a caller gets, from `Feeder.new` to `finish`. They hold
-for any text, list and options.
+for any text and options, and any list that's accepted. A highlight is one item of a piece's `words`.
 - The pieces are the same however the text is divided between calls.
 - Their ranges start at 0, end at the text's size, and follow one another with no gap and no overlap.
   None is empty, and only the last can be `end_of_text`.
-- Each has the pause of its ending, or with cues on, at least that. With them off, none ends at a cue,
-  hides anything or has a mistake.
-- A piece is no longer than `max_piece_size`, unless all of its speech is one entry in `words`.
-- The ranges in `words` are inside their piece's source and its speech, in order, with no overlap.
-  Every letter of the text, and every digit from 0 to 9, is in exactly one of them. That each has
-  something to say, and starts and ends between characters, is only tested.
+- Each has the pause that's set for its ending, or with cues on, at least that. With cues off, none
+  ends at a cue, hides anything or has a mistake.
+- A piece is no longer than `max_piece_size`, unless all of its speech is one highlight.
+- Highlights are inside their piece's source and its speech, in order, with no overlap. Every letter
+  of the text, and every digit from 0 to 9, is in exactly one. That doesn't prove that it's said: it's
+  only tested that a highlight is one word or expansion, says the right thing, and splits no character.
 - No piece ends at the point of "3.5", or of a ".5" that follows a space or starts a line, and the
-  point is highlighted with the digits beside it. One that touches a mark, as in "(.5)", is only tested.
-- At a blank line between two words, or at any line's end if each is a paragraph, a piece ends before
-  the next word with a paragraph's or a scene's pause. That's for lines that end in LF or CR LF, and
-  have only spaces and tabs if they're blank. Other breaks, such as a line of ornaments, are only
-  tested, and so is telling a scene from a paragraph.
+  point is highlighted with its digits. A point that follows a mark, as in "(.5)", is only tested.
+- At a blank line between two words, a piece ends before the next word, with a paragraph's or a scene's
+  pause. With `each_line_is_paragraph`, that holds at every line's end. It's proved for lines that end
+  in LF or CR LF, and blank ones that have only spaces and tabs. Other breaks, such as a line of
+  ornaments, are only tested, and so is telling a scene from a paragraph.
 
-With cues on, the rules on letters, decimals and breaks are proved only outside braces. What's from a
-"{" to the next "}" is only tested, and so is a decimal that has a cue inside it or just before it.
+With cues on, the rules on letters, decimals and blank lines are only tested from each "{" to the next
+"}", or to the end of the text if there's none. So is a decimal with a cue inside it or just before it.
 
-These are proved of the pieces too, but start from the titles, entries and cues that have been found.
+Two more rules are proved of the pieces, but only for the titles, entries and cues that were found.
 - Within a paragraph, no sentence ends at a title, or at the quotes and brackets that follow it. One can
-  end at a "?", a "!" or an ellipsis after it, and a sentence that's too long may be divided there.
-- Where an entry has matched, or a cue gives a sound, the author's words are in the speech that's highlighted for that place,
-  even in a date, a time or an amount. If it's read alone they're all of that speech, apart from a
-  final period.
+  end at a "?", a "!" or an ellipsis after it. A piece can also end there as `Clause`, `Breath` or `Cue`,
+  and it's only tested that this takes a sentence that's too long, or a pause cue.
+- Where an entry has matched, or a cue gives a sound, the author's words are in that place's highlight,
+  even in a date, a time or an amount. If the place is highlighted by itself, nothing else is said for
+  it but a final period.
 
-Of joining, this much is proved, of the joiner alone. Each highlight of a piece that it's given is in a
-piece that it makes, with the same source and the same speech. It holds back only a piece that's short,
-and none at a break. With `min_piece_size` at 0, it passes on every piece as it is.
+Finding them is partly proved, of the step that looks words up. It's only tested that what this step
+finds is handed on unchanged.
+- It keeps every entry of a list that it accepts.
+- A single word, number or sign that has an entry gets its sound, unless it's in a cue or a longer entry
+  starts there. If several entries match, the one with the most capitals wins.
+- A built-in title with a capital and one period, as in "Dr.", is found as a title, unless one entry or
+  cue covers both the word and the period.
 
-Of the finding, this much is proved, of the lexicon alone. It keeps every entry of a list that it
-accepts. A single word, number or sign that has an entry gets its sound, unless it's a cue or a
-longer entry starts there, and of several entries the one with the most capitals wins. A built-in title
-that has a capital, and that a single period touches, is marked as a title, unless an entry or a cue
-takes them both in.
+Joining is partly proved too, of the step that joins.
+- Every highlight keeps its source and its speech.
+- Only a short piece waits for the next, and never at a break between paragraphs or scenes.
+- With `min_piece_size` at 0, it changes no piece.
 
-The proofs take the scanner's word for which characters beyond ASCII are letters, and the lexicon's for
-when two spellings are the same, and for when a number and its ending, as in "3rd", are one word.
+The proofs take these on trust from the code: which characters beyond ASCII are letters, which titles
+are built in, how an entry is tidied before it's kept, when two spellings are the same, and how an
+ending such as the "'s" of "Ade's" or the "rd" of "3rd" belongs to its word.
 
 ## What's only tested
 - Finding phrases and the author's titles, and comparing spellings. Generated lists are checked
