@@ -67,3 +67,88 @@ README.md or NOTES.md allows each of these, or is silent, but a listener would b
 - **A hyphen stops a title with no period.** `Lt-Col Obi` is `Lt-Colonel Obi`.
 - **Joining leaves one-word lines of dialogue clipped.** At `--min 20`, `Yes.`, `No.` and `Go.` are
   still a piece each if each is a paragraph. That's the open question in NOTES.md.
+
+## 2027-01-09, of ef264e1
+A second look at the same code, so the bugs above still stand and aren't repeated. I tried about 300
+more texts through a throwaway Rust caller: entries that meet a built-in rule, Roman numerals, labels,
+codes, other forms of date, Unicode spaces and hyphens, cues, highlights, small pieces and extreme options.
+In 100,000 random texts, no piece's speech or pause changed with line wraps, CR LF, the typing of tone
+marks, straight quotes, emphasis or turning cues on, and no word changed with the piece size. An embedded
+picture, JSON and tables, of up to 4 MB, each took under 3 s. A story of 50 MB took about 20 s and 13 MB.
+Nothing panicked, and the small caller fails with a message on text that isn't UTF-8.
+
+### Bugs, worst first
+Each has the default options, and an empty list unless it says otherwise. A bar is where one piece ends
+and the next starts.
+
+1. **The narrator's "I" becomes "one" after "War".**
+   - Input: `During the Second World War I was a cook in Burma.`
+   - Right: as it's written. "I" is the sentence's subject, and no word may be lost (rule 6).
+     `During the Civil War I was a cook.` is right.
+   - Got: `During the Second World War one was a cook in Burma.` Likewise `After the Civil War I, too,
+     went home.` has `War one, too`.
+2. **A sentence's last word is replaced, and its end is lost, if the next starts with a figure.** This is
+   like the "no." above, but with other words.
+   - Input: `He was a good chap. 20 years later he died.`
+   - Right: `He was a good chap. | twenty years later he died.`, by rule 6.
+   - Got: `He was a good chapter twenty years later he died.` A cue for "chap" mends the word but not the
+     lost end. Likewise `She lived in Flat 4b. 20 men came.` has `Flat four born twenty men`, `It cost 50p.
+     20 boys paid.` has `fifty page twenty boys`, and the choices `b. 10, c. 15 or d. 20` are `born ten,
+     circa fifteen or died twenty`.
+3. **A year or a count after a month is said as a day.**
+   - Input: `The coup came on 15 Jan 66.`
+   - Right: `the fifteenth of January sixty-six`, as `15/1/66` is read. The date already has its day.
+   - Got: `the fifteenth of January the sixty-sixth`. Likewise `In May 12-year-old Ada left.` has `May the
+     twelfth-year-old Ada`, and `In May 1/2 of them left.` has `May the first/two of them`.
+4. **An entry for a hyphenated name is missed where a line wraps at its hyphen.**
+   - Input: `She met Ade-`, a line break, and `Bello at noon.`, with `Ade-Bello = ah-DAY BEH-loh`.
+   - Right: `She met ah-DAY BEH-loh at noon.`, by rule 1. NOTES.md lets a phrase cross a line, and an
+     entry for "Ade Bello" does.
+   - Got: `She met Ade- Bello at noon.` It's also missed if the text has a non-breaking hyphen (U+2011).
+5. **An "N" in the middle of a code is money, and moves to its end.**
+   - Input: `H5N1 killed the hens.`
+   - Right: `H five N one killed the hens.` NOTES.md makes "N" the naira when it touches a number, but
+     no owner would want that inside a word.
+   - Got: `H five one naira killed the hens.` The plate `AB12N345` is `AB twelve three hundred and
+     forty-five naira`.
+6. **Initials with no periods are replaced by other words.**
+   - Input: `She met JR Okafor and VS Bello.`
+   - Right: as it's written, by rule 6. "Junior" follows a name, and here it comes before one.
+   - Got: `She met Junior Okafor and versus Bello.` Likewise `He saluted the CO.` has `the Company`.
+7. **A word is said twice.**
+   - Input: `He came at 3:00 o'clock.`
+   - Right: `He came at three o'clock.`, by rule 6.
+   - Got: `He came at three o'clock o'clock.` The heading `THE 5TH MAY RIOT` is `THE the fifth of MAY
+     RIOT`. With `₦ = NYE-rah`, `₦500 naira` is `five hundred NYE-rah naira`, though NOTES.md says that
+     such a currency is said once.
+8. **More dates, times and numbers are half read.**
+   - Input: `It was May the 5th, 3021.`
+   - Right: `thirty twenty-one`, as after `May 5th,`. By NOTES.md, four digits are a year in a date.
+   - Got: `three thousand and twenty-one`. Also `15-Jan-1966` is `fifteen-Jan-nineteen sixty-six`,
+     `1st-3rd May` is `first-the third of May`, `5.30-6.30 p.m.` is `five point three zero to six thirty
+     P M`, and `100s of people` is `one hundreds of people`.
+9. **The last period is lost before two closing marks, so the voice doesn't fall.**
+   - Input: `"Ask Gen. Obi (Rtd.)"`, with its quotes, as the whole text.
+   - Right: `"Ask General Obi (retired.)"`. NOTES.md has that period spoken at the end of the text.
+   - Got: `"Ask General Obi (retired)"`. So too with `"He said, 'Come at 5 p.m.'"`, though
+     `"Come at 5 p.m."` keeps it.
+
+### For the owner to decide
+README.md or NOTES.md allows each of these, or is silent, but a listener would be misled.
+- **A second entry can make a listed title end a sentence,** which the spec forbids. With the title `olr.`
+  and the word `Olr`, both said `oh-LOH-ree`, the list is accepted, and `She met Olr. Eze.` is
+  `She met oh-LOH-ree. | Eze.` NOTES.md counts only the winning entry's role.
+- **A short entry breaks up what it's in.** With Pidgin's `e = eh`, `fruit, e.g. Kano mangoes` is
+  `fruit, eh.g. | Kano mangoes`. With the entry for `9/11` that README.md advises, the date `9/11/1960`
+  is `nine eleven/nineteen sixty`.
+- **Some names are cut at an initial.** `T. Bello and I. Okafor` is cut before `Okafor`. `Col. K. Are` is
+  cut before `Are`, even if the list has that name.
+- **A time that answers a question runs on.** `"When?" "At 5 p.m. Don't be late."` has `At five P M Don't
+  be late.`
+- **A heading can become a date.** `Chapter 12`, with `March of the Ants` on the next line, is `Chapter
+  the twelfth of March of the Ants`.
+- **Signs between numbers are guessed or dropped.** `a 50-50 chance` is `fifty to fifty`, the phone
+  number `555-1234` is `five hundred and fifty-five to twelve thirty-four`, `5*3=15` is `five three equals
+  fifteen`, and `9 a.m.-5 p.m.` has no "to".
+- **The small caller takes a mistyped role in silence.** With `titel: Olr. = oh`, "Olr." is said as
+  it's written and ends a sentence.
