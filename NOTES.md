@@ -1,9 +1,7 @@
 # Notes
 
 ## Open questions
-**Should a short piece be joined across a break, or beyond the most that the reader asked for?** The
-ticket on joining names neither exception, but such a join would break rule 8 or rule 7. Today those
-rules win, so a paragraph that's only "No." is still a piece, and so is a "No." before a full piece.
+None.
 
 ## Rules that must always hold
 1. The author's pronunciation is the one that's heard, whatever the library would have said.
