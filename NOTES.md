@@ -61,6 +61,9 @@ None.
   After "etc." or "p.m." it ends before most capitals, unless the time opened it and no closing
   mark follows, as in "At 5 p.m. Ada left."
 - "I." is an initial, except after a word such as "did", "and" or "than", as in "So did I."
+- All in capitals, "I.E." and "E.G." are always initials. So are "A.M." and "P.M.", unless they come
+  straight after a time of day. That's an hour from one to twelve, in figures or words, with any minutes
+  or "o'clock". It's also "noon", "midnight" or a time such as "17:30" or "0530", but not a sum or a date.
 - A title's period is silent, unless it ends a paragraph or the text, with or without closing quotes
   and brackets.
 - A title with no period is a title if it leads to a name, and otherwise an ordinary word. The way may

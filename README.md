@@ -103,6 +103,8 @@ An entry for the word or the phrase corrects the sound of any of these, and so d
   "Rev. 21" is "Reverend". Other books aren't spelled out.
 - "Bros." is "Brothers" only with a capital, straight after a name, "and" or "&". A sentence's first
   word may pass for a name, as in "Thanks Bros."
+- "A.M." and "P.M." are initials unless a time comes straight before them. A number from one to twelve
+  passes for one, so "12 A.M. Bello Road" is cut before "Bello".
 - A slash is "over" if the first number is the smaller, the second is from 11 to 999, and neither is
   padded with a zero. So "9/11" needs an entry. Dates, longer series, "1/20th" and "24/7" have no "over".
 - An en dash is no minus, so "–5°C" has no sign.

@@ -107,8 +107,18 @@ fn retired(window: Window) -> Reading? {
   if is_aside { reading_of("retired", 2, :aside) } else { none }
 }
 
+// Returns true for "I.E." and "E.G.", which in capitals are only initials.
+pub fn is_only_initials(window: Window) -> Bool {
+  window.at(0).text is "I" | "E"
+    and window.touching(1) == "."
+    and (window.at(0).text, window.touching(2)) is ("I", "E") | ("E", "G")
+    and window.touching(3) == "."
+}
+
 // Tries the longest form first: "e.g.", then "etc.", then "etc".
 fn listed(window: Window) -> Reading? {
+  if is_only_initials(window) { return none }
+
   var written = window.at(0).text.lower_ascii(), best: Reading? = none
   for count in 1..=4 {
     invariant if window.holds(1) and window.ahead[0].kind is :word {

@@ -120,7 +120,7 @@ fn year(window: Window) -> Reading? {
   if follows_date { reading_of(spelling.year(value)) } else { none }
 }
 
-fn ends_month(window: Window, offset: Int) -> Bool {
+pub fn ends_month(window: Window, offset: Int) -> Bool {
   is_month(window.at(offset))
     or (window.at(offset).text == "." and is_short_month(window.at(offset - 1)))
 }

@@ -34,6 +34,8 @@ table currency_of(sign: Str) -> Currency? {
   else                => none
 }
 
+pub fn is_currency(token: Token) -> Bool { currency_of(token.text) is not none }
+
 table scale_of(written: Str) -> Str? {
   "k" or "thousand"        => some("thousand")
   "m" or "mn" or "million" => some("million")

@@ -366,3 +366,13 @@ pub fn scan(text: Str) -> List<Token> {
   scanner.finish(edit out)
   out.ahead
 }
+
+// Returns the tokens that were written for this one, which an entry or a cue may have made of
+// several.
+pub fn as_written(token: Token) -> List<Token> {
+  if token.said is none { return [token] }
+
+  var parts = scan(token.text)
+  if edit parts.first() is some(first) { first.gap = token.gap }
+  parts
+}

@@ -1,6 +1,7 @@
 // Reads fractions, Roman numerals, and the signs that go before and between numbers.
 
 import unicode
+import ./abbreviations
 import ./dates
 import ./measures
 import ./numbers { plain_value }
@@ -187,7 +188,8 @@ fn roman_numeral(window: Window) -> Reading? {
     // Not in "the War I lost".
     is_pronoun =
       numeral.text == "I" and window.at(1).is_lowercase() and window.at(-2).text != "World"
-    return if is_pronoun { none } else { reading_of(spelling.cardinal(value) + ending) }
+    if is_pronoun or abbreviations.is_only_initials(window) { return none }
+    return reading_of(spelling.cardinal(value) + ending)
   }
 
   if letters.size < 2 or value >= 40 or not is_name(before) { return none }

@@ -1,10 +1,13 @@
 // Reads times of day.
 
 import ./boundaries { Stop, closes }
+import ./dates
+import ./measures
 import ./numbers { plain_value }
 import ./readings { Reading, is_fair, reading_of }
+import ./scanner
 import ./spelling
-import ./tokens { Window }
+import ./tokens { Token, Window }
 
 pub fn read(window: Window) -> Reading? {
   claim if succeeds and window.holds(1) { is_fair(result, window) }
@@ -74,6 +77,13 @@ fn half_at(window: Window, offset: Int) -> List<Text>? {
 fn half_of_day(window: Window) -> Reading? {
   parts = try half_at(window, 0)
   if parts.size == 1 and window.at(-1).kind is not :number { return none }
+  if parts.size == 4
+      and window.has_initial(0)
+      and window.has_initial(2)
+      and not follows_time(window) {
+    return none
+  }
+
   Reading { parts, stop: if parts.size == 4 { stop_after_time(window) } else { :nothing } }
 }
 
@@ -82,4 +92,64 @@ fn stop_after_time(window: Window) -> Stop {
   if window.at(4).kind is :edge or closes(window, 4) { return :abbreviation }
   before = window.at(if window.at(-2).text == ":" { -4 } else { -2 })
   if before.text is "At" | "By" | "Around" | "After" | "Before" { :nothing } else { :abbreviation }
+}
+
+// Returns true if a time of day comes straight before the window's next token.
+fn follows_time(window: Window) -> Bool {
+  var before = List<Token>()
+  for offset in -tokens.remembered..0 { before.append(scanner.as_written(window.at(offset))) }
+  last = before.last() else return false
+  if last.kind is :word { return ends_with_time_in_words(before) }
+
+  // The 5 is a day in "May 5", and the 12 is a year in "1/10/12".
+  if dates.ends_month(window, -2) and plain_value(last, 1, 2) is not none { return false }
+  match before {
+    [.., first, _, second, _] if first.text == "/" and second.text == "/" => false
+    [.., sign, _] if measures.is_currency(sign) => false
+    else => is_time_in_figures(last_figures(before))
+  }
+}
+
+// Returns the numbers and colons that these tokens end with, back to the last space.
+fn last_figures(written: [Token]) -> Text {
+  var figures = ""
+  for token in written {
+    is_figure = token.kind is :number or token.text == ":"
+    if token.gap is not :touching or not is_figure { figures.clear() }
+    if is_figure { figures.add(token.text) }
+  }
+
+  figures.trim_prefix(":")
+}
+
+// As in "5", "0530", "5.30", "17:30" or "5:30:15".
+fn is_time_in_figures(figures: Str) -> Bool {
+  fields = if figures.size == 4 and figures.starts_with("0") and not figures.has(':') {
+    "{figures[..2]}:{figures[2..]}"
+  } else {
+    figures.replace(".", ":")
+  }
+
+  (hours, rest) = fields.cut(':')
+  hour = spelling.whole(hours) else return false
+  minutes = rest else return 1 <= hour <= 12
+  hour <= 24 and minutes.split(':').all(field => field.size == 2 and "00" <= field <= "59")
+}
+
+const number_words: Map<Text, Int> =
+  Map.of_pairs(List.filled_by(100, n => (if n == 0 { "oh" } else { spelling.cardinal(n) }, n)))
+
+// As in "five", "half past five", "five forty-five" or "five o'clock", but not "twenty-five".
+fn ends_with_time_in_words(written: [Token]) -> Bool {
+  words = written
+    .filter(token => token.text is not "-" | "\u{2010}" | "\u{2011}")
+    .map(token => token.text.lower_ascii())
+  if words.last() is some("o'clock" | "o’clock" | "noon" | "midnight") { return true }
+
+  match words.map(word => copy number_words.get(word)) {
+    [.., some(hour), some(0 | 20 | 30 | 40 | 50), some(1..=9)] => 1 <= hour <= 12
+    [.., some(hour), some(minute)] => 1 <= hour <= 12 and minute < 60
+    [.., some(hour)] => 1 <= hour <= 12
+    else => false
+  }
 }

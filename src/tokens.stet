@@ -96,7 +96,7 @@ pub spec fn are_handed_on(given: [Token], handed: [Token]) -> Bool {
 pub type NeedMore {}
 
 // The furthest that any rule looks back.
-const remembered = 6
+pub const remembered = 6
 
 // The tokens that a stage has yet to take, and the last few that it took.
 pub type Window {
