@@ -79,6 +79,9 @@ None.
 - An ellipsis ends a sentence before any capital but "I", and gets a longer pause.
 - "Gen.", "Col." and "Rev." are Genesis, Colossians and Revelation directly before a number, a colon and
   a number, spaced or not, in the same paragraph. Their period is like a title's.
+- "no.", "No." and "chap." are ordinary words, with an ordinary period, if the number after them counts
+  something, as in "1500 men". So is "no." after "said", "say", "says" or "was". Letters that touch a
+  number before them, as in "4b." or "2½d.", are never short for "born", "died", "page" or the like.
 - "St." and "Sr." aren't listed titles. They're Saint and Sister before a name, unless a name comes
   before them too, and otherwise Street and Senior.
 - "Bros." is Brothers only if it has a capital and comes straight after a name, "and" or "&". A title or

@@ -105,6 +105,10 @@ An entry for the word or the phrase corrects the sound of any of these, and so d
   word may pass for a name, as in "Thanks Bros."
 - "A.M." and "P.M." are initials unless a time comes straight before them. A number from one to twelve
   passes for one, so "12 A.M. Bello Road" is cut before "Bello".
+- Before a number, "no.", "No." and "chap." are ordinary words if the number counts something, and
+  otherwise "number" and "chapter". It's taken to count if the very next word is in small letters and
+  looks plural. So "The answer is no. 40 came." and "no. 40 young men" still have "number forty", while
+  "No. 9 shirts" and "chap. 3 begins" are cut at the period.
 - A slash is "over" if the first number is the smaller, the second is from 11 to 999, and neither is
   padded with a zero. So "9/11" needs an entry. Dates, longer series, "1/20th" and "24/7" have no "over".
 - An en dash is no minus, so "–5°C" has no sign.

@@ -1,8 +1,10 @@
 // Reads abbreviations and initials, and says whether their periods could end a sentence.
 
 import ./boundaries { Stop }
+import ./numbers
 import ./readings { Reading, is_fair, reading_of }
 import ./scanner
+import ./signs
 import ./titles
 import ./tokens { Token, Window }
 import ./vocabulary { is_among, is_name, word_set }
@@ -150,7 +152,22 @@ fn before_number(window: Window) -> Reading? {
 
   // "No." names a number, but "She said no. 40 men left" doesn't.
   if written == "no" and window.at(-1).text is "said" | "say" | "says" | "was" { return none }
-  if window.at(2).kind is :number { reading_of(spoken, 2) } else { none }
+  if window.at(2).kind is not :number or touches_number_before(window) { return none }
+  if written is "no" | "No" | "chap" and is_count(window, 2) { none } else { reading_of(spoken, 2) }
+}
+
+// As in "4b" or "2½d".
+fn touches_number_before(window: Window) -> Bool {
+  window.at(0).gap is :touching
+    and scanner.as_written(window.at(-1)).last() is some(before)
+    and signs.is_figure(before)
+}
+
+// Returns true if the number at `offset` counts something, as in "1500 men" but not "1500s".
+fn is_count(window: Window, offset: Int) -> Bool {
+  scanner.as_written(window.at(offset + 1)).first() is some(word)
+    and word.text != "s"
+    and numbers.is_plural(word)
 }
 
 // As in "Obi Bros." or "Obi & Bros.", but "Thank you, bros." is said to one friend.

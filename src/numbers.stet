@@ -79,7 +79,7 @@ const eras = word_set("ad bc bce ce")
 const periods = word_set("days hours minutes months seconds weeks years")
 const irregular_plurals = word_set("cattle children feet men naira people sheep women")
 const singulars = word_set("""
-  afterwards always as backwards besides does downstairs downwards eastwards forwards has his
+  afterwards always as backwards besides bus does downstairs downwards eastwards forwards has his
   indoors inwards is its northwards onwards outdoors outwards perhaps plus radius says seems
   sideways sometimes southwards this thus towards upstairs upwards versus was westwards whereas
   """)

@@ -8,7 +8,7 @@ import ./numbers { plain_value }
 import ./readings { Reading, is_fair, reading_of }
 import ./spelling { Whole }
 import ./times
-import ./tokens { Window }
+import ./tokens { Token, Window }
 import ./vocabulary { is_among, is_name, word_set }
 
 pub fn read(window: Window) -> Reading? {
@@ -70,6 +70,18 @@ fn follows_opening_mark(window: Window) -> Bool {
   }
 }
 
+// Returns true for a number, or a sign such as "½".
+pub fn is_figure(token: Token) -> Bool {
+  token.kind is :number or fraction_of_sign(token) is not none
+}
+
+fn fraction_of_sign(token: Token) -> (Whole, Whole)? {
+  if token.kind is not :mark or token.text.is_ascii() { return none }
+  expanded = unicode.nfkd(token.text)
+  (above, below) = expanded.cut_text("\u{2044}")
+  (try spelling.whole(above), try spelling.whole(try below))
+}
+
 // Returns the numerator and the denominator of "¾", "3/4" or "15/20". Nobody says "24/7" as a
 // fraction.
 fn fraction_at(window: Window, offset: Size) -> (Whole, Whole)? {
@@ -79,11 +91,7 @@ fn fraction_at(window: Window, offset: Size) -> (Whole, Whole)? {
   }
 
   first = window.at(offset)
-  if first.kind is :mark and not first.text.is_ascii() {
-    expanded = unicode.nfkd(first.text)
-    (above, below) = expanded.cut_text("\u{2044}")
-    return (try spelling.whole(above), try spelling.whole(try below))
-  }
+  if first.kind is :mark { return fraction_of_sign(first) }
 
   top = try plain_value(first, 1, 3)
   if window.touching(offset + 1) != "/" or not window.has_touching_number(offset + 2) {

@@ -18,16 +18,17 @@ test "letters that touch a number are short for nothing" {
 
 // Expects the word to be read like one that no rule knows, whatever an entry or a cue covers.
 fn expect_ordinary(before: Str, word: Str, after: Str, phrases: [Text]) {
-  (text, plain) = ("{before}{word}.{after}", "{before}yam.{after}")
+  other = if word[0] is 'A'..='Z' { "Yam" } else { "yam" }
+  (text, plain) = ("{before}{word}.{after}", "{before}{other}.{after}")
   for phrase in phrases {
     list = [entry(phrase, "zq")]
-    expect said(text, list) == said(plain, list).replace("yam", word)
+    expect said(text, list) == said(plain, list).replace(other, word)
   }
 
   for end in ["", "."] {
     expected = said(plain, [entry("yam", "zq")])
     expect said(text, [entry("{word}{end}", "zq")]) == expected
-    expect cued(text.replace("{word}{end}", "\{{word}{end}|zq}")) == expected
+    expect cued("{before}\{{word}{end}|zq}{".".trim_prefix(end)}{after}") == expected
   }
 }
 

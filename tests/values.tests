@@ -178,7 +178,7 @@ test "whatever kind of quantity is negative, it's said with a minus and nothing 
 
 test "a word that only looks plural is counted by no number" {
   words = """
-    across afterwards always as backwards besides does downstairs downwards eastwards forwards has his
+    across afterwards always as backwards besides bus does downstairs downwards eastwards forwards has his
     indoors inwards is its less northwards onwards outdoors outwards perhaps plus radius says seems sideways
     sometimes southwards this thus towards unless upstairs upwards various versus was westwards whereas men's women’s
     """
