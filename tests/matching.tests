@@ -11,7 +11,25 @@ const words = ["ade", "Ade", "ADE", "ife", "Ife", "Adeife", "Dr"]
 // `between` is what the text has before the word.
 data Written { between: Text, word: Text }
 
-const joins = [" ", " ", " ", "\n", "-", "* *", " _", ", ", " “", "” ", ". ", ". ", "*. ", "\n\n"]
+const joins = [
+  " ",
+  " ",
+  " ",
+  "\n",
+  "-",
+  "-\n",
+  "\u{2011}",
+  "- ",
+  "* *",
+  " _",
+  ", ",
+  " “",
+  "” ",
+  ". ",
+  ". ",
+  "*. ",
+  "\n\n",
+]
 
 // An entry's words are joined by spaces or hyphens, and each entry has a sound of its own.
 data Entry { words: List<Written>, sound: Text, is_title: Bool }
@@ -40,7 +58,12 @@ fn is_capital(byte: u8) -> Bool { byte is 'A'..='Z' }
 fn matches(entry: Entry, text: [Written]) -> Bool {
   if text.size < entry.words.size { return false }
   wanted = spelled(entry.words)
-  found = spelled(text[..entry.words.size]).replace("*", "").replace("_", "").replace("\n", " ")
+  found = spelled(text[..entry.words.size])
+    .replace("*", "")
+    .replace("_", "")
+    .replace("\u{2011}", "-")
+    .replace("-\n", "-")
+    .replace("\n", " ")
   found.lower_ascii() == wanted.lower_ascii()
     and every i in 0..wanted.size { found[i] == wanted[i] or not is_capital(wanted[i]) }
 }
