@@ -4,7 +4,8 @@
 None.
 
 ## Rules that must always hold
-1. The author's pronunciation is the one that's heard, whatever the library would have said.
+1. The author's pronunciation is the one that's heard, whatever the library would have said, and
+   however the lines are wrapped at spaces or after hyphens.
 2. A decimal point never ends a sentence.
 3. Within a paragraph, a listed title never ends a sentence.
 4. The pieces' ranges cover the whole text, in order, with no gap and no overlap.
@@ -27,6 +28,9 @@ None.
   apostrophes count, but not how they were typed.
 - The entry that starts first wins, then the longest, then the one with the most capitals. Only
   the winner's role counts. A phrase may cross a line but not a paragraph.
+- An entry's hyphen matches where the line ends straight after it, whatever spaces are around the line
+  break, but not across a space within a line. "-", U+2010 and U+2011 are the same hyphen, in the text
+  and in the list, so two entries that differ only in that have to agree.
 - Up to 16 marks of emphasis in a row are ignored inside a phrase, and between a title and its period,
   as in "*Mama* Put" and "*Dr*. Obi". Any number are ignored on the way from a title to its name. A
   mark that an entry spells or pronounces isn't emphasis.

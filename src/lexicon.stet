@@ -27,7 +27,7 @@ BadPronunciation is Shown {
 }
 
 pub type Lexicon {
-  // By their text in small letters.
+  // By the keys of their text.
   entries: Map<Text, List<Pronunciation>> = Map(),
   // The keys that another token could extend.
   prefixes: Set<Text> = Set(),
@@ -54,10 +54,7 @@ pub fn Lexicon.new(list: [Pronunciation]) -> Lexicon fails BadPronunciation {
 
     tidy = tidied(entry)
     if tidy.written.is_empty() or tidy.spoken.is_empty() { fail :blank(index) }
-    for token in scanner.scan(tidy.written) {
-      if token.end < tidy.written.size { lexicon.prefixes.add(key_of(tidy.written[..token.end])) }
-    }
-
+    lexicon.prefixes.extend(prefixes_of(tidy.written))
     if tidy.role is :title {
       lexicon.max_title_length = max(lexicon.max_title_length, tidy.written.char_count())
     }
@@ -73,6 +70,14 @@ pub fn Lexicon.new(list: [Pronunciation]) -> Lexicon fails BadPronunciation {
   lexicon
 }
 
+// Returns the keys of an entry's text up to each of its tokens but the first.
+fn prefixes_of(written: Str) -> List<Text> {
+  // A text may have a token for each hyphen of "--", since only the plain ones make a run.
+  apart = written.replace("-", "\u{2010}")
+  parts = scanner.scan(apart)
+  List.filled_by(max(parts.size - 1, 0), last => key_of(phrase_of(parts[..=last])))
+}
+
 // Returns an entry in the form that the text is compared with.
 fn tidied(entry: Pronunciation) -> Pronunciation {
   // A title matches with its period or without.
@@ -82,30 +87,46 @@ fn tidied(entry: Pronunciation) -> Pronunciation {
     entry.written[..]
   }
 
-  written = phrase_of(scanner.scan(source))
+  written = phrase_of(scanner.scan(source)).replace("\n", " ")
   Pronunciation { ..entry, written, spoken: unicode.trim(entry.spoken) }
 }
 
 pub fn phrase_of(parts: [Token]) -> Text {
   var phrase = ""
-  for part in parts { extend(edit phrase, part, part.gap is not :touching) }
+  for part in parts { extend(edit phrase, part, spacing_of(part)) }
   phrase
 }
 
+// The white space before a token.
+type Spacing = touching | space | new_line
+
+fn spacing_of(token: Token) -> Spacing {
+  if token.gap is :touching { :touching } else if token.starts_line { :new_line } else { :space }
+}
+
 // Adds a token to a phrase, in a form that doesn't depend on how the phrase was spaced or typed.
-fn extend(edit phrase: Text, token: Token, is_spaced: Bool) {
-  if not phrase.is_empty() and is_spaced { phrase.push(' ') }
+// Only a line break after a hyphen is kept, since it may stand for a space or for nothing.
+fn extend(edit phrase: Text, token: Token, spacing: Spacing) {
+  if not phrase.is_empty() and spacing is not :touching {
+    phrase.push(if spacing is :new_line and phrase.ends_with("-") { '\n' } else { ' ' })
+  }
+
   phrase.add(spelling_of(token))
 }
 
-fn spelling_of(token: Token) -> Text { with_plain_apostrophes(token.text) }
+fn spelling_of(token: Token) -> Text { with_plain_marks(token.text) }
 
-// The second is the apostrophe of Hausa keyboards, which is a letter.
-fn with_plain_apostrophes(text: Str) -> Text {
-  if text.is_ascii() { text } else { text.replace("’", "'").replace("\u{2bc}", "'") }
+// U+02BC is the apostrophe of Hausa keyboards, which is a letter. The last two are hyphens.
+fn with_plain_marks(text: Str) -> Text {
+  if text.is_ascii() { return text }
+  text.replace("’", "'").replace("\u{2bc}", "'").replace("\u{2010}", "-").replace("\u{2011}", "-")
 }
 
-fn key_of(written: Str) -> Text { unicode.lower_simple(written) }
+// A key is in small letters, and has no white space after a hyphen.
+fn key_of(written: Str) -> Text {
+  key = unicode.lower_simple(written)
+  if key.has('-') { key.replace("- ", "-").replace("-\n", "-") } else { key }
+}
 
 // Returns the entry for exactly this text. If several match, the one with the most capitals wins.
 fn Lexicon.find(self, written: Str) -> Pronunciation? {
@@ -118,19 +139,22 @@ fn Lexicon.find(self, written: Str) -> Pronunciation? {
 
   alike = try @entries.get(key_of(written))
   alike
-    .filter(entry => has_capitals_of(written, entry.written))
+    .filter(entry => is_written_as(written, entry.written))
     .max_by(entry => capitals(entry.written))
 }
 
 spec fn matches(entry: Pronunciation, written: Str) -> Bool {
-  key_of(entry.written) == key_of(written) and has_capitals_of(written, entry.written)
+  key_of(entry.written) == key_of(written) and is_written_as(written, entry.written)
 }
 
-// The two differ only in case.
-fn has_capitals_of(text: Str, pattern: Str) -> Bool {
+// The two have the same key, so this only compares their capitals and their spaces.
+fn is_written_as(text: Str, pattern: Str) -> Bool {
   var rest = text
   for wanted in pattern.chars {
-    if rest.next_char() != wanted and unicode.is_upper(wanted) { return false }
+    if wanted != ' ' { rest = rest.trim_prefix("\n") }
+    found = rest.next_char()
+    if (found is some(' ' | '\n')) != (wanted == ' ') { return false }
+    if found != wanted and unicode.is_upper(wanted) { return false }
   }
 
   true
@@ -140,7 +164,7 @@ fn capitals(text: Str) -> Int { text.char_list().count(c => unicode.is_upper(c))
 
 const endings = ["'s", "'d", "'ll", "'ve"]
 
-fn is_ending(text: Str) -> Bool { endings.has(with_plain_apostrophes(text).lower_ascii()) }
+fn is_ending(text: Str) -> Bool { endings.has(with_plain_marks(text).lower_ascii()) }
 
 // Returns true if this text would be no more than an ending to a word that it touched.
 pub fn starts_with_ending(text: Str) -> Bool {
@@ -169,19 +193,19 @@ pub fn Lexicon.is_emphasis(self, token: Token) -> Bool {
 // for every mark of a hostile text.
 const max_emphasis_marks = 16
 
-// The first token after some marks of emphasis. It's spaced if any white space comes before it.
-data Neighbor { offset: Size, is_spaced: Bool }
+// The first token after some marks of emphasis, and the widest white space on the way to it.
+data Neighbor { offset: Size, spacing: Spacing }
 
 // Looks from `from` on, past any emphasis. It stops at a mark that an entry has after `written`.
 fn Lexicon.neighbor(self, window: Window, from: Size, written: Str = "") -> Neighbor {
-  var offset = from, is_spaced = false
+  var offset = from, spacing = Spacing.touching
   loop {
     token = window.at(offset)
-    is_spaced = is_spaced or token.gap is not :touching
+    if spacing is not :new_line and token.gap is not :touching { spacing = spacing_of(token) }
     if offset == from + max_emphasis_marks
         or not @is_emphasis(token)
-        or (not written.is_empty() and @expects(written, token, is_spaced)) {
-      return Neighbor { offset, is_spaced }
+        or (not written.is_empty() and @expects(written, token, spacing)) {
+      return Neighbor { offset, spacing }
     }
 
     offset += 1
@@ -189,9 +213,9 @@ fn Lexicon.neighbor(self, window: Window, from: Size, written: Str = "") -> Neig
 }
 
 // Returns true if an entry starts with `written` and then this token.
-fn Lexicon.expects(self, written: Str, token: Token, is_spaced: Bool) -> Bool {
+fn Lexicon.expects(self, written: Str, token: Token, spacing: Spacing) -> Bool {
   var longer: Text = written
-  extend(edit longer, token, is_spaced)
+  extend(edit longer, token, spacing)
   @entries.has(key_of(longer)) or @prefixes.has(key_of(longer))
 }
 
@@ -213,7 +237,7 @@ data Match { count: Size, written: Text, entry: Pronunciation }
 fn Lexicon.match_of_cue(self, cue: Token) -> Match? {
   said = try cue.said
   written = spelling_of(cue)
-  ending = with_plain_apostrophes(cue.text[cue.cued_size..]).lower_ascii()
+  ending = with_plain_marks(cue.text[cue.cued_size..]).lower_ascii()
   role = @find(written)?.role else :word
   Match { count: 1, written, entry: Pronunciation { written, spoken: said + ending, role } }
 }
@@ -231,7 +255,7 @@ fn Lexicon.longest_match(self, window: Window) -> Match? {
 
   if is_number_suffix(window, 0) { return none }
 
-  var written = "", best: Match? = none, next = Neighbor { offset: 0, is_spaced: false }
+  var written = "", best: Match? = none, next = Neighbor { offset: 0, spacing: :touching }
   loop {
     invariant written.is_empty() or next.offset > 0
 
@@ -241,7 +265,7 @@ fn Lexicon.longest_match(self, window: Window) -> Match? {
 
     token = window.at(next.offset)
     if token.kind is :edge or token.is_cue() { return best }
-    extend(edit written, token, next.is_spaced)
+    extend(edit written, token, next.spacing)
     count = next.offset + 1
     if @find_with_ending(written) is some(entry) and not is_number_suffix(window, count) {
       best = Match { count, written, entry }
@@ -315,7 +339,11 @@ fn Lexicon.period_end(self, window: Window, offset: Size) -> Size? {
   }
 
   next = @neighbor(window, offset)
-  if not next.is_spaced and window.at(next.offset).text == "." { next.offset + 1 } else { none }
+  if next.spacing is :touching and window.at(next.offset).text == "." {
+    next.offset + 1
+  } else {
+    none
+  }
 }
 
 // `size` is the number of its tokens, with its period if it has one.
