@@ -10,8 +10,8 @@ None.
 3. Within a paragraph, a listed title never ends a sentence.
 4. The pieces' ranges cover the whole text, in order, with no gap and no overlap.
 5. The pieces are the same however the text was divided between calls.
-6. No word is lost or said twice, unless a cue silences it, and a number is said with the value that
-   was written.
+6. No word is lost or said twice, unless a cue silences it, and a number or a sum of money is said
+   with the value that was written.
 7. A piece is never longer than the reader asked for, unless it's a single word or expansion.
 8. Every break between paragraphs or scenes gets its pause, whatever word comes before it.
 9. The listener never hears a good cue's markup or silenced text. Hiding the listed ranges takes from
@@ -122,6 +122,10 @@ None.
 - "N" is the naira when it touches a number. A currency that's written out too, as in "N500 naira",
   is said once.
 - After two decimal places, "k" is kobo, so "₦2.50k" is "two naira fifty kobo". "₦2.5k" is thousands.
+- A fraction belongs to a sum if it's a sign such as "½", follows a whole part, or comes before a scale.
+  The figure is said as it is without a currency, though never as a year, then any scale, and then the
+  currency. That goes for either end of a range, and the scale at its end counts for its start too, as in
+  "₦1/2-1m". A fraction after a decimal and a space is another number. "trn" is trillion, as "tn" is.
 - A range with one sign names its currency last, so "₦5-10m" is "five to ten million naira".
 - A hyphen that touches a number or a sum of money is "minus" after a space, a long dash, or an opening
   quote or bracket. So is the one in "₦-500".

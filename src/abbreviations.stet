@@ -158,9 +158,7 @@ fn before_number(window: Window) -> Reading? {
 
 // As in "4b" or "2½d".
 fn touches_number_before(window: Window) -> Bool {
-  window.at(0).gap is :touching
-    and scanner.as_written(window.at(-1)).last() is some(before)
-    and signs.is_figure(before)
+  window.at(0).gap is :touching and signs.ends_with_figure(window.at(-1))
 }
 
 // Returns true if the number at `offset` counts something, as in "1500 men" but not "1500s".

@@ -1,6 +1,7 @@
 // Reads amounts of money, and numbers that have a unit.
 
 import ./boundaries
+import ./figures
 import ./numbers
 import ./readings { Reading, is_fair, reading_of }
 import ./spelling
@@ -37,11 +38,11 @@ table currency_of(sign: Str) -> Currency? {
 pub fn is_currency(token: Token) -> Bool { currency_of(token.text) is not none }
 
 table scale_of(written: Str) -> Str? {
-  "k" or "thousand"        => some("thousand")
-  "m" or "mn" or "million" => some("million")
-  "b" or "bn" or "billion" => some("billion")
-  "tn" or "trillion"       => some("trillion")
-  else                     => none
+  "k" or "thousand"           => some("thousand")
+  "m" or "mn" or "million"    => some("million")
+  "b" or "bn" or "billion"    => some("billion")
+  "tn" or "trn" or "trillion" => some("trillion")
+  else                        => none
 }
 
 table unit_of(written: Str) -> Noun? {
@@ -74,18 +75,21 @@ pub fn read(window: Window) -> Reading? {
   claim if window.is_closed { succeeds }
 
   if window.at(0).kind is :number {
-    height(window) else amount(window)
+    read_number(window)
   } else {
     money(window) else with_period(window, try unit(window))
   }
 }
 
-// Returns true if the tokens at `offset` are a currency and a number.
-pub fn starts_money(window: Window, offset: Int) -> Bool {
+// The window's next token is a number.
+pub fn read_number(window: Window) -> Reading? { height(window) else amount(window) }
+
+// Returns true if the tokens at `offset` are a currency and a figure.
+pub fn starts_money(window: Window, offset: Size) -> Bool {
   sign = window.at(offset).text
   currency_of(sign) is not none
-    and window.at(offset + 1).kind is :number
-    and (sign != "N" or window.has_touching_number(offset + 1))
+    and (sign != "N" or window.at(offset + 1).gap is :touching)
+    and figures.starts(window, offset + 1)
 }
 
 // As in "₦-500", but not "5$-10$" or "Flight N-500".
@@ -93,7 +97,8 @@ fn has_inner_minus(window: Window) -> Bool {
   window.at(0).kind is :mark
     and window.at(-1).kind is not :number
     and window.touching(1) is "-" | "−"
-    and window.has_touching_number(2)
+    and window.at(2).gap is :touching
+    and figures.starts(window, 2)
 }
 
 fn money(window: Window) -> Reading? {
@@ -109,25 +114,25 @@ fn money(window: Window) -> Reading? {
   }
 
   number = window.at(parts.size)
-  var figures = figure_at(window, parts.size, currency)
+  var sum = try figure_at(window, parts.size, currency)
 
   // The ends of "₦5-10m" share a currency.
-  dash = parts.size + figures.size
-  if window.touching(dash) is "-" | "–" and window.has_touching_number(dash + 1) {
-    figures.push("to")
-    figures.append(figure_at(window, dash + 1, currency))
+  dash = parts.size + sum.size
+  if figures.starts_range(window, dash) {
+    sum.push("to")
+    sum.append(try figure_at(window, dash + 1, currency))
   }
 
   // "N500 naira" names its currency once.
-  if not currency.main.is_written(window.at(parts.size + figures.size)) {
+  if not currency.main.is_written(window.at(parts.size + sum.size)) {
     if sign.said is none
         and number.said is none
-        and figures is [_] | [_, ""]
+        and sum is [_] | [_, ""]
         and with_hundredths(number.text, currency) is some((spoken, name)) {
       // A name that's written out is its own token's part, where an entry for it can replace it.
-      figures = if figures.size == 1 { ["{spoken} {name}".trim()] } else { [spoken, name] }
+      sum = if sum.size == 1 { ["{spoken} {name}".trim()] } else { [spoken, name] }
     } else {
-      parts[0] = if figures.size == 1 {
+      parts[0] = if sum.size == 1 {
         currency.main.for_amount(number.text)
       } else {
         currency.main.many
@@ -135,25 +140,32 @@ fn money(window: Window) -> Reading? {
     }
   }
 
-  Reading { parts: parts + figures, is_first_said_last: true }
+  Reading { parts: parts + sum, is_first_said_last: true }
 }
 
-// Returns a part for the number at `offset` in a sum of money, and one for its suffix if it has
-// one.
-fn figure_at(window: Window, offset: Size, currency: Currency) -> List<Text> {
-  number = window.at(offset)
-  var parts: List<Text> = [spelling.quantity(number.text)]
-  if suffix_of(number, window.at(offset + 1), currency) is some(suffix) { parts.push(suffix) }
+// Returns a part for each token of the figure at `offset` in a sum of money, and one for its suffix
+// if it has one.
+fn figure_at(window: Window, offset: Size, currency: Currency) -> List<Text>? {
+  var parts = try figures.read(window, offset)
+  after = window.at(offset + parts.size)
+  if suffix_of(window.at(offset), after, currency) is some(suffix) { parts.push(suffix) }
   parts
+}
+
+// A letter after a space may be an initial.
+fn may_be_suffix(token: Token) -> Bool {
+  token.gap is :touching or token.text.size != 1 or token.text is "k" | "m"
+}
+
+// Returns true for a token that would be a scale after a sum's figure.
+pub fn is_scale(token: Token) -> Bool {
+  may_be_suffix(token) and scale_of(token.text.lower_ascii()) is not none
 }
 
 // If `after` belongs to a sum of money, returns what it adds. That's a scale such as "million", or
 // nothing if it only names the hundredths, as in "₦2.50k".
 fn suffix_of(number: Token, after: Token, currency: Currency) -> Text? {
-  // A letter after a space may be an initial.
-  if after.gap is not :touching and after.text.size == 1 and after.text is not "k" | "m" {
-    return none
-  }
+  if not may_be_suffix(after) { return none }
 
   written = after.text.lower_ascii()
   has_hundredths = number.text.cut('.').1?.size == 2
@@ -191,8 +203,8 @@ fn amount(window: Window) -> Reading? {
   spoken = spelling.quantity(window.at(0).text)
   suffix = window.touching(1)
 
-  is_scale = suffix is "k" | "bn" or (suffix == "m" and comes_in_millions(window.at(2)))
-  if is_scale { return Reading { parts: [spoken, try scale_of(suffix)] } }
+  has_scale = suffix is "k" | "bn" or (suffix == "m" and comes_in_millions(window.at(2)))
+  if has_scale { return Reading { parts: [spoken, try scale_of(suffix)] } }
   if is_unit(window.at(1)) { reading_of(spoken) } else { none }
 }
 

@@ -360,11 +360,16 @@ fn Scanner.emit(edit self, edit out: Window) {
 }
 
 // Returns the tokens of a whole text.
-pub fn scan(text: Str) -> List<Token> {
+pub fn scan(text: Str) -> List<Token> { window_of(text).ahead }
+
+// The same, for trying rules on.
+pub fn window_of(text: Str) -> Window {
+  claim result.is_closed
+
   var scanner = Scanner.new(false), out = Window.new()
   for c in text.chars { scanner.push(c, edit out) }
   scanner.finish(edit out)
-  out.ahead
+  out
 }
 
 // Returns the tokens that were written for this one, which an entry or a cue may have made of

@@ -6,6 +6,7 @@ import ./dates
 import ./measures
 import ./numbers { plain_value }
 import ./readings { Reading, is_fair, reading_of }
+import ./scanner
 import ./spelling { Whole }
 import ./times
 import ./tokens { Token, Window }
@@ -43,7 +44,7 @@ fn hyphen(window: Window) -> Text? {
   follows_number = window.at(-1).kind is :number
   if window.at(1).gap is not :touching { return none }
   is_money = measures.starts_money(window, 1)
-  if follows_number and is_money { return "to" }
+  if is_money and ends_with_figure(window.at(-1)) { return "to" }
 
   is_fraction = fraction_at(window, 1) is not none
   is_number = is_fraction or window.at(1).kind is :number
@@ -70,9 +71,10 @@ fn follows_opening_mark(window: Window) -> Bool {
   }
 }
 
-// Returns true for a number, or a sign such as "½".
-pub fn is_figure(token: Token) -> Bool {
-  token.kind is :number or fraction_of_sign(token) is not none
+// Returns true for a number or a sign such as "½", or a phrase that ends with one.
+pub fn ends_with_figure(token: Token) -> Bool {
+  scanner.as_written(token).last() is some(last)
+    and (last.kind is :number or fraction_of_sign(last) is not none)
 }
 
 fn fraction_of_sign(token: Token) -> (Whole, Whole)? {
@@ -84,7 +86,7 @@ fn fraction_of_sign(token: Token) -> (Whole, Whole)? {
 
 // Returns the numerator and the denominator of "¾", "3/4" or "15/20". Nobody says "24/7" as a
 // fraction.
-fn fraction_at(window: Window, offset: Size) -> (Whole, Whole)? {
+fn fraction_at(window: Window, offset: Size, is_in_sum: Bool = false) -> (Whole, Whole)? {
   claim if window.is_closed { succeeds }
   claim if succeeds and result is not none and window.ahead.get(offset)?.kind is not some(:mark) {
     window.holds(offset + 3)
@@ -106,6 +108,8 @@ fn fraction_at(window: Window, offset: Size) -> (Whole, Whole)? {
   is_padded = first.text != "{top}"
   fits = if bottom <= max_named_denominator {
     top > 0 and not is_padded and second.text.size <= 2
+  } else if is_in_sum and measures.is_scale(window.at(offset + 3)) {
+    not is_padded and second.text == "{bottom}"
   } else {
     not is_padded and is_said_plainly(window, offset + 2, bottom)
   }
@@ -126,7 +130,7 @@ fn is_said_plainly(window: Window, offset: Int, value: Whole) -> Bool {
 
   var rest = copy window
   rest.advance(offset)
-  reading = measures.read(rest)
+  reading = measures.read_number(rest)
     else dates.read(rest)
     else times.read(rest)
     else before_separator(rest)
@@ -139,12 +143,38 @@ fn fraction(window: Window) -> Reading? {
   claim if window.is_closed { succeeds }
 
   (top, bottom) = try fraction_at(window, 0)
-  if window.at(0).kind is :mark {
-    reading_of("{numerator(window, top, "a")} {denominator(top, bottom)}")
+  Reading { parts: say_fraction(window.at(0), top, bottom, lead_of(window)) }
+}
+
+// Returns a part for each token of the fraction at `offset` in a sum of money.
+pub fn fraction_in_sum(window: Window, offset: Size, lead: Lead) -> List<Text>? {
+  claim if window.is_closed { succeeds }
+  claim if succeeds and result is some(parts) {
+    parts.size > 0 and window.holds(offset + parts.size)
+  }
+
+  (top, bottom) = try fraction_at(window, offset, is_in_sum: true)
+  say_fraction(window.at(offset), top, bottom, lead)
+}
+
+// What a fraction follows. The hyphen is the one in "2-1/2", which has said "and".
+pub type Lead = nothing | whole_part | hyphen
+
+fn lead_of(window: Window) -> Lead {
+  if is_whole_part(window, -1) { return :whole_part }
+  has_hyphen = window.at(0).gap is :touching and window.touching(-1) is "-" | "–"
+  if has_hyphen and is_whole_part(window, -2) { :hyphen } else { :nothing }
+}
+
+fn say_fraction(first: Token, top: Whole, bottom: Whole, lead: Lead) -> List<Text> {
+  claim result.size == if first.kind is :mark { 1 } else { 3 }
+
+  if first.kind is :mark {
+    ["{numerator(top, lead, "a")} {denominator(top, bottom)}"]
   } else if bottom <= max_named_denominator {
-    Reading { parts: [numerator(window, top, "a"), "", denominator(top, bottom)] }
+    [numerator(top, lead, "a"), "", denominator(top, bottom)]
   } else {
-    Reading { parts: [numerator(window, top, "one"), "over", spelling.cardinal(bottom)] }
+    [numerator(top, lead, "one"), "over", spelling.cardinal(bottom)]
   }
 }
 
@@ -159,13 +189,9 @@ fn is_whole_part(window: Window, offset: Int) -> Bool {
 }
 
 // `one` is how a 1 is said after a whole part.
-fn numerator(window: Window, top: Whole, one: Str) -> Text {
-  after_whole: Text = if top == 1 { one } else { spelling.cardinal(top) }
-  if is_whole_part(window, -1) { return "and {after_whole}" }
-
-  // The hyphen has said "and".
-  has_hyphen = window.at(0).gap is :touching and window.touching(-1) is "-" | "–"
-  if has_hyphen and is_whole_part(window, -2) { after_whole } else { spelling.cardinal(top) }
+fn numerator(top: Whole, lead: Lead, one: Str) -> Text {
+  spoken: Text = if top == 1 and lead is not :nothing { one } else { spelling.cardinal(top) }
+  if lead is :whole_part { "and {spoken}" } else { spoken }
 }
 
 fn denominator(top: Whole, bottom: Whole) -> Text {

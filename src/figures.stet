@@ -1,0 +1,116 @@
+// Reads the figure in a sum of money, which may have a fraction.
+
+import ./measures
+import ./scanner
+import ./signs { Lead }
+import ./spelling
+import ./tokens { Token, Window }
+
+// Returns true if a sum's figure starts at `offset`.
+pub fn starts(window: Window, offset: Size) -> Bool {
+  claim if window.is_closed { succeeds }
+
+  window.at(offset).kind is :number or read(window, offset) is not none
+}
+
+// Returns true if the tokens at `offset` are a dash and the other end of a range.
+pub fn starts_range(window: Window, offset: Size) -> Bool {
+  is_dash_between(window, offset) and starts(window, offset + 1)
+}
+
+fn is_dash_between(window: Window, offset: Size) -> Bool {
+  window.touching(offset) is "-" | "–" and window.at(offset + 1).gap is :touching
+}
+
+// Returns a part for each token of the figure at `offset`.
+pub fn read(window: Window, offset: Size) -> List<Text>? {
+  claim if window.is_closed { succeeds }
+  claim if succeeds and result is some(parts) {
+    parts.size > 0 and window.holds(offset + parts.size)
+  }
+
+  figure = try longest(window, offset)
+  if not figure.needs_scale or has_scale(window, offset + figure.parts.size) { return figure.parts }
+
+  // "₦15/20" is fifteen naira.
+  first = window.at(offset)
+  if first.kind is :number { [spelling.quantity(first.text)] } else { none }
+}
+
+// Returns true if a scale is at `offset`, or after the rest of a range, as in "₦1/2-1m".
+fn has_scale(window: Window, offset: Size) -> Bool {
+  claim if window.is_closed { succeeds }
+
+  if not is_dash_between(window, offset) { return measures.is_scale(window.at(offset)) }
+  longest(window, offset + 1) is some(end)
+    and measures.is_scale(window.at(offset + 1 + end.parts.size))
+}
+
+// A fraction with a slash and no whole part is a sum's figure only if it has a scale.
+data Figure { parts: List<Text>, needs_scale: Bool = false }
+
+fn longest(window: Window, offset: Size) -> Figure? {
+  claim if window.is_closed { succeeds }
+  claim if succeeds and result is some(figure) {
+    figure.parts.size > 0 and window.holds(offset + figure.parts.size)
+  }
+
+  if with_fraction(window, offset) is some(figure) { return figure }
+
+  first = window.at(offset)
+  written = try joined(first)
+  if (try with_fraction(written, 0)).parts.size != written.ahead.size { return none }
+  Figure { parts: [first.text] }
+}
+
+// An entry or a cue may have made one token of "1/2" or "2½". This returns what was written.
+fn joined(token: Token) -> Window? {
+  claim if result is some(written) { written.is_closed and token.kind is :word }
+
+  if token.kind is :word and token.said is not none { scanner.window_of(token.text) } else { none }
+}
+
+// As in "2", "½", "1/2", "2½", "2 1/2" or "2-1/2".
+fn with_fraction(window: Window, offset: Size) -> Figure? {
+  claim if window.is_closed { succeeds }
+  claim if succeeds and result is some(figure) {
+    figure.parts.size > 0 and window.holds(offset + figure.parts.size)
+  }
+
+  first = window.at(offset)
+  if fraction(window, offset, :nothing) is some(parts) {
+    return Figure { parts, needs_scale: first.kind is not :mark }
+  }
+
+  if first.kind is not :number { return none }
+  number: List<Text> = [spelling.quantity(first.text)]
+  is_whole = spelling.whole(first.text) is some(value) and value > 0
+  rest = if not is_whole {
+    if window.at(offset + 1).gap is :touching {
+      fraction(window, offset + 1, :nothing)
+    } else {
+      none
+    }
+  } else if is_dash_between(window, offset + 1) {
+    fraction(window, offset + 2, :hyphen).map(parts => ["and"] + parts)
+  } else {
+    fraction(window, offset + 1, :whole_part)
+  }
+
+  Figure { parts: number + (rest else []) }
+}
+
+fn fraction(window: Window, offset: Size, lead: Lead) -> List<Text>? {
+  claim if window.is_closed { succeeds }
+  claim if succeeds and result is some(parts) {
+    parts.size > 0 and window.holds(offset + parts.size)
+  }
+
+  first = window.at(offset)
+  written = joined(first) else return signs.fraction_in_sum(window, offset, lead)
+  if (try signs.fraction_in_sum(written, 0, lead)).size == written.ahead.size {
+    [first.text]
+  } else {
+    none
+  }
+}
