@@ -33,6 +33,17 @@ test "a title of several words is still one at the end of a longer entry" {
   expect said("Ask the H.R.M. The Bold now.", list) == "Ask de king The Bold now."
 }
 
+test "a listed title is still one when another entry wins" {
+  (title, word) = (entry("olr.", "oh-LOH-ree", :title), entry("Olr", "OH-lor"))
+  expect said("She met Olr. Eze. Olr smiled.", each([title, word], [word, title]))
+    == "She met OH-lor Eze. | OH-lor smiled."
+}
+
+test "so it is when another entry takes its first word" {
+  list = [entry("Snr Apst.", "senior apostle", :title), entry("Most Snr", "most senior")]
+  expect said("She met Most Snr Apst. Eze.", list) == "She met most senior Apst Eze."
+}
+
 test "the end of an ordinal isn't a title" {
   list = [entry("st", "Saint", :title)]
   expect said("He came 31st. Then St. Obi came.", list)
