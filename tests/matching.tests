@@ -79,12 +79,14 @@ fn best_match(entries: [Entry], text: [Written]) -> Entry? {
   best
 }
 
-// Returns true if these words are a title, or end with one.
+// Returns true if these words are a title, or end with one, whichever entries win.
 fn ends_with_title(entries: [Entry], text: [Written]) -> Bool {
   text[text.size - 1].word == "Dr" or any from in 0..text.size {
-    best_match(entries, text[from..]) is some(entry)
-      and entry.is_title
-      and entry.words.size == text.size - from
+    entries.any(
+      entry => entry.is_title
+        and entry.words.size == text.size - from
+        and matches(entry, text[from..])
+    )
   }
 }
 
@@ -126,7 +128,7 @@ fn expect_as_modeled(edit rng: random.Rng) {
     if text.get(at + count) is some(next) and next.between is ". " | "*. " {
       next_start = spelled(text[..=at + count]).size - next.word.size
       expect pieces.any(piece => piece.end == next_start)
-        == (is_capital(next.word[0]) and not ends_with_title(entries, text[at..at + count]))
+        == (is_capital(next.word[0]) and not ends_with_title(entries, text[..at + count]))
     }
 
     at += count
