@@ -7,7 +7,7 @@ None.
 1. The author's pronunciation is the one that's heard, whatever the library would have said, and
    however the lines are wrapped at spaces or after hyphens.
 2. A decimal point never ends a sentence.
-3. Within a paragraph, a listed title never ends a sentence.
+3. Within a paragraph, a listed title never ends a sentence, whatever else the list has.
 4. The pieces' ranges cover the whole text, in order, with no gap and no overlap.
 5. The pieces are the same however the text was divided between calls.
 6. No word is lost or said twice, unless a cue silences it, and a number or a sum of money is said
@@ -26,8 +26,10 @@ None.
   doesn't match in "3.5" or "3rd".
 - A small letter in an entry matches either case, and a capital only a capital. Tone marks and
   apostrophes count, but not how they were typed.
-- The entry that starts first wins, then the longest, then the one with the most capitals. Only
-  the winner's role counts. A phrase may cross a line but not a paragraph.
+- The entry that starts first wins, then the longest, then the one with the most capitals. The
+  winner gives the sound and the role. A phrase may cross a line but not a paragraph.
+- Wherever a listed title is written, each of its periods is a title's, even if another entry or a cue
+  takes some or all of its words. Any that are left are read as they're written.
 - An entry's hyphen matches where the line ends straight after it, whatever spaces are around the line
   break, but not across a space within a line. "-", U+2010 and U+2011 are the same hyphen, in the text
   and in the list, so two entries that differ only in that have to agree.

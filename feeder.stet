@@ -35,6 +35,8 @@ pub type Feeder {
   scenes: SceneFinder,
   parted: Window,
   lexicon: Lexicon,
+  // How far the listed titles reach that start in what the lexicon has taken.
+  titled_to: Size = 0,
   names: NameFinder,
   sieve: Sieve,
   pronounced: Window,
@@ -284,7 +286,7 @@ fn Feeder.pronounce(edit self) {
     invariant if was_whole { @has_kept_parted() }
 
     spec before = @parted
-    token = @lexicon.next(edit @parted) else break
+    token = @lexicon.next(edit @parted, edit @titled_to) else break
     proof if was_whole {
       joining_keeps_the_split(
         @heard(),

@@ -75,14 +75,14 @@ table book(written: Str) -> Str? {
   else   => none
 }
 
-// The window's next token is a title. Before a verse it may be a book of the Bible, whose period is
-// like a title's.
-pub fn title(window: Window) -> Text {
+// Returns what the window's next token stands for, if it's a built-in title. Before a verse it may
+// be a book of the Bible, whose period is like a title's.
+pub fn title(window: Window) -> Text? {
   claim if window.is_closed { succeeds }
 
   written = window.at(0).text
   if book(written.lower_ascii()) is some(name) and precedes_verse(window) { return name }
-  titles.in_full(written.trim_suffix(".")) else written
+  copy try titles.in_full(written.trim_suffix("."))
 }
 
 // Looks for a number, a colon and a number. An entry may have made one token of "3:16".

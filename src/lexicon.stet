@@ -1,5 +1,7 @@
 // The author's pronunciation list. It's applied before any built-in rule sees the text.
 
+part overlaps
+
 import unicode
 import ./ornaments
 import ./scanner { Scanner }
@@ -31,6 +33,8 @@ pub type Lexicon {
   entries: Map<Text, List<Pronunciation>> = Map(),
   // The keys that another token could extend.
   prefixes: Set<Text> = Set(),
+  // Those that another token of a listed title could, or its period.
+  title_prefixes: Set<Text> = Set(),
   // The most characters in a title, whether built in or listed.
   max_title_length: Size = titles.max_size,
 }
@@ -56,6 +60,7 @@ pub fn Lexicon.new(list: [Pronunciation]) -> Lexicon fails BadPronunciation {
     if tidy.written.is_empty() or tidy.spoken.is_empty() { fail :blank(index) }
     lexicon.prefixes.extend(prefixes_of(tidy.written))
     if tidy.role is :title {
+      lexicon.title_prefixes.extend(prefixes_of("{tidy.written}."))
       lexicon.max_title_length = max(lexicon.max_title_length, tidy.written.char_count())
     }
 
@@ -196,15 +201,18 @@ const max_emphasis_marks = 16
 // The first token after some marks of emphasis, and the widest white space on the way to it.
 data Neighbor { offset: Size, spacing: Spacing }
 
-// Looks from `from` on, past any emphasis. It stops at a mark that an entry has after `written`.
-fn Lexicon.neighbor(self, window: Window, from: Size, written: Str = "") -> Neighbor {
+// Looks from `from` on, past any emphasis. It stops at a mark that's wanted as a part of an entry.
+fn Lexicon.neighbor(
+  self,
+  window: Window,
+  from: Size,
+  is_wanted: fn(Token, Spacing) -> Bool,
+) -> Neighbor {
   var offset = from, spacing = Spacing.touching
   loop {
     token = window.at(offset)
     if spacing is not :new_line and token.gap is not :touching { spacing = spacing_of(token) }
-    if offset == from + max_emphasis_marks
-        or not @is_emphasis(token)
-        or (not written.is_empty() and @expects(written, token, spacing)) {
+    if offset == from + max_emphasis_marks or not @is_emphasis(token) or is_wanted(token, spacing) {
       return Neighbor { offset, spacing }
     }
 
@@ -214,9 +222,14 @@ fn Lexicon.neighbor(self, window: Window, from: Size, written: Str = "") -> Neig
 
 // Returns true if an entry starts with `written` and then this token.
 fn Lexicon.expects(self, written: Str, token: Token, spacing: Spacing) -> Bool {
+  key = key_with(written, token, spacing)
+  @entries.has(key) or @prefixes.has(key)
+}
+
+fn key_with(written: Str, token: Token, spacing: Spacing) -> Text {
   var longer: Text = written
   extend(edit longer, token, spacing)
-  @entries.has(key_of(longer)) or @prefixes.has(key_of(longer))
+  key_of(longer)
 }
 
 // The entry for the window's next token, if that's a whole word, number or mark.
@@ -272,7 +285,7 @@ fn Lexicon.longest_match(self, window: Window) -> Match? {
     }
 
     if not @prefixes.has(key_of(written)) { return best }
-    next = @neighbor(window, count, written)
+    next = @neighbor(window, count, (mark, spacing) => @expects(written, mark, spacing))
   }
 }
 
@@ -312,10 +325,12 @@ pub fn could_match(before: Str, written: Str, after: Str) -> Bool {
 
 const max_char_size = 4
 
+// Every part of a cue may be tried, so one that's too long is refused without being read.
+fn Lexicon.may_be_title(self, word: Str) -> Bool { word.size <= @max_title_length * max_char_size }
+
+// With no period, a listed title is one only if its entry wins.
 fn Lexicon.is_title(self, word: Str) -> Bool {
-  // Every part of a cue may be tried, so one that's too long is refused without being read.
-  if word.size > @max_title_length * max_char_size { return false }
-  titles.in_full(word) is not none or @find(word)?.role == some(:title)
+  @may_be_title(word) and (titles.in_full(word) is not none or @find(word)?.role == some(:title))
 }
 
 // Returns true if a phrase ends with a title, which may itself have several tokens.
@@ -338,7 +353,7 @@ fn Lexicon.period_end(self, window: Window, offset: Size) -> Size? {
     result == offset + 1
   }
 
-  next = @neighbor(window, offset)
+  next = @neighbor(window, offset, (_, _) => false)
   if next.spacing is :touching and window.at(next.offset).text == "." {
     next.offset + 1
   } else {
@@ -350,8 +365,16 @@ fn Lexicon.period_end(self, window: Window, offset: Size) -> Size? {
 data Title { size: Size, has_period: Bool }
 
 // Returns a title if the next `count` tokens, which spell `written`, end with one. A title is still
-// one when the author only gave its sound, or made it the end of a phrase.
-fn Lexicon.title(self, window: Window, count: Size, written: Str, role: Role) -> Title? {
+// one when the author only gave its sound, or made it the end of a phrase. Any period before
+// `titled_to` is a listed title's.
+fn Lexicon.title(
+  self,
+  window: Window,
+  count: Size,
+  written: Str,
+  role: Role,
+  titled_to: Size,
+) -> Title? {
   claim if window.is_closed { succeeds }
   claim if succeeds and window.holds(count) and result is some(title) {
     count <= title.size and window.holds(title.size)
@@ -370,9 +393,10 @@ fn Lexicon.title(self, window: Window, count: Size, written: Str, role: Role) ->
   // A cue is one token, though it may be a phrase.
   is_built_in = titles.in_full(written) is not none
   is_cued_phrase = window.at(0).is_cue() and not is_built_in
+  written_to = window.at(count - 1).end
   if (count > 1 or is_cued_phrase)
       and written.strip_suffix(".") is some(stem)
-      and @ends_with_title(stem) {
+      and ((written_to <= titled_to and not stem.is_empty()) or @ends_with_title(stem)) {
     return Title { size: count, has_period: true }
   }
 
@@ -380,16 +404,19 @@ fn Lexicon.title(self, window: Window, count: Size, written: Str, role: Role) ->
     or is_built_in
     or (count > 1 and @ends_with_title(written) and not is_number_suffix(window, count - 1))
     or (is_cued_phrase and @ends_with_title(written) and not ends_with_number_suffix(written))
-  if not is_title { return none }
-  end = @period_end(window, count) else return Title { size: count, has_period: false }
+  if not is_title and written_to >= titled_to { return none }
+  end = @period_end(window, count) else {
+    return if is_title { Title { size: count, has_period: false } } else { none }
+  }
 
   // A period that's a cue has to be heard, so the title doesn't take it in.
   Title { size: if window.at(end - 1).is_cue() { count } else { end }, has_period: true }
 }
 
 // Takes the next token from the window, unless that needs more text. The tokens of an entry come
-// out as one, which carries what the author wants said. So do a title and its period.
-pub fn Lexicon.next(self, edit window: Window) -> Token? {
+// out as one, which carries what the author wants said. So do a title and its period. The
+// caller keeps `titled_to`, which is how far the listed titles reach that have started so far.
+pub fn Lexicon.next(self, edit window: Window, edit titled_to: Size) -> Token? {
   claim if result is some(token) {
     tokens.took(old window, window, token.start, token.end)
   } else {
@@ -433,7 +460,9 @@ pub fn Lexicon.next(self, edit window: Window) -> Token? {
   if matched > 1 and found is some(phrase) { token.text = phrase.written }
 
   role = found?.entry.role else :word
-  title = @title(window, matched, token.text, role) catch _ { return none }
+  reach = max(titled_to, @reach_of_titles(window, matched, token.text)) catch _ { return none }
+  title = @title(window, matched, token.text, role, reach) catch _ { return none }
+  titled_to = reach
   count = title?.size else matched
   if count > matched { token.text.push('.') }
   if count > 1 {
@@ -461,8 +490,11 @@ pub fn Lexicon.parts_of(self, token: Token) -> List<Token> {
       said: token.said,
     })
 
-    first = parts.find_where(other => @is_title(written[other.start..part.end].trim_suffix(".")))
-      else continue
+    first = parts.find_where(other => {
+      stem = written[other.start..part.end].trim_suffix(".")
+      @is_title(stem) or (part.text == "." and @is_listed_title(stem))
+    }) else continue
+
     parts.truncate(first + 1)
     edit title = parts[first]
     title.text = written[title.start..part.end]
@@ -477,11 +509,11 @@ pub fn Lexicon.parts_of(self, token: Token) -> List<Token> {
 pub fn Lexicon.has_match(self, line: [Token]) -> Bool {
   proved require lie_within(line, 0, Int.max_value())
 
-  var window = Window.new()
+  var window = Window.new(), titled_to: Size = 0
   for index, token in line {
     window.push(token)
     if index == line.size - 1 { window.close() }
-    while @next(edit window) is some(next) {
+    while @next(edit window, edit titled_to) is some(next) {
       if next.said is not none { return true }
     }
   }
@@ -507,7 +539,9 @@ pub fn Lexicon.respell(self, expansion: Str) -> Text {
 }
 
 fn Lexicon.say_all(self, edit window: Window, edit spoken: Text) {
-  while @next(edit window) is some(token) {
+  // Only the sounds matter here, so no title has to be remembered.
+  var titled_to: Size = 0
+  while @next(edit window, edit titled_to) is some(token) {
     if not spoken.is_empty() and token.gap is not :touching { spoken.push(' ') }
     spoken.add(token.said else token.text)
   }

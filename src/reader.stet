@@ -135,8 +135,20 @@ fn propose(window: Window) -> Reading {
     result.stop is :title and result.parts.size == 1
   }
 
-  if window.at(0).role is :title { return reading_of(abbreviations.title(window), stop: :title) }
+  if window.at(0).role is :title { return reading_of(title(window), stop: :title) }
   entry_with_period(window) else by_rules(window)
+}
+
+// The window's next token is a title, or what another entry has left of one. That has no sound of
+// the author's, so it's read as it's written.
+fn title(window: Window) -> Text {
+  require not window.ahead.is_empty()
+  claim if window.is_closed { succeeds }
+
+  first = window.at(0)
+  if first.said is some(said) { return said }
+  if abbreviations.title(window) is some(name) { return name }
+  by_rules(window.with_next_as(scanner.scan(first.text))).parts[0]
 }
 
 fn by_rules(window: Window) -> Reading {

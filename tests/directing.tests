@@ -109,7 +109,8 @@ fn as_cues(text: Str, entries: [lexicon.Pronunciation]) -> Text {
   var window = Window.new(), cued = "", copied = 0
   for token in scanner.scan(text) { window.push(token) }
   window.close()
-  while matcher.next(edit window) is some(token) {
+  var titled_to: Size = 0
+  while matcher.next(edit window, edit titled_to) is some(token) {
     said = token.said else continue
     cued.add("{text[copied..token.start]}\{{text[token.start..token.end]}|{said}}")
     copied = token.end

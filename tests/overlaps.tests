@@ -43,13 +43,19 @@ test "whatever part of its sentence another entry or a cue takes, a title ends n
   }
 }
 
-test "the word that wins is read as it would be if it were the title" {
+test "with a period, the word that wins is read as it would be if it were the title" {
   (word, title) = (entry("Olr", "zq", each(Role.word, :month)), entry("olr.", "title", :title))
   for before in split_at_bars("|Ask |Ask J. |Mr and |Dr (Mrs) |“|*") {
-    for after in split_at_bars(". Eze|*. The Bold|.” She sat.|.\n\nEze|.|.? Eze|... Eze|. 5 came") {
+    for after in split_at_bars(". Eze|*. The Bold|.” She sat.|.\n\nEze|.|.? Eze|. 5 came") {
       text = "{before}Olr{after}"
       expect read_all(text, [title, word, entry("Olr*x", "other")])
         == read_all(text, [entry("Olr", "zq", :title)])
+    }
+
+    // With no period of its own, it's only the word.
+    for after in split_at_bars("... Eze| Eze| . Eze|’s. Eze| 5|") {
+      text = "{before}Olr{after}"
+      expect read_all(text, [title, word]) == read_all(text, [word])
     }
   }
 }
