@@ -35,6 +35,8 @@ pub type Lexicon {
   prefixes: Set<Text> = Set(),
   // Those that another token of a listed title could, or its period.
   title_prefixes: Set<Text> = Set(),
+  // What the listed titles start with, which rules most words out without making a key.
+  title_starts: Set<Char> = Set(),
   // The most characters in a title, whether built in or listed.
   max_title_length: Size = titles.max_size,
 }
@@ -60,6 +62,7 @@ pub fn Lexicon.new(list: [Pronunciation]) -> Lexicon fails BadPronunciation {
     if tidy.written.is_empty() or tidy.spoken.is_empty() { fail :blank(index) }
     lexicon.prefixes.extend(prefixes_of(tidy.written))
     if tidy.role is :title {
+      lexicon.title_starts.add(start_of(tidy.written))
       lexicon.title_prefixes.extend(prefixes_of("{tidy.written}."))
       lexicon.max_title_length = max(lexicon.max_title_length, tidy.written.char_count())
     }
@@ -121,10 +124,21 @@ fn extend(edit phrase: Text, token: Token, spacing: Spacing) {
 
 fn spelling_of(token: Token) -> Text { with_plain_marks(token.text) }
 
-// U+02BC is the apostrophe of Hausa keyboards, which is a letter. The last two are hyphens.
 fn with_plain_marks(text: Str) -> Text {
   if text.is_ascii() { return text }
-  text.replace("’", "'").replace("\u{2bc}", "'").replace("\u{2010}", "-").replace("\u{2011}", "-")
+
+  var plain = ""
+  for c in text.chars { plain.push_char(plain_mark(c)) }
+  plain
+}
+
+// U+02BC is the apostrophe of Hausa keyboards, which is a letter.
+fn plain_mark(c: Char) -> Char {
+  match c {
+    '’' | '\u{2bc}' => '\''
+    '\u{2010}' | '\u{2011}' => '-'
+    else => c
+  }
 }
 
 // A key is in small letters, and has no white space after a hyphen.

@@ -3,6 +3,13 @@
 
 part of lexicon
 
+// Returns the first character of a text's key.
+fn start_of(written: Str) -> Char {
+  var rest = written
+  first = rest.next_char() else panic("no token or entry is empty")
+  unicode.lower_char(plain_mark(first))
+}
+
 fn Lexicon.is_listed_title(self, written: Str) -> Bool {
   @may_be_title(written)
     and @entries.get(key_of(written)) is some(alike)
@@ -32,7 +39,10 @@ fn Lexicon.reach_of_titles(self, window: Window, count: Size, written: Str) -> S
 fn Lexicon.reach_of_title(self, window: Window, count: Size, start: Str) -> Size {
   claim if window.is_closed { succeeds }
 
-  if not @may_be_title(start.trim_suffix(".")) { return 0 }
+  if not @title_starts.has(start_of(start)) or not @may_be_title(start.trim_suffix(".")) {
+    return 0
+  }
+
   var written = with_plain_marks(start), offset = count, reach: Size = 0
   loop {
     goes_on = @title_prefixes.has(key_of(written))
