@@ -61,7 +61,7 @@ fn Lexicon.reach_of_title(self, window: Window, count: Size, start: Str) -> Size
 
     size = written.size
     extend(edit written, token, next.spacing)
-    if @has_title_past(written, size) { reach = token.start }
+    if @has_title_past(written, size) { reach = window.at(offset - 1).end }
     offset = next.offset + 1
   }
 }

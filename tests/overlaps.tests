@@ -77,3 +77,9 @@ test "a part of a title is no title" {
     == "top. | Eze met Apst. | Obi and top. | Apst. | Eze"
   expect said("Most Snr. Apst's goat. Eze", list) == "top Apst's goat. | Eze"
 }
+
+test "a pause cue doesn't make a period a title's" {
+  list = [entry("7 ft", "zq"), entry(".", "dot"), entry("ft. .", "x", :title)]
+  expect cued(`7 ft{pause 5}. Go`, list) == "zq | dot | Go"
+    and said("7 ft. Go", list) == "zq dot | Go"
+}
