@@ -1,7 +1,7 @@
 //! Large and hostile texts. Any of these would take hours if a stage went back over what it had seen.
 
 use std::time::{Duration, Instant};
-use stet_feeder::{default_options, Feeder, Options, Pronunciation};
+use stet_feeder::{default_options, Feeder, Options, Pronunciation, Role};
 
 const MEGABYTE: usize = 1 << 20;
 
@@ -15,8 +15,14 @@ fn assert_cues_read_promptly(text: &str) {
 
 fn assert_read_promptly_with(text: &str, options: &Options) {
     let began = Instant::now();
-    let list = [("Ọlá", "aw-LAH"), ("Mama Put", "the food seller")]
-        .map(|(written, spoken)| Pronunciation::with_defaults(written.into(), spoken.into()));
+    let list = [
+        ("Ọlá", "aw-LAH", Role::Word),
+        ("Mama Put", "the food seller", Role::Word),
+        ("Ade-Bello", "ah-DAY BEH-loh", Role::Word),
+        ("Most Snr", "most senior", Role::Word),
+        ("Snr. Apst.", "senior apostle", Role::Title),
+    ]
+    .map(|(written, spoken, role)| Pronunciation { written: written.into(), spoken: spoken.into(), role });
     let mut feeder = Feeder::new(&list, options).unwrap();
     let mut pieces = feeder.push(text).unwrap();
     pieces.extend(feeder.finish().unwrap());
@@ -41,6 +47,14 @@ fn one_thing_over_and_over() {
     for part in ["a", "1", "1,", ". ", "\"", "* ", "Dr. ", "A. ", "yam ", "\u{301}\u{323}"] {
         assert_read_promptly(&part.repeat(MEGABYTE / part.len()));
     }
+}
+
+#[test]
+fn initials_labels_hyphens_sums_and_titles_that_run_on() {
+    for part in ["A.M.", "5:5 P.M. ", "4b. no. ", "Ade-\n", "₦1/2-", "₦2½-", "Snr. ", "Most Snr. Apst. "] {
+        assert_read_promptly(&part.repeat(MEGABYTE / part.len()));
+    }
+    assert_read_promptly(&format!("₦{}", "1/2-".repeat(MEGABYTE / 4)));
 }
 
 #[test]
@@ -93,7 +107,7 @@ fn one_cue_or_mistake_over_and_over() {
 
 #[test]
 fn the_longest_cues_where_each_part_has_a_meaning() {
-    for part in ["Dr ", "( ", "a."] {
+    for part in ["Dr ", "( ", "a.", "Snr. "] {
         let cue = format!("Mr {{{}|x}} ", part.repeat(996 / part.len()));
         assert_cues_read_promptly(&cue.repeat(MEGABYTE / cue.len()));
     }
