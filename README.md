@@ -46,8 +46,9 @@ fn main() -> Result<(), Box<dyn std::error::Error>> {
 - **A piece** has `spoken`, `pause_ms`, the reason for its `ending`, and `start..end` in bytes of the
   whole text. Its `words` pair each range of `spoken` with the source that it came from. `spoken` is
   empty if the source had only punctuation, white space, or signs that have no reading, such as "①".
-- **A pronunciation** may be a word, a phrase, a number or a sign. Its role may be `Title`, so that its
-  period ends no sentence within a paragraph, or `Month`, so that the numbers beside it are read as a
+- **A pronunciation** may be a word, a phrase, a number or a sign, and is heard even where a line wraps
+  at one of its spaces or hyphens. Its role may be `Title`, so that its period ends no sentence within
+  a paragraph, whichever entry gives the sound, or `Month`, so that the numbers beside it are read as a
   date. A blank entry is refused, and so are two that disagree about the same text.
 - **`Options`** sets `max_piece_size` (240 bytes of speech), `min_piece_size` (0), the `pauses`,
   `each_line_is_paragraph` for a manuscript that has no blank lines between paragraphs, and `cues`.
@@ -170,7 +171,8 @@ ending such as the "'s" of "Ade's" or the "rd" of "3rd" belongs to its word.
 ## What's only tested
 - Finding phrases and the author's titles, and comparing spellings. Generated lists are checked
   against a plain search. Every built-in title, and some decimals and entries, are tried touching
-  quotes, brackets and marks of emphasis.
+  quotes, brackets and marks of emphasis. Generated entries are wrapped at spaces and after hyphens, and
+  some listed titles are tried with another entry or a cue on every part of them.
 - Which braces are cues, and what each piece hides and reports. Generated manuscripts are checked
   against a plain model, and no markup or silenced text may be heard in them.
 - That a pause cue gets its pause and changes no word, that a silent cue changes nothing around it, and
@@ -187,11 +189,12 @@ ending such as the "'s" of "Ade's" or the "rd" of "3rd" belongs to its word.
   as it's written, and dividing a sentence changes none of its words.
 - That a number keeps its value. A separate reader of number words checks whole numbers, decimals,
   years, ordinals, fractions, times, dates in figures, and sums and ranges of money. Each kind of
-  quantity is tried with a minus.
+  quantity is tried with a minus. A sum that has a fraction is compared with its figure alone.
+- That initials are said as letters and cut no name in two. Every pair of capitals is tried.
 - That an entry for an abbreviation, or for a phrase that ends in one, moves no sentence's end.
 - When the period of a title, of "(Rtd.)" or of a unit is spoken, and which sentences the last two
   end. These are tried beside each kind of word and mark.
-- That sentences do end at other periods, how a number, "Bros." or a book of the Bible is read in its
+- That sentences do end at other periods, how a number, "no.", "A.M.", "Bros." or a book of the Bible is read in its
   context, and where a long sentence is divided. These are rules of thumb, tried on examples, and the
   author's list can correct a reading.
 - That a good list is accepted, and that a piece is returned as soon as it's settled.
