@@ -57,3 +57,9 @@ test "an entry matches whichever apostrophe the list and the text were typed wit
     expect said("See {text.replace("'", in_text)} now", list) == "See {spoken} now"
   }
 }
+
+test "an entry for a decimal doesn't match an abbreviation's period and a number" {
+  half = entry(".5", "a half")
+  expect said("No.5 took .5", each([half], [half, entry(".ng", "dot N G")]))
+    == "number five took a half"
+}
