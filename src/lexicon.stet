@@ -292,6 +292,9 @@ fn Lexicon.longest_match(self, window: Window) -> Match? {
 
     token = window.at(next.offset)
     if token.kind is :edge or token.is_cue() { return best }
+
+    // An entry for ".5" is for a decimal, which the end of "No.5" isn't.
+    if written == "." and token.kind is :number and next.spacing is :touching { return best }
     extend(edit written, token, next.spacing)
     count = next.offset + 1
     if @find_with_ending(written) is some(entry) and not is_number_suffix(window, count) {
