@@ -194,9 +194,9 @@ ending such as the "'s" of "Ade's" or the "rd" of "3rd" belongs to its word.
 - That an entry for an abbreviation, or for a phrase that ends in one, moves no sentence's end.
 - When the period of a title, of "(Rtd.)" or of a unit is spoken, and which sentences the last two
   end. These are tried beside each kind of word and mark.
-- That sentences do end at other periods, how a number, "no.", "A.M.", "Bros." or a book of the Bible is read in its
-  context, and where a long sentence is divided. These are rules of thumb, tried on examples, and the
-  author's list can correct a reading.
+- That sentences do end at other periods, how a number, "no.", "A.M.", "Bros." or a book of the Bible is
+  read in its context, and where a long sentence is divided. These are rules of thumb, tried on
+  examples, and the author's list can correct a reading.
 - That a good list is accepted, and that a piece is returned as soon as it's settled.
 - The crate and its caller, with a novel of 4 MB, which takes about a second, and hostile texts of 1 MB,
   with cues and without.
