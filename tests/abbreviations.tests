@@ -157,3 +157,9 @@ test "anywhere else it's read like any other word, with an entry or without" {
     }
   }
 }
+
+test "degrees, offices and currencies that are written short are spelled out" {
+  expect said("Obi Jr., B.Sc., of the Govt. Press paid approx. GBP 2.50, EUR 3mn and $4b.")
+    == "Obi Junior, B S C, of the government Press paid approximately two pounds fifty pence, "
+      + "three million euros and four billion dollars."
+}

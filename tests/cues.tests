@@ -1,6 +1,5 @@
 // Tries what all cues share: the option, and the braces that are mistakes.
 
-import /src/pieces { Options }
 import ./helpers { entry, mistakes, outline, read_all, with_cues }
 
 test "a stray brace is read as it is with cues off, and its piece lists it" {

@@ -93,3 +93,8 @@ test "a number before a unit is never a year, however an entry spells the unit" 
     }
   }
 }
+
+test "a height may be written with primes" {
+  expect said("In AD 3021 she stood 5′6\u{2033} tall.")
+    == "In AD thirty twenty-one she stood five foot six tall."
+}

@@ -48,3 +48,8 @@ test "a mark out of twenty doesn't sound like a year" {
     == "After nine eleven she got fifteen over twenty and sixty-five over one hundred, "
       + "cut two and three over sixteen inches and worked twenty-four seven."
 }
+
+test "an act has a numeral, a block has a letter, and a price has its signs" {
+  expect said("Act IV opens in Block C. Ada bought 3 × 2 yams @ ₦50.")
+    == "Act four opens in Block C. | Ada bought three times two yams at fifty naira."
+}

@@ -128,3 +128,8 @@ test "before anything else it's a title, and so is any other title before a vers
 
   expect said("Dr. 3:16 or Gen 3:16") == "Doctor three sixteen or Gen three sixteen"
 }
+
+test "a name that's spelled like a built-in title ends no sentence, even with an entry" {
+  expect said("She waved at Sen. He waved back.", [entry("Sen", "sehn")])
+    == "She waved at sehn He waved back."
+}
