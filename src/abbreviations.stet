@@ -3,10 +3,10 @@
 import ./boundaries { Stop }
 import ./numbers
 import ./readings { Reading, is_fair, reading_of }
-import ./scanner
 import ./signs
 import ./titles
 import ./tokens { Token, Window }
+import ./unpacking { as_written, with_period_apart }
 import ./vocabulary { is_among, is_name, word_set }
 
 // Those that lead up to something, as "e.g." does, have no stop. One that's a word when it has no
@@ -85,11 +85,11 @@ pub fn title(window: Window) -> Text? {
   copy try titles.in_full(written.trim_suffix("."))
 }
 
-// Looks for a number, a colon and a number. An entry may have made one token of "3:16".
+// Looks for a number, a colon and a number.
 fn precedes_verse(window: Window) -> Bool {
   var found = 0
   for offset in 1..=3 {
-    for part in scanner.scan(window.at(offset).text) {
+    for part in with_period_apart(window.at(offset)) {
       fits = if found == 1 { part.text == ":" } else { part.kind is :number }
       if not fits { return false }
       if found == 2 { return true }
@@ -163,7 +163,7 @@ fn touches_number_before(window: Window) -> Bool {
 
 // Returns true if the number at `offset` counts something, as in "1500 men" but not "1500s".
 fn is_count(window: Window, offset: Int) -> Bool {
-  scanner.as_written(window.at(offset + 1)).first() is some(word)
+  as_written(window.at(offset + 1)).first() is some(word)
     and word.text != "s"
     and numbers.is_plural(word)
 }
@@ -174,8 +174,7 @@ fn brothers(window: Window) -> Reading? {
   if not is_bros(word) or not word.is_capitalized() or window.touching(1) != "." { return none }
   if window.at(-1).role is :title { return none }
 
-  // An entry may have made one token of "de Souza".
-  written = scanner.scan(window.at(-1).text)
+  written = as_written(window.at(-1))
   before = try written.last()
   is_firm = is_name(before) or before.text.lower_ascii() is "and" | "&"
   if is_firm { reading_of("Brothers", 2, :abbreviation) } else { none }

@@ -1,10 +1,10 @@
 // Reads the figure in a sum of money, which may have a fraction.
 
 import ./measures
-import ./scanner
 import ./signs { Lead }
 import ./spelling
-import ./tokens { Token, Window }
+import ./tokens { Window }
+import ./unpacking { read_whole }
 
 // Returns true if a sum's figure starts at `offset`.
 pub fn starts(window: Window, offset: Size) -> Bool {
@@ -57,17 +57,7 @@ fn longest(window: Window, offset: Size) -> Figure? {
 
   if with_fraction(window, offset) is some(figure) { return figure }
 
-  first = window.at(offset)
-  written = try joined(first)
-  if (try with_fraction(written, 0)).parts.size != written.ahead.size { return none }
-  Figure { parts: [first.text] }
-}
-
-// An entry or a cue may have made one token of "1/2" or "2½". This returns what was written.
-fn joined(token: Token) -> Window? {
-  claim if result is some(written) { written.is_closed and token.kind is :word }
-
-  if token.kind is :word and token.said is not none { scanner.window_of(token.text) } else { none }
+  Figure { parts: try read_whole(window.at(offset), written => with_fraction(written, 0)?.parts) }
 }
 
 // As in "2", "½", "1/2", "2½", "2 1/2" or "2-1/2".
@@ -107,10 +97,6 @@ fn fraction(window: Window, offset: Size, lead: Lead) -> List<Text>? {
   }
 
   first = window.at(offset)
-  written = joined(first) else return signs.fraction_in_sum(window, offset, lead)
-  if (try signs.fraction_in_sum(written, 0, lead)).size == written.ahead.size {
-    [first.text]
-  } else {
-    none
-  }
+  if first.kind is not :word { return signs.fraction_in_sum(window, offset, lead) }
+  read_whole(first, written => signs.fraction_in_sum(written, 0, lead))
 }

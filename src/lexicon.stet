@@ -7,6 +7,7 @@ import ./ornaments
 import ./scanner { Scanner }
 import ./titles
 import ./tokens { Role, Token, Window, lie_within }
+import ./unpacking { as_written }
 
 // How the author wants a word, a phrase, a number or a sign to be said. A small letter in `written`
 // also matches its capital, but a capital only matches itself.
@@ -494,18 +495,15 @@ pub fn Lexicon.next(self, edit window: Window, edit titled_to: Size) -> Token? {
   token
 }
 
-// Returns the tokens that an entry joined into this one. A title among them is still one token.
-pub fn Lexicon.parts_of(self, token: Token) -> List<Token> {
+// Returns what was written for an entry or a cue, with each title in it marked and merged as it
+// would have been alone. Each part has the author's sound.
+pub fn Lexicon.with_titles_marked(self, token: Token) -> List<Token> {
   if token.is_cue() and token.kind is :mark { return [token] }
 
   written = spelling_of(token)
   var parts = List<Token>()
-  for part in scanner.scan(written) {
-    parts.push(Token {
-      ..part,
-      gap: if parts.is_empty() { token.gap } else { part.gap },
-      said: token.said,
-    })
+  for part in as_written(Token { ..token, text: written }) {
+    parts.push(Token { ..part, said: token.said })
 
     first = parts.find_where(other => {
       stem = written[other.start..part.end].trim_suffix(".")

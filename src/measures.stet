@@ -6,6 +6,7 @@ import ./numbers
 import ./readings { Reading, is_fair, reading_of }
 import ./spelling
 import ./tokens { Token, Window }
+import ./unpacking { with_period_apart }
 import ./vocabulary { is_among, word_set }
 
 data Noun { one: Str, many: Str }
@@ -64,10 +65,18 @@ table unit_of(written: Str) -> Noun? {
   else            => none
 }
 
-// An entry may have made one token of "ft.", "km/h" or "°C".
+// Returns true for a unit, which may have been merged with what follows it, as in "ft." or "km/h".
 pub fn is_unit(token: Token) -> Bool {
-  written = token.text.trim_suffix(".").cut('/').0
-  written is "°C" | "°F" or unit_of(written) is not none
+  written = with_period_apart(token)
+  size = match written {
+    [sign, scale, ..] if sign.text == "°" and scale.gap is :touching and scale.text is "C" | "F" =>
+      2
+    [unit, ..] if unit_of(unit.text) is not none => 1
+    else => return false
+  }
+
+  next = written.get(size) else return true
+  next.gap is :touching and (next.text == "/" or (next.text == "." and written.size == size + 1))
 }
 
 pub fn read(window: Window) -> Reading? {

@@ -87,7 +87,7 @@ pub fn NameFinder.pass(edit self, take token: Token, lexicon: Lexicon) -> List<T
     @follow(token, lexicon)
   } else {
     // An entry may have taken in any part of the way.
-    for part in lexicon.parts_of(token) { @follow(part, lexicon) }
+    for part in lexicon.with_titles_marked(token) { @follow(part, lexicon) }
   }
 
   if token.is_bare_title { @waiting.push(@held.size) }

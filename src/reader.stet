@@ -7,10 +7,10 @@ import ./lexicon { Lexicon }
 import ./measures
 import ./numbers
 import ./readings { Reading, is_fair, reading_of }
-import ./scanner
 import ./signs
 import ./times
 import ./tokens { Token, Window, ends_in_title }
+import ./unpacking { as_written, with_period_apart }
 
 // What's said for one token, or for a few that are read together. It's never divided.
 pub data Phrase {
@@ -148,7 +148,7 @@ fn title(window: Window) -> Text {
   first = window.at(0)
   if first.said is some(said) { return said }
   if abbreviations.title(window) is some(name) { return name }
-  by_rules(window.with_next_as(scanner.scan(first.text))).parts[0]
+  by_rules(window.with_next_as(with_period_apart(first))).parts[0]
 }
 
 fn by_rules(window: Window) -> Reading {
@@ -182,7 +182,7 @@ fn entry_with_period(window: Window) -> Reading? {
     return none
   }
 
-  written = scanner.scan(first.text)
+  written = as_written(first)
   [.., before_last, _] = written else return none
 
   reading = last_reading(window.with_next_as(written), window.ahead.size - count)

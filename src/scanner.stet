@@ -371,13 +371,3 @@ pub fn window_of(text: Str) -> Window {
   scanner.finish(edit out)
   out
 }
-
-// Returns the tokens that were written for this one, which an entry or a cue may have made of
-// several.
-pub fn as_written(token: Token) -> List<Token> {
-  if token.said is none { return [token] }
-
-  var parts = scan(token.text)
-  if edit parts.first() is some(first) { first.gap = token.gap }
-  parts
-}

@@ -6,10 +6,10 @@ import ./dates
 import ./measures
 import ./numbers { plain_value }
 import ./readings { Reading, is_fair, reading_of }
-import ./scanner
 import ./spelling { Whole }
 import ./times
 import ./tokens { Token, Window }
+import ./unpacking { as_written }
 import ./vocabulary { is_among, is_name, word_set }
 
 pub fn read(window: Window) -> Reading? {
@@ -73,7 +73,7 @@ fn follows_opening_mark(window: Window) -> Bool {
 
 // Returns true for a number or a sign such as "½", or a phrase that ends with one.
 pub fn ends_with_figure(token: Token) -> Bool {
-  scanner.as_written(token).last() is some(last)
+  as_written(token).last() is some(last)
     and (last.kind is :number or fraction_of_sign(last) is not none)
 }
 

@@ -5,9 +5,9 @@ import ./dates
 import ./measures
 import ./numbers { plain_value }
 import ./readings { Reading, is_fair, reading_of }
-import ./scanner
 import ./spelling
 import ./tokens { Token, Window }
+import ./unpacking { as_written, read_whole }
 
 pub fn read(window: Window) -> Reading? {
   claim if succeeds and window.holds(1) { is_fair(result, window) }
@@ -61,10 +61,16 @@ fn with_period(window: Window) -> Reading? {
 
 // Returns a part for each token of "am", "pm", "a.m" or "p.m." at `offset`.
 fn half_at(window: Window, offset: Int) -> List<Text>? {
+  // Only a merged word has a period inside it, so no other has to be looked into.
+  first = window.at(offset)
+  if not first.text.has('.') { return unmerged_half_at(window, offset) }
+  read_whole(first, written => unmerged_half_at(written, 0))
+}
+
+fn unmerged_half_at(window: Window, offset: Int) -> List<Text>? {
   match window.at(offset).text.upper_ascii() {
-    // An entry may have made one token of it.
-    "AM" | "A.M" | "A.M." => ["A M"]
-    "PM" | "P.M" | "P.M." => ["P M"]
+    "AM" => ["A M"]
+    "PM" => ["P M"]
     "A" | "P"
         if window.touching(offset + 1) == "." and window.touching(offset + 2) is "m" | "M" => {
       letters: List<Text> = [window.at(offset).text.upper_ascii(), "", "M"]
@@ -97,7 +103,7 @@ fn stop_after_time(window: Window) -> Stop {
 // Returns true if a time of day comes straight before the window's next token.
 fn follows_time(window: Window) -> Bool {
   var before = List<Token>()
-  for offset in -tokens.remembered..0 { before.append(scanner.as_written(window.at(offset))) }
+  for offset in -tokens.remembered..0 { before.append(as_written(window.at(offset))) }
   last = before.last() else return false
   if last.kind is :word { return ends_with_time_in_words(before) }
 
