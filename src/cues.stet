@@ -1,5 +1,6 @@
 // Decides which braces are part of a good cue, and what each cue asks for.
 
+import ./keys { is_ending, phrase_of }
 import ./lexicon { Lexicon }
 import ./pieces { Milliseconds }
 import ./scanner { Scanner, Silence, Sound, class_of, is_white_space }
@@ -77,19 +78,39 @@ data Candidate {
 
 // Returns the cue, if it's a good one after this text.
 fn Candidate.cue(self, before: Str) -> Cue? {
-  if not lexicon.could_match(before, @written, @after) { return none }
+  if not has_whole_words(before, @written, @after) { return none }
   if not @spoken.is_empty() { return :sound(@written.size, sound_of(@written, @spoken)) }
 
   // Nothing is after it if another cue is, and then that one decides.
-  is_in_word = @after.is_empty() or lexicon.starts_with_ending(@after)
+  is_in_word = @after.is_empty() or starts_with_ending(@after)
   :silence(@written.size, if is_in_word { :before_ending } else { :between_words })
+}
+
+// Returns true if `written` starts and ends where an entry could, between these two texts.
+fn has_whole_words(before: Str, written: Str, after: Str) -> Bool {
+  text = "{before}{written}{after}"
+  (start, end) = (before.size, before.size + written.size)
+  parts = scanner.scan(text)
+  first = parts.find_where(part => part.end > start) else return false
+  last = parts.find_last_where(part => part.start < end) else return false
+  first <= last
+    and parts[first].start >= start
+    and (parts[last].end <= end or is_ending(text[end..parts[last].end]))
+    and not (first > 0 and parts[first].is_suffix_of(parts[first - 1]))
+    and not (parts.get(last + 1) is some(next) and next.is_suffix_of(parts[last]))
+}
+
+// Returns true if this text would be no more than an ending to a word that it touched.
+fn starts_with_ending(text: Str) -> Bool {
+  word = "a{text}"
+  is_ending(word[1..scanner.scan(word)[0].end])
 }
 
 fn sound_of(written: Str, said: Str) -> Sound {
   parts = scanner.scan(written)
   (first, last) = (parts[0], parts[parts.size - 1])
   Sound {
-    text: if parts.size == 1 { first.text } else { lexicon.phrase_of(parts) },
+    text: if parts.size == 1 { first.text } else { phrase_of(parts) },
     kind: if parts.size == 1 { first.kind } else { :word },
     said,
     last_kind: last.kind,

@@ -3,6 +3,10 @@
 part overlaps
 
 import unicode
+import ./keys {
+  Spacing, endings, extend, is_ending, is_written_as, key_of, key_with, phrase_of, prefixes_of,
+  spacing_of, spelling_of, start_of, with_plain_marks,
+}
 import ./ornaments
 import ./scanner { Scanner }
 import ./titles
@@ -79,14 +83,6 @@ pub fn Lexicon.new(list: [Pronunciation]) -> Lexicon fails BadPronunciation {
   lexicon
 }
 
-// Returns the keys of an entry's text up to each of its tokens but the first.
-fn prefixes_of(written: Str) -> List<Text> {
-  // A text may have a token for each hyphen of "--", since only the plain ones make a run.
-  apart = written.replace("-", "\u{2010}")
-  parts = scanner.scan(apart)
-  List.filled_by(max(parts.size - 1, 0), last => key_of(phrase_of(parts[..=last])))
-}
-
 // Returns an entry in the form that the text is compared with.
 fn tidied(entry: Pronunciation) -> Pronunciation {
   // A title matches with its period or without.
@@ -98,54 +94,6 @@ fn tidied(entry: Pronunciation) -> Pronunciation {
 
   written = phrase_of(scanner.scan(source)).replace("\n", " ")
   Pronunciation { ..entry, written, spoken: unicode.trim(entry.spoken) }
-}
-
-pub fn phrase_of(parts: [Token]) -> Text {
-  var phrase = ""
-  for part in parts { extend(edit phrase, part, spacing_of(part)) }
-  phrase
-}
-
-// The white space before a token.
-type Spacing = touching | space | new_line
-
-fn spacing_of(token: Token) -> Spacing {
-  if token.gap is :touching { :touching } else if token.starts_line { :new_line } else { :space }
-}
-
-// Adds a token to a phrase, in a form that doesn't depend on how the phrase was spaced or typed.
-// Only a line break after a hyphen is kept, since it may stand for a space or for nothing.
-fn extend(edit phrase: Text, token: Token, spacing: Spacing) {
-  if not phrase.is_empty() and spacing is not :touching {
-    phrase.push(if spacing is :new_line and phrase.ends_with("-") { '\n' } else { ' ' })
-  }
-
-  phrase.add(spelling_of(token))
-}
-
-fn spelling_of(token: Token) -> Text { with_plain_marks(token.text) }
-
-fn with_plain_marks(text: Str) -> Text {
-  if text.is_ascii() { return text }
-
-  var plain = ""
-  for c in text.chars { plain.push_char(plain_mark(c)) }
-  plain
-}
-
-// U+02BC is the apostrophe of Hausa keyboards, which is a letter.
-fn plain_mark(c: Char) -> Char {
-  match c {
-    '’' | '\u{2bc}' => '\''
-    '\u{2010}' | '\u{2011}' => '-'
-    else => c
-  }
-}
-
-// A key is in small letters, and has no white space after a hyphen.
-fn key_of(written: Str) -> Text {
-  key = unicode.lower_simple(written)
-  if key.has('-') { key.replace("- ", "-").replace("-\n", "-") } else { key }
 }
 
 // Returns the entry for exactly this text. If several match, the one with the most capitals wins.
@@ -167,30 +115,7 @@ spec fn matches(entry: Pronunciation, written: Str) -> Bool {
   key_of(entry.written) == key_of(written) and is_written_as(written, entry.written)
 }
 
-// The two have the same key, so this only compares their capitals and their spaces.
-fn is_written_as(text: Str, pattern: Str) -> Bool {
-  var rest = text
-  for wanted in pattern.chars {
-    if wanted != ' ' { rest = rest.trim_prefix("\n") }
-    found = rest.next_char()
-    if (found is some(' ' | '\n')) != (wanted == ' ') { return false }
-    if found != wanted and unicode.is_upper(wanted) { return false }
-  }
-
-  true
-}
-
 fn capitals(text: Str) -> Int { text.char_list().count(c => unicode.is_upper(c)) }
-
-const endings = ["'s", "'d", "'ll", "'ve"]
-
-fn is_ending(text: Str) -> Bool { endings.has(with_plain_marks(text).lower_ascii()) }
-
-// Returns true if this text would be no more than an ending to a word that it touched.
-pub fn starts_with_ending(text: Str) -> Bool {
-  word = "a{text}"
-  is_ending(word[1..scanner.scan(word)[0].end])
-}
 
 // Like `find`, but an entry for "Ada" also gives one for "Ada's".
 fn Lexicon.find_with_ending(self, written: Str) -> Pronunciation? {
@@ -241,16 +166,10 @@ fn Lexicon.expects(self, written: Str, token: Token, spacing: Spacing) -> Bool {
   @entries.has(key) or @prefixes.has(key)
 }
 
-fn key_with(written: Str, token: Token, spacing: Spacing) -> Text {
-  var longer: Text = written
-  extend(edit longer, token, spacing)
-  key_of(longer)
-}
-
 // The entry for the window's next token, if that's a whole word, number or mark.
 spec fn Lexicon.entry_for_word(self, window: Window) -> Pronunciation? {
   first = try window.ahead.first()
-  is_part = (is_number_suffix(window, 0) or is_number_suffix(window, 1)) catch _ { true }
+  is_part = (is_inside_word(window, 0) or is_inside_word(window, 1)) catch _ { true }
   if first.kind is :edge or first.is_cue() or is_part {
     none
   } else {
@@ -281,7 +200,7 @@ fn Lexicon.longest_match(self, window: Window) -> Match? {
     result is some(found) and (found.count > 1 or found.entry == entry)
   }
 
-  if is_number_suffix(window, 0) { return none }
+  if is_inside_word(window, 0) { return none }
 
   var written = "", best: Match? = none, next = Neighbor { offset: 0, spacing: :touching }
   loop {
@@ -298,7 +217,7 @@ fn Lexicon.longest_match(self, window: Window) -> Match? {
     if written == "." and token.kind is :number and next.spacing is :touching { return best }
     extend(edit written, token, next.spacing)
     count = next.offset + 1
-    if @find_with_ending(written) is some(entry) and not is_number_suffix(window, count) {
+    if @find_with_ending(written) is some(entry) and not is_inside_word(window, count) {
       best = Match { count, written, entry }
     }
 
@@ -307,38 +226,11 @@ fn Lexicon.longest_match(self, window: Window) -> Match? {
   }
 }
 
-// "3rd" is two tokens, but it's one word, which an entry for "3" or for "rd" doesn't match.
-fn is_number_suffix(window: Window, offset: Int) -> Bool {
-  window.at(offset - 1).kind is :number and is_number_ending(window.touching(offset))
-}
-
-fn is_number_ending(text: Str) -> Bool { tokens.is_ordinal_ending(text) or text == "s" }
-
-// The same, for the token at `index` in a list, if there is one.
-fn continues_number(parts: [Token], index: Int) -> Bool {
-  parts.get(index - 1)?.kind is some(:number)
-    and parts.get(index) is some(part)
-    and part.gap is :touching
-    and is_number_ending(part.text)
-}
-
-fn ends_with_number_suffix(phrase: Str) -> Bool {
-  parts = scanner.scan(phrase)
-  continues_number(parts, parts.size - 1)
-}
-
-// Returns true if an entry for `written` could match it between these two texts.
-pub fn could_match(before: Str, written: Str, after: Str) -> Bool {
-  text = "{before}{written}{after}"
-  (start, end) = (before.size, before.size + written.size)
-  parts = scanner.scan(text)
-  first = parts.find_where(part => part.end > start) else return false
-  last = parts.find_last_where(part => part.start < end) else return false
-  first <= last
-    and parts[first].start >= start
-    and (parts[last].end <= end or is_ending(text[end..parts[last].end]))
-    and not continues_number(parts, first)
-    and not continues_number(parts, last + 1)
+// Returns true if the place before `offset` is inside a word such as "3rd". Only a number has to
+// wait for the token after it.
+fn is_inside_word(window: Window, offset: Int) -> Bool {
+  before = window.at(offset - 1)
+  before.kind is :number and window.at(offset).is_suffix_of(before)
 }
 
 const max_char_size = 4
@@ -420,8 +312,10 @@ fn Lexicon.title(
 
   is_title = role is :title
     or is_built_in
-    or (count > 1 and @ends_with_title(written) and not is_number_suffix(window, count - 1))
-    or (is_cued_phrase and @ends_with_title(written) and not ends_with_number_suffix(written))
+    or (count > 1 and @ends_with_title(written) and not is_inside_word(window, count - 1))
+    or (is_cued_phrase
+      and @ends_with_title(written)
+      and not (as_written(window.at(0)) is [.., before, last] and last.is_suffix_of(before)))
   if not is_title and written_to >= titled_to { return none }
   end = @period_end(window, count) else {
     return if is_title { Title { size: count, has_period: false } } else { none }

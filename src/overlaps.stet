@@ -3,13 +3,6 @@
 
 part of lexicon
 
-// Returns the first character of a text's key.
-fn start_of(written: Str) -> Char {
-  var rest = written
-  first = rest.next_char() else panic("no token or entry is empty")
-  unicode.lower_char(plain_mark(first))
-}
-
 fn Lexicon.is_listed_title(self, written: Str) -> Bool {
   @may_be_title(written)
     and @entries.get(key_of(written)) is some(alike)
@@ -21,13 +14,13 @@ fn Lexicon.is_listed_title(self, written: Str) -> Bool {
 fn Lexicon.reach_of_titles(self, window: Window, count: Size, written: Str) -> Size {
   claim if window.is_closed { succeeds }
 
-  if @title_prefixes.is_empty() or is_number_suffix(window, 0) { return 0 }
+  if @title_prefixes.is_empty() or is_inside_word(window, 0) { return 0 }
   if count == 1 and not window.at(0).is_cue() { return @reach_of_title(window, count, written) }
 
   parts = scanner.scan(written)
   var reach: Size = 0
   for index, part in parts {
-    if continues_number(parts, index) { continue }
+    if index > 0 and part.is_suffix_of(parts[index - 1]) { continue }
     reach = max(reach, @reach_of_title(window, count, written[part.start..]))
   }
 

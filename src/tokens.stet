@@ -62,6 +62,11 @@ pub fn Token.is_lowercase(self) -> Bool {
 
 pub fn Token.is_letter(self) -> Bool { @kind is :word and unicode.grapheme_count(@text) == 1 }
 
+// "3rd" and "1960s" are two tokens each, but one word, which no entry, cue or title may divide.
+pub fn Token.is_suffix_of(self, before: Token) -> Bool {
+  before.kind is :number and @gap is :touching and (is_ordinal_ending(@text) or @text == "s")
+}
+
 pub spec fn Token.is_quote_or_bracket(self) -> Bool {
   @kind is :mark and @text is "\"" | "'" | "“" | "”" | "‘" | "’" | "«" | "»" | "(" | ")" | "[" | "]"
 }
@@ -224,7 +229,7 @@ pub fn Window.is_ordinal_suffix(self, offset: Int) -> Bool fails NeedMore {
   @at(offset - 1).kind is :number and is_ordinal_ending(@touching(offset))
 }
 
-pub fn is_ordinal_ending(text: Str) -> Bool { text.lower_ascii() is "st" | "nd" | "rd" | "th" }
+fn is_ordinal_ending(text: Str) -> Bool { text.lower_ascii() is "st" | "nd" | "rd" | "th" }
 
 pub spec fn taken_between(before: Window, after: Window) -> [Token] {
   before.ahead[..before.ahead.size - min(after.ahead.size, before.ahead.size)]
