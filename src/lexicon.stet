@@ -7,8 +7,9 @@ import ./keys {
   Spacing, endings, extend, is_ending, is_written_as, key_of, key_with, phrase_of, prefixes_of,
   spacing_of, spelling_of, start_of, with_plain_marks,
 }
+import ./matches { entry_for_word, is_inside_word, neighbor }
 import ./ornaments
-import ./scanner { Scanner }
+import ./scanner
 import ./titles
 import ./tokens { Role, Token, Window, lie_within }
 import ./unpacking { as_written }
@@ -49,7 +50,7 @@ pub type Lexicon {
     every entry in alike { key_of(entry.written) == key }
   }
 
-spec fn Lexicon.has(self, entry: Pronunciation) -> Bool {
+pub spec fn Lexicon.has(self, entry: Pronunciation) -> Bool {
   @entries.get(key_of(entry.written)) is some(alike) and alike.has(entry)
 }
 
@@ -83,6 +84,8 @@ pub fn Lexicon.new(list: [Pronunciation]) -> Lexicon fails BadPronunciation {
   lexicon
 }
 
+pub fn Lexicon.is_empty(self) -> Bool { @entries.is_empty() }
+
 // Returns an entry in the form that the text is compared with.
 fn tidied(entry: Pronunciation) -> Pronunciation {
   // A title matches with its period or without.
@@ -97,10 +100,10 @@ fn tidied(entry: Pronunciation) -> Pronunciation {
 }
 
 // Returns the entry for exactly this text. If several match, the one with the most capitals wins.
-fn Lexicon.find(self, written: Str) -> Pronunciation? {
-  claim if result is some(entry) { @has(entry) and matches(entry, written) }
+pub fn Lexicon.find(self, written: Str) -> Pronunciation? {
+  claim if result is some(entry) { @has(entry) and is_entry_for(entry, written) }
   claim every other: Pronunciation {
-    if @has(other) and matches(other, written) {
+    if @has(other) and is_entry_for(other, written) {
       result is some(entry) and capitals(entry.written) >= capitals(other.written)
     }
   }
@@ -111,14 +114,14 @@ fn Lexicon.find(self, written: Str) -> Pronunciation? {
     .max_by(entry => capitals(entry.written))
 }
 
-spec fn matches(entry: Pronunciation, written: Str) -> Bool {
+pub spec fn is_entry_for(entry: Pronunciation, written: Str) -> Bool {
   key_of(entry.written) == key_of(written) and is_written_as(written, entry.written)
 }
 
 fn capitals(text: Str) -> Int { text.char_list().count(c => unicode.is_upper(c)) }
 
 // Like `find`, but an entry for "Ada" also gives one for "Ada's".
-fn Lexicon.find_with_ending(self, written: Str) -> Pronunciation? {
+pub fn Lexicon.find_with_ending(self, written: Str) -> Pronunciation? {
   claim if @find(written) is some(entry) { result == entry }
 
   if @find(written) is some(entry) { return entry }
@@ -134,103 +137,13 @@ pub fn Lexicon.is_emphasis(self, token: Token) -> Bool {
   ornaments.is_emphasis(token) and not token.is_cue() and not @entries.has(token.text)
 }
 
-// Far more than prose has in a row. A window is only quick while it's short, so a rule can't wait
-// for every mark of a hostile text.
-const max_emphasis_marks = 16
-
-// The first token after some marks of emphasis, and the widest white space on the way to it.
-data Neighbor { offset: Size, spacing: Spacing }
-
-// Looks from `from` on, past any emphasis. It stops at a mark that's wanted as a part of an entry.
-fn Lexicon.neighbor(
-  self,
-  window: Window,
-  from: Size,
-  is_wanted: fn(Token, Spacing) -> Bool,
-) -> Neighbor {
-  var offset = from, spacing = Spacing.touching
-  loop {
-    token = window.at(offset)
-    if spacing is not :new_line and token.gap is not :touching { spacing = spacing_of(token) }
-    if offset == from + max_emphasis_marks or not @is_emphasis(token) or is_wanted(token, spacing) {
-      return Neighbor { offset, spacing }
-    }
-
-    offset += 1
-  }
-}
+// Returns true if an entry starts with `written` and goes on after it.
+pub fn Lexicon.has_longer_entry(self, written: Str) -> Bool { @prefixes.has(key_of(written)) }
 
 // Returns true if an entry starts with `written` and then this token.
-fn Lexicon.expects(self, written: Str, token: Token, spacing: Spacing) -> Bool {
+pub fn Lexicon.expects(self, written: Str, token: Token, spacing: Spacing) -> Bool {
   key = key_with(written, token, spacing)
   @entries.has(key) or @prefixes.has(key)
-}
-
-// The entry for the window's next token, if that's a whole word, number or mark.
-spec fn Lexicon.entry_for_word(self, window: Window) -> Pronunciation? {
-  first = try window.ahead.first()
-  is_part = (is_inside_word(window, 0) or is_inside_word(window, 1)) catch _ { true }
-  if first.kind is :edge or first.is_cue() or is_part {
-    none
-  } else {
-    @find_with_ending(spelling_of(first))
-  }
-}
-
-// An entry, the number of tokens that it covers, and their text.
-data Match { count: Size, written: Text, entry: Pronunciation }
-
-// A cue is an entry for its own token. The list gives it nothing but a role.
-fn Lexicon.match_of_cue(self, cue: Token) -> Match? {
-  said = try cue.said
-  written = spelling_of(cue)
-  ending = with_plain_marks(cue.text[cue.cued_size..]).lower_ascii()
-  role = @find(written)?.role else :word
-  Match { count: 1, written, entry: Pronunciation { written, spoken: said + ending, role } }
-}
-
-// No entry reaches into a cue.
-fn Lexicon.longest_match(self, window: Window) -> Match? {
-  claim if window.is_closed { succeeds }
-  claim if succeeds and result is some(found) {
-    window.holds(found.count) and @find_with_ending(found.written) == found.entry
-  }
-
-  claim if succeeds and @entry_for_word(window) is some(entry) {
-    result is some(found) and (found.count > 1 or found.entry == entry)
-  }
-
-  if is_inside_word(window, 0) { return none }
-
-  var written = "", best: Match? = none, next = Neighbor { offset: 0, spacing: :touching }
-  loop {
-    invariant written.is_empty() or next.offset > 0
-
-    invariant if next.offset > 0 and @entry_for_word(window) is some(entry) {
-      best is some(found) and (found.count > 1 or found.entry == entry)
-    }
-
-    token = window.at(next.offset)
-    if token.kind is :edge or token.is_cue() { return best }
-
-    // An entry for ".5" is for a decimal, which the end of "No.5" isn't.
-    if written == "." and token.kind is :number and next.spacing is :touching { return best }
-    extend(edit written, token, next.spacing)
-    count = next.offset + 1
-    if @find_with_ending(written) is some(entry) and not is_inside_word(window, count) {
-      best = Match { count, written, entry }
-    }
-
-    if not @prefixes.has(key_of(written)) { return best }
-    next = @neighbor(window, count, (mark, spacing) => @expects(written, mark, spacing))
-  }
-}
-
-// Returns true if the place before `offset` is inside a word such as "3rd". Only a number has to
-// wait for the token after it.
-fn is_inside_word(window: Window, offset: Int) -> Bool {
-  before = window.at(offset - 1)
-  before.kind is :number and window.at(offset).is_suffix_of(before)
 }
 
 const max_char_size = 4
@@ -263,7 +176,7 @@ fn Lexicon.period_end(self, window: Window, offset: Size) -> Size? {
     result == offset + 1
   }
 
-  next = @neighbor(window, offset, (_, _) => false)
+  next = neighbor(window, offset, self, (_, _) => false)
   if next.spacing is :touching and window.at(next.offset).text == "." {
     next.offset + 1
   } else {
@@ -343,7 +256,7 @@ pub fn Lexicon.next(self, edit window: Window, edit titled_to: Size) -> Token? {
   }
 
   // A word that has an entry gets the entry's sound, unless it starts a longer entry.
-  claim if result is some(token) and @entry_for_word(old window) is some(entry) {
+  claim if result is some(token) and entry_for_word(old window, self) is some(entry) {
     token.said == entry.spoken or (token.said is not none and token.end > (old window).ahead[0].end)
   }
 
@@ -362,12 +275,7 @@ pub fn Lexicon.next(self, edit window: Window, edit titled_to: Size) -> Token? {
   claim if window.is_closed and result is none { window.ahead.is_empty() }
 
   var token = try window.ahead.first()
-  found = if token.is_cue() {
-    @match_of_cue(token)
-  } else {
-    @longest_match(window) catch _ { return none }
-  }
-
+  found = matches.at_start(window, self) catch _ { return none }
   matched = found?.count else 1
   if matched > 1 and found is some(phrase) { token.text = phrase.written }
 
@@ -412,46 +320,4 @@ pub fn Lexicon.with_titles_marked(self, token: Token) -> List<Token> {
   }
 
   parts
-}
-
-// Returns true if any entry matches in these tokens, when they stand alone.
-pub fn Lexicon.has_match(self, line: [Token]) -> Bool {
-  proved require lie_within(line, 0, Int.max_value())
-
-  var window = Window.new(), titled_to: Size = 0
-  for index, token in line {
-    window.push(token)
-    if index == line.size - 1 { window.close() }
-    while @next(edit window, edit titled_to) is some(next) {
-      if next.said is not none { return true }
-    }
-  }
-
-  false
-}
-
-// Applies the list to the words of a built-in expansion, so that an entry for "Doctor" is also
-// heard in "Dr."
-pub fn Lexicon.respell(self, expansion: Str) -> Text {
-  if @entries.is_empty() { return expansion }
-
-  // A number may have any length, and a window is only quick while it's short.
-  var words = Scanner.new(false), window = Window.new(), spoken = ""
-  for c in expansion.chars {
-    words.push(c, edit window)
-    @say_all(edit window, edit spoken)
-  }
-
-  words.finish(edit window)
-  @say_all(edit window, edit spoken)
-  spoken
-}
-
-fn Lexicon.say_all(self, edit window: Window, edit spoken: Text) {
-  // Only the sounds matter here, so no title has to be remembered.
-  var titled_to: Size = 0
-  while @next(edit window, edit titled_to) is some(token) {
-    if not spoken.is_empty() and token.gap is not :touching { spoken.push(' ') }
-    spoken.add(token.said else token.text)
-  }
 }

@@ -44,9 +44,10 @@ fn Lexicon.reach_of_title(self, window: Window, count: Size, start: Str) -> Size
     }
 
     if not goes_on { return reach }
-    next = @neighbor(
+    next = neighbor(
       window,
       offset,
+      self,
       (mark, spacing) => @title_prefixes.has(key_with(written, mark, spacing)),
     )
     token = window.at(next.offset)

@@ -7,6 +7,7 @@ import ./lexicon { Lexicon }
 import ./measures
 import ./numbers
 import ./readings { Reading, is_fair, reading_of }
+import ./respelling { respell }
 import ./signs
 import ./times
 import ./tokens { Token, Window, ends_in_title }
@@ -251,7 +252,7 @@ fn voice_each(span: [Token], proposed: [Text], lexicon: Lexicon) -> List<Text> {
 }
 
 fn built_in(token: Token, proposed: Str, lexicon: Lexicon) -> Text {
-  if proposed == token.text { proposed } else { lexicon.respell(proposed) }
+  if proposed == token.text { proposed } else { respell(proposed, lexicon) }
 }
 
 // An abbreviation's period is kept if it also ends the sentence, so that the voice falls. A title's

@@ -2,6 +2,7 @@
 // before the lexicon, so that no entry or title is found across such a line.
 
 import ./lexicon { Lexicon }
+import ./matches
 import ./ornaments { may_be_ornament }
 import ./tokens { Token, Window, are_handed_on, lie_within }
 
@@ -41,7 +42,7 @@ pub fn SceneFinder.next(edit self, edit window: Window, lexicon: Lexicon) -> Lis
   if window.ahead.is_empty() or (after is none and not window.is_closed) { return none }
   is_break = @checked > 0
     and (after?.starts_line else true)
-    and not lexicon.has_match(window.ahead[..@checked])
+    and not matches.any_in(window.ahead[..@checked], lexicon)
 
   var run = window.remove_first(max(@checked, 1))
   if is_break or @follows_break { run[0].gap = :paragraph }
