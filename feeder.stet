@@ -1,7 +1,7 @@
 // Cuts arriving prose into speakable pieces.
 //
 // Each character goes through these stages, each of which waits only for the text that it needs:
-// the scanner makes tokens, the scene finder sets lines of ornaments apart, the lexicon gives
+// the scanner makes tokens, the scene finder sets lines of ornaments apart, the pronouncer gives
 // tokens the author's pronunciations, the name finder settles the titles that have no period, the
 // sieve drops ornaments, the reader decides what the rest say and where sentences end, and the
 // cutter makes pieces, which its joiner puts together if they're too short. With cues on, the
@@ -22,6 +22,7 @@ import ./src/lexicon { BadPronunciation, Lexicon, Pronunciation }
 import ./src/names { NameFinder }
 import ./src/ornaments { Sieve }
 import ./src/pieces { Options, Piece, covers, is_sound }
+import ./src/pronouncer { Pronouncer }
 import ./src/reader { Reader }
 import ./src/scanner { Scanner, is_filled }
 import ./src/scenes { SceneFinder }
@@ -35,8 +36,7 @@ pub type Feeder {
   scenes: SceneFinder,
   parted: Window,
   lexicon: Lexicon,
-  // How far the listed titles reach that start in what the lexicon has taken.
-  titled_to: Size = 0,
+  pronouncer: Pronouncer,
   names: NameFinder,
   sieve: Sieve,
   pronounced: Window,
@@ -90,6 +90,7 @@ export fn Feeder.new(pronunciations: [Pronunciation], options: Options) -> Feede
     scenes: SceneFinder.new(),
     parted: Window.new(),
     lexicon: Lexicon.new(pronunciations),
+    pronouncer: Pronouncer.new(),
     names: NameFinder.new(),
     sieve: Sieve.new(),
     pronounced: Window.new(),
@@ -275,7 +276,7 @@ fn Feeder.drain(edit self) {
   }
 }
 
-// Does the same from the lexicon on.
+// Does the same from the pronouncer on.
 fn Feeder.pronounce(edit self) {
   claim @has_only_moved_tokens(old self) and @parted.filled_to == old @parted.filled_to
   claim if (old self).has_kept_parted() { @has_kept_parted() }
@@ -286,7 +287,7 @@ fn Feeder.pronounce(edit self) {
     invariant if was_whole { @has_kept_parted() }
 
     spec before = @parted
-    token = @lexicon.next(edit @parted, edit @titled_to) else break
+    token = @pronouncer.next(edit @parted, @lexicon) else break
     proof if was_whole {
       joining_keeps_the_split(
         @heard(),

@@ -42,7 +42,7 @@ pub fn read_aloud(parts: [Text], list: [Pronunciation], options: Options) -> Lis
       and pauses_at_every_break(result, last.heard())
   }
 
-  // Rules 1 and 3, of the tokens in which the lexicon has marked the entries and the titles.
+  // Rules 1 and 3, of the tokens in which the pronouncer has marked the entries and the titles.
   claim if succeeds {
     Feeder.new(list, options) returns start
       and fed(start, chars_of(parts)) is some(run)

@@ -3,6 +3,7 @@
 // time.
 
 import ./lexicon { Lexicon }
+import ./title_search { titles_inside }
 import ./titles
 import ./tokens { Token, are_handed_on }
 
@@ -87,7 +88,7 @@ pub fn NameFinder.pass(edit self, take token: Token, lexicon: Lexicon) -> List<T
     @follow(token, lexicon)
   } else {
     // An entry may have taken in any part of the way.
-    for part in lexicon.with_titles_marked(token) { @follow(part, lexicon) }
+    for part in titles_inside(token, lexicon) { @follow(part, lexicon) }
   }
 
   if token.is_bare_title { @waiting.push(@held.size) }

@@ -1,5 +1,5 @@
 // Makes a line of ornaments a paragraph of its own, as if it had blank lines around it. This comes
-// before the lexicon, so that no entry or title is found across such a line.
+// before the pronouncer, so that no entry or title is found across such a line.
 
 import ./lexicon { Lexicon }
 import ./matches

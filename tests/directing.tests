@@ -1,10 +1,10 @@
 // Puts cues into generated manuscripts, and compares the reading with one that has none.
 
 import random
-import /src/lexicon { Lexicon }
+import /src/lexicon { Lexicon, Pronunciation }
 import /src/pieces { Options, Piece }
+import /src/pronouncer { Pronouncer }
 import /src/scanner
-import /src/tokens { Window }
 import ./helpers { read_all }
 import ./manuscripts { SmallSize, any_list, manuscript }
 
@@ -104,13 +104,10 @@ fn is_in_expansions(written: Str) -> Bool {
       | "p"
 }
 
-fn as_cues(text: Str, entries: [lexicon.Pronunciation]) -> Text {
-  matcher = Lexicon.new(entries)
-  var window = Window.new(), cued = "", copied = 0
-  for token in scanner.scan(text) { window.push(token) }
-  window.close()
-  var titled_to: Size = 0
-  while matcher.next(edit window, edit titled_to) is some(token) {
+fn as_cues(text: Str, entries: [Pronunciation]) -> Text {
+  listed = Lexicon.new(entries)
+  var pronouncer = Pronouncer.new(), window = scanner.window_of(text), cued = "", copied = 0
+  while pronouncer.next(edit window, listed) is some(token) {
     said = token.said else continue
     cued.add("{text[copied..token.start]}\{{text[token.start..token.end]}|{said}}")
     copied = token.end

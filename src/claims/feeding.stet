@@ -16,7 +16,7 @@ spec fn Feeder.has_lost_nothing(self) -> Bool {
   is_filled(@scanned, @heard()) and @parted.filled_to == @scanned.taken_to and @has_kept_parted()
 }
 
-// The same, from the lexicon's window on.
+// The same, from the pronouncer's window on.
 spec fn Feeder.has_kept_parted(self) -> Bool {
   is_filled(@parted, @heard())
     and @heard().is_split(@sieve.taken_to, @names.held, @parted.taken_to)
