@@ -1,6 +1,6 @@
 // Reads the figure in a sum of money, which may have a fraction.
 
-import ./measures
+import ./currencies { is_scale }
 import ./signs { Lead }
 import ./spelling
 import ./tokens { Window }
@@ -41,9 +41,8 @@ pub fn read(window: Window, offset: Size) -> List<Text>? {
 fn has_scale(window: Window, offset: Size) -> Bool {
   claim if window.is_closed { succeeds }
 
-  if not is_dash_between(window, offset) { return measures.is_scale(window.at(offset)) }
-  longest(window, offset + 1) is some(end)
-    and measures.is_scale(window.at(offset + 1 + end.parts.size))
+  if not is_dash_between(window, offset) { return is_scale(window.at(offset)) }
+  longest(window, offset + 1) is some(end) and is_scale(window.at(offset + 1 + end.parts.size))
 }
 
 // A fraction with a slash and no whole part is a sum's figure only if it has a scale.

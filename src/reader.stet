@@ -9,6 +9,7 @@ import ./numbers
 import ./readings { Reading, is_fair, reading_of }
 import ./respelling { respell }
 import ./signs
+import ./sums
 import ./times
 import ./tokens { Token, Window, ends_in_title }
 import ./unpacking { as_written, with_period_apart }
@@ -159,8 +160,11 @@ fn by_rules(window: Window) -> Reading {
   first = window.at(0)
 
   // The first rule that fits wins, so "1/2/1960" is a date before it's a fraction.
-  special =
-    measures.read(window) else dates.read(window) else times.read(window) else signs.read(window)
+  special = sums.read(window)
+    else measures.read(window)
+    else dates.read(window)
+    else times.read(window)
+    else signs.read(window)
   if special is some(reading) { return reading }
 
   if first.kind is :number { return numbers.read(window) }

@@ -1,16 +1,17 @@
-// Reads fractions, Roman numerals, and the signs that go before and between numbers.
+// Reads fractions, and the signs that go before and between numbers.
 
 import unicode
-import ./abbreviations
+import ./currencies { is_scale }
 import ./dates
 import ./measures
 import ./numbers { plain_value }
+import ./numerals
 import ./readings { Reading, is_fair, reading_of }
 import ./spelling { Whole }
+import ./sums
 import ./times
 import ./tokens { Token, Window }
 import ./unpacking { as_written }
-import ./vocabulary { is_among, is_name, word_set }
 
 pub fn read(window: Window) -> Reading? {
   claim if succeeds and window.holds(1) { is_fair(result, window) }
@@ -19,7 +20,7 @@ pub fn read(window: Window) -> Reading? {
   if fraction(window) is some(reading) { return reading }
   match window.at(0).kind {
     :number => before_separator(window)
-    :word => roman_numeral(window)
+    :word => numerals.read(window)
     :mark | :edge => reading_of(try sign(window))
   }
 }
@@ -43,7 +44,7 @@ fn sign(window: Window) -> Text? {
 fn hyphen(window: Window) -> Text? {
   follows_number = window.at(-1).kind is :number
   if window.at(1).gap is not :touching { return none }
-  is_money = measures.starts_money(window, 1)
+  is_money = sums.starts(window, 1)
   if is_money and ends_with_figure(window.at(-1)) { return "to" }
 
   is_fraction = fraction_at(window, 1) is not none
@@ -108,7 +109,7 @@ fn fraction_at(window: Window, offset: Size, is_in_sum: Bool = false) -> (Whole,
   is_padded = first.text != "{top}"
   fits = if bottom <= max_named_denominator {
     top > 0 and not is_padded and second.text.size <= 2
-  } else if is_in_sum and measures.is_scale(window.at(offset + 3)) {
+  } else if is_in_sum and is_scale(window.at(offset + 3)) {
     not is_padded and second.text == "{bottom}"
   } else {
     not is_padded and is_said_plainly(window, offset + 2, bottom)
@@ -205,40 +206,4 @@ fn before_separator(window: Window) -> Reading? {
   if window.touching(1) is not "/" | ":" { return none }
   if not window.has_touching_number(2) { return none }
   reading_of(numbers.alone(window), 2)
-}
-
-const numbered_things = word_set("act book chapter part scene section volume war")
-
-// A numeral is a number after "Chapter", and an ordinal after a ruler's name. Anywhere else it's
-// more likely to be a word, a letter or an invented name.
-fn roman_numeral(window: Window) -> Reading? {
-  numeral = window.at(0)
-  before = window.at(-1)
-  if numeral.gap is not :space or not before.is_capitalized() { return none }
-  letters = numeral.text.trim_suffix("'s").trim_suffix("’s")
-  ending = numeral.text.trim_prefix(letters)
-  value = try roman_value(letters)
-  if is_among(before, numbered_things) {
-    // Not in "the War I lost".
-    is_pronoun =
-      numeral.text == "I" and window.at(1).is_lowercase() and window.at(-2).text != "World"
-    if is_pronoun or abbreviations.is_only_initials(window) { return none }
-    return reading_of(spelling.cardinal(value) + ending)
-  }
-
-  if letters.size < 2 or value >= 40 or not is_name(before) { return none }
-  reading_of("the {spelling.ordinal(value)}{ending}")
-}
-
-const tens_letters = ascii_set("XLC")
-const roman_tens = ["X", "XX", "XXX", "XL", "L", "LX", "LXX", "LXXX", "XC"]
-const roman_units = ["I", "II", "III", "IV", "V", "VI", "VII", "VIII", "IX"]
-
-// Reads a well-formed numeral below 100.
-fn roman_value(written: Str) -> Whole? {
-  units = written.trim_start_chars(tens_letters)
-  tens = written.trim_suffix(units)
-  ten = if tens.is_empty() { 0 } else { 1 + try roman_tens.find(tens) }
-  unit = if units.is_empty() { 0 } else { 1 + try roman_units.find(units) }
-  10 * ten + unit
 }

@@ -1,8 +1,8 @@
 // Reads times of day.
 
 import ./boundaries { Stop, closes }
+import ./currencies { is_currency }
 import ./dates
-import ./measures
 import ./numbers { plain_value }
 import ./readings { Reading, is_fair, reading_of }
 import ./spelling
@@ -111,7 +111,7 @@ fn follows_time(window: Window) -> Bool {
   if dates.ends_month(window, -2) and plain_value(last, 1, 2) is not none { return false }
   match before {
     [.., first, _, second, _] if first.text == "/" and second.text == "/" => false
-    [.., sign, _] if measures.is_currency(sign) => false
+    [.., sign, _] if is_currency(sign) => false
     else => is_time_in_figures(last_figures(before))
   }
 }
