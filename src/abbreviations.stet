@@ -1,9 +1,9 @@
 // Reads abbreviations and initials, and says whether their periods could end a sentence.
 
 import ./boundaries { Stop }
+import ./fractions { ends_with_figure }
 import ./numbers
 import ./readings { Reading, is_fair, reading_of }
-import ./signs
 import ./titles
 import ./tokens { Token, Window }
 import ./unpacking { as_written, with_period_apart }
@@ -158,7 +158,7 @@ fn before_number(window: Window) -> Reading? {
 
 // As in "4b" or "2½d".
 fn touches_number_before(window: Window) -> Bool {
-  window.at(0).gap is :touching and signs.ends_with_figure(window.at(-1))
+  window.at(0).gap is :touching and ends_with_figure(window.at(-1))
 }
 
 // Returns true if the number at `offset` counts something, as in "1500 men" but not "1500s".

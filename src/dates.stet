@@ -31,16 +31,19 @@ pub fn is_short_month(token: Token) -> Bool {
   month_of(token) is some(month) and token.text.size < month.size
 }
 
-pub fn read(window: Window) -> Reading? {
+// The window's next token is a number.
+pub fn read_number(window: Window) -> Reading? {
   claim if succeeds and window.holds(1) { is_fair(result, window) }
   claim if window.is_closed { succeeds }
 
-  if window.at(0).kind is not :number { return short_month(window) }
   in_figures(window) else with_periods(window) else day(window) else year(window)
 }
 
 // "Jan" is a name unless it's beside a number, or follows "1st of".
-fn short_month(window: Window) -> Reading? {
+pub fn read_short_month(window: Window) -> Reading? {
+  claim if succeeds and window.holds(1) { is_fair(result, window) }
+  claim if window.is_closed { succeeds }
+
   first = window.at(0)
   if not is_short_month(first) { return none }
   month = try month_of(first)

@@ -1,7 +1,7 @@
 // Reads the figure in a sum of money, which may have a fraction.
 
 import ./currencies { is_scale }
-import ./signs { Lead }
+import ./fractions { Lead, may_be_whole_part }
 import ./spelling
 import ./tokens { Window }
 import ./unpacking { read_whole }
@@ -73,8 +73,10 @@ fn with_fraction(window: Window, offset: Size) -> Figure? {
 
   if first.kind is not :number { return none }
   number: List<Text> = [spelling.quantity(first.text)]
-  is_whole = spelling.whole(first.text) is some(value) and value > 0
-  rest = if not is_whole {
+
+  // A currency or a range's dash comes before it, so unlike a number in prose it can't be a year,
+  // or the end of a time or a date.
+  rest = if not may_be_whole_part(first) {
     if window.at(offset + 1).gap is :touching {
       fraction(window, offset + 1, :nothing)
     } else {
@@ -89,6 +91,7 @@ fn with_fraction(window: Window, offset: Size) -> Figure? {
   Figure { parts: number + (rest else []) }
 }
 
+// Returns a part for each token of the fraction at `offset`.
 fn fraction(window: Window, offset: Size, lead: Lead) -> List<Text>? {
   claim if window.is_closed { succeeds }
   claim if succeeds and result is some(parts) {
@@ -96,6 +99,25 @@ fn fraction(window: Window, offset: Size, lead: Lead) -> List<Text>? {
   }
 
   first = window.at(offset)
-  if first.kind is not :word { return signs.fraction_in_sum(window, offset, lead) }
-  read_whole(first, written => signs.fraction_in_sum(written, 0, lead))
+  if first.kind is not :word { return unmerged_fraction(window, offset, lead) }
+  read_whole(first, written => unmerged_fraction(written, 0, lead))
+}
+
+fn unmerged_fraction(window: Window, offset: Size, lead: Lead) -> List<Text>? {
+  claim if window.is_closed { succeeds }
+  claim if succeeds and result is some(parts) {
+    parts.size > 0 and window.holds(offset + parts.size)
+  }
+
+  written = try fractions.written_at(window, offset)
+
+  // In prose a scale takes the denominator, as in "15/20k". In a sum it's the whole figure's, and
+  // only padding takes one.
+  is_fraction = if written.form is :over and is_scale(window.at(offset + 3)) {
+    window.at(offset + 2).text == "{written.bottom}"
+  } else {
+    written.keeps_denominator(window, offset)
+  }
+
+  if is_fraction { written.say(lead) } else { none }
 }

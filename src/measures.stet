@@ -43,19 +43,20 @@ pub fn is_unit(token: Token) -> Bool {
   next.gap is :touching and (next.text == "/" or (next.text == "." and written.size == size + 1))
 }
 
-pub fn read(window: Window) -> Reading? {
+// The window's next token is a number.
+pub fn read_number(window: Window) -> Reading? {
   claim if succeeds and window.holds(1) { is_fair(result, window) }
   claim if window.is_closed { succeeds }
 
-  if window.at(0).kind is :number {
-    read_number(window)
-  } else {
-    with_period(window, try unit(window))
-  }
+  height(window) else amount(window)
 }
 
-// The window's next token is a number.
-pub fn read_number(window: Window) -> Reading? { height(window) else amount(window) }
+pub fn read_unit(window: Window) -> Reading? {
+  claim if succeeds and window.holds(1) { is_fair(result, window) }
+  claim if window.is_closed { succeeds }
+
+  with_period(window, try unit(window))
+}
 
 // As in 5'6".
 fn height(window: Window) -> Reading? {

@@ -19,10 +19,20 @@ pub fn read(window: Window) -> Reading {
   claim if succeeds and window.holds(1) { is_fair(result, window) }
   claim if window.is_closed { succeeds }
 
-  with_suffix(window) else phone_number(window) else reading_of(alone(window))
+  before_separator(window)
+    else with_suffix(window)
+    else phone_number(window)
+    else reading_of(alone(window))
 }
 
-pub fn alone(window: Window) -> Text {
+// The mark in "24/7" or "119:105" is silent.
+fn before_separator(window: Window) -> Reading? {
+  if window.touching(1) is not "/" | ":" { return none }
+  if not window.has_touching_number(2) { return none }
+  reading_of(alone(window), 2)
+}
+
+fn alone(window: Window) -> Text {
   number = window.at(0)
   if plain_value(number, 4, 4) is some(value) and value >= 1000 and is_year(window, value) {
     return spelling.year(value)

@@ -3,9 +3,11 @@
 import ./abbreviations
 import ./boundaries { Boundary, Tail, boundary_at }
 import ./dates
+import ./fractions
 import ./lexicon { Lexicon }
 import ./measures
-import ./numbers
+import ./number_rules
+import ./numerals
 import ./readings { Reading, is_fair, reading_of }
 import ./respelling { respell }
 import ./signs
@@ -153,22 +155,29 @@ fn title(window: Window) -> Text {
   by_rules(window.with_next_as(with_period_apart(first))).parts[0]
 }
 
+// The first rule that fits wins.
 fn by_rules(window: Window) -> Reading {
   claim if succeeds and window.holds(1) { is_fair(result, window) }
   claim if window.is_closed { succeeds }
 
   first = window.at(0)
+  if first.kind is :number { return number_rules.read(window, fractions.read) }
 
-  // The first rule that fits wins, so "1/2/1960" is a date before it's a fraction.
   special = sums.read(window)
-    else measures.read(window)
-    else dates.read(window)
-    else times.read(window)
-    else signs.read(window)
-  if special is some(reading) { return reading }
+    else measures.read_unit(window)
+    else fractions.read(window)
+    else if first.kind is :word { by_rules_for_words(window) } else { signs.read(window) }
+  special else reading_of(first.text, stop: boundaries.stop_of(first))
+}
 
-  if first.kind is :number { return numbers.read(window) }
-  abbreviations.read(window) else reading_of(first.text, stop: boundaries.stop_of(first))
+fn by_rules_for_words(window: Window) -> Reading? {
+  claim if succeeds and window.holds(1) { is_fair(result, window) }
+  claim if window.is_closed { succeeds }
+
+  dates.read_short_month(window)
+    else times.read_half_of_day(window)
+    else numerals.read(window)
+    else abbreviations.read(window)
 }
 
 // An entry makes one token of all that it matches, as in "p.m.", "T.Y" or "Obi Ltd.". It changes

@@ -9,15 +9,12 @@ import ./spelling
 import ./tokens { Token, Window }
 import ./unpacking { as_written, read_whole }
 
-pub fn read(window: Window) -> Reading? {
+// The window's next token is a number.
+pub fn read_number(window: Window) -> Reading? {
   claim if succeeds and window.holds(1) { is_fair(result, window) }
   claim if window.is_closed { succeeds }
 
-  if window.at(0).kind is :number {
-    with_colon(window) else with_period(window)
-  } else {
-    half_of_day(window)
-  }
+  with_colon(window) else with_period(window)
 }
 
 // As in "10:30". It suits "John 3:16" too.
@@ -80,7 +77,10 @@ fn unmerged_half_at(window: Window, offset: Int) -> List<Text>? {
   }
 }
 
-fn half_of_day(window: Window) -> Reading? {
+pub fn read_half_of_day(window: Window) -> Reading? {
+  claim if succeeds and window.holds(1) { is_fair(result, window) }
+  claim if window.is_closed { succeeds }
+
   parts = try half_at(window, 0)
   if parts.size == 1 and window.at(-1).kind is not :number { return none }
   if parts.size == 4
