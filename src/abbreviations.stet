@@ -1,4 +1,4 @@
-// Reads abbreviations and initials, and says whether their periods could end a sentence.
+// Reads abbreviations, and says whether their periods could end a sentence.
 
 import ./boundaries { Stop }
 import ./fractions { ends_with_figure }
@@ -7,7 +7,7 @@ import ./readings { Reading, is_fair, reading_of }
 import ./titles
 import ./tokens { Token, Window }
 import ./unpacking { as_written, with_period_apart }
-import ./vocabulary { is_among, is_name, word_set }
+import ./vocabulary { is_name }
 
 // Those that lead up to something, as "e.g." does, have no stop. One that's a word when it has no
 // period, as in "Ave Maria", is only listed with it.
@@ -65,7 +65,6 @@ pub fn read(window: Window) -> Reading? {
     else before_number(window)
     else brothers(window)
     else saint_or_sister(window)
-    else initial(window)
 }
 
 table book(written: Str) -> Str? {
@@ -109,36 +108,34 @@ fn retired(window: Window) -> Reading? {
   if is_aside { reading_of("retired", 2, :aside) } else { none }
 }
 
-// Returns true for "I.E." and "E.G.", which in capitals are only initials.
-pub fn is_only_initials(window: Window) -> Bool {
-  window.at(0).text is "I" | "E"
-    and window.touching(1) == "."
-    and (window.at(0).text, window.touching(2)) is ("I", "E") | ("E", "G")
-    and window.touching(3) == "."
-}
+// As in "e.g.", which has two words and their periods.
+const max_tokens = 4
 
-// Tries the longest form first: "e.g.", then "etc.", then "etc".
+// Takes the longest form that's in the table, so "etc." comes before "etc".
 fn listed(window: Window) -> Reading? {
-  if is_only_initials(window) { return none }
-
-  var written = window.at(0).text.lower_ascii(), best: Reading? = none
-  for count in 1..=4 {
+  var written = window.at(0).text.lower_ascii(), ends_with_period = false, best: Reading? = none
+  for count in 1..=max_tokens {
     invariant if window.holds(1) and window.ahead[0].kind is :word {
       window.holds(count) and is_fair(best, window)
     }
 
-    invariant if count % 2 == 0 { window.holds(count) and window.ahead[count - 1].text == "." }
+    invariant if ends_with_period { window.holds(count) and window.ahead[count - 1].text == "." }
 
     if expansion(written) is some((spoken, stop)) {
-      best = reading_of(spoken, count, if count % 2 == 0 { stop } else { :nothing })
+      best = reading_of(spoken, count, if ends_with_period { stop } else { :nothing })
     }
 
+    // Words and periods take turns.
     next = window.touching(count)
-    if next.is_empty() or (next == ".") != (count % 2 == 1) { break }
+    if next.is_empty() or (next == ".") == ends_with_period { break }
 
-    // The first token speaks for all of them, which it can't if the author has replaced one.
-    if count == 2 and (window.at(0).said is not none or window.at(2).said is not none) { break }
+    // The first word speaks for a second, which it can't if the author has replaced either.
+    if ends_with_period and (window.at(0).said is not none or window.at(count).said is not none) {
+      break
+    }
+
     written.add(next.lower_ascii())
+    ends_with_period = next == "."
   }
 
   best
@@ -196,30 +193,4 @@ fn saint_or_sister(window: Window) -> Reading? {
   if is_name(window.at(count)) and not follows_name { return reading_of(before_name, count) }
 
   reading_of(after_name, count, if has_period { :abbreviation } else { :nothing })
-}
-
-const letter_labels = word_set("an block class grade plan vitamin wing")
-
-// The pronoun "I" ends a sentence only after words like these. As an object it would be "me".
-const pronoun_cues = word_set("""
-  also am and as but can cannot could did do even had have is may might must neither nor not only or
-  said say says shall should than thought was were will would
-  """)
-
-fn may_precede_pronoun(word: Token) -> Bool {
-  is_among(word, pronoun_cues) or word.text.ends_with("n't") or word.text.ends_with("n’t")
-}
-
-fn initial(window: Window) -> Reading? {
-  if not window.has_initial(0) { return none }
-
-  // The letter isn't an initial in "Flat 4B.", "Plan B." or "So did I.", unless more of them
-  // follow.
-  letter = window.at(0)
-  before = window.at(-1)
-  is_pronoun = letter.text == "I" and may_precede_pronoun(before)
-  is_in_label =
-    is_among(before, letter_labels) or (before.kind is :number and letter.gap is :touching)
-  if (is_pronoun or is_in_label) and not window.has_initial(2) { return none }
-  reading_of(letter.text, 2, :initial)
 }

@@ -1,6 +1,5 @@
 // Reads Roman numerals.
 
-import ./abbreviations
 import ./readings { Reading, is_fair, reading_of }
 import ./spelling { Whole }
 import ./tokens { Window }
@@ -24,7 +23,7 @@ pub fn read(window: Window) -> Reading? {
     // Not in "the War I lost".
     is_pronoun =
       numeral.text == "I" and window.at(1).is_lowercase() and window.at(-2).text != "World"
-    if is_pronoun or abbreviations.is_only_initials(window) { return none }
+    if is_pronoun { return none }
     return reading_of(spelling.cardinal(value) + ending)
   }
 

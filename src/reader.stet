@@ -4,6 +4,7 @@ import ./abbreviations
 import ./boundaries { Boundary, Tail, boundary_at }
 import ./dates
 import ./fractions
+import ./initials
 import ./lexicon { Lexicon }
 import ./measures
 import ./number_rules
@@ -174,10 +175,15 @@ fn by_rules_for_words(window: Window) -> Reading? {
   claim if succeeds and window.holds(1) { is_fair(result, window) }
   claim if window.is_closed { succeeds }
 
-  dates.read_short_month(window)
-    else times.read_half_of_day(window)
+  // Initials come last, so the rules that could mistake them are passed over.
+  if initials.look_like_abbreviation(window) { return initials.read(window) }
+  half = if initials.look_like_half_of_day(window) { none } else { times.read_half_of_day(window) }
+
+  half
+    else dates.read_short_month(window)
     else numerals.read(window)
     else abbreviations.read(window)
+    else initials.read(window)
 }
 
 // An entry makes one token of all that it matches, as in "p.m.", "T.Y" or "Obi Ltd.". It changes

@@ -56,24 +56,37 @@ fn with_period(window: Window) -> Reading? {
   reading_of(spelling.cardinal(hour) + if minute > 0 { " {spelling.pair(minute)}" } else { "" })
 }
 
-// Returns a part for each token of "am", "pm", "a.m" or "p.m." at `offset`.
-fn half_at(window: Window, offset: Int) -> List<Text>? {
+// How "a.m." or "p.m." is written. A word such as "pm" is one token, and so is an entry.
+type Form = one_token | without_final_period | with_final_period
+
+// A half of the day, with a part for each of its tokens.
+data Half { parts: List<Text>, form: Form }
+
+fn half_at(window: Window, offset: Int) -> Half? {
   // Only a merged word has a period inside it, so no other has to be looked into.
   first = window.at(offset)
   if not first.text.has('.') { return unmerged_half_at(window, offset) }
-  read_whole(first, written => unmerged_half_at(written, 0))
+  parts = try read_whole(first, written => unmerged_half_at(written, 0)?.parts)
+  Half { parts, form: :one_token }
 }
 
-fn unmerged_half_at(window: Window, offset: Int) -> List<Text>? {
-  match window.at(offset).text.upper_ascii() {
-    "AM" => ["A M"]
-    "PM" => ["P M"]
-    "A" | "P"
-        if window.touching(offset + 1) == "." and window.touching(offset + 2) is "m" | "M" => {
-      letters: List<Text> = [window.at(offset).text.upper_ascii(), "", "M"]
-      if window.touching(offset + 3) == "." { letters + [""] } else { letters }
-    }
-    else => none
+fn unmerged_half_at(window: Window, offset: Int) -> Half? {
+  letter = match window.at(offset).text {
+    "a" | "A" => "A"
+    "p" | "P" => "P"
+    "am" | "aM" | "Am" | "AM" => return Half { parts: ["A M"], form: :one_token }
+    "pm" | "pM" | "Pm" | "PM" => return Half { parts: ["P M"], form: :one_token }
+    else => return none
+  }
+
+  if window.touching(offset + 1) != "." or window.touching(offset + 2) is not "m" | "M" {
+    return none
+  }
+
+  if window.touching(offset + 3) == "." {
+    Half { parts: [letter, "", "M", ""], form: :with_final_period }
+  } else {
+    Half { parts: [letter, "", "M"], form: :without_final_period }
   }
 }
 
@@ -81,27 +94,32 @@ pub fn read_half_of_day(window: Window) -> Reading? {
   claim if succeeds and window.holds(1) { is_fair(result, window) }
   claim if window.is_closed { succeeds }
 
-  parts = try half_at(window, 0)
-  if parts.size == 1 and window.at(-1).kind is not :number { return none }
-  if parts.size == 4
-      and window.has_initial(0)
-      and window.has_initial(2)
-      and not follows_time(window) {
-    return none
+  Half { parts, form } = try half_at(window, 0)
+  match form {
+    // As in "6am", but not "I am".
+    :one_token => if window.at(-1).kind is :number { Reading { parts } } else { none }
+    :without_final_period => Reading { parts }
+    :with_final_period => Reading { parts, stop: stop_after_half(window, parts.size) }
   }
-
-  Reading { parts, stop: if parts.size == 4 { stop_after_time(window) } else { :nothing } }
 }
 
-// A sentence that opens with a time goes on after it, as in "At 5 p.m. Ada left.", if it can.
-fn stop_after_time(window: Window) -> Stop {
-  if window.at(4).kind is :edge or closes(window, 4) { return :abbreviation }
-  before = window.at(if window.at(-2).text == ":" { -4 } else { -2 })
-  if before.text is "At" | "By" | "Around" | "After" | "Before" { :nothing } else { :abbreviation }
+// The window's next `count` tokens are "a.m." or "p.m." A sentence that opens with a time goes on
+// after it, as in "At 5 p.m. Ada left.", if it can.
+fn stop_after_half(window: Window, count: Size) -> Stop {
+  can_go_on = window.at(count).kind is not :edge and not closes(window, count)
+  is_opening = word_before_time(window).text is "At" | "By" | "Around" | "After" | "Before"
+  if can_go_on and is_opening { :nothing } else { :abbreviation }
+}
+
+// The time ends just before the window's next token. It's one token, or three with a colon.
+fn word_before_time(window: Window) -> read Token {
+  last = -1
+  first = if window.at(last - 1).text == ":" { last - 2 } else { last }
+  window.at(first - 1)
 }
 
 // Returns true if a time of day comes straight before the window's next token.
-fn follows_time(window: Window) -> Bool {
+pub fn follows_time(window: Window) -> Bool {
   var before = List<Token>()
   for offset in -tokens.remembered..0 { before.append(as_written(window.at(offset))) }
   last = before.last() else return false
