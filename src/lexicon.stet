@@ -113,7 +113,7 @@ pub spec fn is_entry_for(entry: Pronunciation, written: Str) -> Bool {
   key_of(entry.written) == key_of(written) and is_written_as(written, entry.written)
 }
 
-fn capitals(text: Str) -> Int { text.char_list().count(c => unicode.is_upper(c)) }
+fn capitals(text: Str) -> Int { text.chars.filter(c => unicode.is_upper(c)).size }
 
 // Like `find`, but an entry for "Ada" also gives one for "Ada's".
 pub fn Lexicon.find_with_ending(self, written: Str) -> Pronunciation? {
@@ -139,7 +139,9 @@ pub fn Lexicon.is_emphasis(self, token: Token) -> Bool {
 }
 
 // Returns true if an entry starts with `written` and goes on after it.
-pub fn Lexicon.has_longer_entry(self, written: Str) -> Bool { @prefixes.has(key_of(written)) }
+pub fn Lexicon.has_longer_entry(self, written: Str) -> Bool {
+  not @prefixes.is_empty() and @prefixes.has(key_of(written))
+}
 
 // Returns true if an entry starts with `written` and then this token.
 pub fn Lexicon.expects(self, written: Str, token: Token, spacing: Spacing) -> Bool {

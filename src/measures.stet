@@ -70,12 +70,15 @@ fn height(window: Window) -> Reading? {
 
 // A number that has a unit is never a year or a day.
 fn amount(window: Window) -> Reading? {
-  spoken = spelling.quantity(window.at(0).text)
+  number = window.at(0).text
   suffix = window.touching(1)
 
   has_scale = suffix is "k" | "bn" or (suffix == "m" and comes_in_millions(window.at(2)))
-  if has_scale { return Reading { parts: [spoken, try scale_of(suffix)] } }
-  if is_unit(window.at(1)) { reading_of(spoken) } else { none }
+  if has_scale {
+    return Reading { parts: [spelling.quantity(number), try scale_of(suffix)] }
+  }
+
+  if is_unit(window.at(1)) { reading_of(spelling.quantity(number)) } else { none }
 }
 
 const races = word_set("finals heats hurdles olympics races relays sprints")

@@ -63,9 +63,10 @@ type Form = one_token | without_final_period | with_final_period
 data Half { parts: List<Text>, form: Form }
 
 fn half_at(window: Window, offset: Int) -> Half? {
-  // Only a merged word has a period inside it, so no other has to be looked into.
+  // Few words are worth looking into, which takes time.
   first = window.at(offset)
-  if not first.text.has('.') { return unmerged_half_at(window, offset) }
+  may_be_merged = first.text.has('.') and first.text[0] is 'a' | 'A' | 'p' | 'P'
+  if not may_be_merged { return unmerged_half_at(window, offset) }
   parts = try read_whole(first, written => unmerged_half_at(written, 0)?.parts)
   Half { parts, form: :one_token }
 }

@@ -59,8 +59,8 @@ pub fn TitleSearch.find(edit self, window: Window, span: Span, lexicon: Lexicon)
 
 // Returns true if the span has taken a title's period in, as an entry for "Rev. Fr." does.
 fn TitleSearch.has_own_period(self, window: Window, span: Span, lexicon: Lexicon) -> Bool {
-  if not may_be_phrase(window, span) { return false }
   stem = span.written.strip_suffix(".") else return false
+  if not may_be_phrase(window, span) { return false }
   is_listed = window.at(span.count - 1).end <= @reach and not stem.is_empty()
   is_listed or ends_with_winning_title(stem, lexicon)
 }
