@@ -13,7 +13,7 @@ import ./src/backlog { Backlog }
 import ./src/claims/reading { are_read_from, one_more_phrase, speaks, stages_agree }
 import ./src/claims/rules { are_all }
 import ./src/claims/source {
-  Source, a_char_is_heard, a_cue_is_blanked, adding_keeps_the_past, joining_keeps_the_split,
+  Source, a_char_is_heard, a_cue_is_blanked, adding_keeps_the_past, merging_keeps_the_split,
   what_a_cue_adds,
 }
 import ./src/cues { Cue }
@@ -169,9 +169,9 @@ fn Feeder.release(edit self) {
     invariant if (old self).is_faithful() { @is_faithful() }
 
     spec before = @backlog.passed
-    step = @backlog.next() else break
-    @cutter.note(@scanner.position, step)
-    match take step {
+    item = @backlog.next() else break
+    @cutter.note(@scanner.position, item)
+    match take item {
       :char(c) => {
         proof a_char_is_heard(@heard(), before, c)
         @scan(c)
@@ -289,7 +289,7 @@ fn Feeder.pronounce(edit self) {
     spec before = @parted
     token = @pronouncer.next(edit @parted, @lexicon) else break
     proof if was_whole {
-      joining_keeps_the_split(
+      merging_keeps_the_split(
         @heard(),
         before.taken_to,
         before.ahead,

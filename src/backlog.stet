@@ -5,7 +5,7 @@ import ./cues { Cue, CueFinder }
 import ./lexicon { Lexicon }
 
 // What comes next in the text. A cue is passed on whole, with its size in bytes.
-pub type Step = char(Char) | cue(Cue, Size)
+pub type Item = char(Char) | cue(Cue, Size)
 
 pub type Backlog {
   finder: CueFinder,
@@ -47,8 +47,8 @@ pub fn Backlog.close(edit self) {
   @is_closed = true
 }
 
-// Takes the next step, unless that needs more text.
-pub fn Backlog.next(edit self) -> Step? {
+// Takes the next item, unless that needs more text.
+pub fn Backlog.next(edit self) -> Item? {
   claim @text() == (old self).text() and @is_closed == old @is_closed
   claim @passed.size() + @size() == (old @passed).size() + (old self).size()
   claim if result is none { @passed == old @passed } else { not (old self).is_empty() }

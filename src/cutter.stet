@@ -1,6 +1,6 @@
 // Gathers phrases into pieces.
 
-import ./backlog { Step }
+import ./backlog { Item }
 import ./boundaries { Boundary }
 import ./claims/cutting { highlights, keeps_boundaries, keeps_breaks, says_all }
 import ./claims/joining { joining_keeps_the_phrases }
@@ -50,11 +50,11 @@ pub spec fn Cutter.is_faithful(self) -> Bool {
 pub fn Cutter.new(options: Options) -> Cutter { Cutter { options, joiner: Joiner.new(options) } }
 
 // Notes any cue or mistake that's at `start`, before the phrases after it come.
-pub fn Cutter.note(edit self, start: Size, step: Step) {
+pub fn Cutter.note(edit self, start: Size, item: Item) {
   proved require @options.cues
   claim identical(self, Cutter { ..old self, margin: @margin })
 
-  @margin.note(start, step)
+  @margin.note(start, item)
 }
 
 // Takes the next phrase, and makes any pieces that it completes.

@@ -1,7 +1,7 @@
 // What the braces have asked of the text that isn't in a piece yet. It's kept beside the stages, by
 // position, so that no rule has to look past it.
 
-import ./backlog { Step }
+import ./backlog { Item }
 import ./pieces { Milliseconds, Range }
 
 data Pause { at: Size, ms: Milliseconds }
@@ -19,9 +19,9 @@ pub spec fn Margin.is_empty(self) -> Bool {
 
 pub fn Margin.new() -> Margin { Margin {} }
 
-// Notes the step that's at `start`.
-pub fn Margin.note(edit self, start: Size, step: Step) {
-  match step {
+// Notes the item that's at `start`.
+pub fn Margin.note(edit self, start: Size, item: Item) {
+  match item {
     :char(c) => if c is '{' | '}' { @mistakes.push_back(start) }
     :cue(:pause(ms), size) => {
       @pauses.push_back(Pause { at: start, ms })

@@ -7,13 +7,14 @@ import ./title_search { titles_inside }
 import ./titles
 import ./tokens { Token, are_handed_on }
 
-type Step = title | rtd | joiner | opening | closing | period | letter | name | other
+// What a token is on the way to a name. A `link` is the "and" or the "&" between two titles.
+type Step = title | rtd | link | opening | closing | period | letter | name | other
 
 fn step_of(token: Token) -> Step {
   if token.role is :title or token.is_bare_title { return :title }
   match token.text.lower_ascii() {
     "rtd" => :rtd
-    "and" | "&" => :joiner
+    "and" | "&" => :link
     "(" | "[" => :opening
     ")" | "]" => :closing
     "." if token.gap is :touching => :period
@@ -59,7 +60,7 @@ fn Way.reaches_name(self, step: Step, token: Token) -> Bool {
 fn Way.place_after(self, step: Step) -> Place? {
   match (@place, step) {
     (:outside, :title) | (:filled, :closing) => :outside
-    (:outside, :joiner) if not @needs_title => :outside
+    (:outside, :link) if not @needs_title => :outside
     (:outside, :letter) if not @needs_title => :letter
     (:outside, :opening) => :opened
     (:opened, :title | :rtd) | (:filled, :period) => :filled
@@ -132,7 +133,7 @@ fn NameFinder.follow(edit self, token: Token, lexicon: Lexicon) {
   if step is :opening { @before_bracket = @waiting.size }
   @way = Way {
     place: @way.place_after(step) else :outside,
-    needs_title: step is :joiner or (@way.needs_title and step is not :title),
+    needs_title: step is :link or (@way.needs_title and step is not :title),
     follows_bare_title: token.is_bare_title,
   }
 }

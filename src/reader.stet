@@ -246,7 +246,7 @@ fn voice(span: [Token], reading: Reading, lexicon: Lexicon) -> Text {
   with_spaces(parts)
 }
 
-// Joins the parts that aren't silent.
+// Puts a space between the parts that aren't silent.
 fn with_spaces(parts: [Text]) -> Text {
   claim every part in parts { result.contains(part) }
 

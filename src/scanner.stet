@@ -11,7 +11,7 @@ pub type Scanner {
   // The token that the next character may still extend.
   open: Token? = none,
   // A mark that's part of `open` only if the right character follows, as in "3.5" or "don't".
-  joiner: Token? = none,
+  inner_mark: Token? = none,
   gap: Gap = :paragraph,
   has_line_break: Bool = false,
   follows_return: Bool = false,
@@ -25,8 +25,8 @@ pub type Scanner {
   pub readonly source: ProofOnly<Source>,
 }
   claim if @open is some(open) { open.start < open.end <= @position }
-  claim if @joiner is some(joiner) {
-    @open is some(open) and open.end <= joiner.start < joiner.end <= @position
+  claim if @inner_mark is some(mark) {
+    @open is some(open) and open.end <= mark.start < mark.end <= @position
   }
 
 // No token that's still to come starts before this.
@@ -54,12 +54,12 @@ spec fn Scanner.has_lost_nothing(self, out: Window) -> Bool {
 
 spec fn Scanner.holds_tokens(self, from: Int) -> Bool {
   open = @open else return @source.is_gap(from, @position, @gap is :paragraph)
-  @gap is :touching and @source.goes_on_with(from, open) and match @joiner {
-    some(joiner) => joiner.gap is :touching
-      and joiner.kind is :mark
+  @gap is :touching and @source.goes_on_with(from, open) and match @inner_mark {
+    some(mark) => mark.gap is :touching
+      and mark.kind is :mark
       and open.kind is not :mark
-      and @source.goes_on_with(open.end, joiner)
-      and @source.is_gap(joiner.end, @position, false)
+      and @source.goes_on_with(open.end, mark)
+      and @source.is_gap(mark.end, @position, false)
     none => @source.is_gap(open.end, @position, false)
   }
 }
@@ -70,14 +70,14 @@ spec fn Scanner.minds_lines(self) -> Bool {
     and if @follows_return and (is_blank or @each_line_is_paragraph) { @gap is :paragraph }
 }
 
-// Says that a digit that came next would join the number or the point that the text ends with.
+// Says that a digit that came next would extend the number or the point that the text ends with.
 spec fn Scanner.minds_points(self) -> Bool {
   match (@source.char(@position - 2), @source.char(@position - 1)) {
     (_, ' ' | '\n') => @open is none and @gap is not :touching
-    (_, '0'..='9') => @open is some(open) and open.kind is :number and @joiner is none
-    ('0'..='9', '.') => @open is some(open) and open.kind is :number and @joiner is not none
+    (_, '0'..='9') => @open is some(open) and open.kind is :number and @inner_mark is none
+    ('0'..='9', '.') => @open is some(open) and open.kind is :number and @inner_mark is not none
     (' ' | '\n', '.') =>
-      @open is some(open) and open.text == "." and open.gap is not :touching and @joiner is none
+      @open is some(open) and open.text == "." and open.gap is not :touching and @inner_mark is none
     else => true
   }
 }
@@ -179,7 +179,7 @@ pub fn Scanner.skip_silence(edit self, size: Size, silence: Silence, edit out: W
   proved require size > 0 and out.filled_to <= @next_start()
   claim @has_passed_cue(old self, size, old out, out)
 
-  @settle_joiner(:mark, edit out)
+  @settle_inner_mark(:mark, edit out)
   @is_parted = if @open is some(open) { open.kind is not :mark } else { not @follows_mark }
   if @is_parted and silence is :between_words { @emit(edit out) }
   @skip(size)
@@ -258,12 +258,12 @@ spec fn Scanner.can_add(self, c: Char, kind: Kind) -> Bool {
       not byte.is_break and (kind is not :mark or not byte.is_word) and match byte.reach {
         0 => true
         1 => kind is :number
-          and @joiner is none
+          and @inner_mark is none
           and @open is some(open)
           and open.text == "."
           and open.gap is not :touching
         2 => kind is :number
-          and @joiner is not none
+          and @inner_mark is not none
           and @open is some(open)
           and open.kind is :number
         else => false
@@ -277,7 +277,7 @@ fn Scanner.add(edit self, c: Char, kind: Kind, edit out: Window) {
     @has_lost_nothing(out)
   }
 
-  @settle_joiner(kind, edit out)
+  @settle_inner_mark(kind, edit out)
   start = @position
   @position += c.utf8_size()
   if edit @open is some(open) {
@@ -294,8 +294,8 @@ fn Scanner.add(edit self, c: Char, kind: Kind, edit out: Window) {
   }
 
   token = @new_token(start, kind, "{c}")
-  if @open is some(open) and may_join(open.kind, c) {
-    @joiner = token
+  if @open is some(open) and may_be_inside(open.kind, c) {
+    @inner_mark = token
   } else {
     @emit(edit out)
     @open = token
@@ -315,23 +315,24 @@ fn extends(open: Token, c: Char, kind: Kind) -> Bool {
   open.kind == kind and (kind is not :mark or (c is '.' | '-' and open.text.ends_with("{c}")))
 }
 
-table may_join(kind: Kind, c: Char) -> Bool {
+table may_be_inside(kind: Kind, c: Char) -> Bool {
   :number | '.' or ','  => true
   :word   | '\'' or '’' => true
   _       | _           => false
 }
 
-// Decides whether the joiner is inside the open token or after it, now that we know what's next.
-fn Scanner.settle_joiner(edit self, next: Kind, edit out: Window) {
+// Decides whether the mark is really inside the open token, or after it, now that we know what's
+// next.
+fn Scanner.settle_inner_mark(edit self, next: Kind, edit out: Window) {
   proved require out.filled_to <= @next_start()
   claim if (old self).has_lost_nothing(old out) { @has_lost_nothing(out) }
 
-  joiner = @joiner.take() else return
+  mark = @inner_mark.take() else return
   if edit @open is some(open) and open.kind == next {
-    open.text.add(joiner.text)
+    open.text.add(mark.text)
   } else {
     @emit(edit out)
-    @open = joiner
+    @open = mark
   }
 }
 
@@ -339,12 +340,12 @@ fn Scanner.flush(edit self, edit out: Window) {
   proved require out.filled_to <= @next_start()
   claim if (old self).has_lost_nothing(old out) { @has_lost_nothing(out) }
 
-  @settle_joiner(:edge, edit out)
+  @settle_inner_mark(:edge, edit out)
   @emit(edit out)
 }
 
 fn Scanner.emit(edit self, edit out: Window) {
-  proved require out.filled_to <= @next_start() and @joiner is none
+  proved require out.filled_to <= @next_start() and @inner_mark is none
   claim if old @open is some(open)
       and @source.goes_on_with(old out.filled_to, open)
       and is_filled(old out, @source) {

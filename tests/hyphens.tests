@@ -51,12 +51,13 @@ fn typed(text: Str, wraps: Bool, edit rng: random.Rng) -> Text {
 
 test "any entry is heard and highlighted, however it's wrapped and typed" (seed: Int) {
   var rng = random.new(seed)
-  (words, joins) = (["Ade", "bello", "Dr", "19", "o'o"], ["-", "-", " ", "- ", " - ", " -", "--"])
+  (words, separators) =
+    (["Ade", "bello", "Dr", "19", "o'o"], ["-", "-", " ", "- ", " - ", " -", "--"])
   for _ in 0..20 {
     var phrase = "Ife", list = List<Pronunciation>()
     for _ in 0..=rng.below(4) {
       list.push(entry(phrase, "shorter"))
-      phrase.add("{joins[rng.below(joins.size)]}{words[rng.below(words.size)]}")
+      phrase.add("{separators[rng.below(separators.size)]}{words[rng.below(words.size)]}")
     }
 
     list.push(entry(typed(phrase, false, edit rng), "zq"))

@@ -11,7 +11,7 @@ const words = ["ade", "Ade", "ADE", "ife", "Ife", "Adeife", "Dr"]
 // `between` is what the text has before the word.
 data Written { between: Text, word: Text }
 
-const joins = [
+const separators = [
   " ",
   " ",
   " ",
@@ -105,7 +105,7 @@ fn heard(pieces: [Piece]) -> List<(Int, Text)> {
 fn expect_as_modeled(edit rng: random.Rng) {
   entries = any_entries(edit rng)
   text = List.filled_by(40, _ => Written {
-    between: joins[rng.below(joins.size)],
+    between: separators[rng.below(separators.size)],
     word: words[rng.below(words.size)],
   })
 

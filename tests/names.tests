@@ -4,7 +4,7 @@ import random
 import /src/pieces { Options }
 import ./helpers { entry, said }
 
-type Kind = title | bracketed_title | rtd | joiner | name | other
+type Kind = title | bracketed_title | rtd | link | name | other
 
 // `without_name` is what's said if it leads to no name, and `with_name` if it leads to one.
 data Step { kind: Kind, written: Text, without_name: Text, with_name: Text }
@@ -25,9 +25,9 @@ const steps: List<Step> = [
   step(:bracketed_title, "(H.R.M)", "(His Majesty)"),
   step(:rtd, "(Rtd)", "(retired)"),
   step(:rtd, "(rtd.)", "(retired)"),
-  step(:joiner, "and", "and"),
-  step(:joiner, "AND", "AND"),
-  step(:joiner, "&", "and"),
+  step(:link, "and", "and"),
+  step(:link, "AND", "AND"),
+  step(:link, "&", "and"),
   step(:name, "Obi", "Obi"),
   step(:name, "J. Eze", "J Eze"),
   step(:other, "or", "or"),
@@ -53,9 +53,9 @@ fn leads_to_name(way: [Step]) -> Bool {
       return true
     }
 
-    joined = way[index + 1..].first_where(later => later.kind is not :rtd)?.kind
+    linked = way[index + 1..].first_where(later => later.kind is not :rtd)?.kind
     if next.kind is :other
-        or (next.kind is :joiner and joined is not some(:title | :bracketed_title)) {
+        or (next.kind is :link and linked is not some(:title | :bracketed_title)) {
       return false
     }
   }

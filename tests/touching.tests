@@ -134,7 +134,7 @@ test "emphasis on any one word changes nothing that's said" {
     plain = text.replace("<", "").replace(">", "")
     for before in ["", "Go. ", "“", "Dr. ", "5 "] {
       for after in fragments.filter(
-        fragment => not (text.ends_with(">") and joins_word(fragment))
+        fragment => not (text.ends_with(">") and extends_word(fragment))
       ) {
         expect said("{before}{stressed}{after} Obi came.", entries)
           == said("{before}{plain}{after} Obi came.", entries)
@@ -144,7 +144,7 @@ test "emphasis on any one word changes nothing that's said" {
 }
 
 // With no mark before it, such a fragment would be part of the same word.
-fn joins_word(fragment: Str) -> Bool {
+fn extends_word(fragment: Str) -> Bool {
   scanner.scan(fragment).first()?.kind is some(:word | :number) or fragment == "’s"
 }
 

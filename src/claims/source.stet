@@ -157,25 +157,25 @@ pub proof fn adding_the_first(source: Source, c: Char, rest: [Char]) {
 }
 
 // The first `count` tokens can be made into one, if no break comes between them.
-pub proof fn joining_keeps_the_split(
+pub proof fn merging_keeps_the_split(
   source: Source,
   from: Int,
   tokens: [Token],
   to: Int,
   count: Int,
-  joined: Token,
+  merged: Token,
 ) {
   require source.is_split(from, tokens, to), 0 < count <= tokens.size
   require every i in 1..count { not tokens[i].starts_paragraph() }
-  require joined.start == tokens[0].start,
-    joined.end == tokens[count - 1].end,
-    joined.gap == tokens[0].gap
-  require joined.kind is not :mark or (count == 1 and tokens[0].kind is :mark)
-  claim source.goes_on_with(from, joined) and source.is_split(joined.end, tokens[count..], to)
+  require merged.start == tokens[0].start,
+    merged.end == tokens[count - 1].end,
+    merged.gap == tokens[0].gap
+  require merged.kind is not :mark or (count == 1 and tokens[0].kind is :mark)
+  claim source.goes_on_with(from, merged) and source.is_split(merged.end, tokens[count..], to)
 
   if count > 1 {
-    joining_keeps_the_split(source, from, tokens, to, count - 1, Token {
-      ..joined,
+    merging_keeps_the_split(source, from, tokens, to, count - 1, Token {
+      ..merged,
       end: tokens[count - 2].end,
     })
   }
