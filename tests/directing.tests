@@ -5,14 +5,8 @@ import /src/lexicon { Lexicon, Pronunciation }
 import /src/pieces { Options, Piece }
 import /src/pronouncer { Pronouncer }
 import /src/scanner
-import ./helpers { read_all }
+import ./helpers { read_all, words_of }
 import ./manuscripts { SmallSize, any_list, manuscript }
-
-fn words_of(pieces: [Piece]) -> List<Text> {
-  pieces.flat_map(
-    piece => piece.words.map(word => "{piece.spoken[word.spoken_start..word.spoken_end]}")
-  )
-}
 
 // Returns true unless a cue at this place would fill a blank line, or part a CR from its LF.
 fn keeps_lines(text: Str, at: Size) -> Bool {
@@ -58,7 +52,8 @@ test "pauses change no word, and leave each sentence its ending and its pause" (
   }
 }
 
-fn speech_of(pieces: [Piece]) -> List<Text> {
+// Returns what a listener gets of each piece. A cue moves the ranges, so they're left out.
+fn without_ranges(pieces: [Piece]) -> List<Text> {
   pieces.map(piece => "{piece.ending.name} {piece.pause_ms} {piece.words.size}: {piece.spoken}")
 }
 
@@ -80,8 +75,8 @@ test "silenced text changes nothing, wherever it joins no words" (
 
   silenced.add(text[copied..])
   options = Options { cues: true, max_piece_size }
-  expect speech_of(read_all(silenced, entries, options))
-    == speech_of(read_all(text, entries, options))
+  expect without_ranges(read_all(silenced, entries, options))
+    == without_ranges(read_all(text, entries, options))
 }
 
 test "a cue at each place where an entry matches is read as the entry is" (
@@ -94,8 +89,8 @@ test "a cue at each place where an entry matches is read as the entry is" (
   // These entries match nothing in an expansion, where no cue could be.
   entries = any_list(text, edit rng)
     .filter(other => other.role is :word and not is_in_expansions(other.written))
-  expect speech_of(read_all(as_cues(text, entries), [], Options { cues: true, max_piece_size }))
-    == speech_of(read_all(text, entries, Options { max_piece_size }))
+  cued = read_all(as_cues(text, entries), [], Options { cues: true, max_piece_size })
+  expect without_ranges(cued) == without_ranges(read_all(text, entries, Options { max_piece_size }))
 }
 
 fn is_in_expansions(written: Str) -> Bool {

@@ -2,7 +2,7 @@
 
 import random
 import /src/pieces { Options, Pauses, Range }
-import ./helpers { entry, outline, read_all, read_parts }
+import ./helpers { entry, outline, read_all, read_by_char, read_parts }
 import ./manuscripts { SmallSize, any_list, list, manuscript }
 
 fn divided(text: Str, edit rng: random.Rng) -> List<Text> {
@@ -33,7 +33,7 @@ test "so they are with any list and options" (
   options = Options { max_piece_size, each_line_is_paragraph: each(false, true), pauses }
   whole = read_all(text, entries, options)
   expect read_parts(divided(text, edit rng), entries, options) == whole
-  expect read_parts(text.char_list().map(c => "{c}"), entries, options) == whole
+  expect read_by_char(text, entries, options) == whole
 }
 
 test "a line break that's divided between calls is still one break" {
@@ -53,5 +53,5 @@ test "a wrapped title, a pause, a join and a sum are read the same a character a
 
   whole = read_all(text, titles, options)
   expect whole.map(piece => piece.hidden) == [[Range { start: 26, end: 37 }], []]
-  expect read_parts(text.char_list().map(c => "{c}"), titles, options) == whole
+  expect read_by_char(text, titles, options) == whole
 }

@@ -1,3 +1,5 @@
+// The ways that the tests read a text, and look at its pieces.
+
 import /feeder { Feeder }
 import /src/lexicon { Pronunciation }
 import /src/pieces { Options, Piece }
@@ -23,6 +25,24 @@ pub fn read_all(
   read_parts(["{text}"], list, options)
 }
 
+// Pushes a character at a time.
+pub fn read_by_char(text: Str, list: [Pronunciation], options: Options) -> List<Piece> {
+  read_parts(text.char_list().map(c => "{c}"), list, options)
+}
+
+// Where one of a piece's words is in the text, and what's said for it.
+pub data Highlight { start: Int, end: Int, speech: Text }
+
+pub fn highlights_of(pieces: [Piece]) -> List<Highlight> {
+  pieces.flat_map(piece => piece.words.map(word => Highlight {
+    start: word.start,
+    end: word.end,
+    speech: piece.spoken[word.spoken_start..word.spoken_end],
+  }))
+}
+
+pub fn words_of(pieces: [Piece]) -> List<Text> { highlights_of(pieces).map(word => word.speech) }
+
 // Returns what's said for a text, with a bar between its pieces.
 pub fn said(text: Str, list: [Pronunciation] = [], options: Options = Options {}) -> Text {
   read_all(text, list, options).map(piece => piece.spoken).join(" | ")
@@ -38,8 +58,8 @@ pub fn outline(text: Str, list: [Pronunciation] = [], options: Options = Options
 pub fn cued(text: Str, list: [Pronunciation] = []) -> Text { said(text, list, with_cues) }
 
 // Returns the ranges that each piece hides.
-pub fn hidden(text: Str) -> List<Text> {
-  read_all(text, options: with_cues)
+pub fn hidden(text: Str, options: Options = with_cues) -> List<Text> {
+  read_all(text, options: options)
     .map(piece => piece.hidden.map(range => "{range.start}..{range.end}").join(" "))
 }
 

@@ -3,7 +3,7 @@
 import random
 import /feeder { Feeder }
 import /src/pieces { Options, Pauses, Piece, Word }
-import ./helpers { read_all }
+import ./helpers { highlights_of, read_all }
 import ./manuscripts { SmallSize, any_list, cued_manuscript, list }
 
 fn paused_manuscript(seed: Int) -> Text { cued_manuscript(seed).replace(`{[goat]| }`, `{pause 0}`) }
@@ -77,16 +77,7 @@ test "the pieces are those of a plain model" (seed: Int, least: SmallSize, most:
     == modeled(read_all(text, list, apart), paused_ends(text, apart), options)
 }
 
-// Returns each highlight's source and speech.
-fn highlights_of(pieces: [Piece]) -> List<Text> {
-  pieces.flat_map(
-    piece => piece.words.map(
-      word => "{word.start}..{word.end} {piece.spoken[word.spoken_start..word.spoken_end]}"
-    )
-  )
-}
-
-fn speech_of(pieces: [Piece]) -> Text {
+fn whole_speech(pieces: [Piece]) -> Text {
   pieces.map(piece => piece.spoken).filter(spoken => not spoken.is_empty()).join(" ")
 }
 
@@ -107,7 +98,8 @@ test "joining changes no word or highlight, loses no break, and makes no piece t
   apart = Options { max_piece_size: most, cues: true, each_line_is_paragraph: each(false, true) }
   before = read_all(text, entries, apart)
   after = read_all(text, entries, Options { ..apart, min_piece_size: least })
-  expect speech_of(after) == speech_of(before) and highlights_of(after) == highlights_of(before)
+  expect whole_speech(after) == whole_speech(before)
+    and highlights_of(after) == highlights_of(before)
   expect breaks_of(after) == breaks_of(before)
   expect after.all(piece => piece.spoken.size <= most or piece.words.size == 1)
   expect after.map(piece => text[piece.start..piece.end]).join("") == text

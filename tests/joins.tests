@@ -2,7 +2,7 @@
 
 import /feeder { Feeder }
 import /src/pieces { Options, Word }
-import ./helpers { outline, read_all, said }
+import ./helpers { hidden, outline, read_all, said }
 
 fn at_least(min_piece_size: Size, cues: Bool = false) -> Options {
   Options { min_piece_size, cues }
@@ -48,11 +48,8 @@ test "a pause cue keeps a piece apart, and a joined one has the markup of both" 
   (text, options) = (`No.{pause 0} Go{[1]|}. {Ade|ah-DEH} came home }at last.`, at_least(20, true))
   expect outline(text, options: options)
     == ["0..13 sentence 450: No.", "13..55 end_of_text 900: Go. ah-DEH came home }at last."]
-
-  pieces = read_all(text, options: options)
-  expect pieces.map(piece => piece.hidden.map(range => "{range.start}..{range.end}").join(" "))
-    == ["3..12", "15..16 19..21 23..24 27..35"]
-  expect pieces.map(piece => piece.mistakes) == [[], [46]]
+  expect hidden(text, options) == ["3..12", "15..16 19..21 23..24 27..35"]
+  expect read_all(text, options: options).map(piece => piece.mistakes) == [[], [46]]
 }
 
 fn joined(text: Str) -> Text { said(text, options: at_least(20, true)) }

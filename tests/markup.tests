@@ -3,7 +3,7 @@
 import random
 import /src/pieces { Options, Piece, Range }
 import /src/scanner
-import ./helpers { read_all, read_parts }
+import ./helpers { read_all, read_by_char }
 import ./manuscripts { SmallSize, any_list, cued_manuscript, list, manuscript }
 
 data Markup { hidden: List<Range> = [], mistakes: List<Size> = [] }
@@ -151,7 +151,7 @@ test "the pieces cover the text, and are the same if it comes a character at a t
   (entries, options) = (any_list(text, edit rng), Options { cues: true, max_piece_size })
   pieces = read_all(text, entries, options)
   expect pieces.map(piece => text[piece.start..piece.end]).join("") == text
-  expect read_parts(text.char_list().map(c => "{c}"), entries, options) == pieces
+  expect read_by_char(text, entries, options) == pieces
   _ = listed(text, pieces)
 }
 

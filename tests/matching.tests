@@ -2,8 +2,8 @@
 
 import random
 import /src/lexicon { Pronunciation }
-import /src/pieces { Options, Piece }
-import ./helpers { read_all }
+import /src/pieces { Options }
+import ./helpers { highlights_of, read_all }
 
 // There are few of them, so that entries overlap. None is read as anything but itself.
 const words = ["ade", "Ade", "ADE", "ife", "Ife", "Adeife", "Dr"]
@@ -90,18 +90,6 @@ fn ends_with_title(entries: [Entry], text: [Written]) -> Bool {
   }
 }
 
-// Returns what's highlighted and what's heard, for each word or entry in turn.
-fn heard(pieces: [Piece]) -> List<(Int, Text)> {
-  pieces.flat_map(
-    piece => piece.words.map(
-      word => (
-        Int(word.start),
-        "{piece.spoken[word.spoken_start..word.spoken_end].trim_suffix(".")}",
-      )
-    )
-  )
-}
-
 fn expect_as_modeled(edit rng: random.Rng) {
   entries = any_entries(edit rng)
   text = List.filled_by(40, _ => Written {
@@ -134,7 +122,9 @@ fn expect_as_modeled(edit rng: random.Rng) {
     at += count
   }
 
-  expect heard(pieces).map(((start, sound)) => (start, sound.replace("Doctor", "Dr"))) == expected
+  expect highlights_of(pieces)
+      .map(word => (word.start, word.speech.trim_suffix(".").replace("Doctor", "Dr")))
+    == expected
 }
 
 test "any list is heard where a plain search finds it, and its titles end no sentence" (seed: Int) {

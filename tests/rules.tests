@@ -2,7 +2,7 @@
 
 import random
 import /src/pieces { Ending, Options, Piece }
-import ./helpers { entry, read_all, said }
+import ./helpers { entry, highlights_of, read_all, said, words_of }
 import ./manuscripts { SmallSize, any_list, fragments, list, manuscript }
 
 fn expect_sound_pieces(text: Str, pieces: [Piece], max_size: Int) {
@@ -13,13 +13,13 @@ fn expect_sound_pieces(text: Str, pieces: [Piece], max_size: Int) {
     expect piece.spoken.size <= max_size or piece.words.size == 1
     expect not piece.spoken.bytes.any(byte => byte.is_digit())
 
-    var heard = 0
+    var spoken_to = 0
     for word in piece.words {
       expect max(highlighted, piece.start) <= word.start < word.end <= piece.end
-      expect heard <= word.spoken_start < word.spoken_end
+      expect spoken_to <= word.spoken_start < word.spoken_end
       expect piece.spoken.slice(word.spoken_start, word.spoken_end) is not none
       expect has_no_words(text[highlighted..word.start])
-      (highlighted, heard) = (word.end, word.spoken_end)
+      (highlighted, spoken_to) = (word.end, word.spoken_end)
     }
 
     covered = piece.end
@@ -55,12 +55,6 @@ test "dividing a sentence changes none of its words" (seed: Int, size: SmallSize
   text = manuscript(seed)
   expect words_of(read_all(text, list, Options { max_piece_size: size }))
     == words_of(read_all(text, list, Options { max_piece_size: 1_000_000 }))
-}
-
-fn words_of(pieces: [Piece]) -> List<Text> {
-  pieces.flat_map(
-    piece => piece.words.map(word => "{piece.spoken[word.spoken_start..word.spoken_end]}")
-  )
 }
 
 test "plain words are said as they're written" (picks: List<u8>, size: SmallSize) {
@@ -155,12 +149,8 @@ test "in mid-sentence, each unit is read and divided as if it had no period" (si
 test "the author's pronunciation is heard in any setting" {
   (middle, spoken) = each(("Ọlá", "aw-LAH"), ("12", "dozen"), ("Mama\nPut", "the food seller"))
   each_setting(middle, (start, pieces) => {
-    expect pieces.any(
-      piece => piece.words.any(
-        word => word.start <= start < word.end
-          and piece.spoken[word.spoken_start..word.spoken_end].contains(spoken)
-      )
-    )
+    expect highlights_of(pieces)
+      .any(word => word.start <= start < word.end and word.speech.contains(spoken))
   })
 }
 

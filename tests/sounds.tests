@@ -50,9 +50,9 @@ test "a good cue still counts after a mistake" {
   expect hidden(text) == ["38..39 42..51"]
 }
 
-fn heard(text: Str) -> Text { cued(text) }
+fn with_sounds(text: Str) -> Text { cued(text) }
 
-test heard {
+test with_sounds {
   "\{a| \t b \r\n c\u{a0}}."      => "b c."
   `{a|Dr. 5 km. *So*} ends`       => "Dr. 5 km. *So* ends"
   `({ a |x})`                     => "( x )"
@@ -90,10 +90,10 @@ test "the rules see what was written inside an entry or a cue" {
   ]
   expect said(text, list) == expected
 
-  var with_sounds: Text = text
+  var marked_up: Text = text
   for place in list {
-    with_sounds = with_sounds.replace(place.written, "\{{place.written}|{place.spoken}}")
+    marked_up = marked_up.replace(place.written, "\{{place.written}|{place.spoken}}")
   }
 
-  expect cued(with_sounds) == expected
+  expect cued(marked_up) == expected
 }

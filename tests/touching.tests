@@ -2,7 +2,7 @@
 
 import /src/pieces { Options }
 import /src/scanner
-import ./helpers { entry, read_all, said }
+import ./helpers { Highlight, entry, highlights_of, read_all, said }
 import ./manuscripts { fragments, list, split_at_bars }
 
 const wrappers: List<(Text, Text)> = [
@@ -90,13 +90,8 @@ test "an entry is heard and highlighted, whatever it touches" {
       for after in ["", " Obi came.", ". Obi came.", ", or so", "-Bello"] {
         start = before.size + open.size
         pieces = read_all("{before}{open}{written}{close}{after}", list)
-        expect pieces.any(
-          piece => piece.words.any(
-            word => word.start == start
-              and word.end == start + written.size
-              and piece.spoken[word.spoken_start..word.spoken_end] == spoken
-          )
-        )
+        expect highlights_of(pieces)
+          .has(Highlight { start, end: start + written.size, speech: spoken })
       }
     }
   }

@@ -2,35 +2,24 @@
 
 import random
 import /src/pieces { Options }
-import ./helpers { read_all, said }
+import ./helpers { Highlight, highlights_of, read_all, said }
 import ./manuscripts { SmallSize, fragments, list }
 
 test "each plain word is said once, in order, and highlighted exactly" (
   seed: Int,
   size: SmallSize,
 ) {
-  var rng = random.new(seed), text = "", expected = List<(Int, Int, Text)>()
+  var rng = random.new(seed), text = "", expected = List<Highlight>()
   for letter in "abcdefghijklmnopqrstuvwxyz".chars {
     for _ in 0..rng.below(5) { text.add(fragments[rng.below(fragments.size)]) }
     word = "{if rng.below(2) == 0 { "z" } else { "Z" }}q{letter}"
     text.add(" {word} ")
-    expected.push((text.size - 4, text.size - 1, word))
+    expected.push(Highlight { start: text.size - 4, end: text.size - 1, speech: word })
   }
 
   pieces = read_all(text, list, Options { max_piece_size: size })
   expect pieces.sum(piece => piece.spoken.lower_ascii().count("zq")) == expected.size
-  expect pieces
-      .flat_map(
-        piece => piece.words.map(
-          word => (
-            Int(word.start),
-            Int(word.end),
-            "{piece.spoken[word.spoken_start..word.spoken_end]}",
-          )
-        )
-      )
-      .filter(word => word.2.lower_ascii().contains("zq"))
-    == expected
+  expect highlights_of(pieces).filter(word => word.speech.lower_ascii().contains("zq")) == expected
 }
 
 test "a number is said once, and with its value, between any two fragments" {
