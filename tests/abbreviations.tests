@@ -1,7 +1,9 @@
+// Tries abbreviations, and what their periods end.
+
 import /src/lexicon { Pronunciation }
 import /src/pieces { Ending }
 import ./helpers { entry, read_all, said }
-import ./manuscripts { split_at_bars }
+import ./manuscripts { fragments, list, split_at_bars }
 
 fn read(text: Str) -> Text { said(text) }
 
@@ -67,8 +69,8 @@ test "an entry for an abbreviation moves no sentence's end" {
 }
 
 // Returns where each piece ends and why, and whether its voice falls.
-fn endings(text: Str, list: [Pronunciation]) -> List<(Int, Ending, Bool)> {
-  read_all(text, list)
+fn endings(text: Str, entries: [Pronunciation]) -> List<(Int, Ending, Bool)> {
+  read_all(text, entries)
     .map(piece => (Int(piece.end), piece.ending, piece.spoken.trim_suffix("”").ends_with(".")))
 }
 
@@ -94,23 +96,6 @@ test "however much of an abbreviation's setting an entry spells, only the sound 
   }
 }
 
-test "the initial I doesn't cut a name in two" {
-  expect said("She met I. Okafor. Then I. Okafor left.")
-    == "She met I Okafor. | Then I Okafor left."
-}
-
-test "I is an initial like any other, except where the pronoun could end a sentence" {
-  for word in "met told asked called named thanked uncle teacher at about against beside from like Then When If The Dear Ada".words() {
-    expect said("{word} I. Okafor came.") == said("{word} J. Okafor came.").replace("J", "I")
-  }
-
-  for phrase in split_at_bars(
-    "So did|So am|Neither can|Nor will|So have|Taller than|As tall as|Obi and|You or|It is|It was|Not|Only|Even|Nobody but|No, said|Didn't|Aren’t"
-  ) {
-    expect said("{phrase} I. Ada laughed.") == "{phrase} I. | Ada laughed."
-  }
-}
-
 test "one friend isn't a firm of brothers" {
   expect said("Thank you, bros. Obi & Bros. sold it. Sorry, Bros. Ada has it.")
     == "Thank you, bros. | Obi and Brothers sold it. | Sorry, Bros. | Ada has it."
@@ -121,12 +106,12 @@ const after_bros = split_at_bars(
 )
 
 test "\"Bros.\" is read like \"Inc.\" in a firm's name, whatever entries are beside it" {
-  (written, list) =
+  (written, entries) =
     (each("Bros.", "BROS."), [entry(each("yam", "Obi", "de Souza", "Obi and", "&"), "zq")])
   for before in split_at_bars("Obi|Try *Obi*|Try de Souza|Obi and|OBI AND|Obi &|Ọlá’s|Mr Obi\n") {
     for after in after_bros {
-      expect said("{before} {written}{after}", list)
-        == said("{before} Inc.{after}", list).replace("Incorporated", "Brothers")
+      expect said("{before} {written}{after}", entries)
+        == said("{before} Inc.{after}", entries).replace("Incorporated", "Brothers")
     }
   }
 }
@@ -148,8 +133,8 @@ test "anywhere else it's read like any other word, with an entry or without" {
   for after in after_bros {
     text = "{before}{word}.{after}"
     other = "{word.first_bytes(3)}w"
-    for list in [[entry("yam", "zq")], [entry("Thank you", "zq")]] {
-      expect said(text, list) == said(text.replace(word, other), list).replace(other, word)
+    for entries in [[entry("yam", "zq")], [entry("Thank you", "zq")]] {
+      expect said(text, entries) == said(text.replace(word, other), entries).replace(other, word)
     }
 
     for written in ["bros", "bros.", "you bros", "you bros.", "Obi bros."] {
@@ -162,4 +147,25 @@ test "degrees, offices and currencies that are written short are spelled out" {
   expect said("Obi Jr., B.Sc., of the Govt. Press paid approx. GBP 2.50, EUR 3mn and $4b.")
     == "Obi Junior, B S C, of the government Press paid approximately two pounds fifty pence, "
       + "three million euros and four billion dollars."
+}
+
+test "within a paragraph, \"(Rtd.)\" is read as if it were written out, whatever is beside it" {
+  (short, long, space, entries) = each(
+    ("(Rtd.)", "(Retired)", " ", list),
+    ("(rtd.)", "(retired)", "", list),
+    ("(Rtd.)", "(Retired)", "", list + [entry("Rtd.", "retired")]),
+    ("(rtd.)", "(retired)", " ", list + [entry("rtd", "retired")]),
+  )
+  for before in fragments {
+    for after in fragments.filter(fragment => fragment != "\n\n") {
+      (left, right) = ("{before}{space}", "{space}{after} Obi came.")
+      (speech, expected) =
+        (said("{left}{short}{right}", entries), said("{left}{long}{right}", entries))
+
+      // Only the short form can lead a title to its name, which names.tests tries.
+      title = if before == "Dr" { "Dr" } else { "Doctor" }
+      expect speech.replace("Doctor", title)
+        == expected.replace("Doctor", title).replace("Retired", "retired")
+    }
+  }
 }

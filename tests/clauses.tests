@@ -1,3 +1,5 @@
+// Tries where a long sentence is divided.
+
 import /src/pieces { Options, PieceSize }
 import ./helpers { read_all, said }
 

@@ -87,3 +87,20 @@ test "a form with a small letter is never initials" {
   expect said("It was in the {each("a.m.", "A.m.", "a.M.")} Ada left.")
     == "It was in the A M. | Ada left."
 }
+
+test "the initial I doesn't cut a name in two" {
+  expect said("She met I. Okafor. Then I. Okafor left.")
+    == "She met I Okafor. | Then I Okafor left."
+}
+
+test "I is an initial like any other, except where the pronoun could end a sentence" {
+  for word in "met told asked called named thanked uncle teacher at about against beside from like Then When If The Dear Ada".words() {
+    expect said("{word} I. Okafor came.") == said("{word} J. Okafor came.").replace("J", "I")
+  }
+
+  for phrase in split_at_bars(
+    "So did|So am|Neither can|Nor will|So have|Taller than|As tall as|Obi and|You or|It is|It was|Not|Only|Even|Nobody but|No, said|Didn't|Aren’t"
+  ) {
+    expect said("{phrase} I. Ada laughed.") == "{phrase} I. | Ada laughed."
+  }
+}

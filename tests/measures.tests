@@ -1,24 +1,17 @@
+// Tries heights, units and their periods.
+
+import /src/pieces { Options }
 import ./helpers { entry, said }
+import ./manuscripts { SmallSize, fragments, list }
 
 fn read(text: Str) -> Text { said(text) }
 
 test read {
-  `She was 5'6". Tall.`        => "She was five foot six. | Tall."
-  "₦1960 or N5,000"            => "one thousand nine hundred and sixty naira or five thousand naira"
-  "₦2.50, £0.01, $1.00"        => "two naira fifty kobo, one penny, one dollar"
-  "$1 or $1m or €2.55 billion" => "one dollar or one million dollars or two point five five billion euros"
-  "N500 naira for N 5"         => "five hundred naira for N five"
-  "Send 50k to 2m people"      => "Send fifty thousand to two million people"
-  "1500m in 1 min"             => "one thousand five hundred metres in one minute"
-  "12.5% at 38°C. Go 80 km/h"  => "twelve point five percent at thirty-eight degrees Celsius. | Go eighty kilometres per hour"
-  "A km away"                  => "A km away"
-}
-
-test "the author can pronounce the amount, the sign or the currency's name" {
-  expect said("₦419", [entry("419", "four one nine")]) == "four one nine naira"
-  expect said("₦2.50", [entry("₦", "NYE-ra")]) == "two point five zero NYE-ra"
-  expect said("₦2.50", [entry("naira", "NYE-ra")]) == "two NYE-ra fifty kobo"
-  expect said("5km", [entry("km", "kilo")]) == "five kilo"
+  `She was 5'6". Tall.`       => "She was five foot six. | Tall."
+  "Send 50k to 2m people"     => "Send fifty thousand to two million people"
+  "1500m in 1 min"            => "one thousand five hundred metres in one minute"
+  "12.5% at 38°C. Go 80 km/h" => "twelve point five percent at thirty-eight degrees Celsius. | Go eighty kilometres per hour"
+  "A km away"                 => "A km away"
 }
 
 test "a unit's period is silent unless it ends the sentence" {
@@ -45,41 +38,6 @@ test "a period is passed on after a sign, a scale, or letters that aren't read a
   expect said("5%. or so", [entry("5%", "a twentieth")]) == "a twentieth. or so"
 }
 
-test "a currency that's also written out is said once" {
-  expect said("₦2.50 naira, $1 dollar or a $5 dollar bill")
-    == "two point five zero naira, one dollar or a five dollar bill"
-}
-
-test "the k after an amount's kobo isn't a thousand, and their name is said once" {
-  expect said("₦1,250.50k") == "one thousand two hundred and fifty naira fifty kobo"
-  expect said("₦2.50 kobo, £2.50p, $0.05 cents")
-    == "two naira fifty kobo, two pounds fifty pence, five cents"
-  expect said("₦2.5k or $2.25k")
-    == "two point five thousand naira or two point two five thousand dollars"
-}
-
-test "a range of money has one scale and one currency" {
-  expect said("₦5-10m or $1–2 million") == "five to ten million naira or one to two million dollars"
-  expect said("₦500k-2m or ₦500-700")
-    == "five hundred thousand to two million naira or five hundred to seven hundred naira"
-}
-
-test "money isn't measured in metres" {
-  expect said("₦5 m was lost. He paid $5 B. Obi said.")
-    == "five million naira was lost. | He paid five dollars B Obi said."
-}
-
-test "a debt keeps its sign" {
-  expect said(each("It was -₦500.", "It was ₦-500.", "It was -N500."))
-    == "It was minus five hundred naira."
-  expect said("(-$2.50) or -½") == "(minus two dollars fifty cents) or minus one half"
-}
-
-test "a hyphen before a currency is otherwise no sign" {
-  expect said("₦5 -₦7, non-₦5 notes, the -N word, Flight N-500, 5$-7$")
-    == "five naira to seven naira, non-five naira notes, the -N word, Flight N-five hundred, five$-seven$"
-}
-
 test "a distance isn't said as millions, nor millions as a distance" {
   expect said("He ran 100m towards the gate.") == "He ran one hundred metres towards the gate."
   expect said("20m Nigerians voted.") == "twenty million Nigerians voted."
@@ -97,4 +55,39 @@ test "a number before a unit is never a year, however an entry spells the unit" 
 test "a height may be written with primes" {
   expect said("In AD 3021 she stood 5′6\u{2033} tall.")
     == "In AD thirty twenty-one she stood five foot six tall."
+}
+
+test "a unit's period ends the sentences that any period would, and is silent otherwise" {
+  (unit, spoken, entries) = each(
+    ("ft", "feet", list),
+    ("km/h", "kilometres per hour", list),
+    ("km/h", "kays", list + [entry("km/h", "kays")]),
+  )
+
+  // The two readings differ in size, so neither may be divided.
+  options = Options { max_piece_size: 1_000_000 }
+  for first in fragments {
+    for second in fragments {
+      rest = "{first}{second} Obi came."
+      plain = said("He had 7 yams.{rest}", entries, options)
+      after = (plain.cut_text("yams.").1 else panic("a word was lost")).cut('|').0
+      is_ellipsis = after.trim_start().starts_with(".")
+      is_final = after.chars.all(c => c is ' ' | '”' | '"' | '’' | '\'' | ')')
+      expected = plain.replace("yams.", if is_final { "{spoken}." } else { spoken })
+      if not is_ellipsis {
+        expect said("He had 7 {unit}.{rest}", entries, options).replace(" ", "")
+          == expected.replace(" ", "")
+      }
+    }
+  }
+}
+
+test "in mid-sentence, each unit is read and divided as if it had no period" (size: SmallSize) {
+  options = Options { max_piece_size: size }
+  for unit in "km m cm mm ft kg g mg ml mph hr hrs min mins yr yrs km/h m/hr °C °F".words() {
+    for entries in [list, list + [entry(unit, "units")]] {
+      expect said("It was 1 {unit}. or (20{unit}.) at 3 {unit}., they say", entries, options)
+        == said("It was 1 {unit} or (20{unit}) at 3 {unit}, they say", entries, options)
+    }
+  }
 }

@@ -1,3 +1,5 @@
+// Tries how a number is read in its setting. values.tests checks that it keeps its value.
+
 import ./helpers { entry, said }
 
 fn read(text: Str) -> Text { said(text) }

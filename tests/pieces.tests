@@ -1,3 +1,5 @@
+// Tries what a piece holds, and when it comes out.
+
 import /feeder { Feeder }
 import /src/pieces { Options, Pauses, Piece, Word }
 import ./helpers { read_all, said }

@@ -1,3 +1,5 @@
+// Tries the author's list on examples. matching.tests compares it with a plain model.
+
 import ./helpers { entry, read_all, said }
 
 test "an entry matches whole words, with their endings" {

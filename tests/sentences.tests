@@ -1,3 +1,5 @@
+// Tries where sentences end.
+
 import ./helpers
 
 fn sentences(text: Str) -> Text { helpers.said(text) }

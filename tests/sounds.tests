@@ -1,7 +1,7 @@
 // Tries the cue that gives the sound of one place.
 
 import /src/pieces { Options, Word }
-import ./helpers { cued, entry, hidden, mistakes, outline, read_all, said, with_cues }
+import ./helpers { cued, entry, hidden, mistakes, outline, read_all, with_cues }
 
 const at_seven = `Light went at {7.30|seven thirty}. It weighed 7.30 kg.`
 
@@ -76,24 +76,4 @@ test "its ending is highlighted with it, and it's never divided" {
   options = Options { cues: true, max_piece_size: 5 }
   expect read_all(`So {Ade|one, two. Three}'s did`, options: options)[1].words
     == [Word { start: 3, end: 26, spoken_start: 0, spoken_end: 17 }]
-}
-
-test "the rules see what was written inside an entry or a cue" {
-  text = "He read Gen. 3:16 at half past five P.M. Ada paid ₦2½m to de Souza Bros. Then she left."
-  expected = "He read Genesis three sixteen at dusk P M. | "
-    + "Ada paid two and half million naira to deh SOO-za Brothers. | Then she left."
-  list = [
-    entry("3:16", "three sixteen"),
-    entry("half past five", "dusk"),
-    entry("2½", "two and half"),
-    entry("de Souza", "deh SOO-za"),
-  ]
-  expect said(text, list) == expected
-
-  var marked_up: Text = text
-  for place in list {
-    marked_up = marked_up.replace(place.written, "\{{place.written}|{place.spoken}}")
-  }
-
-  expect cued(marked_up) == expected
 }

@@ -3,6 +3,57 @@
 import ./helpers { cued, entry, said }
 import ./manuscripts { split_at_bars }
 
+fn read(text: Str) -> Text { said(text) }
+
+test read {
+  "₦1960 or N5,000"            => "one thousand nine hundred and sixty naira or five thousand naira"
+  "₦2.50, £0.01, $1.00"        => "two naira fifty kobo, one penny, one dollar"
+  "$1 or $1m or €2.55 billion" => "one dollar or one million dollars or two point five five billion euros"
+  "N500 naira for N 5"         => "five hundred naira for N five"
+}
+
+test "a currency that's also written out is said once" {
+  expect said("₦2.50 naira, $1 dollar or a $5 dollar bill")
+    == "two point five zero naira, one dollar or a five dollar bill"
+}
+
+test "the k after an amount's kobo isn't a thousand, and their name is said once" {
+  expect said("₦1,250.50k") == "one thousand two hundred and fifty naira fifty kobo"
+  expect said("₦2.50 kobo, £2.50p, $0.05 cents")
+    == "two naira fifty kobo, two pounds fifty pence, five cents"
+  expect said("₦2.5k or $2.25k")
+    == "two point five thousand naira or two point two five thousand dollars"
+}
+
+test "a range of money has one scale and one currency" {
+  expect said("₦5-10m or $1–2 million") == "five to ten million naira or one to two million dollars"
+  expect said("₦500k-2m or ₦500-700")
+    == "five hundred thousand to two million naira or five hundred to seven hundred naira"
+}
+
+test "money isn't measured in metres" {
+  expect said("₦5 m was lost. He paid $5 B. Obi said.")
+    == "five million naira was lost. | He paid five dollars B Obi said."
+}
+
+test "a debt keeps its sign" {
+  expect said(each("It was -₦500.", "It was ₦-500.", "It was -N500."))
+    == "It was minus five hundred naira."
+  expect said("(-$2.50) or -½") == "(minus two dollars fifty cents) or minus one half"
+}
+
+test "a hyphen before a currency is otherwise no sign" {
+  expect said("₦5 -₦7, non-₦5 notes, the -N word, Flight N-500, 5$-7$")
+    == "five naira to seven naira, non-five naira notes, the -N word, Flight N-five hundred, five$-seven$"
+}
+
+test "the author can pronounce the amount, the sign or the currency's name" {
+  expect said("₦419", [entry("419", "four one nine")]) == "four one nine naira"
+  expect said("₦2.50", [entry("₦", "NYE-ra")]) == "two point five zero NYE-ra"
+  expect said("₦2.50", [entry("naira", "NYE-ra")]) == "two NYE-ra fifty kobo"
+  expect said("5km", [entry("km", "kilo")]) == "five kilo"
+}
+
 test "a sum's fraction and its scale come before its currency" {
   expect said("He lost ₦2½ million, ₦2 1/2 million naira, ₦1/2 million and $1¼bn.")
     == "He lost two and a half million naira, two and a half million naira, one half million naira "

@@ -1,5 +1,8 @@
+// Tries titles on examples. listed_titles.tests and names.tests try them in every setting.
+
 import /src/pieces { Options }
-import ./helpers { entry, outline, said }
+import ./helpers { entry, outline, read_all, said }
+import ./manuscripts
 
 test "a title is spelled out, and its period ends nothing" {
   expect said("Dr. Bello met Lt.-Col. Obi. MRS. ADE left.")
@@ -132,4 +135,12 @@ test "before anything else it's a title, and so is any other title before a vers
 test "a name that's spelled like a built-in title ends no sentence, even with an entry" {
   expect said("She waved at Sen. He waved back.", [entry("Sen", "sehn")])
     == "She waved at sehn He waved back."
+}
+
+test "a title that ends a paragraph keeps its period, through any quotes and brackets" {
+  (title, spoken) = each(("Mrs.", "Missus."), ("Olr.", "oh-LOH-ree."))
+  closers = each("", "”", "\"", "'", ")", "]", "»", " ”", "’”", "’ ”", ")’”", "])’”»")
+  rest = each("", "\n", "\n\nhe left.", "\n\n#\n\nHe left.")
+  expect read_all("Ask {title}{closers}{rest}", manuscripts.list)[0].spoken
+    == "Ask {spoken}{closers}"
 }

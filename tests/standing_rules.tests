@@ -1,8 +1,8 @@
-// Tries the rules of NOTES.md on generated manuscripts.
+// Tries the numbered rules of NOTES.md on generated manuscripts.
 
 import random
 import /src/pieces { Ending, Options, Piece }
-import ./helpers { entry, highlights_of, read_all, said, words_of }
+import ./helpers { entry, highlights_of, read_all, words_of }
 import ./manuscripts { SmallSize, any_list, fragments, list, manuscript }
 
 fn expect_sound_pieces(text: Str, pieces: [Piece], max_size: Int) {
@@ -90,62 +90,6 @@ test "within a paragraph, no sentence ends with a listed title" {
   })
 }
 
-test "within a paragraph, \"(Rtd.)\" is read as if it were written out, whatever is beside it" {
-  (short, long, space, entries) = each(
-    ("(Rtd.)", "(Retired)", " ", list),
-    ("(rtd.)", "(retired)", "", list),
-    ("(Rtd.)", "(Retired)", "", list + [entry("Rtd.", "retired")]),
-    ("(rtd.)", "(retired)", " ", list + [entry("rtd", "retired")]),
-  )
-  for before in fragments {
-    for after in fragments.filter(fragment => fragment != "\n\n") {
-      (left, right) = ("{before}{space}", "{space}{after} Obi came.")
-      (speech, expected) =
-        (said("{left}{short}{right}", entries), said("{left}{long}{right}", entries))
-
-      // Only the short form can lead a title to its name, which names.tests tries.
-      title = if before == "Dr" { "Dr" } else { "Doctor" }
-      expect speech.replace("Doctor", title)
-        == expected.replace("Doctor", title).replace("Retired", "retired")
-    }
-  }
-}
-
-test "a unit's period ends the sentences that any period would, and is silent otherwise" {
-  (unit, spoken, entries) = each(
-    ("ft", "feet", list),
-    ("km/h", "kilometres per hour", list),
-    ("km/h", "kays", list + [entry("km/h", "kays")]),
-  )
-
-  // The two readings differ in size, so neither may be divided.
-  options = Options { max_piece_size: 1_000_000 }
-  for first in fragments {
-    for second in fragments {
-      rest = "{first}{second} Obi came."
-      plain = said("He had 7 yams.{rest}", entries, options)
-      after = (plain.cut_text("yams.").1 else panic("a word was lost")).cut('|').0
-      is_ellipsis = after.trim_start().starts_with(".")
-      is_final = after.chars.all(c => c is ' ' | '”' | '"' | '’' | '\'' | ')')
-      expected = plain.replace("yams.", if is_final { "{spoken}." } else { spoken })
-      if not is_ellipsis {
-        expect said("He had 7 {unit}.{rest}", entries, options).replace(" ", "")
-          == expected.replace(" ", "")
-      }
-    }
-  }
-}
-
-test "in mid-sentence, each unit is read and divided as if it had no period" (size: SmallSize) {
-  options = Options { max_piece_size: size }
-  for unit in "km m cm mm ft kg g mg ml mph hr hrs min mins yr yrs km/h m/hr °C °F".words() {
-    for entries in [list, list + [entry(unit, "units")]] {
-      expect said("It was 1 {unit}. or (20{unit}.) at 3 {unit}., they say", entries, options)
-        == said("It was 1 {unit} or (20{unit}) at 3 {unit}, they say", entries, options)
-    }
-  }
-}
-
 test "the author's pronunciation is heard in any setting" {
   (middle, spoken) = each(("Ọlá", "aw-LAH"), ("12", "dozen"), ("Mama\nPut", "the food seller"))
   each_setting(middle, (start, pieces) => {
@@ -179,11 +123,4 @@ test "a break gets its pause, whatever comes before it" {
       expect pieces[..pieces.size - 1] == alone and pieces[pieces.size - 1].spoken == "Obi came."
     }
   }
-}
-
-test "a title that ends a paragraph keeps its period, through any quotes and brackets" {
-  (title, spoken) = each(("Mrs.", "Missus."), ("Olr.", "oh-LOH-ree."))
-  closers = each("", "”", "\"", "'", ")", "]", "»", " ”", "’”", "’ ”", ")’”", "])’”»")
-  rest = each("", "\n", "\n\nhe left.", "\n\n#\n\nHe left.")
-  expect read_all("Ask {title}{closers}{rest}", list)[0].spoken == "Ask {spoken}{closers}"
 }

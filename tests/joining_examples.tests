@@ -1,4 +1,4 @@
-// Tries the joining of a short piece to the next.
+// Tries the joining of a short piece to the next, on examples.
 
 import /feeder { Feeder }
 import /src/pieces { Options, Word }
