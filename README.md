@@ -1,11 +1,17 @@
 # Read Aloud Sentence Feeder
 
-A library for Rust that cuts arriving prose into pieces for a speech engine. It finds where
-sentences end, spells out numbers and abbreviations, follows the author's pronunciation list, and
-divides long sentences at clauses. Each piece has its pause, and ranges for highlighting the source.
+This library prepares a story for a speech engine. It's for a program in Rust that reads manuscripts
+aloud, and was made for Nigerian fiction, which is full of invented names, initials and unusual dates.
+
+Your program gives it the author's pronunciation list, and pushes the text as it arrives. It works out
+where each sentence ends, so that "Dr." and "3.5" end none, and spells out numbers and abbreviations,
+so that "₦2.50" becomes "two naira fifty kobo". It returns *pieces*, each of which is a sentence, or a
+part of a long one. A piece has the words to say, the pause to leave after them, and the ranges to
+highlight in the original. The library makes no sound itself.
 
 ## Try it
-Build the crate, and run the small caller in hosts/rust on the example story:
+You need `stet` and `cargo`. From this folder, build the crate, and run the small caller in hosts/rust
+on the example story:
 
     stet build --lib rust feeder.stet -o dist/rust
     cargo run --quiet --manifest-path hosts/rust/Cargo.toml examples/pronunciations.txt < examples/story.txt
@@ -17,8 +23,8 @@ It prints each piece's range, its pause and what to say:
     117..148	450ms	He had walked three point five kilometres by five P M.
     148..165	900ms	Nobody followed.
 
-With `-- --cues` before the list, it follows the story's cues, and reports each mistaken brace on
-standard error. With `-- --min 20`, it joins a piece of under 20 bytes of speech to the next.
+Put `-- --min 20` before the list to join short pieces, or `-- --cues` to follow the story's cues and
+report each mistaken brace.
 
 ## Call it
 Add `stet_feeder = { path = "dist/rust" }` to your dependencies. For a crate to ship, build it with
@@ -41,36 +47,35 @@ fn main() -> Result<(), Box<dyn std::error::Error>> {
 }
 ```
 
-- **`push`** takes any part of the text, even half a word, and returns the pieces that are settled.
-  A sentence usually comes out two words into the next. **`finish`** returns the rest.
-- **A piece** has `spoken`, `pause_ms`, the reason for its `ending`, and `start..end` in bytes of the
-  whole text. Its `words` pair each range of `spoken` with the source that it came from. `spoken` is
-  empty if the source had only punctuation, white space, or signs that have no reading, such as "①".
-- **A pronunciation** may be a word, a phrase, a number or a sign, and is heard even where a line wraps
-  at one of its spaces or hyphens. Its role may be `Title`, so that its period ends no sentence within
-  a paragraph, whichever entry gives the sound, or `Month`, so that the numbers beside it are read as a
-  date. A blank entry is refused, and so are two that disagree about the same text.
-- **`Options`** sets `max_piece_size` (240 bytes of speech), `min_piece_size` (0), the `pauses`,
-  `each_line_is_paragraph` for a manuscript that has no blank lines between paragraphs, and `cues`.
-- **Set `min_piece_size` if short pieces sound clipped.** A piece with fewer bytes of speech waits for
-  the next and is joined to it, and again while it's still short. So at 20, "No. She ran. The gate was
-  locked." is one piece. It has a space between its parts, the last one's ending and pause, and the
-  `words`, `hidden` and `mistakes` of them all. A piece stays short if it's the last, if a paragraph,
-  a scene or a pause cue ends it, or if the join would take it over `max_piece_size`.
-- **With `cues` on,** a piece's `hidden` has the ranges of markup to take off the page, in order, and
-  its `mistakes` has the position of each brace that isn't part of a cue. Its `ending` is `Cue` if a
-  pause cue ends it where no sentence ends. A "{" that's never closed holds the text back for up to
-  1,000 bytes, or until the next paragraph.
+`push` takes any part of the text, even half a word, and returns the pieces that are settled. A
+sentence usually comes out two words into the next. `finish` returns the rest.
 
-A line of nothing but ornaments, such as "\* \* \*" or "=====", is a break between scenes, with or
-without blank lines around it. NOTES.md has the rules for matching and reading. src/titles.stet lists
-the built-in titles.
+A piece has `spoken`, `pause_ms`, the reason for its `ending`, and `start..end` in bytes of the whole
+text. Its `words` are the *highlights*, each of which pairs a range of `spoken` with its source.
+`spoken` is empty if the source had only punctuation, white space or signs that have no reading.
 
-## When to write a cue
-An entry applies everywhere, so write one for a name, or anything else that's always said the same
-way. A cue directs one place, so write one where an entry would spoil another, as one for the
-time "7.30" would spoil "7.30 kg". Only a cue can ask for a pause or silence some text. Cues
-are off unless the reader turns them on.
+These are the `Options`:
+- `max_piece_size` is the most bytes of speech in a piece, and is 240 by default.
+- `pauses` has the length of the pause for each ending.
+- `each_line_is_paragraph` suits a manuscript that has no blank lines between its paragraphs.
+- `cues` follows the author's cues. A piece's `hidden` then lists the markup to take off the page, and
+  its `mistakes` lists the braces that aren't part of a cue.
+- `min_piece_size` helps if short pieces sound clipped, and is 0 by default. A piece with fewer bytes
+  of speech is joined to the next, with a space, and again while it's still short. The joined piece
+  has the last part's ending and pause, and the `words`, `hidden` and `mistakes` of them all. A short
+  piece doesn't wait for the next if it ends a paragraph, a scene or the text, or has a pause cue after
+  it, even `{pause 0}`. It also stays short if the two would be over `max_piece_size`, unless one of
+  them says nothing.
+
+## Write for it
+**An entry in the pronunciation list** gives the sound of a word, a phrase, a number or a sign, wherever
+it's written. Its role may be `Title`, so that its period ends no sentence within a paragraph, or
+`Month`, so that the numbers beside it are read as a date. A list is refused if an entry is blank, or
+two disagree about the same text. examples/pronunciations.txt is a list for the small caller, and
+src/titles.stet has the titles that need no entry.
+
+**A cue** directs one place, if the reader has turned cues on. Write one where an entry would spoil
+another place, as one for the time "7.30" would spoil "7.30 kg".
 
 | You write | The page shows | The listener hears |
 |-|-|-|
@@ -78,128 +83,72 @@ are off unless the reader turns them on.
 | `He left.{[1]\|} She came.` | He left.[1] She came. | He left. She came. |
 | `Wait—{pause 800}no.` | Wait—no. | Wait—, 800 ms of silence, no. |
 
-- **`{written|spoken}` gives the sound of this place.** It's read as an entry would be, and beats the
-  list. So `{Ade|AH-day}’s` keeps its ending, `₦{419|four one nine}` is still in naira, and
-  `{Dr|Doc}. Obi` still has a title. Spell `spoken` out, since it's never expanded.
-- **`{written|}` is shown but not said,** which suits a caption or a footnote's mark. The rest is read
-  as if it weren't there, but it never joins two words or numbers.
-- **`{pause 1500}` asks for that many milliseconds,** from 0 to 60000, and changes no word. It comes
-  after any closing punctuation that touches it, and after the word, amount or phrase that it's in.
-  Where a sentence, a paragraph or a scene ends anyway, or several cues meet, the longest pause counts.
-  No pieces are joined there, so `No.{pause 0}` keeps a short sentence apart, with its usual pause.
+A cue's sound is read as an entry's would be, and beats the list. Spell out the sound of either, since
+it's never expanded. A pause is from 0 to 60000 milliseconds. A cue has at most 1,000 bytes, with no
+brace inside it and no second bar, and may cross a line but not a paragraph. What it shows can't be
+blank, or start or end inside a word or a number. Any other brace is a mistake, and is read as text.
 
-A cue has at most 1,000 bytes, with no brace inside it and no second bar. It may cross a line but not
-a paragraph. `written` can't be blank, or start or end inside a word or a number, as in `Ade{bayo|x}`
-or `{3|x}.5`. Any other brace is a mistake, which is reported, and is shown and read as plain text.
+**A line of nothing but ornaments,** such as "\* \* \*" or "=====", is a break between scenes.
 
-## When to write an entry
-An entry for the word or the phrase corrects the sound of any of these, and so does a cue.
-- Emphasis inside a word divides it, so "un\*believ\*able" is three words, and "\*Ade\*bayo" gets the
-  entry for "Ade".
-- "Arc." is a title even in "Joan of Arc.", and no entry makes a title's period end a sentence. An
-  ellipsis, "?" or "!" after a title may end one.
-- A title with no period is spelled out only if it leads to a name, through nothing but titles, "and"
-  or "&" between two, and brackets such as "(Mrs)" or "(Rtd)". "Gen Z" and "Prof and Ada" stay as written.
-- "Gen.", "Col." and "Rev." are books of the Bible only before a chapter and verse, as in "Gen. 1:1", so
-  "Rev. 21" is "Reverend". Other books aren't spelled out.
-- "Bros." is "Brothers" only with a capital, straight after a name, "and" or "&". A sentence's first
-  word may pass for a name, as in "Thanks Bros."
-- "A.M." and "P.M." are initials unless a time comes straight before them. A number from one to twelve
-  passes for one, so "12 A.M. Bello Road" is cut before "Bello".
-- Before a number, "no.", "No." and "chap." are ordinary words if the number counts something, and
-  otherwise "number" and "chapter". It's taken to count if the very next word is in small letters and
-  looks plural. So "The answer is no. 40 came." and "no. 40 young men" still have "number forty", while
-  "No. 9 shirts" and "chap. 3 begins" are cut at the period.
-- A slash is "over" if the first number is the smaller, the second is from 11 to 999, and neither is
-  padded with a zero. So "9/11" needs an entry. Dates, longer series, "1/20th" and "24/7" have no "over".
-- An en dash is no minus, so "–5°C" has no sign.
-- Some numbers are guesses:
-  - "₦2.25k" is naira and kobo, and not 2,250 naira.
-  - The "m" is metres in "₦5 to 10m", and million before a name that ends in s, as in "400m Lagos".
-  - In "On May 5, 3250 people marched", the count is said as a year.
-  - A phone number that has a short group, such as "+44 20 7946 0958", is said as quantities, and the
-    200 in "Flight 001 200 people" as more digits.
-  - A paragraph that starts "#1 fan" starts "one fan", as a heading would.
+NOTES.md has the finer rules for entries, cues, sentences and numbers.
+
+## Known limits
+The rules go by the words nearby, and misread these. An entry or a cue for the phrase corrects the
+sound. Where a sentence runs on, `{pause 450}` gives it its pause. A bar shows a wrong cut.
+
+| Kind | What goes wrong | A way around it |
+|-|-|-|
+| A name is cut in two | "met Rev. Sr. Mary" has "Senior. \| Mary", and "saw Old St. Paul's" has "Street. \| Paul's". So it is with "dr. \| Obi", "and I. \| Okafor", "K. \| Are" and "12 A.M. \| Bello Road". | List `Sr.` or `dr.` as a title, or list a phrase that spans the period, such as `St. Paul`. |
+| A sentence runs on | It does after "Joan of Arc.", "She has MS.", "5th St." before a name, and "At 5 p.m." as an answer. | `Joan of {Arc\|Ark}.{pause 450}` |
+| A word is taken for another | "the Second World War I was a cook" has "one", "the War V.O. Eze" has "five", "JR Okafor" has "Junior", "the CO." has "Company", "H5N1" has "naira", and "gave Jan 5 naira" has "January". | List `V.O.`, `JR` or `H5N1`, or write `{I\|I}` or `{Jan\|Jan}`. |
+| A label is guessed | "It is no. 40 came" has "number", "a good chap. 20 came" has "chapter", and the choice "b. 10" has "born". "No. \| 9 shirts" is cut. | Write the number in words, or `{No. 9\|number nine}`. |
+| A number is taken for a date | "15 Jan 66" has "the sixty-sixth", and "In May 1/2 of them" has "the first". "Chapter 12" is a day if the next line starts with "March", and "in 2450 bags" has a year. | Write `{66\|sixty-six}`, or "2,450". |
+| A date or a time is half read | "May 12-14" ends in "fourteen". "1st-3rd May", "15-Jan-1966", "May the 5th, 3021", "2450 B.C." and "5.30-6.30 p.m." each have a part that's missed. | Write "12-14 May", or give the rest a cue. |
+| A word is said twice | "3:00 o'clock" has two "o'clock", and "THE 5TH MAY" two "the". "₦500 naira" has two currencies if "₦" has an entry. | `{3:00\|three} o'clock` |
+| A sum or a scale is guessed | "₦2.25k" is naira and kobo, "₦5 to 10m" has metres, and "3m walls" has million. "₦5m-₦10m" has no "to", and "₦1 500 000" and "#5,000" aren't read as one sum. | Write "₦2,250" or "₦5-10m". |
+| A sign or a run of digits is guessed | "50-50" and "555-1234" have "to", "9/11" has "over", "5\*3" has no "times", "–5°C" has no minus, and "100s" is "one hundreds". "+44 20 7946 0958" is said as quantities. | Give it a cue. |
+| The last period is lost | Before two closing marks, as in `"Ask Gen. Obi (Rtd.)"`, an abbreviation's period isn't passed on, so the voice doesn't fall. | `({Rtd.\|retired.})` |
+| A short entry breaks up what it's in | One for "e" makes "e.g." into "eh.g.", and one for "9/11" spoils the date "9/11/1960". | List the longer form too, or use a cue. |
+| A title or a break is missed | "Lt-Col Obi" keeps its "Lt". A line of "- - -", "◆◆◆" or "+++" ends no scene. The small caller takes a mistyped role, such as `titel:`, as a part of the entry. | List `Lt-Col`, and use "\* \* \*". |
 
 ## What's proved
-proved.stet states these of the pieces that a caller gets, from `Feeder.new` to `finish`. They hold
-for any text and options, and any list that's accepted. A highlight is one item of a piece's `words`.
+proved.stet states these of the pieces that a caller gets, for any text and options, and any list
+that's accepted.
 - The pieces are the same however the text is divided between calls.
-- Their ranges start at 0, end at the text's size, and follow one another with no gap and no overlap.
-  None is empty, and only the last can be `end_of_text`.
-- Each has the pause that's set for its ending, or with cues on, at least that. With cues off, none
-  ends at a cue, hides anything or has a mistake.
+- Their ranges cover the whole text in order, with no gap and no overlap, and none is empty.
+- Each has the pause that's set for its ending, or with cues on, at least that.
 - A piece is no longer than `max_piece_size`, unless all of its speech is one highlight.
-- Highlights are inside their piece's source and its speech, in order, with no overlap. Every letter
-  of the text, and every digit from 0 to 9, is in exactly one. That doesn't prove that it's said: it's
-  only tested that a highlight is one word or expansion, says the right thing, and splits no character.
-- No piece ends at the point of "3.5", or of a ".5" that follows a space or starts a line, and the
-  point is highlighted with its digits. A point that follows a mark, as in "(.5)", is only tested.
-- At a blank line between two words, a piece ends before the next word, with a paragraph's or a scene's
-  pause. With `each_line_is_paragraph`, that holds at every line's end. It's proved for lines that end
-  in LF or CR LF, and blank ones that have only spaces and tabs. Other breaks, such as a line of
-  ornaments, are only tested, and so is telling a scene from a paragraph.
+- Highlights are in order and inside their piece, and every letter and every digit from 0 to 9 is in
+  exactly one. That a highlight says the right thing is only tested.
+- No piece ends at the point of "3.5", or of a ".5" that follows a space or starts a line.
+- At a blank line between two words, a piece ends with a paragraph's or a scene's pause. That's proved
+  for lines that end in LF or CR LF, and blank ones that have only spaces and tabs.
 
 With cues on, the rules on letters, decimals and blank lines are only tested from each "{" to the next
 "}", or to the end of the text if there's none. So is a decimal with a cue inside it or just before it.
 
-Two more rules are proved of the pieces, but only for the titles, entries and cues that were found.
-- Within a paragraph, no sentence ends at a title, or at the quotes and brackets that follow it. One can
-  end at a "?", a "!" or an ellipsis after it. A piece can also end there as `Clause`, `Breath` or `Cue`,
-  and it's only tested that this takes a sentence that's too long, or a pause cue.
-- Where an entry has matched, or a cue gives a sound, the author's words are in that place's highlight,
-  even in a date, a time or an amount. If the place is highlighted by itself, nothing else is said for
-  it but a final period.
+Two more rules are proved, but only for the titles, entries and cues that were found.
+- Within a paragraph, no sentence ends at a title, or at the quotes and brackets that follow it. A
+  piece may still end there for its length or a pause cue, and it's only tested that nothing else does that.
+- The author's words are in that place's highlight, even in a date, a time or an amount.
 
-Finding them is partly proved, of the step that looks words up. It's only tested that what this step
-finds is handed on unchanged.
-- It keeps every entry of a list that it accepts.
-- A single word, number or sign that has an entry gets its sound, unless it's in a cue or a longer entry
-  starts there. If several entries match, the one with the most capitals wins.
-- A built-in title with a capital and one period, as in "Dr.", is found as a title, unless one entry or
-  cue covers both the word and the period.
+The step that looks words up is proved to find a single word's entry, and a built-in title with its
+period, unless a cue or a longer entry takes them in. It's only tested that what it finds is handed on.
+The step that joins is proved to keep every highlight's source and speech, and to hold back only a
+short piece, and never at a break.
 
-Joining is partly proved too, of the step that joins.
-- Every highlight keeps its source and its speech.
-- Only a short piece waits for the next, and never at a break between paragraphs or scenes.
-- With `min_piece_size` at 0, it changes no piece.
-
-The proofs take these on trust from the code: which characters beyond ASCII are letters, which titles
-are built in, how an entry is tidied before it's kept, when two spellings are the same, and how an
-ending such as the "'s" of "Ade's" or the "rd" of "3rd" belongs to its word.
+The proofs take some things on trust from the code: which characters beyond ASCII are letters, which
+titles are built in, how an entry is tidied, when two spellings are the same, and how an ending such as
+"'s" or "rd" belongs to its word. They're about calls that return. Some indexes and sums are checked
+at run time, and if one failed, the call would return a `CallError`.
 
 ## What's only tested
-- Finding phrases and the author's titles, and comparing spellings. Generated lists are checked
-  against a plain search. Every built-in title, and some decimals and entries, are tried touching
-  quotes, brackets and marks of emphasis. Generated entries are wrapped at spaces and after hyphens, and
-  some listed titles are tried with another entry or a cue on every part of them.
-- Which braces are cues, and what each piece hides and reports. Generated manuscripts are checked
-  against a plain model, and no markup or silenced text may be heard in them.
-- That a pause cue gets its pause and changes no word, that a silent cue changes nothing around it, and
-  that a cue is read as an entry would be. Each is put into generated manuscripts, and the reading is
-  compared with one that has no cues. Where a pause goes among punctuation is tried on examples.
-- Which pieces are joined and when they come out, that a pause cue keeps them apart, and that a joined
-  piece has the speech and the markup of its parts and nothing more. Generated manuscripts are checked
-  against a plain model, and against the reading that joins nothing.
-- That a line of ornaments is read the same with blank lines around it or without, in generated
-  manuscripts with any list.
-- Which titles with no period lead to a name. Generated runs of titles are checked against a plain model.
-- That the list is also heard in the words of an expansion.
-- What's said for text that has no entry. In generated manuscripts, each plain word is said once and
-  as it's written, and dividing a sentence changes none of its words.
-- That a number keeps its value. A separate reader of number words checks whole numbers, decimals,
-  years, ordinals, fractions, times, dates in figures, and sums and ranges of money. Each kind of
-  quantity is tried with a minus. A sum that has a fraction is compared with its figure alone.
-- That initials are said as letters and cut no name in two. Every pair of capitals is tried.
-- That an entry for an abbreviation, or for a phrase that ends in one, moves no sentence's end.
-- When the period of a title, of "(Rtd.)" or of a unit is spoken, and which sentences the last two
-  end. These are tried beside each kind of word and mark.
-- That sentences do end at other periods, how a number, "no.", "A.M.", "Bros." or a book of the Bible is
-  read in its context, and where a long sentence is divided. These are rules of thumb, tried on
-  examples, and the author's list can correct a reading.
-- That a good list is accepted, and that a piece is returned as soon as it's settled.
-- The crate and its caller, with a novel of 4 MB, which takes about a second, and hostile texts of 1 MB,
-  with cues and without.
-
-The proofs are about calls that return. Some indexes and sums are checked at run time, and if one
-failed, the call would return a `CallError`.
+Everything else is only tested, by `stet test --scripts`.
+- Generated texts are compared with plain models, for finding phrases and titles, for which braces are
+  cues, and for which pieces are joined and when they come out.
+- Generated texts are read with and without cues, joins and blank lines around ornaments, and compared.
+- A separate reader of number words checks that numbers, dates, times and sums keep their values.
+- Where sentences end, where a long one is divided, and how a number, an initial or an abbreviation is
+  read in its setting are rules of thumb, which are tried on examples.
+- The crate and its caller are run on a novel of 4 MB, which takes about a second, and on hostile texts
+  of 1 MB.
