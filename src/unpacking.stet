@@ -3,7 +3,7 @@
 // An entry or a cue makes one token of all that it covers, such as "3:16", "km/h" or "de Souza".
 // That changes the sound and not the meaning, so the rules still go by what was written. A rule
 // that asks about a token's words uses `as_written`, and one that reads a run of tokens, which may
-// have been merged whole, uses `read_whole`. No rule takes a token's text apart itself.
+// have been merged whole, uses `read_whole`. No rule scans a token's text again itself.
 
 import ./scanner
 import ./tokens { NeedMore, Token, Window }
