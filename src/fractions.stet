@@ -30,6 +30,8 @@ pub fn read(window: Window) -> Reading? {
 
 // Returns the fraction at `offset`.
 pub fn at(window: Window, offset: Size) -> Fraction? {
+  claim if window.is_closed { succeeds }
+
   fraction = try written_at(window, offset)
   if fraction.keeps_denominator(window, offset) { fraction } else { none }
 }

@@ -30,6 +30,8 @@ fn parts_of(token: Token) -> List<Token> {
 // or a cue. If it reads all of that, the token gets one part, which the author's sound will
 // replace.
 pub fn read_whole(token: Token, rule: fn(Window) -> List<Text>? fails NeedMore) -> List<Text>? {
+  // What was written is all there, so no rule waits for more.
+  claim succeeds
   claim if succeeds and result is some(parts) { parts.size == 1 and token.kind is :word }
 
   if token.kind is not :word or token.said is none { return none }
